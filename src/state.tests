@@ -1,0 +1,36 @@
+// These tests break each rule in `State.rules` on purpose. The routes never do, so nothing else
+// would notice if a rule were weakened or removed.
+
+const terms = Terms {
+  garage_id: "ann",
+  vin: "1HGCM82633A004352",
+  codes: ["P0301"],
+  description: "New coil",
+  required_cycles: 10,
+  opened_at: Moment.epoch(),
+}
+
+// Ann's garage has the claim "c".
+fn with_open_claim() -> State {
+  var state = State {}
+  state.claims.insert("c", Claim { terms })
+  state
+}
+
+fn is_allowed(before: State, user_id: Str, make_edit: fn(edit State)) -> Bool {
+  var after = copy before, tx = saved_state.fake_tx(user_id, Moment.epoch())
+  make_edit(edit after)
+  saved_state.run_rules(before, after, edit tx)
+  tx.broken_rule is none
+}
+
+fn edit_claim(edit state: State, change: fn(edit Claim)) { expect state.claims.update("c", change) }
+
+test "a garage opens its own claims, and their terms never change" {
+  before = with_open_claim()
+  expect is_allowed(before, "ann", state => state.claims.insert("d", Claim { terms }))
+  expect not is_allowed(before, "bo", state => state.claims.insert("d", Claim { terms }))
+  expect not is_allowed(before, "ann", state => {
+    edit_claim(edit state, repair => repair.terms.required_cycles = 1)
+  })
+}
