@@ -4,6 +4,7 @@ import json { Json }
 import settings
 import server/http { Created, Reply, Request, Response, SignedIn }
 import server/verbs { Verbs }
+import ./access
 import ./codes { Code, Vin }
 import ./state { Claim, database, Description, RequiredCycles, Terms }
 
@@ -50,7 +51,7 @@ fn open(caller: SignedIn<Text>, request: Request, new: NewClaim) -> Response {
   required_cycles = settings.Given<Policy>.get().required_cycles
   database.write(request, caller, (state, tx) => {
     terms = Terms {
-      garage_id: tx.user_id,
+      garage_id: access.writer_for(tx).garage_id(),
       vin: new.vin,
       codes: claimed,
       description: new.description,

@@ -9,6 +9,7 @@ import server/config
 import server/http
 import server/members
 import server/saved_state
+import ./access
 import ./accounts
 import ./claims { Policy }
 import ./state { database, RequiredCycles }
@@ -28,11 +29,16 @@ fn main() {
   host = settings.host("HOST") else "127.0.0.1"
   port = settings.port("PORT") else 8080
   policy = Policy { required_cycles: settings.int("REQUIRED_CYCLES", 1, 1_000) else 10 }
-  http_config = http.Config { max_body: 65_536, logged_params: ["id"] }
+  http_config = http.Config {
+    max_body: 65_536,
+    logged_params: ["id"],
+    staff_role: access.office_role,
+  }
 
   // Check the settings first, since opening the data may upgrade it, and that can't be undone.
   http_config.validate(host)
   with saved_state.Store = database.open(), settings.Given = settings.give(policy) {
+    members.add_admin_from_env("OFFICE_NAME", "OFFICE_PASSWORD", database, access.office_role)
     cores.each(config.core_count(port), _ => {
       http.serve(
         host,

@@ -6,20 +6,51 @@ import server/scenarios { Reply, TestClient, anonymous, as_user, kill, start }
 
 const car = "1HGCM82633A004352"
 
-fn with_server(scene: fn()) { scenarios.run(main, scene) }
+fn with_server(scene: fn()) {
+  scenarios.run(main, settings: ["OFFICE_NAME=office", "OFFICE_PASSWORD=office password"], scene)
+}
 
-fn new_garage(name: Str) -> TestClient {
-  as_user(name).with_login(anonymous().post("/join", "name={name}&password={name}+password", :form))
+fn credentials(name: Str) -> Text {
+  json.object().put("name", name).put("password", "{name} password").finish()
 }
 
 fn log_in(name: Str) -> TestClient {
-  as_user(name)
-    .with_login(anonymous().post("/login", "name={name}&password={name}+password", :form))
+  as_user(name).with_login(anonymous().post("/login", credentials(name)))
+}
+
+fn new_garage(name: Str) -> TestClient {
+  expect log_in("office").post("/garages", credentials(name)).status() == 201
+  log_in(name)
 }
 
 fn post_claim(garage: TestClient, codes: List<Text> = ["P0301"], vin: Str = car) -> Reply {
   body = json.object().put("vin", vin).put("codes", codes).put("description", "By {garage.name}")
   garage.post("/claims", body.finish())
+}
+
+test "only the office adds garages, and it can't open a claim itself" with scenarios {
+  with_server(() => {
+    expect anonymous().post("/garages", credentials("bo")).status() == 401
+    expect new_garage("ann").post("/garages", credentials("bo")).status() == 403
+    expect post_claim(log_in("office")).status() == 403
+  })
+}
+
+test "a new password ends a garage's sessions, whoever sets it" with scenarios {
+  with_server(() => {
+    ann = new_garage("ann")
+    changed = ann.put("/password", `{"password":"ann password","new_password":"only ann knows"}`)
+    renewed = as_user("ann").with_login(changed)
+    expect post_claim(ann).status() == 401
+    expect post_claim(renewed).status() == 201
+
+    listed = log_in("office").get("/garages")
+    expect listed.int_at("garages.size") == 1
+    path = "/garages/{listed.text_at("garages.0.id")}/password"
+    expect log_in("office").put(path, `{"password":"ann password"}`).status() == 204
+    expect post_claim(renewed).status() == 401
+    expect post_claim(log_in("ann")).status() == 201
+  })
 }
 
 test "a garage opens a claim, with each code once" with scenarios {
@@ -41,9 +72,21 @@ test "a claim needs a VIN and well-formed codes" with scenarios {
 }
 
 fn set_up_customer(name: Str) -> Customer {
-  (garage, spare) = (new_garage(name), log_in(name))
+  _ = new_garage(name).put(
+    "/password",
+    json.object()
+      .put("password", "{name} password")
+      .put("new_password", "{name} password")
+      .finish(),
+  )
+  (garage, spare) = (log_in(name), log_in(name))
   _ = post_claim(garage)
-  Customer { people: [garage], leavers: [(spare, spare.new_request("POST", "/logout", ""))] }
+  Customer {
+    people: [garage],
+    staff: [log_in("office")],
+    staff_only: ["/garages/*"],
+    leavers: [(spare, spare.new_request("POST", "/logout", ""))],
+  }
 }
 
 test "each route keeps garages apart" with scenarios {
