@@ -1,7 +1,9 @@
 // Who may do what. Handlers reach a claim through these functions, and don't test the caller
 // themselves.
 import error
+import server/http
 import server/saved_state { Tx }
+import ./state { Claim, State }
 
 // A garage's role is 0.
 pub const office_role = 1
@@ -9,6 +11,10 @@ pub const office_role = 1
 pub fn is_office(role: Int) -> Bool { role >= office_role }
 
 pub check Viewer { id: Text, is_office: Bool }
+
+pub fn viewer_for(caller: http.SignedIn<Text>) -> Viewer {
+  Viewer { id: caller.id, is_office: is_office(caller.role) }
+}
 
 // Who a change is for, which a handler can't set.
 pub fn writer_for(tx: Tx) -> Viewer { Viewer { id: tx.user_id, is_office: is_office(tx.role) } }
@@ -20,4 +26,20 @@ pub fn Viewer.garage_id(self) -> Text {
   }
 
   @id
+}
+
+pub fn Viewer.may_see(self, repair: Claim) -> Bool { @is_office or repair.terms.garage_id == @id }
+
+// The garage that the viewer's lists are limited to, or none for the office.
+pub fn Viewer.own_garage(self) -> Text? {
+  if @is_office { none } else { @id }
+}
+
+// Another garage's claim gets 404, as if it didn't exist.
+pub fn visible_claim(state: State, viewer: Viewer, id: Str) -> Claim {
+  claim if succeeds { viewer.is_office or result.terms.garage_id == viewer.id }
+
+  repair = error.found(state.claims.get(id))
+  if not viewer.may_see(repair) { fail error.not_found() }
+  repair
 }

@@ -6,15 +6,20 @@ import server/http { Created, Reply, Request, Response, SignedIn }
 import server/verbs { Verbs }
 import ./access
 import ./codes { Code, Vin }
-import ./state { Claim, database, Description, RequiredCycles, Terms }
+import ./state { any_value, Claim, database, Description, RequiredCycles, Terms }
 
 // What the office asks of new claims.
 pub data Policy { required_cycles: RequiredCycles }
 
-pub fn add_routes(edit router: http.Router<Text>) { router.write("POST /claims", open) }
+pub fn add_routes(edit router: http.Router<Text>) {
+  router.write("POST /claims", open)
+  router.read("GET /claims", list)
+  router.read("GET /claims/:id", show)
+}
 
 data ClaimView is Json {
   id: Text,
+  garage: Text,
   vin: Text,
   codes: List<Code>,
   description: Text,
@@ -23,8 +28,17 @@ data ClaimView is Json {
 }
 
 fn view(id: Str, repair: Claim) -> ClaimView {
-  Terms { vin, codes: claimed, description, required_cycles, opened_at, .. } = repair.terms
-  ClaimView { id, vin, codes: claimed, description, required_cycles, opened_at }
+  Terms { garage_name, vin, codes: claimed, description, required_cycles, opened_at, .. } =
+    repair.terms
+  ClaimView {
+    id,
+    garage: garage_name,
+    vin,
+    codes: claimed,
+    description,
+    required_cycles,
+    opened_at,
+  }
 }
 
 type CodeTexts = List<Text> where 1 <= it.size <= 50, "must have 1 to 50 codes"
@@ -50,8 +64,11 @@ fn open(caller: SignedIn<Text>, request: Request, new: NewClaim) -> Response {
   claimed = parse_codes(new.codes)
   required_cycles = settings.Given<Policy>.get().required_cycles
   database.write(request, caller, (state, tx) => {
+    garage_id = access.writer_for(tx).garage_id()
+    garage = tx.members.get(garage_id) else panic("the caller has no account")
     terms = Terms {
-      garage_id: access.writer_for(tx).garage_id(),
+      garage_id,
+      garage_name: garage.name,
       vin: new.vin,
       codes: claimed,
       description: new.description,
@@ -62,5 +79,32 @@ fn open(caller: SignedIn<Text>, request: Request, new: NewClaim) -> Response {
     (id, repair) = (tx.new_id(), Claim { terms })
     state.claims.insert(id, repair)
     Created(view(id, repair)).respond()
+  })
+}
+
+fn show(caller: SignedIn<Text>, request: Request, id: Str) -> ClaimView {
+  database.read(
+    request,
+    state => view(id, access.visible_claim(state, access.viewer_for(caller), id)),
+  )
+}
+
+type PageSize = Int where 1 <= it <= 200
+data Wanted is http.Query { vin: Vin?, from: Text = "", limit: PageSize = 50 }
+
+data ClaimList { claims: List<ClaimView>, next: Text? }
+ClaimList is Json { writes_null = true }
+
+fn list(caller: SignedIn<Text>, request: Request, wanted: Wanted) -> ClaimList {
+  database.read(request, state => {
+    viewer = access.viewer_for(caller)
+
+    key = (viewer.own_garage() else any_value, wanted.vin else any_value)
+    rows = state.claims.all_with_key(it => it.listed, key)
+    page = rows.page(wanted.from, wanted.limit, (id, repair) => {
+      if viewer.may_see(repair) { view(id, repair) } else { none }
+    })
+
+    ClaimList { claims: page.items, next: page.next }
   })
 }

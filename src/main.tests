@@ -5,6 +5,7 @@ import server/request_search
 import server/scenarios { Reply, TestClient, anonymous, as_user, kill, start }
 
 const car = "1HGCM82633A004352"
+const van = "WDB9066331S123456"
 
 fn with_server(scene: fn()) {
   scenarios.run(main, settings: ["OFFICE_NAME=office", "OFFICE_PASSWORD=office password"], scene)
@@ -68,6 +69,38 @@ test "a claim needs a VIN and well-formed codes" with scenarios {
     expect post_claim(ann, ["P0301", "X0301"]).text_at("field") == "codes[1]"
     expect post_claim(ann, []).text_at("field") == "codes"
     expect post_claim(ann, vin: "123").text_at("field") == "vin"
+  })
+}
+
+test "a garage sees its own claims, and the office sees everyone's" with scenarios {
+  with_server(() => {
+    (ann, bo, office) = (new_garage("ann"), new_garage("bo"), log_in("office"))
+    id = post_claim(ann).text_at("id")
+    _ = post_claim(ann, vin: van)
+    _ = post_claim(bo)
+
+    expect ann.get("/claims/{id}").text_at("garage") == "ann"
+    expect office.get("/claims/{id}").text_at("vin") == car
+    expect bo.get("/claims/{id}").status() == 404
+    expect ann.get("/claims").int_at("claims.size") == 2
+    expect ann.get("/claims?vin={car}").int_at("claims.size") == 1
+    expect office.get("/claims?vin={car}").int_at("claims.size") == 2
+
+    first = office.get("/claims?limit=2")
+    expect first.text_at("claims.0.id") == id
+    rest = office.get("/claims?from={first.text_at("next")}")
+    expect rest.int_at("claims.size") == 1 and rest.text_at("claims.0.garage") == "bo"
+  })
+}
+
+test "a claim keeps the required cycles that it was opened under" with scenarios {
+  with_server(() => {
+    ann = new_garage("ann")
+    id = post_claim(ann).text_at("id")
+    kill()
+    start(["REQUIRED_CYCLES=3"])
+    expect ann.get("/claims/{id}").int_at("required_cycles") == 10
+    expect post_claim(ann).int_at("required_cycles") == 3
   })
 }
 

@@ -10,6 +10,7 @@ pub type Description = Text where 1 <= it.size <= 2_000
 // What a garage claims, and what that's measured against. None of it changes later.
 pub data Terms {
   garage_id: Text,
+  garage_name: Text,
   vin: Vin,
   codes: List<Code>,
   description: Description,
@@ -19,7 +20,24 @@ pub data Terms {
 
 pub data Claim { terms: Terms }
 
-pub type State { pub claims: store.Table<Text, Claim> = store.Table() }
+// Stands for a part of a `listed` key that a search leaves open.
+pub const any_value = ""
+
+// `listed` finds claims by garage and VIN.
+pub data ClaimIndexes { listed: store.Index<(Text, Text)> }
+
+pub ClaimIndexes is store.Indexes<Text, Claim> {
+  fn add_keys(edit self, _id: Text, repair: Claim) {
+    for garage_id in [repair.terms.garage_id[..], any_value] {
+      for vin in [repair.terms.vin[..], any_value] { @listed.add((garage_id, vin)) }
+    }
+  }
+}
+
+pub type State {
+  pub claims: store.Table<Text, Claim, store.InMemory, ClaimIndexes> = store.Table(),
+}
+
 pub State is store.Tables
 
 pub const database = saved_state.Database<State>.new()

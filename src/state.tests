@@ -3,6 +3,7 @@
 
 const terms = Terms {
   garage_id: "ann",
+  garage_name: "Ann's Autos",
   vin: "1HGCM82633A004352",
   codes: ["P0301"],
   description: "New coil",
