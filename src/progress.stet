@@ -1,0 +1,115 @@
+// Works out where a claim stands from its scans, which are always given oldest first.
+import ./codes { Code }
+import ./scan_format { Report }
+
+// `ready` is as far as scans can take a claim. Only the office's review makes it `verified`.
+pub type Status = awaiting_before | awaiting_after | counting | sent_back | ready | verified
+
+// A code's count runs from an after-repair scan that lacks it, until it reappears.
+pub data Count { code: Code, is_running: Bool, clear_cycles: Int }
+
+pub data Progress { status: Status, counts: List<Count> }
+
+spec fn lacks_all(scan: Report, claimed: [Code]) -> Bool {
+  every code in claimed { not scan.codes.has(code) }
+}
+
+// The scan at `start` is an after-repair scan, and it and every later one lack every code.
+spec fn is_clear_from(scans: [Report], start: Int, claimed: [Code]) -> Bool {
+  0 <= start < scans.size
+    and scans[start].stage is :after
+    and every at in start..scans.size { lacks_all(scans[at], claimed) }
+}
+
+// What the office pays for.
+spec fn has_stayed_fixed(scans: [Report], claimed: [Code], required_cycles: Int) -> Bool {
+  any start in 0..scans.size {
+    is_clear_from(scans, start, claimed)
+      and scans[scans.size - 1].cycles - scans[start].cycles >= required_cycles
+  }
+}
+
+spec fn never_goes_down(scans: [Report]) -> Bool {
+  every later in 0..scans.size {
+    every earlier in 0..later { scans[earlier].cycles <= scans[later].cycles }
+  }
+}
+
+// Returns the position of the first after-repair scan since any of the codes was last seen.
+fn clear_since(scans: [Report], claimed: [Code]) -> Size? {
+  claim if result is some(start) { is_clear_from(scans, start, claimed) }
+  claim every other in 0..scans.size {
+    if is_clear_from(scans, other, claimed) { result is some(start) and start <= other }
+  }
+
+  var since: Size? = none
+  for at in reverse 0..scans.size {
+    if claimed.any(code => scans[at].codes.has(code)) { break }
+    if scans[at].stage is :after { since = at }
+  }
+
+  since
+}
+
+fn cycles_since(scans: [Report], start: Size) -> Int {
+  scans[scans.size - 1].cycles - scans[start].cycles
+}
+
+fn count_of(scans: [Report], code: Code) -> Count {
+  claim result.code == code
+
+  // A count never takes in a cycle from before a scan that has the code.
+  claim if never_goes_down(scans) {
+    every scan in scans {
+      if scan.codes.has(code) {
+        result.clear_cycles <= scans[scans.size - 1].cycles - scan.cycles
+      }
+    }
+  }
+
+  // Once the code has been seen, its count is zero until there's a new after-repair scan.
+  claim every seen in 0..scans.size {
+    if scans[seen].codes.has(code)
+        and every at in seen + 1..scans.size { scans[at].stage is not :after } {
+      result.clear_cycles == 0 and not result.is_running
+    }
+  }
+
+  start = clear_since(scans, [code]) else return Count { code, is_running: false, clear_cycles: 0 }
+  Count { code, is_running: true, clear_cycles: cycles_since(scans, start) }
+}
+
+pub fn status_of(scans: [Report], claimed: [Code], required_cycles: Int) -> Status {
+  claim result is not :verified
+  claim if result is :ready { has_stayed_fixed(scans, claimed, required_cycles) }
+
+  // A garage whose repair has lasted isn't kept waiting.
+  claim if never_goes_down(scans) and has_stayed_fixed(scans, claimed, required_cycles) {
+    result is :ready
+  }
+
+  // After a repair, a claimed code in the latest scan sends the claim back.
+  claim if scans.any(scan => scan.stage is :after)
+      and not lacks_all(scans[scans.size - 1], claimed) {
+    result is :sent_back
+  }
+
+  // The office never pays when a fault was seen more recently than the required cycles.
+  claim if result is :ready and never_goes_down(scans) {
+    every scan in scans {
+      lacks_all(scan, claimed) or scans[scans.size - 1].cycles - scan.cycles >= required_cycles
+    }
+  }
+
+  if scans.is_empty() { return :awaiting_before }
+  if not scans.any(scan => scan.stage is :after) { return :awaiting_after }
+  start = clear_since(scans, claimed) else return :sent_back
+  if cycles_since(scans, start) >= required_cycles { :ready } else { :counting }
+}
+
+pub fn assess(scans: [Report], claimed: [Code], required_cycles: Int) -> Progress {
+  Progress {
+    status: status_of(scans, claimed, required_cycles),
+    counts: claimed.map(code => count_of(scans, code)),
+  }
+}

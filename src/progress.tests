@@ -1,0 +1,83 @@
+import ./scan_format { Cycles, Stage }
+
+const claimed: List<Code> = ["P0301", "P0420"]
+
+fn scan(stage: Stage, cycles: Cycles, shown: List<Code> = []) -> Report {
+  Report { vin: "1HGCM82633A004352", stage, taken_at: Moment.epoch(), cycles, codes: Set.of(shown) }
+}
+
+// The status and both counts, when ten cycles are required and these follow the first scan.
+fn standing(later: List<Report>) -> (Status, List<Int>) {
+  var scans: List<Report> = [scan(:before, 100, claimed)]
+  scans.append(later)
+  progress = assess(scans, claimed, 10)
+  (progress.status, progress.counts.map(count => count.clear_cycles))
+}
+
+test "a claim waits for a scan from each side of the repair" {
+  expect assess([], claimed, 10).status == :awaiting_before
+  expect standing([]) == (:awaiting_after, [0, 0])
+}
+
+test "cycles count from the after-repair scan, and exactly the required number is enough" {
+  expect standing([scan(:after, 150)]) == (:counting, [0, 0])
+  expect standing([scan(:after, 150), scan(:drive, 159)]) == (:counting, [9, 9])
+  expect standing([scan(:after, 150), scan(:drive, 160)]) == (:ready, [10, 10])
+}
+
+test "a code that isn't claimed doesn't matter" {
+  expect standing([scan(:after, 100, ["B1000"]), scan(:drive, 110, ["B1000"])])
+    == (:ready, [10, 10])
+}
+
+test "a code in the after-repair scan sends the claim back" {
+  expect standing([scan(:after, 100, ["P0301"]), scan(:drive, 120)]) == (:sent_back, [0, 20])
+}
+
+test "a code that reappears restarts its own count, from the next after-repair scan" {
+  back: List<Report> = [scan(:after, 100), scan(:drive, 104, ["P0420"]), scan(:drive, 120)]
+  expect standing(back) == (:sent_back, [20, 0])
+  expect standing(back + [scan(:after, 121), scan(:drive, 130)]) == (:counting, [30, 9])
+  expect standing(back + [scan(:after, 121), scan(:drive, 131)]) == (:ready, [31, 10])
+}
+
+test "a code counts at or past the required cycles too" {
+  late = scan(:drive, each(110, 999_999_999), ["P0301"])
+  expect standing([scan(:after, 100), scan(:drive, 110), late]).0 == :sent_back
+}
+
+type Step = u8 where it <= 6
+
+// The model keeps a running count for each code, as a clerk would.
+test "it agrees with a tally that's kept scan by scan" (steps: List<(Stage, Step, Step, Step)>) {
+  var later = List<Report>(), cycles = 100, tallies: List<Int?> = [none, none], is_repaired = false
+  for (stage, driven, first, second) in steps {
+    cycles += driven
+    is_repaired = is_repaired or stage is :after
+    var shown = List<Code>()
+    for at, draw in [first, second] {
+      if draw == 6 {
+        shown.push(claimed[at])
+        tallies[at] = none
+      } else if tallies[at] is some(tally) {
+        tallies[at] = tally + driven
+      } else if stage is :after {
+        tallies[at] = 0
+      }
+    }
+
+    later.push(scan(stage, cycles, shown))
+    counts = tallies.map(tally => tally else 0)
+    status: Status = if not is_repaired {
+      :awaiting_after
+    } else if tallies.has(none) {
+      :sent_back
+    } else if counts.all(count => count >= 10) {
+      :ready
+    } else {
+      :counting
+    }
+
+    expect standing(later) == (status, counts)
+  }
+}
