@@ -43,3 +43,12 @@ pub fn visible_claim(state: State, viewer: Viewer, id: Str) -> Claim {
   if not viewer.may_see(repair) { fail error.not_found() }
   repair
 }
+
+pub fn permit_upload(state: State, viewer: Viewer, claim_id: Str) {
+  claim if succeeds {
+    state.claims.row(claim_id) is some(repair) and repair.terms.garage_id == viewer.id
+  }
+
+  _ = visible_claim(state, viewer, claim_id)
+  _ = viewer.garage_id()
+}

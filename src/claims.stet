@@ -6,6 +6,7 @@ import server/http { Created, Reply, Request, Response, SignedIn }
 import server/verbs { Verbs }
 import ./access
 import ./codes { Code, Vin }
+import ./progress { Status }
 import ./state { any_value, Claim, database, Description, RequiredCycles, Terms }
 
 // What the office asks of new claims.
@@ -17,24 +18,30 @@ pub fn add_routes(edit router: http.Router<Text>) {
   router.read("GET /claims/:id", show)
 }
 
+data CodeView is Json { code: Text, clear_cycles: Int }
+
 data ClaimView is Json {
   id: Text,
   garage: Text,
   vin: Text,
-  codes: List<Code>,
+  status: Status,
+  codes: List<CodeView>,
   description: Text,
   required_cycles: Int,
   opened_at: Moment,
 }
 
 fn view(id: Str, repair: Claim) -> ClaimView {
-  Terms { garage_name, vin, codes: claimed, description, required_cycles, opened_at, .. } =
-    repair.terms
+  Terms { garage_name, vin, description, required_cycles, opened_at, .. } = repair.terms
   ClaimView {
     id,
     garage: garage_name,
     vin,
-    codes: claimed,
+    status: repair.status(),
+    codes: repair.progress.counts.map(count => CodeView {
+      code: count.code,
+      clear_cycles: count.clear_cycles,
+    }),
     description,
     required_cycles,
     opened_at,
@@ -76,7 +83,7 @@ fn open(caller: SignedIn<Text>, request: Request, new: NewClaim) -> Response {
       opened_at: tx.now,
     }
 
-    (id, repair) = (tx.new_id(), Claim { terms })
+    (id, repair) = (tx.new_id(), Claim(terms))
     state.claims.insert(id, repair)
     Created(view(id, repair)).respond()
   })

@@ -12,11 +12,13 @@ import server/saved_state
 import ./access
 import ./accounts
 import ./claims { Policy }
+import ./scans
 import ./state { database, RequiredCycles }
 
 fn add_routes(edit router: http.Router<Text>) {
   accounts.add_routes(edit router)
   claims.add_routes(edit router)
+  scans.add_routes(edit router)
   router.health("/healthz", () => true)
 }
 

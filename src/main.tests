@@ -29,6 +29,36 @@ fn post_claim(garage: TestClient, codes: List<Text> = ["P0301"], vin: Str = car)
   garage.post("/claims", body.finish())
 }
 
+// Returns the new claim's path.
+fn open_claim(garage: TestClient, codes: List<Text> = ["P0301"], vin: Str = car) -> Text {
+  "/claims/{post_claim(garage, codes, vin).text_at("id")}"
+}
+
+fn export(stage: Str, cycles: Int, entries: List<Text> = [], vin: Str = car) -> Text {
+  var text =
+    "REPAIR-SCAN 1\nvin {vin}\nstage {stage}\ntaken 2027-03-01T08:00:00Z\ncycles {cycles}\n"
+  for entry in entries { text.add("code {entry}\n") }
+  text + "end\n"
+}
+
+fn upload(client: TestClient, path: Str, text: Str) -> Reply {
+  client.post("{path}/scans", text, :text)
+}
+
+// Returns the claim's status afterward, or the code of the refusal.
+fn outcome(client: TestClient, path: Str, text: Str) -> Text {
+  reply = upload(client, path, text)
+  reply.text_at(if reply.status() == 201 { "claim_status" } else { "error" })
+}
+
+// Opens a claim for P0301, and uploads scans from before and after the repair, both at cycle 100.
+fn repaired_claim(garage: TestClient, vin: Str = car) -> Text {
+  path = open_claim(garage, vin: vin)
+  expect outcome(garage, path, export("before", 100, ["P0301 stored"], vin)) == "awaiting_after"
+  expect outcome(garage, path, export("after", 100, [], vin)) == "counting"
+  path
+}
+
 test "only the office adds garages, and it can't open a claim itself" with scenarios {
   with_server(() => {
     expect anonymous().post("/garages", credentials("bo")).status() == 401
@@ -58,7 +88,9 @@ test "a garage opens a claim, with each code once" with scenarios {
   with_server(() => {
     opened = post_claim(new_garage("ann"), ["P0a1f", "U0100", "P0A1F"])
     expect opened.status() == 201
-    expect opened.json_at("codes") == `["P0A1F","U0100"]`
+    expect opened.text_at("status") == "awaiting_before"
+    expect opened.json_at("codes")
+      == `[{"code":"P0A1F","clear_cycles":0},{"code":"U0100","clear_cycles":0}]`
     expect opened.int_at("required_cycles") == 10
   })
 }
@@ -104,6 +136,73 @@ test "a claim keeps the required cycles that it was opened under" with scenarios
   })
 }
 
+test "a code that reappears in any state sends the claim back, and restarts its count"
+    with scenarios {
+  state = each("stored", "pending", "permanent")
+  with_server(() => {
+    ann = new_garage("ann")
+    path = repaired_claim(ann)
+    expect outcome(ann, path, export("drive", 109)) == "counting"
+    expect ann.get(path).int_at("codes.0.clear_cycles") == 9
+    expect outcome(ann, path, export("drive", 109, ["P0301 {state}"])) == "sent_back"
+    expect outcome(ann, path, export("drive", 130)) == "sent_back"
+    expect ann.get(path).int_at("codes.0.clear_cycles") == 0
+
+    expect outcome(ann, path, export("after", 131)) == "counting"
+    expect outcome(ann, path, export("drive", 140)) == "counting"
+    expect outcome(ann, path, export("drive", 141)) == "ready"
+  })
+}
+
+test "a claim takes its own vehicle's scans, in order, from its own garage" with scenarios {
+  with_server(() => {
+    ann = new_garage("ann")
+    path = open_claim(ann, ["P0301", "P0A1F"])
+    faults: List<Text> = ["P0301 stored", "P0a1f pending"]
+    expect upload(new_garage("bo"), path, export("before", 5, faults)).status() == 404
+    expect upload(log_in("office"), path, export("before", 5, faults)).status() == 403
+    expect outcome(ann, path, export("before", 5, faults, van)) == "wrong_vehicle"
+    expect outcome(ann, path, export("after", 5)) == "before_scan_needed"
+    expect outcome(ann, path, export("before", 5, ["P0301 stored"])) == "code_not_shown"
+    expect outcome(ann, path, export("before", 5, faults)) == "awaiting_after"
+    expect outcome(ann, path, export("drive", 50)) == "after_scan_needed"
+    expect outcome(ann, path, export("after", 4)) == "cycles_went_down"
+    expect outcome(ann, path, export("after", 5)) == "counting"
+  })
+}
+
+test "a count can't be below the vehicle's last, even in another garage's claim" with scenarios {
+  with_server(() => {
+    _ = repaired_claim(new_garage("ann"))
+    bo = new_garage("bo")
+    (same_car, other_car) = (open_claim(bo, ["C0035"]), open_claim(bo, ["C0035"], van))
+    expect outcome(bo, same_car, export("before", 99, ["C0035 stored"])) == "cycles_went_down"
+    expect outcome(bo, same_car, export("before", 100, ["C0035 stored"])) == "awaiting_after"
+    expect outcome(bo, other_car, export("before", 0, ["C0035 stored"], van)) == "awaiting_after"
+  })
+}
+
+test "a bad entry is refused with its line number" with scenarios {
+  with_server(() => {
+    ann = new_garage("ann")
+    path = open_claim(ann)
+    refused = upload(ann, path, export("before", 5, ["P0301 stored", "Z0420 stored"]))
+    expect refused.status() == 400 and refused.int_at("line") == 7
+    expect refused.text_at("message").starts_with("line 7: a trouble code is")
+    expect ann.get(path).text_at("status") == "awaiting_before"
+  })
+}
+
+test "an export that's sent again doesn't count as a second repair" with scenarios {
+  with_server(() => {
+    ann = new_garage("ann")
+    path = repaired_claim(ann)
+    expect outcome(ann, path, export("drive", 100, ["P0301 pending"])) == "sent_back"
+    again = upload(ann, path, export("after", 100))
+    expect again.status() == 200 and again.text_at("claim_status") == "sent_back"
+  })
+}
+
 fn set_up_customer(name: Str) -> Customer {
   _ = new_garage(name).put(
     "/password",
@@ -113,7 +212,11 @@ fn set_up_customer(name: Str) -> Customer {
       .finish(),
   )
   (garage, spare) = (log_in(name), log_in(name))
-  _ = post_claim(garage)
+  vin = "{name.upper_ascii().replace("I", "1").replace("O", "0").replace("Q", "9")}".pad_end(
+    17,
+    '7',
+  )
+  _ = repaired_claim(garage, vin)
   Customer {
     people: [garage],
     staff: [log_in("office")],

@@ -1,9 +1,11 @@
 // Works out where a claim stands from its scans, which are always given oldest first.
+import json { Json }
 import ./codes { Code }
 import ./scan_format { Report }
 
 // `ready` is as far as scans can take a claim. Only the office's review makes it `verified`.
 pub type Status = awaiting_before | awaiting_after | counting | sent_back | ready | verified
+pub Status is Json
 
 // A code's count runs from an after-repair scan that lacks it, until it reappears.
 pub data Count { code: Code, is_running: Bool, clear_cycles: Int }

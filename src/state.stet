@@ -1,8 +1,11 @@
 // The stored data, and the rules that it follows. Rows are kept in memory, and each change is
 // synced to a log on disk before its response is sent.
+import server/attachments
 import server/saved_state { Tx }
 import server/store
 import ./codes { Code, Vin }
+import ./progress { Progress, Status }
+import ./scan_format { Cycles, Report }
 
 pub type RequiredCycles = Int where 1 <= it <= 1_000
 pub type Description = Text where 1 <= it.size <= 2_000
@@ -18,7 +21,16 @@ pub data Terms {
   opened_at: Moment,
 }
 
-pub data Claim { terms: Terms }
+// `progress` is worked out again from all of the claim's scans whenever it gets one.
+pub data Claim { terms: Terms, progress: Progress }
+
+pub fn Claim.new(take terms: Terms) -> Claim {
+  Claim { progress: progress.assess([], terms.codes, terms.required_cycles), terms }
+}
+
+pub fn Claim.status(self) -> Status { @progress.status }
+
+pub data Scan { report: Report, file: attachments.File, received_at: Moment }
 
 // Stands for a part of a `listed` key that a search leaves open.
 pub const any_value = ""
@@ -34,20 +46,43 @@ pub ClaimIndexes is store.Indexes<Text, Claim> {
   }
 }
 
+pub data ScanIndexes { cycles: store.Index<(Text, Int)>, export: store.Index<(Text, Text)> }
+
+pub ScanIndexes is store.Indexes<(Text, Text), Scan> {
+  fn add_keys(edit self, key: (Text, Text), scan: Scan) {
+    @cycles.add((scan.report.vin, scan.report.cycles))
+    @export.add_unique((key.0, scan.file.sha256))
+  }
+}
+
+// A scan's key is its claim's id and its own. Ids sort in the order that they were made.
 pub type State {
   pub claims: store.Table<Text, Claim, store.InMemory, ClaimIndexes> = store.Table(),
+  pub scans: store.Table<(Text, Text), Scan, store.InMemory, ScanIndexes> = store.Table(),
 }
 
 pub State is store.Tables
+
+// What a claim's scans say, oldest first.
+pub fn State.reports(self, claim_id: Str) -> List<Report> {
+  @scans.all().under(claim_id).map(row => row.value().report)
+}
+
+// Counts never go down, so the vehicle's highest is its last.
+pub fn State.last_cycles(self, vin: Str) -> Cycles? {
+  highest = @scans.all_by(it => it.cycles).under(vin).reversed().limit(1).values()
+  highest.first()?.report.cycles
+}
 
 pub const database = saved_state.Database<State>.new()
 
 pub State is saved_state.Stored {
   keeps_members = true
+  keeps_files = true
 
   // This runs after every change, whichever route made it. If a rule is broken, nothing is saved.
   fn rules(before: State, after: State, edit tx: Tx) {
-    State { claims } = after
+    State { claims, scans } = after
 
     terms_are_fixed = claims.all_changes(before.claims, (_, was, now) => match (was, now) {
       (some(earlier), some(later)) => earlier.terms == later.terms
@@ -56,5 +91,17 @@ pub State is saved_state.Stored {
     })
 
     tx.guard_rule("a garage opens its own claims, and their terms never change", terms_are_fixed)
+
+    scans_are_kept = scans.all_changes(before.scans, ((claim_id, _), was, now) => {
+      was is none or (now is none and not claims.has(claim_id))
+    })
+
+    tx.guard_rule("a scan is kept as it came while its claim exists", scans_are_kept)
+
+    cycles_in_order = scans.all_changes(before.scans, (_, _, now) => {
+      now is not some(scan) or scan.report.cycles >= (before.last_cycles(scan.report.vin) else 0)
+    })
+
+    tx.guard_rule("a vehicle's drive-cycle count never goes down", cycles_in_order)
   }
 }

@@ -1,6 +1,8 @@
 // These tests break each rule in `State.rules` on purpose. The routes never do, so nothing else
 // would notice if a rule were weakened or removed.
 
+import ./scan_format { Stage }
+
 const terms = Terms {
   garage_id: "ann",
   garage_name: "Ann's Autos",
@@ -11,10 +13,26 @@ const terms = Terms {
   opened_at: Moment.epoch(),
 }
 
-// Ann's garage has the claim "c".
+fn scan(stage: Stage, cycles: Cycles, shown: List<Code> = []) -> Scan {
+  Scan {
+    report: Report {
+      vin: terms.vin,
+      stage,
+      taken_at: Moment.epoch(),
+      cycles,
+      codes: Set.of(shown),
+    },
+    file: attachments.fake_file("{stage} {cycles}"),
+    received_at: Moment.epoch(),
+  }
+}
+
+// Ann's garage has the claim "c", with scans from before and after the repair.
 fn with_open_claim() -> State {
   var state = State {}
-  state.claims.insert("c", Claim { terms })
+  state.claims.insert("c", Claim(terms))
+  state.scans.insert(("c", "1"), scan(:before, 100, terms.codes))
+  state.scans.insert(("c", "2"), scan(:after, 101))
   state
 }
 
@@ -29,9 +47,21 @@ fn edit_claim(edit state: State, change: fn(edit Claim)) { expect state.claims.u
 
 test "a garage opens its own claims, and their terms never change" {
   before = with_open_claim()
-  expect is_allowed(before, "ann", state => state.claims.insert("d", Claim { terms }))
-  expect not is_allowed(before, "bo", state => state.claims.insert("d", Claim { terms }))
+  expect is_allowed(before, "ann", state => state.claims.insert("d", Claim(terms)))
+  expect not is_allowed(before, "bo", state => state.claims.insert("d", Claim(terms)))
   expect not is_allowed(before, "ann", state => {
     edit_claim(edit state, repair => repair.terms.required_cycles = 1)
   })
+}
+
+test "a scan is kept as it came while its claim exists" {
+  before = with_open_claim()
+  expect not is_allowed(before, "ann", state => state.scans.remove(("c", "2")))
+  expect not is_allowed(before, "ann", state => state.scans.put(("c", "2"), scan(:after, 102)))
+}
+
+test "a vehicle's drive-cycle count never goes down" {
+  before = with_open_claim()
+  expect is_allowed(before, "ann", state => state.scans.insert(("c", "3"), scan(:drive, 101)))
+  expect not is_allowed(before, "ann", state => state.scans.insert(("c", "3"), scan(:drive, 100)))
 }

@@ -1,0 +1,85 @@
+// Decides whether a claim takes a scan, and files it.
+import error
+import ./progress
+import ./scan_format { Cycles, Report }
+import ./state { Claim, Scan, State, Terms }
+
+const max_scans = 1_000
+
+type Refusal =
+  | wrong_vehicle
+  | cycles_went_down
+  | before_scan_needed
+  | code_not_shown
+  | after_scan_needed
+  | too_many_scans
+
+fn Refusal.error(self) -> error.Error {
+  reason: error.Sentence = match self {
+    :wrong_vehicle => "The export's VIN isn't the claim's."
+    :cycles_went_down => "The drive-cycle count is lower than in this vehicle's last scan."
+    :before_scan_needed => "A claim's first scan has to be from before the repair."
+    :code_not_shown => "The before-repair scan has to show every claimed code."
+    :after_scan_needed => "Upload the after-repair scan first."
+    :too_many_scans => "A claim may have at most {max_scans} scans."
+  }
+
+  error.conflict(reason, code: "{self}")
+}
+
+fn restarts_a_count(report: Report, repair: Claim) -> Bool {
+  repair.progress.counts.any(count => count.is_running and report.codes.has(count.code))
+}
+
+// `last_cycles` is the count in the vehicle's last scan, whichever claim that was for.
+fn refusal(repair: Claim, scan_count: Int, last_cycles: Cycles?, report: Report) -> Refusal? {
+  claim if result is none {
+    report.vin == repair.terms.vin and report.cycles >= (last_cycles else 0)
+  }
+
+  claim if result is some(:cycles_went_down) { last_cycles is some(last) and report.cycles < last }
+
+  // The office never pays for a fault that the vehicle wasn't shown to have.
+  claim if result is none and scan_count == 0 {
+    report.stage is :before and every code in repair.terms.codes { report.codes.has(code) }
+  }
+
+  if report.vin != repair.terms.vin { return :wrong_vehicle }
+  if last_cycles is some(last) and report.cycles < last { return :cycles_went_down }
+  if scan_count == 0 {
+    if report.stage is not :before { return :before_scan_needed }
+    if not repair.terms.codes.all(code => report.codes.has(code)) { return :code_not_shown }
+  }
+
+  if report.stage is :drive and repair.progress.status is :awaiting_after {
+    return :after_scan_needed
+  }
+
+  // Filling a claim with scans mustn't keep a reappearance out of it.
+  if scan_count >= max_scans and not restarts_a_count(report, repair) { return :too_many_scans }
+  none
+}
+
+fn append(edit state: State, claim_id: Str, scan_id: Str, take scan: Scan) {
+  state.scans.insert((claim_id, scan_id), scan)
+  var repair = state.claims.get(claim_id) else panic("a scan's claim is missing")
+  repair.progress =
+    progress.assess(state.reports(claim_id), repair.terms.codes, repair.terms.required_cycles)
+  state.claims.put(claim_id, repair)
+}
+
+// Returns the id of the claim's scan whose export has this hash.
+pub fn find_export(state: State, claim_id: Str, sha256: Str) -> Text? {
+  state.scans.find(it => it.export, (claim_id, sha256)).map((((_, scan_id), _)) => copy scan_id)
+}
+
+// Fails with 409 if the claim can't take this scan.
+pub fn add_scan(edit state: State, claim_id: Str, scan_id: Str, take scan: Scan) {
+  repair = error.found(state.claims.get(claim_id))
+  last_cycles = state.last_cycles(scan.report.vin)
+  if refusal(repair, state.scans.count_under(claim_id), last_cycles, scan.report) is some(reason) {
+    fail reason.error()
+  }
+
+  append(edit state, claim_id, scan_id, scan)
+}
