@@ -1,6 +1,7 @@
 // Who may do what. Handlers reach a claim through these functions, and don't test the caller
 // themselves.
 import error
+import server/attachments
 import server/http
 import server/saved_state { Tx }
 import ./state { Claim, State }
@@ -51,4 +52,9 @@ pub fn permit_upload(state: State, viewer: Viewer, claim_id: Str) {
 
   _ = visible_claim(state, viewer, claim_id)
   _ = viewer.garage_id()
+}
+
+pub fn export(state: State, viewer: Viewer, claim_id: Str, scan_id: Str) -> attachments.File {
+  _ = visible_claim(state, viewer, claim_id)
+  error.found(state.scans.get((claim_id, scan_id))).file
 }

@@ -96,7 +96,7 @@ fn show(caller: SignedIn<Text>, request: Request, id: Str) -> ClaimView {
   )
 }
 
-type PageSize = Int where 1 <= it <= 200
+pub type PageSize = Int where 1 <= it <= 200
 data Wanted is http.Query { vin: Vin?, from: Text = "", limit: PageSize = 50 }
 
 data ClaimList { claims: List<ClaimView>, next: Text? }

@@ -1,5 +1,6 @@
 // These tests run the real server on a simulated network, disk and clock.
 import json
+import tasks
 import server/access_test { Customer }
 import server/request_search
 import server/scenarios { Reply, TestClient, anonymous, as_user, kill, start }
@@ -200,6 +201,60 @@ test "an export that's sent again doesn't count as a second repair" with scenari
     expect outcome(ann, path, export("drive", 100, ["P0301 pending"])) == "sent_back"
     again = upload(ann, path, export("after", 100))
     expect again.status() == 200 and again.text_at("claim_status") == "sent_back"
+  })
+}
+
+test "the office reviews a claim's scans, and gets each export as it was sent" with scenarios {
+  with_server(() => {
+    (ann, office) = (new_garage("ann"), log_in("office"))
+    path = repaired_claim(ann)
+    sent = export("drive", 104, ["B1a00 stored", "P0301 pending"]) + "# Rough idle\r\n"
+    id = upload(ann, path, sent).text_at("id")
+
+    listed = office.get("{path}/scans")
+    expect listed.int_at("scans.size") == 3 and listed.text_at("scans.1.stage") == "after"
+    expect listed.json_at("scans.2.claimed_codes") == `["P0301"]`
+    expect listed.json_at("scans.2.other_codes") == `["B1A00"]`
+    expect office.get("{path}/scans/{id}").body == sent
+    expect ann.get("{path}/scans/{id}").body == sent
+    expect new_garage("bo").get("{path}/scans/{id}").status() == 404
+  })
+}
+
+test "scans that arrive together are filed in the order of their counts" with scenarios {
+  with_server(() => {
+    ann = new_garage("ann")
+    path = repaired_claim(ann)
+    exports: List<Text> = [export("drive", 103), export("drive", 107), export("drive", 107)]
+    statuses =
+      simulate(only: [], () => tasks.map_index(3, i => upload(ann, path, exports[i]).status()))
+    expect statuses[1..].sorted() == [200, 201]
+
+    listed = ann.get("{path}/scans")
+    filed = List.filled_by(listed.int_at("scans.size"), i => listed.int_at("scans.{i}.cycles"))
+    if statuses[0] == 201 {
+      expect filed == [100, 100, 103, 107]
+    } else {
+      expect statuses[0] == 409 and filed == [100, 100, 107]
+    }
+  })
+}
+
+test "whatever fails, an accepted export is kept and a retry doesn't file it twice" with scenarios {
+  set_time_limit(5m)
+  with_server(() => {
+    ann = new_garage("ann")
+    path = repaired_claim(ann)
+    sent = export("drive", 104, ["P0301 pending"])
+    first = simulate(() => upload(ann, path, sent))
+    if first.end is :status(201) {
+      expect ann.get("{path}/scans/{first.text_at("id")}").body == sent
+    }
+
+    retry = upload(ann, path, sent)
+    expect retry.text_at("claim_status") == "sent_back"
+    expect ann.get("{path}/scans/{retry.text_at("id")}").body == sent
+    expect ann.get("{path}/scans").int_at("scans.size") == 3
   })
 }
 

@@ -5,12 +5,18 @@ import server/attachments
 import server/http { Request, Response, SignedIn }
 import server/verbs { Verbs }
 import ./access
+import ./claims { PageSize }
+import ./codes { Code }
 import ./intake
 import ./progress { Status }
 import ./scan_format { Unreadable }
-import ./state { database, Scan }
+import ./state { database, Scan, Terms }
 
-pub fn add_routes(edit router: http.Router<Text>) { router.write("POST /claims/:id/scans", upload) }
+pub fn add_routes(edit router: http.Router<Text>) {
+  router.write("POST /claims/:id/scans", upload)
+  router.read("GET /claims/:id/scans", list)
+  router.stream("GET /claims/:id/scans/:scan_id", download)
+}
 
 data Receipt is Json { id: Text, claim_status: Status }
 data BadExport is Json { error: Text, message: Text, line: Int }
@@ -50,4 +56,57 @@ fn upload(caller: SignedIn<Text>, request: Request, id: Str, export: http.Body) 
       http.json_of(if earlier_id is none { 201 } else { 200 }, receipt)
     },
   )
+}
+
+data ScanView is Json {
+  id: Text,
+  stage: Text,
+  cycles: Int,
+  taken_at: Moment,
+  received_at: Moment,
+  claimed_codes: List<Code>,
+  other_codes: List<Code>,
+  sha256: Text,
+}
+
+fn view(id: Str, scan: Scan, terms: Terms) -> ScanView {
+  shown = scan.report.codes.keys()
+  ScanView {
+    id,
+    stage: scan.report.stage.name,
+    cycles: scan.report.cycles,
+    taken_at: scan.report.taken_at,
+    received_at: scan.received_at,
+    claimed_codes: shown.filter(code => terms.codes.has(code)),
+    other_codes: shown.filter(code => not terms.codes.has(code)),
+    sha256: scan.file.sha256,
+  }
+}
+
+data Wanted is http.Query { from: Text = "", limit: PageSize = 50 }
+
+data ScanList { scans: List<ScanView>, next: Text? }
+ScanList is Json { writes_null = true }
+
+fn list(caller: SignedIn<Text>, request: Request, id: Str, wanted: Wanted) -> ScanList {
+  database.read(request, state => {
+    repair = access.visible_claim(state, access.viewer_for(caller), id)
+    page = state.scans.all().under(id).page(wanted.from, wanted.limit, ((_, scan_id), scan) => {
+      view(scan_id, scan, repair.terms)
+    })
+
+    ScanList { scans: page.items, next: page.next }
+  })
+}
+
+fn download(
+  caller: SignedIn<Text>,
+  edit out: http.Stream,
+  request: Request,
+  id: Str,
+  scan_id: Str,
+) {
+  file =
+    database.read(request, state => access.export(state, access.viewer_for(caller), id, scan_id))
+  attachments.send(request, database.upload_folder(), file, "text/plain", "{scan_id}.txt", edit out)
 }
