@@ -18,9 +18,9 @@ pub fn add_routes(edit router: http.Router<Text>) {
   router.read("GET /claims/:id", show)
 }
 
-data CodeView is Json { code: Text, clear_cycles: Int }
+pub data CodeView is Json { code: Text, clear_cycles: Int }
 
-data ClaimView is Json {
+pub data ClaimView is Json {
   id: Text,
   garage: Text,
   vin: Text,
@@ -29,9 +29,10 @@ data ClaimView is Json {
   description: Text,
   required_cycles: Int,
   opened_at: Moment,
+  verified_at: Moment?,
 }
 
-fn view(id: Str, repair: Claim) -> ClaimView {
+pub fn view(id: Str, repair: Claim) -> ClaimView {
   Terms { garage_name, vin, description, required_cycles, opened_at, .. } = repair.terms
   ClaimView {
     id,
@@ -45,6 +46,7 @@ fn view(id: Str, repair: Claim) -> ClaimView {
     description,
     required_cycles,
     opened_at,
+    verified_at: repair.verification?.verified_at,
   }
 }
 
@@ -97,7 +99,7 @@ fn show(caller: SignedIn<Text>, request: Request, id: Str) -> ClaimView {
 }
 
 pub type PageSize = Int where 1 <= it <= 200
-data Wanted is http.Query { vin: Vin?, from: Text = "", limit: PageSize = 50 }
+data Wanted is http.Query { vin: Vin?, status: Status?, from: Text = "", limit: PageSize = 50 }
 
 data ClaimList { claims: List<ClaimView>, next: Text? }
 ClaimList is Json { writes_null = true }
@@ -106,7 +108,11 @@ fn list(caller: SignedIn<Text>, request: Request, wanted: Wanted) -> ClaimList {
   database.read(request, state => {
     viewer = access.viewer_for(caller)
 
-    key = (viewer.own_garage() else any_value, wanted.vin else any_value)
+    key = (
+      viewer.own_garage() else any_value,
+      wanted.vin else any_value,
+      wanted.status?.name else any_value,
+    )
     rows = state.claims.all_with_key(it => it.listed, key)
     page = rows.page(wanted.from, wanted.limit, (id, repair) => {
       if viewer.may_see(repair) { view(id, repair) } else { none }

@@ -7,6 +7,7 @@ import ./state { Claim, Scan, State, Terms }
 const max_scans = 1_000
 
 type Refusal =
+  | already_verified
   | wrong_vehicle
   | cycles_went_down
   | before_scan_needed
@@ -16,6 +17,7 @@ type Refusal =
 
 fn Refusal.error(self) -> error.Error {
   reason: error.Sentence = match self {
+    :already_verified => "The claim has been verified, and is final."
     :wrong_vehicle => "The export's VIN isn't the claim's."
     :cycles_went_down => "The drive-cycle count is lower than in this vehicle's last scan."
     :before_scan_needed => "A claim's first scan has to be from before the repair."
@@ -44,6 +46,7 @@ fn refusal(repair: Claim, scan_count: Int, last_cycles: Cycles?, report: Report)
     report.stage is :before and every code in repair.terms.codes { report.codes.has(code) }
   }
 
+  if repair.verification is not none { return :already_verified }
   if report.vin != repair.terms.vin { return :wrong_vehicle }
   if last_cycles is some(last) and report.cycles < last { return :cycles_went_down }
   if scan_count == 0 {

@@ -12,6 +12,7 @@ import server/saved_state
 import ./access
 import ./accounts
 import ./claims { Policy }
+import ./review
 import ./scans
 import ./state { database, RequiredCycles }
 
@@ -19,6 +20,7 @@ fn add_routes(edit router: http.Router<Text>) {
   accounts.add_routes(edit router)
   claims.add_routes(edit router)
   scans.add_routes(edit router)
+  review.add_routes(edit router)
   router.health("/healthz", () => true)
 }
 

@@ -1,9 +1,13 @@
 // These tests run the real server on a simulated network, disk and clock.
 import json
+import sim
 import tasks
 import server/access_test { Customer }
 import server/request_search
-import server/scenarios { Reply, TestClient, anonymous, as_user, kill, start }
+import server/scenarios {
+  Reply, TestClient, anonymous, as_user, becomes_true, count_files_containing, day, kill,
+  power_loss, start, wait,
+}
 
 const car = "1HGCM82633A004352"
 const van = "WDB9066331S123456"
@@ -59,6 +63,14 @@ fn repaired_claim(garage: TestClient, vin: Str = car) -> Text {
   expect outcome(garage, path, export("after", 100, [], vin)) == "counting"
   path
 }
+
+fn ready_claim(garage: TestClient, vin: Str = car) -> Text {
+  path = repaired_claim(garage, vin)
+  expect outcome(garage, path, export("drive", 110, [], vin)) == "ready"
+  path
+}
+
+fn verify(client: TestClient, path: Str) -> Reply { client.post("{path}/verification", "") }
 
 test "only the office adds garages, and it can't open a claim itself" with scenarios {
   with_server(() => {
@@ -258,6 +270,63 @@ test "whatever fails, an accepted export is kept and a retry doesn't file it twi
   })
 }
 
+test "the office verifies a claim once it's ready, and it's then final" with scenarios {
+  with_server(() => {
+    (ann, office) = (new_garage("ann"), log_in("office"))
+    path = repaired_claim(ann)
+    expect outcome(ann, path, export("drive", 109)) == "counting"
+    expect verify(office, path).text_at("error") == "not_ready"
+    expect office.get("/claims?status=ready").int_at("claims.size") == 0
+
+    expect outcome(ann, path, export("drive", 110)) == "ready"
+    expect office.get("/claims?status=ready").int_at("claims.size") == 1
+    expect verify(ann, path).status() == 403
+    expect verify(office, path).text_at("status") == "verified"
+
+    power_loss()
+    start([])
+    expect ann.get("/claims?status=verified").int_at("claims.size") == 1
+    expect verify(office, path).text_at("error") == "already_verified"
+    expect office.delete(path).text_at("error") == "already_verified"
+    expect outcome(ann, path, export("drive", 111)) == "already_verified"
+  })
+}
+
+test "of a review and a reappearance at the same time, only one gets through" with scenarios {
+  with_server(() => {
+    (ann, office) = (new_garage("ann"), log_in("office"))
+    path = ready_claim(ann)
+    statuses = simulate(only: [], () => tasks.map_index(2, i => {
+      if i == 0 {
+        return upload(ann, path, export("drive", 111, ["P0301 pending"])).status()
+      }
+
+      wait(Duration.from_ms(Sim.below(3) * 50))
+      verify(office, path).status()
+    }))
+
+    ending = (statuses[0], statuses[1], copy ann.get(path).text_at("status"))
+    expect ending == (201, 409, "sent_back") or ending == (409, 200, "verified")
+  })
+}
+
+test "a claim's exports go when the office deletes it, and so does a wrong count" with scenarios {
+  with_server(() => {
+    (ann, office) = (new_garage("ann"), log_in("office"))
+    path = repaired_claim(ann)
+    expect outcome(ann, path, export("drive", 99_999) + "# mistyped") == "ready"
+    expect outcome(ann, path, export("drive", 105) + "# refused") == "cycles_went_down"
+    expect ann.delete(path).status() == 403
+    wait(day)
+    expect count_files_containing("# mistyped") == 1 and count_files_containing("# refused") == 0
+
+    expect office.delete(path).status() == 204
+    expect ann.get(path).status() == 404
+    expect becomes_true(10m, () => count_files_containing("# mistyped") == 0)
+    _ = repaired_claim(ann)
+  })
+}
+
 fn set_up_customer(name: Str) -> Customer {
   _ = new_garage(name).put(
     "/password",
@@ -271,11 +340,13 @@ fn set_up_customer(name: Str) -> Customer {
     17,
     '7',
   )
-  _ = repaired_claim(garage, vin)
+  office = log_in("office")
+  expect verify(office, ready_claim(garage, vin)).status() == 200
+  _ = ready_claim(garage, vin[..16] + "8")
   Customer {
     people: [garage],
-    staff: [log_in("office")],
-    staff_only: ["/garages/*"],
+    staff: [office],
+    staff_only: ["/garages/*", "POST /claims/:id/verification", "DELETE /claims/:id"],
     leavers: [(spare, spare.new_request("POST", "/logout", ""))],
   }
 }

@@ -3,6 +3,7 @@
 import server/attachments
 import server/saved_state { Tx }
 import server/store
+import ./access
 import ./codes { Code, Vin }
 import ./progress { Progress, Status }
 import ./scan_format { Cycles, Report }
@@ -21,27 +22,33 @@ pub data Terms {
   opened_at: Moment,
 }
 
+pub data Verification { reviewer_name: Text, verified_at: Moment }
+
 // `progress` is worked out again from all of the claim's scans whenever it gets one.
-pub data Claim { terms: Terms, progress: Progress }
+pub data Claim { terms: Terms, progress: Progress, verification: Verification? = none }
 
 pub fn Claim.new(take terms: Terms) -> Claim {
   Claim { progress: progress.assess([], terms.codes, terms.required_cycles), terms }
 }
 
-pub fn Claim.status(self) -> Status { @progress.status }
+pub fn Claim.status(self) -> Status {
+  if @verification is none { @progress.status } else { :verified }
+}
 
 pub data Scan { report: Report, file: attachments.File, received_at: Moment }
 
 // Stands for a part of a `listed` key that a search leaves open.
 pub const any_value = ""
 
-// `listed` finds claims by garage and VIN.
-pub data ClaimIndexes { listed: store.Index<(Text, Text)> }
+// `listed` finds claims by garage, VIN and status.
+pub data ClaimIndexes { listed: store.Index<(Text, Text, Text)> }
 
 pub ClaimIndexes is store.Indexes<Text, Claim> {
   fn add_keys(edit self, _id: Text, repair: Claim) {
     for garage_id in [repair.terms.garage_id[..], any_value] {
-      for vin in [repair.terms.vin[..], any_value] { @listed.add((garage_id, vin)) }
+      for vin in [repair.terms.vin[..], any_value] {
+        for status in [repair.status().name, any_value] { @listed.add((garage_id, vin, status)) }
+      }
     }
   }
 }
@@ -68,6 +75,11 @@ pub fn State.reports(self, claim_id: Str) -> List<Report> {
   @scans.all().under(claim_id).map(row => row.value().report)
 }
 
+// Whether the claim's stored scans show that the repair has lasted. It doesn't trust `progress`.
+pub fn State.supports(self, claim_id: Str, terms: Terms) -> Bool {
+  progress.status_of(@reports(claim_id), terms.codes, terms.required_cycles) is :ready
+}
+
 // Counts never go down, so the vehicle's highest is its last.
 pub fn State.last_cycles(self, vin: Str) -> Cycles? {
   highest = @scans.all_by(it => it.cycles).under(vin).reversed().limit(1).values()
@@ -91,6 +103,27 @@ pub State is saved_state.Stored {
     })
 
     tx.guard_rule("a garage opens its own claims, and their terms never change", terms_are_fixed)
+
+    verified_is_final = claims.all_old_rows(before.claims, repair => repair.verification is none)
+    tx.guard_rule("a verified claim never changes", verified_is_final)
+
+    verified_by_office = claims.all_changes(before.claims, (_, _, now) => {
+      now?.verification is none or access.is_office(tx.role)
+    })
+
+    tx.guard_rule("only the office verifies a claim", verified_by_office)
+
+    verified_on_evidence = claims.all_changes(before.claims, (id, _, now) => {
+      now is not some(repair) or repair.verification is none or after.supports(id, repair.terms)
+    })
+
+    tx.guard_rule("a claim is verified only if its scans support it", verified_on_evidence)
+
+    scans_have_claims = scans.all_changes(before.scans, ((claim_id, _), _, now) => {
+      now is none or (claims.get(claim_id) is some(repair) and repair.verification is none)
+    })
+
+    tx.guard_rule("only an unfinished claim takes a scan", scans_have_claims)
 
     scans_are_kept = scans.all_changes(before.scans, ((claim_id, _), was, now) => {
       was is none or (now is none and not claims.has(claim_id))

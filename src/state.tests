@@ -37,13 +37,29 @@ fn with_open_claim() -> State {
 }
 
 fn is_allowed(before: State, user_id: Str, make_edit: fn(edit State)) -> Bool {
-  var after = copy before, tx = saved_state.fake_tx(user_id, Moment.epoch())
+  var after = copy before
+  var tx = saved_state.fake_tx(
+    user_id,
+    Moment.epoch(),
+    role: if user_id == "office" { access.office_role } else { 0 },
+  )
   make_edit(edit after)
   saved_state.run_rules(before, after, edit tx)
   tx.broken_rule is none
 }
 
 fn edit_claim(edit state: State, change: fn(edit Claim)) { expect state.claims.update("c", change) }
+
+fn with_scan(take last: Scan) -> State {
+  var state = with_open_claim()
+  state.scans.insert(("c", "3"), last)
+  state
+}
+
+fn verify(edit state: State) {
+  verification = Verification { reviewer_name: "office", verified_at: Moment.epoch() }
+  edit_claim(edit state, repair => repair.verification = verification)
+}
 
 test "a garage opens its own claims, and their terms never change" {
   before = with_open_claim()
@@ -64,4 +80,22 @@ test "a vehicle's drive-cycle count never goes down" {
   before = with_open_claim()
   expect is_allowed(before, "ann", state => state.scans.insert(("c", "3"), scan(:drive, 101)))
   expect not is_allowed(before, "ann", state => state.scans.insert(("c", "3"), scan(:drive, 100)))
+}
+
+test "only the office verifies a claim, and only if its scans support it" {
+  expect is_allowed(with_scan(scan(:drive, 111)), "office", verify)
+  expect not is_allowed(with_scan(scan(:drive, 111)), "ann", verify)
+  expect not is_allowed(with_scan(scan(:drive, 110)), "office", verify)
+  expect not is_allowed(with_scan(scan(:drive, 111, terms.codes)), "office", verify)
+}
+
+test "a verified claim never changes, and takes no scan" {
+  var before = with_scan(scan(:drive, 111))
+  verify(edit before)
+  expect not is_allowed(before, "office", state => {
+    edit_claim(edit state, repair => repair.verification = none)
+  })
+
+  expect not is_allowed(before, "office", state => state.claims.remove("c"))
+  expect not is_allowed(before, "ann", state => state.scans.insert(("c", "4"), scan(:drive, 112)))
 }
