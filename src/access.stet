@@ -56,5 +56,10 @@ pub fn permit_upload(state: State, viewer: Viewer, claim_id: Str) {
 
 pub fn export(state: State, viewer: Viewer, claim_id: Str, scan_id: Str) -> attachments.File {
   _ = visible_claim(state, viewer, claim_id)
-  error.found(state.scans.get((claim_id, scan_id))).file
+  scan = error.found(state.scans.get((claim_id, scan_id)))
+  if scan.is_borrowed and not viewer.is_office {
+    fail error.forbidden("That export was uploaded to another claim.", code: "other_claim")
+  }
+
+  scan.file
 }

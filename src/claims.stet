@@ -7,7 +7,7 @@ import server/verbs { Verbs }
 import ./access
 import ./codes { Code, Vin }
 import ./progress { Status }
-import ./state { any_value, Claim, database, Description, RequiredCycles, Terms }
+import ./state { any_value, Claim, database, Description, RequiredCycles, State, Terms }
 
 // What the office asks of new claims.
 pub data Policy { required_cycles: RequiredCycles }
@@ -69,11 +69,23 @@ fn parse_codes(texts: [Text]) -> List<Code> {
   claimed
 }
 
+// One upload may have to work out each of a vehicle's unfinished claims again, so those are few.
+const max_unfinished_per_vehicle = 20
+const max_unfinished = 10_000
+
+fn check_quota(state: State, garage_id: Str, vin: Str) {
+  if state.count_unfinished(garage_id, vin) >= max_unfinished_per_vehicle
+      or state.count_unfinished(garage_id, any_value) >= max_unfinished {
+    fail error.conflict("The garage has too many unfinished claims.", code: "too_many_claims")
+  }
+}
+
 fn open(caller: SignedIn<Text>, request: Request, new: NewClaim) -> Response {
   claimed = parse_codes(new.codes)
   required_cycles = settings.Given<Policy>.get().required_cycles
   database.write(request, caller, (state, tx) => {
     garage_id = access.writer_for(tx).garage_id()
+    check_quota(state, garage_id, new.vin)
     garage = tx.members.get(garage_id) else panic("the caller has no account")
     terms = Terms {
       garage_id,

@@ -2,7 +2,7 @@
 import error
 import ./progress
 import ./scan_format { Cycles, Report }
-import ./state { Claim, Scan, State, Terms }
+import ./state { any_value, Claim, Scan, State }
 
 const max_scans = 1_000
 
@@ -76,8 +76,25 @@ pub fn find_export(state: State, claim_id: Str, sha256: Str) -> Text? {
   state.scans.find(it => it.export, (claim_id, sha256)).map((((_, scan_id), _)) => copy scan_id)
 }
 
+// A fault that comes back counts against every unfinished claim for it, whoever scanned the
+// vehicle.
+fn send_back_other_claims(edit state: State, scan_id: Str, scan: Scan) {
+  for id in state.claims
+      .all_with_key(it => it.listed, (any_value, scan.report.vin, any_value))
+      .keys() {
+    other = state.claims.get(id) else panic("an indexed claim is missing")
+    if other.verification is not none or not restarts_a_count(scan.report, other) { continue }
+    if find_export(state, id, scan.file.sha256) is not none { continue }
+
+    // The other garage learns only of its own codes, and this isn't a scan of its repair.
+    codes = scan.report.codes.intersection(Set.of(other.terms.codes))
+    report = Report { ..scan.report, stage: :drive, codes }
+    append(edit state, id, scan_id, Scan { ..scan, report, is_borrowed: true })
+  }
+}
+
 // Fails with 409 if the claim can't take this scan.
-pub fn add_scan(edit state: State, claim_id: Str, scan_id: Str, take scan: Scan) {
+pub fn add_scan(edit state: State, claim_id: Str, scan_id: Str, scan: Scan) {
   repair = error.found(state.claims.get(claim_id))
   last_cycles = state.last_cycles(scan.report.vin)
   if refusal(repair, state.scans.count_under(claim_id), last_cycles, scan.report) is some(reason) {
@@ -85,4 +102,5 @@ pub fn add_scan(edit state: State, claim_id: Str, scan_id: Str, take scan: Scan)
   }
 
   append(edit state, claim_id, scan_id, scan)
+  send_back_other_claims(edit state, scan_id, scan)
 }

@@ -327,6 +327,55 @@ test "a claim's exports go when the office deletes it, and so does a wrong count
   })
 }
 
+test "a code that another garage finds sends the claim back too" with scenarios {
+  with_server(() => {
+    (ann, bo, office) = (new_garage("ann"), new_garage("bo"), log_in("office"))
+    (path, van_path, bos_path) =
+      (ready_claim(ann), ready_claim(ann, van), open_claim(bo, ["C0035"]))
+    expect outcome(bo, bos_path, export("before", 150, ["C0035 stored"])) == "awaiting_after"
+    expect ann.get(path).int_at("codes.0.clear_cycles") == 10  // A clear scan isn't Ann's evidence.
+
+    sent = export("after", 151, ["B1000 stored", "P0301 pending"])
+    expect outcome(bo, bos_path, sent) == "counting"
+    expect ann.get(path).text_at("status") == "sent_back"
+    expect ann.get(van_path).text_at("status") == "ready"
+    expect verify(office, path).text_at("error") == "not_ready"
+
+    listed = ann.get("{path}/scans")
+    expect listed.json_at("scans.3.from_other_claim") == "true" and not listed.contains("B1000")
+    export_path = "{path}/scans/{listed.text_at("scans.3.id")}"
+    expect ann.get(export_path).status() == 403
+
+    // Ann's claim still cites the export.
+    expect office.delete(bos_path).status() == 204
+    wait(1h)
+    expect office.get(export_path).body == sent
+  })
+}
+
+test "a verified claim stays verified when its code is found later" with scenarios {
+  with_server(() => {
+    (ann, office) = (new_garage("ann"), log_in("office"))
+    path = ready_claim(ann)
+    expect verify(office, path).status() == 200
+    expect outcome(ann, open_claim(ann), export("before", 900, ["P0301 stored"]))
+      == "awaiting_after"
+    expect ann.get(path).text_at("status") == "verified"
+  })
+}
+
+test "a garage may have 20 unfinished claims on a vehicle" with scenarios {
+  with_server(() => {
+    ann = new_garage("ann")
+    path = ready_claim(ann)
+    for _ in 1..20 { expect post_claim(ann).status() == 201 }
+    expect post_claim(ann).text_at("error") == "too_many_claims"
+    expect post_claim(ann, vin: van).status() == 201
+    expect verify(log_in("office"), path).status() == 200
+    expect post_claim(ann).status() == 201
+  })
+}
+
 fn set_up_customer(name: Str) -> Customer {
   _ = new_garage(name).put(
     "/password",

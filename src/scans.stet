@@ -66,6 +66,7 @@ data ScanView is Json {
   received_at: Moment,
   claimed_codes: List<Code>,
   other_codes: List<Code>,
+  from_other_claim: Bool,
   sha256: Text,
 }
 
@@ -79,6 +80,7 @@ fn view(id: Str, scan: Scan, terms: Terms) -> ScanView {
     received_at: scan.received_at,
     claimed_codes: shown.filter(code => terms.codes.has(code)),
     other_codes: shown.filter(code => not terms.codes.has(code)),
+    from_other_claim: scan.is_borrowed,
     sha256: scan.file.sha256,
   }
 }

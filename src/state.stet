@@ -35,7 +35,14 @@ pub fn Claim.status(self) -> Status {
   if @verification is none { @progress.status } else { :verified }
 }
 
-pub data Scan { report: Report, file: attachments.File, received_at: Moment }
+// `is_borrowed` means that it was uploaded to another claim, and a code of this one's reappeared in
+// it.
+pub data Scan {
+  report: Report,
+  file: attachments.File,
+  received_at: Moment,
+  is_borrowed: Bool = false,
+}
 
 // Stands for a part of a `listed` key that a search leaves open.
 pub const any_value = ""
@@ -69,6 +76,12 @@ pub type State {
 }
 
 pub State is store.Tables
+
+// Either of these may be `any_value`.
+pub fn State.count_unfinished(self, garage_id: Str, vin: Str) -> Int {
+  all = @claims.count_by(it => it.listed, (garage_id, vin, any_value))
+  all - @claims.count_by(it => it.listed, (garage_id, vin, Status.verified.name))
+}
 
 // What a claim's scans say, oldest first.
 pub fn State.reports(self, claim_id: Str) -> List<Report> {
