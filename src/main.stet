@@ -15,12 +15,14 @@ import ./claims { Policy }
 import ./review
 import ./scans
 import ./state { database, RequiredCycles }
+import ./verification_page
 
 fn add_routes(edit router: http.Router<Text>) {
   accounts.add_routes(edit router)
   claims.add_routes(edit router)
   scans.add_routes(edit router)
   review.add_routes(edit router)
+  verification_page.add_routes(edit router)
   router.health("/healthz", () => true)
 }
 

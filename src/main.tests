@@ -376,6 +376,33 @@ test "a garage may have 20 unfinished claims on a vehicle" with scenarios {
   })
 }
 
+test "only a verified claim has a page, which shows its codes and scans" with scenarios {
+  with_server(() => {
+    (ann, office) = (new_garage("<b>ann"), log_in("office"))
+    path = ready_claim(ann)
+    expect ann.get("{path}/verification").text_at("error") == "not_verified"
+    expect outcome(ann, path, export("drive", 112)) == "ready"
+    expect verify(office, path).status() == 200
+    expect new_garage("bo").get("{path}/verification").status() == 404
+
+    printed = ann.get("{path}/verification")
+    expect printed.header("content-type").starts_with("text/html")
+    for part in [
+      "10 drive cycles after the repair",
+      "<dd>{car}</dd>",
+      "<dd>2027-03-01 by office</dd>",
+      "<tr><td>P0301</td><td>12</td></tr>",
+      "<td>Before repair</td><td>2027-03-01</td><td>100</td>\n<td>P0301</td>",
+      "<td>After driving</td><td>2027-03-01</td><td>112</td>\n<td>None</td>",
+      "<dd>By &lt;b&gt;ann</dd>",
+    ] {
+      expect printed.body.contains(part)
+    }
+
+    expect not printed.body.contains("<b>")
+  })
+}
+
 fn set_up_customer(name: Str) -> Customer {
   _ = new_garage(name).put(
     "/password",
