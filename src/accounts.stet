@@ -62,7 +62,7 @@ fn add_garage(office: Staff<Text>, request: Request, new: NewGarage) -> Response
 
 data NewPassword is json.Json { password: Text }
 
-// This ends the garage's sessions, so it's also how the office shuts a garage out.
+// This ends the garage's sessions and keys, so it's also how the office shuts a garage out.
 fn reset_password(office: Staff<Text>, request: Request, id: Str, new: NewPassword) -> Response {
   password = members.hash_password(new.password, database)
   database.write(request, office, (_, tx) => {

@@ -15,6 +15,7 @@ import ./claims { Policy }
 import ./review
 import ./scans
 import ./state { database, RequiredCycles }
+import ./tool_keys
 import ./verification_page
 
 fn add_routes(edit router: http.Router<Text>) {
@@ -22,6 +23,7 @@ fn add_routes(edit router: http.Router<Text>) {
   claims.add_routes(edit router)
   scans.add_routes(edit router)
   review.add_routes(edit router)
+  tool_keys.add_routes(edit router)
   verification_page.add_routes(edit router)
   router.health("/healthz", () => true)
 }

@@ -72,6 +72,13 @@ fn ready_claim(garage: TestClient, vin: Str = car) -> Text {
 
 fn verify(client: TestClient, path: Str) -> Reply { client.post("{path}/verification", "") }
 
+fn post_key(garage: TestClient) -> Reply {
+  body = json.object().put("label", "{garage.name} bay 1").put("password", "{garage.name} password")
+  garage.post("/keys", body.finish())
+}
+
+fn tool_with(key: Reply) -> TestClient { as_user("tool").with_login(key, token_at: "key") }
+
 test "only the office adds garages, and it can't open a claim itself" with scenarios {
   with_server(() => {
     expect anonymous().post("/garages", credentials("bo")).status() == 401
@@ -403,6 +410,35 @@ test "only a verified claim has a page, which shows its codes and scans" with sc
   })
 }
 
+test "a scan tool uploads to its garage's claims, and can do nothing else" with scenarios {
+  with_server(() => {
+    (ann, bo) = (new_garage("ann"), new_garage("bo"))
+    (tool, path) = (tool_with(post_key(ann)), open_claim(ann))
+    sent = export("before", 5, ["P0301 stored"])
+    expect upload(tool, open_claim(bo), sent).status() == 404
+    expect outcome(tool, path, sent) == "awaiting_after"
+    expect tool.get(path).status() == 401 and tool.get("{path}/scans").status() == 401
+    expect post_claim(tool).status() == 401 and post_key(tool).status() == 401
+  })
+}
+
+test "a key ends when it's revoked, or the office resets the password" with scenarios {
+  with_server(() => {
+    (ann, office) = (new_garage("ann"), log_in("office"))
+    expect post_key(office).status() == 403
+    (first, second, path) = (post_key(ann), post_key(ann), repaired_claim(ann))
+    expect new_garage("bo").delete("/keys/{first.text_at("id")}").status() == 404
+    expect ann.delete("/keys/{first.text_at("id")}").status() == 204
+    expect ann.get("/keys").int_at("keys.size") == 1
+    expect upload(tool_with(first), path, export("drive", 101)).status() == 401
+    expect upload(tool_with(second), path, export("drive", 101)).status() == 201
+
+    id = office.get("/garages").text_at("garages.0.id")
+    expect office.put("/garages/{id}/password", `{"password":"shut out for now"}`).status() == 204
+    expect upload(tool_with(second), path, export("drive", 102)).status() == 401
+  })
+}
+
 fn set_up_customer(name: Str) -> Customer {
   _ = new_garage(name).put(
     "/password",
@@ -419,8 +455,10 @@ fn set_up_customer(name: Str) -> Customer {
   office = log_in("office")
   expect verify(office, ready_claim(garage, vin)).status() == 200
   _ = ready_claim(garage, vin[..16] + "8")
+  tool = tool_with(post_key(garage))
   Customer {
-    people: [garage],
+    people: [garage, tool],
+    refused: [(tool, "/* except /claims/:id/scans /login /healthz")],
     staff: [office],
     staff_only: ["/garages/*", "POST /claims/:id/verification", "DELETE /claims/:id"],
     leavers: [(spare, spare.new_request("POST", "/logout", ""))],

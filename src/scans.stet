@@ -13,7 +13,11 @@ import ./scan_format { Unreadable }
 import ./state { database, Scan, Terms }
 
 pub fn add_routes(edit router: http.Router<Text>) {
-  router.write("POST /claims/:id/scans", upload)
+  // "_" is a session, and "key" is a scan tool's key.
+  router.with(http.Options { caller_kinds: ["_", "key"] }, group => {
+    group.write("POST /claims/:id/scans", upload)
+  })
+
   router.read("GET /claims/:id/scans", list)
   router.stream("GET /claims/:id/scans/:scan_id", download)
 }
