@@ -85,7 +85,7 @@ pub fn State.count_unfinished(self, garage_id: Str, vin: Str) -> Int {
 
 // What a claim's scans say, oldest first.
 pub fn State.reports(self, claim_id: Str) -> List<Report> {
-  @scans.all().under(claim_id).map(row => row.value().report)
+  @scans.all().under(claim_id).values().map(scan => scan.report)
 }
 
 // Whether the claim's stored scans show that the repair has lasted. It doesn't trust `progress`.
@@ -115,34 +115,45 @@ pub State is saved_state.Stored {
       (_, none) => true
     })
 
-    tx.guard_rule("a garage opens its own claims, and their terms never change", terms_are_fixed)
+    kept_terms_are_fixed =
+      tx.keeps_rule("a garage opens its own claims, and their terms never change", terms_are_fixed)
+    proved require kept_terms_are_fixed
 
     verified_is_final = claims.all_old_rows(before.claims, repair => repair.verification is none)
-    tx.guard_rule("a verified claim never changes", verified_is_final)
+    kept_verified_is_final = tx.keeps_rule("a verified claim never changes", verified_is_final)
+    proved require kept_verified_is_final
 
     verified_by_office = claims.all_changes(before.claims, (_, _, now) => {
       now?.verification is none or access.is_office(tx.role)
     })
 
-    tx.guard_rule("only the office verifies a claim", verified_by_office)
+    kept_verified_by_office = tx.keeps_rule("only the office verifies a claim", verified_by_office)
+    proved require kept_verified_by_office
 
+    // The next two rules keep a change that verifies a claim from touching its scans.
     verified_on_evidence = claims.all_changes(before.claims, (id, _, now) => {
-      now is not some(repair) or repair.verification is none or after.supports(id, repair.terms)
+      now is not some(repair) or repair.verification is none or before.supports(id, repair.terms)
     })
 
-    tx.guard_rule("a claim is verified only if its scans support it", verified_on_evidence)
+    kept_verified_on_evidence =
+      tx.keeps_rule("a claim is verified only if its scans support it", verified_on_evidence)
+    proved require kept_verified_on_evidence
 
     scans_have_claims = scans.all_changes(before.scans, ((claim_id, _), _, now) => {
       now is none or (claims.get(claim_id) is some(repair) and repair.verification is none)
     })
 
-    tx.guard_rule("only an unfinished claim takes a scan", scans_have_claims)
+    kept_scans_have_claims =
+      tx.keeps_rule("only an unfinished claim takes a scan", scans_have_claims)
+    proved require kept_scans_have_claims
 
     scans_are_kept = scans.all_changes(before.scans, ((claim_id, _), was, now) => {
       was is none or (now is none and not claims.has(claim_id))
     })
 
-    tx.guard_rule("a scan is kept as it came while its claim exists", scans_are_kept)
+    kept_scans_are_kept =
+      tx.keeps_rule("a scan is kept as it came while its claim exists", scans_are_kept)
+    proved require kept_scans_are_kept
 
     cycles_in_order = scans.all_changes(before.scans, (_, _, now) => {
       now is not some(scan) or scan.report.cycles >= (before.last_cycles(scan.report.vin) else 0)
