@@ -88,7 +88,7 @@ fn send_back_other_claims(edit state: State, scan_id: Str, scan: Scan) {
 
     // The other garage learns only of its own codes, and this isn't a scan of its repair.
     codes = scan.report.codes.intersection(Set.of(other.terms.codes))
-    report = Report { ..scan.report, stage: :drive, codes }
+    report = Report { ..scan.report, stage: :drive, codes: Frozen.of(codes) }
     append(edit state, id, scan_id, Scan { ..scan, report, is_borrowed: true })
   }
 }

@@ -3,7 +3,13 @@ import ./scan_format { Cycles, Stage }
 const claimed: List<Code> = ["P0301", "P0420"]
 
 fn scan(stage: Stage, cycles: Cycles, shown: List<Code> = []) -> Report {
-  Report { vin: "1HGCM82633A004352", stage, taken_at: Moment.epoch(), cycles, codes: Set.of(shown) }
+  Report {
+    vin: "1HGCM82633A004352",
+    stage,
+    taken_at: Moment.epoch(),
+    cycles,
+    codes: Frozen.of(Set.of(shown)),
+  }
 }
 
 // The status and both counts, when ten cycles are required and these follow the first scan.

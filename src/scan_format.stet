@@ -8,8 +8,14 @@ pub type Stage = before | after | drive
 pub type Cycles = Int where 0 <= it <= 999_999_999
 
 // What an export says. A code counts the same whether it's stored, pending or permanent, so
-// that isn't kept.
-pub data Report { vin: Vin, stage: Stage, taken_at: Moment, cycles: Cycles, codes: Set<Code> }
+// that isn't kept. The codes are shared, since each upload copies all of its claim's reports.
+pub data Report {
+  vin: Vin,
+  stage: Stage,
+  taken_at: Moment,
+  cycles: Cycles,
+  codes: Frozen<Set<Code>>,
+}
 
 pub const max_codes = 200
 
@@ -120,5 +126,5 @@ pub fn parse(contents: [u8]) -> Report {
     fail Unreadable { line: extra.number, problem: :text_after_end }
   }
 
-  Report { vin, stage, taken_at, cycles, codes: found }
+  Report { vin, stage, taken_at, cycles, codes: Frozen.of(found) }
 }

@@ -20,7 +20,7 @@ fn scan(stage: Stage, cycles: Cycles, shown: List<Code> = []) -> Scan {
       stage,
       taken_at: Moment.epoch(),
       cycles,
-      codes: Set.of(shown),
+      codes: Frozen.of(Set.of(shown)),
     },
     file: attachments.fake_file("{stage} {cycles}"),
     received_at: Moment.epoch(),
