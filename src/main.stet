@@ -4,6 +4,7 @@
 import cores
 import settings
 import system
+import server/attachments
 import server/auth
 import server/config
 import server/http
@@ -32,6 +33,11 @@ fn sign_in(request: http.SignInRequest) -> auth.SignIn<Text> {
   members.identify_caller(request, database.members())
 }
 
+// Verified claims keep their exports for good, so a busy garage would outgrow the default.
+const store_options = saved_state.Options {
+  files: attachments.Options { max_files_per_owner: 1_000_000 },
+}
+
 fn main() {
   system.private_file_modes()  // so that this machine's other users can't read what it saves
   host = settings.host("HOST") else "127.0.0.1"
@@ -45,7 +51,7 @@ fn main() {
 
   // Check the settings first, since opening the data may upgrade it, and that can't be undone.
   http_config.validate(host)
-  with saved_state.Store = database.open(), settings.Given = settings.give(policy) {
+  with saved_state.Store = database.open(store_options), settings.Given = settings.give(policy) {
     members.add_admin_from_env("OFFICE_NAME", "OFFICE_PASSWORD", database, access.office_role)
     cores.each(config.core_count(port), _ => {
       http.serve(
