@@ -25,3 +25,22 @@
 5. Only the office verifies a claim, only a verified claim has a page, and it never changes again.
 6. Every accepted export is kept, byte for byte, for as long as a claim that cites it exists.
 7. A garage can't read another garage's claims or upload to them, and a scan tool can only upload.
+
+## Other rules
+- A claim's first scan has to be a before-repair scan that shows every claimed code.
+- A `drive` scan is refused until there's an after-repair scan. Later scans may be of any stage.
+- A second after-repair scan doesn't restart a count that's still running.
+- Scans count in the order that they're accepted. An export's `taken` time is shown, but not checked.
+- An export that a claim already has gets 200 and the same scan's id, and changes nothing. So two
+  different scans have to differ somewhere, as in their `taken` times.
+- A refused export isn't kept, and counts for nothing.
+- Another claim's scan is added to a claim only if it restarts a count there. The garage sees just its
+  own codes in it, and only the office can download it.
+- A code that a claim names twice is claimed once.
+- The office can't open claims, upload scans or make keys.
+- A new password ends an account's sessions and keys, so that's how the office shuts a garage out. The
+  office can sign in as a garage whose password it has set, until the garage changes it.
+- An export may have 64 KiB and 200 different codes. A claim may have 50 codes, a description of 2,000
+  bytes and 1,000 scans, after which it takes only a scan in which a code reappears.
+- A garage may have 10,000 unfinished claims, 20 of them on one vehicle, 100 keys, and a million
+  exports that take 1 GiB in all.
