@@ -31,10 +31,56 @@ spec fn has_stayed_fixed(scans: [Report], claimed: [Code], required_cycles: Int)
   }
 }
 
-spec fn never_goes_down(scans: [Report]) -> Bool {
+pub spec fn never_goes_down(scans: [Report]) -> Bool {
   every later in 0..scans.size {
     every earlier in 0..later { scans[earlier].cycles <= scans[later].cycles }
   }
+}
+
+// A count runs from the first after-repair scan since its code was last seen, to the latest scan.
+// If there's no such scan, it's stopped at zero.
+spec fn is_true_count(count: Count, scans: [Report]) -> Bool {
+  if count.is_running {
+    any start in 0..scans.size {
+      is_clear_from(scans, start, [count.code])
+        and every earlier in 0..start { not is_clear_from(scans, earlier, [count.code]) }
+        and count.clear_cycles == scans[scans.size - 1].cycles - scans[start].cycles
+    }
+  } else {
+    count.clear_cycles == 0
+      and every start in 0..scans.size { not is_clear_from(scans, start, [count.code]) }
+  }
+}
+
+spec fn is_true_status(
+  status: Status,
+  scans: [Report],
+  claimed: [Code],
+  required_cycles: Int,
+) -> Bool {
+  is_repaired = any scan in scans { scan.stage is :after }
+  is_clear = any start in 0..scans.size { is_clear_from(scans, start, claimed) }
+  match status {
+    :awaiting_before => scans.size == 0
+    :awaiting_after => scans.size > 0 and not is_repaired
+    :sent_back => is_repaired and not is_clear
+    :counting => is_clear
+      and if never_goes_down(scans) { not has_stayed_fixed(scans, claimed, required_cycles) }
+    :ready => has_stayed_fixed(scans, claimed, required_cycles)
+    :verified => false
+  }
+}
+
+// It has the status that these scans call for, and the count of each claimed code, in order.
+pub spec fn Progress.is_true_of(
+  self,
+  scans: [Report],
+  claimed: [Code],
+  required_cycles: Int,
+) -> Bool {
+  is_true_status(@status, scans, claimed, required_cycles)
+    and @counts.size == claimed.size
+    and every at, count in @counts { count.code == claimed[at] and is_true_count(count, scans) }
 }
 
 // Returns the position of the first after-repair scan since any of the codes was last seen.
@@ -58,7 +104,7 @@ fn cycles_since(scans: [Report], start: Size) -> Int {
 }
 
 fn count_of(scans: [Report], code: Code) -> Count {
-  claim result.code == code
+  claim result.code == code and is_true_count(result, scans)
 
   // A count never takes in a cycle from before a scan that has the code.
   claim if never_goes_down(scans) {
@@ -83,6 +129,7 @@ fn count_of(scans: [Report], code: Code) -> Count {
 
 pub fn status_of(scans: [Report], claimed: [Code], required_cycles: Int) -> Status {
   claim result is not :verified
+  claim is_true_status(result, scans, claimed, required_cycles)
   claim if result is :ready { has_stayed_fixed(scans, claimed, required_cycles) }
 
   // A garage whose repair has lasted isn't kept waiting.
@@ -110,6 +157,13 @@ pub fn status_of(scans: [Report], claimed: [Code], required_cycles: Int) -> Stat
 }
 
 pub fn assess(scans: [Report], claimed: [Code], required_cycles: Int) -> Progress {
+  claim result.is_true_of(scans, claimed, required_cycles)
+
+  // The page never says that a repair has lasted above a count that falls short.
+  claim if result.status is :ready and never_goes_down(scans) {
+    every count in result.counts { count.clear_cycles >= required_cycles }
+  }
+
   Progress {
     status: status_of(scans, claimed, required_cycles),
     counts: claimed.map(code => count_of(scans, code)),
