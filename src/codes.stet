@@ -21,7 +21,7 @@ pub fn parse(text: Str) -> Code? {
   Code.of(text.upper_ascii())
 }
 
-spec fn is_well_formed(text: Str) -> Bool {
+pub spec fn is_well_formed(text: Str) -> Bool {
   text.size == 5
     and text[0] is 'P' | 'C' | 'B' | 'U'
     and every at in 1..5 { text[at] is '0'..='9' | 'A'..='F' | 'a'..='f' }

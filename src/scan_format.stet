@@ -1,4 +1,6 @@
 // Reads the office's text format for scan exports, which README.md describes.
+part scan_grammar
+
 import time
 import ./codes { Code, Vin }
 
@@ -41,9 +43,14 @@ data Line { number: Int, words: List<Text> }
 data Lines { filled: List<Line>, missing: Int }
 
 fn split_lines(text: Str) -> Lines {
+  claim are_filled_lines(result.filled, lines_of(text))
+  claim result.missing == lines_of(text).size + 1
+
   all = text.trim_prefix("\u{FEFF}").lines()
   var filled = List<Line>()
   for at, line in all {
+    invariant are_filled_lines(filled, all[..at])
+
     if line.is_blank() or line.trim_start().starts_with("#") { continue }
     filled.push(Line { number: at + 1, words: line.words().map(word => copy word) })
   }
@@ -73,6 +80,12 @@ fn read_code(line: Line) -> Code {
     line.words.size == 3 and codes.parse(line.words[1]) == some(result)
   }
 
+  claim succeeds == line.is_entry()
+  claim if succeeds { line.names(result) }
+  claim if fails unreadable {
+    unreadable.line == line.number and unreadable.problem is :bad_entry | :bad_code
+  }
+
   ["code", text, state] = line.words else fail Unreadable { line: line.number, problem: :bad_entry }
   code = codes.parse(text) else fail Unreadable { line: line.number, problem: :bad_code }
   if state is not "stored" | "pending" | "permanent" {
@@ -90,8 +103,26 @@ fn read_codes(entries: [Line]) -> Set<Code> {
     }
   }
 
+  claim if succeeds {
+    has_codes_of(result, entries) and every line in entries { line.is_entry() }
+  }
+
+  claim if fails unreadable {
+    unreadable.problem is not :cut_short and any at in 0..entries.size {
+      entries[at].number == unreadable.line
+        and every above in 0..at { entries[above].is_entry() }
+        and if unreadable.problem is :too_many_codes {
+          at >= 200
+        } else {
+          not entries[at].is_entry()
+        }
+    }
+  }
+
   var found = Set<Code>()
-  for line in entries {
+  for at, line in entries {
+    invariant found.size <= at and has_codes_of(found, entries[..at])
+
     found.add(read_code(line))
     if found.size > max_codes {
       fail Unreadable { line: line.number, problem: :too_many_codes }
@@ -103,6 +134,24 @@ fn read_codes(entries: [Line]) -> Set<Code> {
 
 // Fails with the first line that's wrong.
 pub fn parse(contents: [u8]) -> Report {
+  spec split = split_lines(contents.utf8_lossy())
+  claim if succeeds {
+    is_export(split.filled) and has_header_of(result, split.filled)
+  }
+
+  claim if succeeds {
+    has_codes_of(result.codes, split.filled[5..split.filled.size - 1])
+  }
+
+  claim if fails unreadable { is_first_fault(unreadable, split) }
+
+  // Whatever else is skipped, no fault that a tool wrote down goes unseen.
+  claim if succeeds {
+    misses_no_code(result.codes, lines_of(contents.utf8_lossy()))
+  } by {
+    export_misses_no_code(result.codes, split.filled, lines_of(contents.utf8_lossy()))
+  }
+
   // Only a comment can have anything but ASCII in it, so its encoding doesn't matter.
   lines = split_lines(contents.utf8_lossy())
   _ = lines.header(0, "REPAIR-SCAN", :not_an_export, text => if text == "1" {

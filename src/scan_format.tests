@@ -72,6 +72,10 @@ test "an export may have 200 different codes" {
   expect refusal(sample_with(7, entries.join("\n"))) == (206, :too_many_codes)
 }
 
+test "a code that's repeated doesn't count toward that limit again" {
+  expect parse(sample_with(7, "code P0301 pending\n".repeat(300))).codes.keys() == ["P0301"]
+}
+
 type Letter = u8 where it < 4
 type State = stored | pending | permanent
 
