@@ -95,6 +95,19 @@ pub fn State.supports(self, claim_id: Str, terms: Terms) -> Bool {
 
 // Counts never go down, so the vehicle's highest is its last.
 pub fn State.last_cycles(self, vin: Str) -> Cycles? {
+  claim every key: (Text, Text) {
+    if @scans.row(key) is some(scan) and scan.report.vin == vin {
+      result is some(last) and scan.report.cycles <= last
+    }
+  }
+
+  // A scan is never refused over a count that the vehicle didn't report.
+  claim if result is some(last) {
+    any key: (Text, Text) {
+      @scans.row(key) is some(scan) and scan.report.vin == vin and scan.report.cycles == last
+    }
+  }
+
   highest = @scans.all_by(it => it.cycles).under(vin).reversed().limit(1).values()
   highest.first()?.report.cycles
 }
@@ -159,6 +172,8 @@ pub State is saved_state.Stored {
       now is not some(scan) or scan.report.cycles >= (before.last_cycles(scan.report.vin) else 0)
     })
 
-    tx.guard_rule("a vehicle's drive-cycle count never goes down", cycles_in_order)
+    kept_cycles_in_order =
+      tx.keeps_rule("a vehicle's drive-cycle count never goes down", cycles_in_order)
+    proved require kept_cycles_in_order
   }
 }

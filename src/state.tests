@@ -82,6 +82,14 @@ test "a vehicle's drive-cycle count never goes down" {
   expect not is_allowed(before, "ann", state => state.scans.insert(("c", "3"), scan(:drive, 100)))
 }
 
+test "a vehicle's last count is the highest in any claim, and never another vehicle's" {
+  var state = with_open_claim()
+  state.scans.insert(("b", "1"), scan(:before, 1_000))
+  state.scans.insert(("d", "1"), scan(:before, 99))
+  expect state.last_cycles(terms.vin) == 1_000
+  expect state.last_cycles(each("1HGCM82633A004351", "1HGCM82633A004353", "1HGCM")) is none
+}
+
 test "only the office verifies a claim, and only if its scans support it" {
   expect is_allowed(with_scan(scan(:drive, 111)), "office", verify)
   expect not is_allowed(with_scan(scan(:drive, 111)), "ann", verify)
