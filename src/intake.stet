@@ -63,7 +63,39 @@ fn refusal(repair: Claim, scan_count: Int, last_cycles: Cycles?, report: Report)
   none
 }
 
+// The only new scans have this report's VIN and count, and are in that vehicle's unfinished claims.
+// Nothing else has changed but those claims' progress.
+spec fn only_files(report: Report, before: State, after: State) -> Bool {
+  every id: Text {
+    match (before.claims.row(id), after.claims.row(id)) {
+      (some(was), some(now)) => identical(was, now)
+        or (identical(was.terms, now.terms)
+          and was.verification is none
+          and now.verification is none)
+      (none, none) => true
+      else => false
+    }
+  }
+    and every key: (Text, Text) {
+      identical(before.scans.row(key), after.scans.row(key))
+        or (before.scans.row(key) is none
+          and after.scans.row(key) is some(added)
+          and added.report.vin == report.vin
+          and added.report.cycles == report.cycles
+          and before.claims.row(key.0) is some(repair)
+          and repair.verification is none
+          and repair.terms.vin == report.vin)
+    }
+}
+
 fn append(edit state: State, claim_id: Str, scan_id: Str, take scan: Scan) {
+  proved require state.claims.row(claim_id) is some(unfinished)
+    and unfinished.verification is none
+    and unfinished.terms.vin == scan.report.vin
+  claim only_files((old scan).report, old state, state)
+  claim state.claims.differs_only_at(old state.claims, claim_id)
+  claim state.scans.differs_only_at(old state.scans, (claim_id, scan_id))
+
   state.scans.insert((claim_id, scan_id), scan)
   var repair = state.claims.get(claim_id) else panic("a scan's claim is missing")
   repair.progress =
@@ -79,9 +111,13 @@ pub fn find_export(state: State, claim_id: Str, sha256: Str) -> Text? {
 // A fault that comes back counts against every unfinished claim for it, whoever scanned the
 // vehicle.
 fn send_back_other_claims(edit state: State, scan_id: Str, scan: Scan) {
+  claim only_files(scan.report, old state, state)
+
   for id in state.claims
       .all_with_key(it => it.listed, (any_value, scan.report.vin, any_value))
       .keys() {
+    invariant only_files(scan.report, old state, state)
+
     other = state.claims.get(id) else panic("an indexed claim is missing")
     if other.verification is not none or not restarts_a_count(scan.report, other) { continue }
     if find_export(state, id, scan.file.sha256) is not none { continue }
@@ -95,6 +131,11 @@ fn send_back_other_claims(edit state: State, scan_id: Str, scan: Scan) {
 
 // Fails with 409 if the claim can't take this scan.
 pub fn add_scan(edit state: State, claim_id: Str, scan_id: Str, scan: Scan) {
+  claim only_files(scan.report, old state, state)
+  claim if succeeds {
+    scan.report.cycles >= ((old state).last_cycles(scan.report.vin) else 0)
+  }
+
   repair = error.found(state.claims.get(claim_id))
   last_cycles = state.last_cycles(scan.report.vin)
   if refusal(repair, state.scans.count_under(claim_id), last_cycles, scan.report) is some(reason) {

@@ -23,8 +23,14 @@ spec fn is_clear_from(scans: [Report], start: Int, claimed: [Code]) -> Bool {
     and every at in start..scans.size { lacks_all(scans[at], claimed) }
 }
 
+pub spec fn begins_with_fault(scans: [Report], claimed: [Code]) -> Bool {
+  scans.size > 0
+    and scans[0].stage is :before
+    and every code in claimed { scans[0].codes.has(code) }
+}
+
 // What the office pays for.
-spec fn has_stayed_fixed(scans: [Report], claimed: [Code], required_cycles: Int) -> Bool {
+pub spec fn has_stayed_fixed(scans: [Report], claimed: [Code], required_cycles: Int) -> Bool {
   any start in 0..scans.size {
     is_clear_from(scans, start, claimed)
       and scans[scans.size - 1].cycles - scans[start].cycles >= required_cycles

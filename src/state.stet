@@ -1,5 +1,7 @@
 // The stored data, and the rules that it follows. Rows are kept in memory, and each change is
 // synced to a log on disk before its response is sent.
+part history
+
 import server/attachments
 import server/saved_state { Tx }
 import server/store
@@ -52,6 +54,14 @@ pub data ClaimIndexes { listed: store.Index<(Text, Text, Text)> }
 
 pub ClaimIndexes is store.Indexes<Text, Claim> {
   fn add_keys(edit self, _id: Text, repair: Claim) {
+    claim every key: (Text, Text, Text) {
+      @listed.has(key)
+        == ((old @listed).has(key)
+          or ((key.0 == repair.terms.garage_id or key.0 == any_value)
+            and (key.1 == repair.terms.vin or key.1 == any_value)
+            and (key.2 == repair.status().name or key.2 == any_value)))
+    }
+
     for garage_id in [repair.terms.garage_id[..], any_value] {
       for vin in [repair.terms.vin[..], any_value] {
         for status in [repair.status().name, any_value] { @listed.add((garage_id, vin, status)) }
@@ -85,12 +95,27 @@ pub fn State.count_unfinished(self, garage_id: Str, vin: Str) -> Int {
 
 // What a claim's scans say, oldest first.
 pub fn State.reports(self, claim_id: Str) -> List<Report> {
-  @scans.all().under(claim_id).values().map(scan => scan.report)
+  claim identical(result, @history(claim_id))
+
+  rows = @scans.all().under(claim_id).to_list()
+  proof same_members_sorted(rows, @filed(claim_id), (one, other) => one.0 < other.0)
+  rows.map(((_, scan)) => scan.report)
 }
 
-// Whether the claim's stored scans show that the repair has lasted. It doesn't trust `progress`.
+// Whether the claim's stored scans show the fault, and then that the repair has lasted. It doesn't
+// trust `progress`.
 pub fn State.supports(self, claim_id: Str, terms: Terms) -> Bool {
-  progress.status_of(@reports(claim_id), terms.codes, terms.required_cycles) is :ready
+  spec history = @history(claim_id)
+  spec is_earned = progress.begins_with_fault(history, terms.codes)
+    and progress.has_stayed_fixed(history, terms.codes, terms.required_cycles)
+  claim if result { is_earned }
+  claim if is_earned and progress.never_goes_down(history) { result }
+
+  reports = @reports(claim_id)
+  reports.first() is some(first)
+    and first.stage is :before
+    and terms.codes.all(code => first.codes.has(code))
+    and progress.status_of(reports, terms.codes, terms.required_cycles) is :ready
 }
 
 // Counts never go down, so the vehicle's highest is its last.
@@ -159,6 +184,13 @@ pub State is saved_state.Stored {
     kept_scans_have_claims =
       tx.keeps_rule("only an unfinished claim takes a scan", scans_have_claims)
     proved require kept_scans_have_claims
+
+    vins_match = scans.all_changes(before.scans, ((claim_id, _), _, now) => {
+      now is none or now?.report.vin == claims.get(claim_id)?.terms.vin
+    })
+
+    kept_vins_match = tx.keeps_rule("a scan has its claim's VIN", vins_match)
+    proved require kept_vins_match
 
     scans_are_kept = scans.all_changes(before.scans, ((claim_id, _), was, now) => {
       was is none or (now is none and not claims.has(claim_id))

@@ -76,6 +76,13 @@ test "a scan is kept as it came while its claim exists" {
   expect not is_allowed(before, "ann", state => state.scans.put(("c", "2"), scan(:after, 102)))
 }
 
+test "a scan has its claim's VIN" {
+  var stray = scan(:drive, 102)
+  expect is_allowed(with_open_claim(), "ann", state => state.scans.insert(("c", "3"), stray))
+  stray.report.vin = "WDB9066331S123456"
+  expect not is_allowed(with_open_claim(), "ann", state => state.scans.insert(("c", "3"), stray))
+}
+
 test "a vehicle's drive-cycle count never goes down" {
   before = with_open_claim()
   expect is_allowed(before, "ann", state => state.scans.insert(("c", "3"), scan(:drive, 101)))
@@ -95,6 +102,15 @@ test "only the office verifies a claim, and only if its scans support it" {
   expect not is_allowed(with_scan(scan(:drive, 111)), "ann", verify)
   expect not is_allowed(with_scan(scan(:drive, 110)), "office", verify)
   expect not is_allowed(with_scan(scan(:drive, 111, terms.codes)), "office", verify)
+}
+
+test "a claim isn't verified unless it began with a before-repair scan that shows its codes" {
+  var before = with_scan(scan(:drive, 111))
+  before.scans.put(
+    ("c", "1"),
+    each(scan(:before, 100), scan(:before, 100, ["P0302"]), scan(:drive, 100, terms.codes)),
+  )
+  expect not is_allowed(before, "office", verify)
 }
 
 test "a verified claim never changes, and takes no scan" {
