@@ -15,3 +15,65 @@ spec fn State.filed(self, claim_id: Str) -> [((Text, Text), Scan)] {
 pub spec fn State.history(self, claim_id: Str) -> [Report] {
   @filed(claim_id).map(((_, scan)) => scan.report)
 }
+
+pub spec fn Claim.agrees_with(self, scans: [Report]) -> Bool {
+  @progress.is_true_of(scans, @terms.codes, @terms.required_cycles)
+    and (@verification is none or @progress.status is :ready)
+    and (scans.size == 0 or progress.begins_with_fault(scans, @terms.codes))
+    and progress.never_goes_down(scans)
+    and every scan in scans { scan.vin == @terms.vin }
+}
+
+pub spec fn State.is_valid_at(self, id: Str) -> Bool {
+  match @claims.row(id) {
+    some(repair) => repair.agrees_with(@history(id))
+    none => @history(id).size == 0
+  }
+}
+
+// What callers are shown of each claim is true of its stored scans, and every scan has a claim.
+// `State.rules` proves that each change keeps this so.
+pub spec fn State.is_valid(self) -> Bool {
+  every id: Text { @is_valid_at(id) }
+}
+
+// No stored scan of this report's vehicle has a higher count.
+pub spec fn State.has_none_above(self, report: Report) -> Bool {
+  every key: (Text, Text) {
+    if @scans.row(key) is some(scan) and scan.report.vin == report.vin {
+      scan.report.cycles <= report.cycles
+    }
+  }
+}
+
+pub spec fn State.can_take(self, claim_id: Str, report: Report) -> Bool {
+  @claims.row(claim_id) is some(repair)
+    and (@history(claim_id).size > 0 or progress.begins_with_fault([report], repair.terms.codes))
+    and every earlier in @history(claim_id) { earlier.cycles <= report.cycles }
+}
+
+pub proof fn new_state_is_valid() { claim State {}.is_valid() }
+
+pub proof fn history_is_kept(before: State, after: State, claim_id: Str) {
+  require every id: Text {
+    identical(before.scans.row((claim_id, id)), after.scans.row((claim_id, id)))
+  }
+
+  claim identical(after.history(claim_id), before.history(claim_id))
+
+  same_members_sorted(
+    before.filed(claim_id),
+    after.filed(claim_id),
+    (one, other) => one.0 < other.0,
+  )
+}
+
+pub proof fn history_grows(before: State, after: State, claim_id: Text, scan_id: Text, scan: Scan) {
+  require after.scans.differs_only_at(before.scans, (claim_id, scan_id))
+  require identical(after.scans.row((claim_id, scan_id)), some(scan))
+  require every id: Text { id < scan_id or before.scans.row((claim_id, id)) is none }
+  claim identical(after.history(claim_id), before.history(claim_id) + [scan.report])
+
+  grown = before.filed(claim_id) + [((claim_id, scan_id), scan)]
+  same_members_sorted(grown, after.filed(claim_id), (one, other) => one.0 < other.0)
+}

@@ -2,7 +2,7 @@
 import error
 import ./progress
 import ./scan_format { Cycles, Report }
-import ./state { any_value, Claim, Scan, State }
+import ./state { any_value, Claim, history_grows, history_is_kept, Scan, State }
 
 const max_scans = 1_000
 
@@ -95,12 +95,38 @@ fn append(edit state: State, claim_id: Str, scan_id: Str, take scan: Scan) {
   claim only_files((old scan).report, old state, state)
   claim state.claims.differs_only_at(old state.claims, claim_id)
   claim state.scans.differs_only_at(old state.scans, (claim_id, scan_id))
+  claim identical(state.history(claim_id), (old state).history(claim_id) + [(old scan).report])
+  claim if (old state).is_valid() and (old state).can_take(claim_id, (old scan).report) {
+    state.is_valid()
+  }
 
+  if not state.would_be_latest(claim_id, scan_id) {
+    panic("a new scan's id sorts before an old one's")
+  }
+
+  spec before = state
+  spec added = scan
   state.scans.insert((claim_id, scan_id), scan)
+  proof history_grows(before, state, claim_id, scan_id, added)
   var repair = state.claims.get(claim_id) else panic("a scan's claim is missing")
   repair.progress =
     progress.assess(state.reports(claim_id), repair.terms.codes, repair.terms.required_cycles)
   state.claims.put(claim_id, repair)
+  prove every id: Text {
+    if id != claim_id { identical(state.history(id), before.history(id)) }
+  } by {
+    history_is_kept(before, state, id)
+  }
+
+  prove if before.is_valid() and before.can_take(claim_id, added.report) {
+    state.is_valid_at(claim_id)
+  } by {
+    prove before.is_valid_at(claim_id)
+  }
+
+  prove every id: Text {
+    if id != claim_id and before.is_valid_at(id) { state.is_valid_at(id) }
+  }
 }
 
 // Returns the id of the claim's scan whose export has this hash.
@@ -112,11 +138,14 @@ pub fn find_export(state: State, claim_id: Str, sha256: Str) -> Text? {
 // vehicle.
 fn send_back_other_claims(edit state: State, scan_id: Str, scan: Scan) {
   claim only_files(scan.report, old state, state)
+  spec was_valid = (old state).is_valid() and (old state).has_none_above(scan.report)
+  claim if was_valid { state.is_valid() }
 
   for id in state.claims
       .all_with_key(it => it.listed, (any_value, scan.report.vin, any_value))
       .keys() {
     invariant only_files(scan.report, old state, state)
+    invariant if was_valid { state.is_valid() }
 
     other = state.claims.get(id) else panic("an indexed claim is missing")
     if other.verification is not none or not restarts_a_count(scan.report, other) { continue }
@@ -125,6 +154,8 @@ fn send_back_other_claims(edit state: State, scan_id: Str, scan: Scan) {
     // The other garage learns only of its own codes, and this isn't a scan of its repair.
     codes = scan.report.codes.intersection(Set.of(other.terms.codes))
     report = Report { ..scan.report, stage: :drive, codes: Frozen.of(codes) }
+    prove state.has_none_above(report) or not was_valid
+    prove if was_valid { state.can_take(id, report) } by { prove state.is_valid_at(id) }
     append(edit state, id, scan_id, Scan { ..scan, report, is_borrowed: true })
   }
 }
@@ -136,12 +167,20 @@ pub fn add_scan(edit state: State, claim_id: Str, scan_id: Str, scan: Scan) {
     scan.report.cycles >= ((old state).last_cycles(scan.report.vin) else 0)
   }
 
+  claim if (old state).is_valid() { state.is_valid() }
+
   repair = error.found(state.claims.get(claim_id))
   last_cycles = state.last_cycles(scan.report.vin)
   if refusal(repair, state.scans.count_under(claim_id), last_cycles, scan.report) is some(reason) {
     fail reason.error()
   }
 
+  prove state.has_none_above(scan.report)
+  prove if state.is_valid() { state.can_take(claim_id, scan.report) } by {
+    prove state.is_valid_at(claim_id)
+  }
+
   append(edit state, claim_id, scan_id, scan)
+  prove state.has_none_above(scan.report)
   send_back_other_claims(edit state, scan_id, scan)
 }

@@ -6,7 +6,7 @@ import server/access_test { Customer }
 import server/request_search
 import server/scenarios {
   Reply, TestClient, anonymous, as_user, becomes_true, count_files_containing, day, kill,
-  power_loss, start, wait,
+  move_clock, power_loss, start, wait,
 }
 
 const car = "1HGCM82633A004352"
@@ -256,6 +256,19 @@ test "scans that arrive together are filed in the order of their counts" with sc
     } else {
       expect statuses[0] == 409 and filed == [100, 100, 107]
     }
+  })
+}
+
+test "a scan counts as the latest even if the clock was set back before it" with scenarios {
+  is_restarted = each(false, true)
+  with_server(() => {
+    ann = new_garage("ann")
+    path = ready_claim(ann)
+    if is_restarted { kill() }
+    move_clock(-1h)
+    if is_restarted { start([]) }
+    expect outcome(ann, path, export("drive", 110, ["P0301 pending"])) == "sent_back"
+    expect ann.get("{path}/scans").json_at("scans.3.claimed_codes") == `["P0301"]`
   })
 }
 

@@ -3,7 +3,7 @@ import error
 import server/http { Request, Response, Staff }
 import server/verbs { Verbs }
 import ./claims
-import ./state { Claim, database, State, Verification }
+import ./state { Claim, database, history_is_kept, State, Verification }
 
 pub fn add_routes(edit router: http.Router<Text>) {
   router.write("POST /claims/:id/verification", verify)
@@ -33,12 +33,25 @@ fn verify(office: Staff<Text>, request: Request, id: Str) -> Response {
   })
 }
 
+fn remove_with_scans(edit state: State, id: Str) {
+  claim if (old state).is_valid() { state.is_valid() }
+
+  spec before = state
+  state.claims.remove(id)
+  _ = state.scans.remove_range(:under(id))
+  prove state.history(id).size == 0
+  prove every other: Text {
+    if other != id and before.is_valid_at(other) { state.is_valid_at(other) }
+  } by {
+    history_is_kept(before, state, other)
+  }
+}
+
 // A garage can't do this, since it could then erase a scan in which a code reappeared.
 fn delete(office: Staff<Text>, request: Request, id: Str) -> Response {
   database.write(request, office, (state, _) => {
     _ = unfinished_claim(state, id)
-    state.claims.remove(id)
-    _ = state.scans.remove_range(:under(id))
+    remove_with_scans(edit state, id)
     http.empty(204)
   })
 }

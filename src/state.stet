@@ -102,6 +102,18 @@ pub fn State.reports(self, claim_id: Str) -> List<Report> {
   rows.map(((_, scan)) => scan.report)
 }
 
+// Whether a scan with this id would come after all that the claim has.
+pub fn State.would_be_latest(self, claim_id: Str, scan_id: Str) -> Bool {
+  claim result == every id: Text { id < scan_id or @scans.row((claim_id, id)) is none }
+
+  later = @scans.all().under(claim_id).from((claim_id, scan_id)).keys()
+  prove if later.first() is some((_, id)) {
+    id >= scan_id and @scans.row((claim_id, id)) is not none
+  }
+
+  later.is_empty()
+}
+
 // Whether the claim's stored scans show the fault, and then that the repair has lasted. It doesn't
 // trust `progress`.
 pub fn State.supports(self, claim_id: Str, terms: Terms) -> Bool {
@@ -207,5 +219,10 @@ pub State is saved_state.Stored {
     kept_cycles_in_order =
       tx.keeps_rule("a vehicle's drive-cycle count never goes down", cycles_in_order)
     proved require kept_cycles_in_order
+
+    // This is proved and never run, since it would read a claim's scans a second time.
+    if not tx.skips_proof {
+      proved require if before.is_valid() { after.is_valid() }
+    }
   }
 }
