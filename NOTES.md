@@ -31,11 +31,12 @@
 - A `drive` scan is refused until there's an after-repair scan. Later scans may be of any stage.
 - A second after-repair scan doesn't restart a count that's still running.
 - Scans count in the order that they're accepted. An export's `taken` time is shown, but not checked.
-- An export that a claim already has gets 200 and the same scan's id, and changes nothing. So two
-  different scans have to differ somewhere, as in their `taken` times.
+- An export that was already uploaded to a claim gets 200 there and the same scan's id, and changes
+  nothing. Nor does it send that claim back when it's uploaded to another. So two different scans
+  have to differ somewhere, as in their `taken` times.
 - A refused export isn't kept, and counts for nothing.
-- Another claim's scan is added to a claim only if it restarts a count there. The garage sees just its
-  own codes in it, and only the office can download it.
+- Another claim's scan is added to a claim only if it restarts a count there. Only the office can
+  download it or see its hash, which isn't on the page. It doesn't count as uploaded to this claim.
 - A code that a claim names twice is claimed once.
 - The office can't open claims, upload scans or make keys.
 - A new password ends an account's sessions and keys, so that's how the office shuts a garage out. The

@@ -4,7 +4,7 @@ import error
 import server/attachments
 import server/http
 import server/saved_state { Tx }
-import ./state { Claim, State }
+import ./state { Claim, Scan, State }
 
 // A garage's role is 0.
 pub const office_role = 1
@@ -30,6 +30,10 @@ pub fn Viewer.garage_id(self) -> Text {
 }
 
 pub fn Viewer.may_see(self, repair: Claim) -> Bool { @is_office or repair.terms.garage_id == @id }
+
+// For a scan in a claim that the viewer may see. This covers the export's hash too, since an export
+// is short enough to be guessed from that.
+pub fn Viewer.may_read_export(self, scan: Scan) -> Bool { @is_office or not scan.is_borrowed }
 
 // The garage that the viewer's lists are limited to, or none for the office.
 pub fn Viewer.own_garage(self) -> Text? {
@@ -57,7 +61,7 @@ pub fn permit_upload(state: State, viewer: Viewer, claim_id: Str) {
 pub fn export(state: State, viewer: Viewer, claim_id: Str, scan_id: Str) -> attachments.File {
   _ = visible_claim(state, viewer, claim_id)
   scan = error.found(state.scans.get((claim_id, scan_id)))
-  if scan.is_borrowed and not viewer.is_office {
+  if not viewer.may_read_export(scan) {
     fail error.forbidden("That export was uploaded to another claim.", code: "other_claim")
   }
 

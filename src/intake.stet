@@ -129,7 +129,7 @@ fn append(edit state: State, claim_id: Str, scan_id: Str, take scan: Scan) {
   }
 }
 
-// Returns the id of the claim's scan whose export has this hash.
+// Returns the id of the scan that was uploaded to this claim with this hash.
 pub fn find_export(state: State, claim_id: Str, sha256: Str) -> Text? {
   state.scans.find(it => it.export, (claim_id, sha256)).map((((_, scan_id), _)) => copy scan_id)
 }
@@ -151,8 +151,9 @@ fn send_back_other_claims(edit state: State, scan_id: Str, scan: Scan) {
     if other.verification is not none or not restarts_a_count(scan.report, other) { continue }
     if find_export(state, id, scan.file.sha256) is not none { continue }
 
-    // The other garage learns only of its own codes, and this isn't a scan of its repair.
-    codes = scan.report.codes.intersection(Set.of(other.terms.codes))
+    // The other garage learns only of its own codes, in its own order, and this isn't a scan of its
+    // repair.
+    codes = Set.of(other.terms.codes).intersection(scan.report.codes)
     report = Report { ..scan.report, stage: :drive, codes: Frozen.of(codes) }
     prove state.has_none_above(report) or not was_valid
     prove if was_valid { state.can_take(id, report) } by { prove state.is_valid_at(id) }

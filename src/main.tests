@@ -4,6 +4,7 @@ import sim
 import tasks
 import server/access_test { Customer }
 import server/request_search
+import server/two_worlds
 import server/scenarios {
   Reply, TestClient, anonymous, as_user, becomes_true, count_files_containing, day, kill,
   move_clock, power_loss, start, wait,
@@ -365,6 +366,9 @@ test "a code that another garage finds sends the claim back too" with scenarios 
     expect listed.json_at("scans.3.from_other_claim") == "true" and not listed.contains("B1000")
     export_path = "{path}/scans/{listed.text_at("scans.3.id")}"
     expect ann.get(export_path).status() == 403
+    hash = office.get("{path}/scans").text_at("scans.3.sha256")
+    expect hash == bo.get("{bos_path}/scans").text_at("scans.1.sha256")
+      and not listed.contains(hash)
 
     // Ann's claim still cites the export.
     expect office.delete(bos_path).status() == 204
@@ -485,4 +489,91 @@ test "each route keeps garages apart" with scenarios {
 
 test "no sequence of requests breaks a rule" (seed: request_search.Seed) with scenarios {
   request_search.run(with_server, seed, set_up_customer)
+}
+
+// Ann has a claim of her own on the car, and goes on with it after each secret.
+fn carry_on(ann: TestClient, path: Str) {
+  _ = upload(ann, path, export("after", 120))
+  _ = upload(ann, path, export("drive", 130))
+  _ = verify(log_in("office"), path)
+  expect ann.get("{path}/verification").status() == 200
+  _ = open_claim(ann)
+}
+
+const filtered_lists: List<Text> = [
+  "/claims?limit=1",
+  "/claims?vin={car}&limit=1",
+  "/claims?vin={van}",
+  "/claims?status=verified",
+  "/claims?status=awaiting_before&limit=1",
+]
+
+test "a garage can't tell what another has done with a vehicle that it doesn't scan"
+    with scenarios {
+  set_time_limit(5m)
+  two_worlds.run(with_server, worlds => {
+    (ann, bo, office) = (new_garage("ann"), new_garage("bo"), log_in("office"))
+    (path, tool) = (repaired_claim(ann), tool_with(post_key(ann)))
+    hidden = worlds.secretly(owner: bo, outsiders: [ann, tool, anonymous()], () => {
+      _ = post_key(bo)
+      bos_path = ready_claim(bo, van)
+      verify(office, bos_path)
+    })
+
+    hidden_path = "/claims/{hidden.text_at("id")}"
+    _ = upload(ann, hidden_path, export("drive", 111, [], van))
+    _ = upload(tool, hidden_path, "not an export")
+    _ = open_claim(ann, vin: van)
+    carry_on(ann, path)
+    worlds.also_get(filtered_lists)
+  })
+}
+
+test "a garage can't tell that its vehicle has other claims, or scans without its codes"
+    with scenarios {
+  set_time_limit(5m)
+  two_worlds.run(with_server, worlds => {
+    (ann, bo) = (new_garage("ann"), new_garage("bo"))
+    path = repaired_claim(ann)
+    _ = worlds.secretly(owner: bo, outsiders: [ann], () => {
+      for _ in 1..20 { _ = open_claim(bo) }
+      bos_path = open_claim(bo, ["C0035"])
+      _ = upload(bo, bos_path, export("before", 105, ["C0035 stored"]))
+      upload(bo, bos_path, export("after", 120))  // Ann sends the very same export.
+    })
+
+    _ = ann.get(path)
+    carry_on(ann, path)
+    worlds.also_get(filtered_lists)
+  })
+}
+
+test "a scan that sends a claim back tells its garage only the times, the count and its own codes"
+    with scenarios {
+  set_time_limit(5m)
+  claimed: List<Text> = ["P0301", "P0420"]
+  one = export("before", 105, ["C0035 stored", "P0301 stored", "P0420 stored"])
+  other = export("after", 105, ["P0420 pending", "B1000 stored", "P0301 permanent"]) + "# Misfire"
+  two_worlds.run(with_server, worlds => {
+    (ann, bo) = (new_garage("ann"), new_garage("bo"))
+    (path, bos_path) = (open_claim(ann, claimed), open_claim(bo, ["C0035"]))
+    _ = upload(bo, bos_path, export("before", 100, ["C0035 stored"]))
+    _ = upload(ann, path, export("before", 100, ["P0301 stored", "P0420 stored"]))
+    _ = upload(ann, path, export("after", 100))
+    _ = worlds.secretly_either(
+      owner: bo,
+      outsiders: [ann],
+      () => upload(bo, bos_path, one),
+      () => upload(bo, bos_path, other),
+    )
+
+    expect ann.get(path).text_at("status") == "sent_back"
+
+    // She can't test a guess at what Bo sent, in this claim or through another.
+    expect outcome(ann, path, export("after", 105)) == "counting"
+    _ = upload(ann, open_claim(ann, claimed), one)
+    _ = ann.get(path)
+    _ = upload(ann, path, one)
+    carry_on(ann, path)
+  })
 }

@@ -4,7 +4,7 @@ import json { Json }
 import server/attachments
 import server/http { Request, Response, SignedIn }
 import server/verbs { Verbs }
-import ./access
+import ./access { Viewer }
 import ./claims { PageSize }
 import ./codes { Code }
 import ./intake
@@ -71,10 +71,10 @@ data ScanView is Json {
   claimed_codes: List<Code>,
   other_codes: List<Code>,
   from_other_claim: Bool,
-  sha256: Text,
+  sha256: Text?,
 }
 
-fn view(id: Str, scan: Scan, terms: Terms) -> ScanView {
+fn view(id: Str, scan: Scan, terms: Terms, viewer: Viewer) -> ScanView {
   shown = scan.report.codes.keys()
   ScanView {
     id,
@@ -85,7 +85,7 @@ fn view(id: Str, scan: Scan, terms: Terms) -> ScanView {
     claimed_codes: shown.filter(code => terms.codes.has(code)),
     other_codes: shown.filter(code => not terms.codes.has(code)),
     from_other_claim: scan.is_borrowed,
-    sha256: scan.file.sha256,
+    sha256: if viewer.may_read_export(scan) { scan.file.sha256 } else { none },
   }
 }
 
@@ -96,9 +96,10 @@ ScanList is Json { writes_null = true }
 
 fn list(caller: SignedIn<Text>, request: Request, id: Str, wanted: Wanted) -> ScanList {
   database.read(request, state => {
-    repair = access.visible_claim(state, access.viewer_for(caller), id)
+    viewer = access.viewer_for(caller)
+    repair = access.visible_claim(state, viewer, id)
     page = state.scans.all().under(id).page(wanted.from, wanted.limit, ((_, scan_id), scan) => {
-      view(scan_id, scan, repair.terms)
+      view(scan_id, scan, repair.terms, viewer)
     })
 
     ScanList { scans: page.items, next: page.next }

@@ -70,12 +70,13 @@ pub ClaimIndexes is store.Indexes<Text, Claim> {
   }
 }
 
+// `export` leaves out borrowed scans, or a garage could test its guesses at another's export.
 pub data ScanIndexes { cycles: store.Index<(Text, Int)>, export: store.Index<(Text, Text)> }
 
 pub ScanIndexes is store.Indexes<(Text, Text), Scan> {
   fn add_keys(edit self, key: (Text, Text), scan: Scan) {
     @cycles.add((scan.report.vin, scan.report.cycles))
-    @export.add_unique((key.0, scan.file.sha256))
+    if not scan.is_borrowed { @export.add_unique((key.0, scan.file.sha256)) }
   }
 }
 
