@@ -37,6 +37,48 @@ pub spec fn State.is_valid(self) -> Bool {
   every id: Text { @is_valid_at(id) }
 }
 
+// None of the claim's counts is running for a code that the report shows.
+pub spec fn Claim.is_stopped_for(self, report: Report) -> Bool {
+  every count in @progress.counts { not (count.is_running and report.codes.has(count.code)) }
+}
+
+pub spec fn State.was_uploaded(self, claim_id: Str, sha256: Str) -> Bool {
+  any scan_id: Text {
+    @scans.row((claim_id, scan_id)) is some(scan)
+      and not scan.is_borrowed
+      and scan.file.sha256 == sha256
+  }
+}
+
+// The scan has stopped its codes' counts in each of the vehicle's unfinished claims, unless it was
+// one of that claim's own uploads `before`.
+pub spec fn State.heeds(self, scan: Scan, before: State) -> Bool {
+  every id: Text {
+    if @claims.row(id) is some(repair)
+        and repair.verification is none
+        and repair.terms.vin == scan.report.vin {
+      repair.is_stopped_for(scan.report) or before.was_uploaded(id, scan.file.sha256)
+    }
+  }
+}
+
+spec fn State.heeds_new_uploads(self, before: State) -> Bool {
+  every key: (Text, Text) {
+    if before.scans.row(key) is none and @scans.row(key) is some(scan) and not scan.is_borrowed {
+      @heeds(scan, before)
+    }
+  }
+}
+
+// A claim that's stopped for one of its codes has a count of zero for it, and can't be verified.
+pub proof fn stopped_claim_waits(repair: Claim, scans: [Report], report: Report, at: Int) {
+  require repair.agrees_with(scans), repair.is_stopped_for(report)
+  require 0 <= at < repair.terms.codes.size, report.codes.has(repair.terms.codes[at])
+  claim repair.progress.counts[at].clear_cycles == 0
+  claim repair.status() is :awaiting_before | :awaiting_after | :sent_back
+  claim not progress.has_stayed_fixed(scans, repair.terms.codes, repair.terms.required_cycles)
+}
+
 // No stored scan of this report's vehicle has a higher count.
 pub spec fn State.has_none_above(self, report: Report) -> Bool {
   every key: (Text, Text) {

@@ -1,5 +1,6 @@
 // Decides whether a claim takes a scan, and files it.
 import error
+import ./codes { Code }
 import ./progress
 import ./scan_format { Cycles, Report }
 import ./state { any_value, Claim, history_grows, history_is_kept, Scan, State }
@@ -100,6 +101,11 @@ fn append(edit state: State, claim_id: Str, scan_id: Str, take scan: Scan) {
     state.is_valid()
   }
 
+  claim identical(state.scans.row((claim_id, scan_id)), some(old scan))
+  claim state.claims.row(claim_id) is some(now) and now.is_stopped_for((old scan).report)
+  claim state.claims.row(claim_id) is some(now)
+    and every count in now.progress.counts { now.terms.codes.has(count.code) }
+
   if not state.would_be_latest(claim_id, scan_id) {
     panic("a new scan's id sorts before an old one's")
   }
@@ -131,7 +137,29 @@ fn append(edit state: State, claim_id: Str, scan_id: Str, take scan: Scan) {
 
 // Returns the id of the scan that was uploaded to this claim with this hash.
 pub fn find_export(state: State, claim_id: Str, sha256: Str) -> Text? {
+  claim (result is not none) == state.was_uploaded(claim_id, sha256)
+
   state.scans.find(it => it.export, (claim_id, sha256)).map((((_, scan_id), _)) => copy scan_id)
+}
+
+// Each new scan is a borrowed one with just those of the report's codes that its claim names. It's
+// in a claim where it has stopped a count, and the other claims are as they were.
+spec fn only_lends(report: Report, before: State, after: State) -> Bool {
+  every key: (Text, Text) {
+    if before.scans.row(key) is none and after.scans.row(key) is some(added) {
+      added.is_borrowed
+        and added.report.stage is :drive
+        and before.claims.row(key.0) is some(repair)
+        and not repair.is_stopped_for(report)
+        and every code: Code {
+          added.report.codes.has(code) == (report.codes.has(code) and repair.terms.codes.has(code))
+        }
+    }
+  }
+    and every id: Text {
+      identical(before.claims.row(id), after.claims.row(id))
+        or (after.claims.row(id) is some(repair) and repair.is_stopped_for(report))
+    }
 }
 
 // A fault that comes back counts against every unfinished claim for it, whoever scanned the
@@ -140,10 +168,19 @@ fn send_back_other_claims(edit state: State, scan_id: Str, scan: Scan) {
   claim only_files(scan.report, old state, state)
   spec was_valid = (old state).is_valid() and (old state).has_none_above(scan.report)
   claim if was_valid { state.is_valid() }
+  claim only_lends(scan.report, old state, state)
+  claim state.heeds(scan, old state)
 
-  for id in state.claims
-      .all_with_key(it => it.listed, (any_value, scan.report.vin, any_value))
-      .keys() {
+  ids = state.claims.all_with_key(it => it.listed, (any_value, scan.report.vin, any_value)).keys()
+  for done, id in ids {
+    invariant only_lends(scan.report, old state, state)
+    invariant every at in 0..done {
+      state.claims.row(ids[at]) is some(seen)
+        and (seen.verification is not none
+          or seen.is_stopped_for(scan.report)
+          or (old state).was_uploaded(ids[at], scan.file.sha256))
+    }
+
     invariant only_files(scan.report, old state, state)
     invariant if was_valid { state.is_valid() }
 
@@ -169,6 +206,12 @@ pub fn add_scan(edit state: State, claim_id: Str, scan_id: Str, scan: Scan) {
   }
 
   claim if (old state).is_valid() { state.is_valid() }
+  claim if succeeds { state.heeds(scan, old state) }
+  claim every key: (Text, Text) {
+    if (old state).scans.row(key) is none and state.scans.row(key) is some(added) {
+      added.is_borrowed or identical(added, scan)
+    }
+  }
 
   repair = error.found(state.claims.get(claim_id))
   last_cycles = state.last_cycles(scan.report.vin)

@@ -1,4 +1,3 @@
-import ./codes { Code }
 import ./scan_format { Stage }
 import ./state { Terms }
 
