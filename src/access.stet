@@ -43,6 +43,7 @@ pub fn Viewer.own_garage(self) -> Text? {
 // Another garage's claim gets 404, as if it didn't exist.
 pub fn visible_claim(state: State, viewer: Viewer, id: Str) -> Claim {
   claim if succeeds { viewer.is_office or result.terms.garage_id == viewer.id }
+  claim if succeeds { identical(state.claims.row(id), some(result)) }
 
   repair = error.found(state.claims.get(id))
   if not viewer.may_see(repair) { fail error.not_found() }
@@ -59,6 +60,13 @@ pub fn permit_upload(state: State, viewer: Viewer, claim_id: Str) {
 }
 
 pub fn export(state: State, viewer: Viewer, claim_id: Str, scan_id: Str) -> attachments.File {
+  claim if succeeds {
+    state.scans.row((claim_id, scan_id)) is some(found)
+      and identical(result, found.file)
+      and state.claims.row(claim_id) is some(repair)
+      and (viewer.is_office or (repair.terms.garage_id == viewer.id and not found.is_borrowed))
+  }
+
   _ = visible_claim(state, viewer, claim_id)
   scan = error.found(state.scans.get((claim_id, scan_id)))
   if not viewer.may_read_export(scan) {

@@ -142,18 +142,21 @@ pub fn find_export(state: State, claim_id: Str, sha256: Str) -> Text? {
   state.scans.find(it => it.export, (claim_id, sha256)).map((((_, scan_id), _)) => copy scan_id)
 }
 
-// Each new scan is a borrowed one with just those of the report's codes that its claim names. It's
-// in a claim where it has stopped a count, and the other claims are as they were.
+// The scan stops a count in this claim, and has just those of the report's codes that it names.
+spec fn is_lent(scan: Scan, report: Report, repair: Claim) -> Bool {
+  scan.is_borrowed
+    and scan.report.stage is :drive
+    and not repair.is_stopped_for(report)
+    and every code: Code {
+      scan.report.codes.has(code) == (report.codes.has(code) and repair.terms.codes.has(code))
+    }
+}
+
+// Each new scan is lent, and any claim that has changed is stopped for the report's codes.
 spec fn only_lends(report: Report, before: State, after: State) -> Bool {
   every key: (Text, Text) {
     if before.scans.row(key) is none and after.scans.row(key) is some(added) {
-      added.is_borrowed
-        and added.report.stage is :drive
-        and before.claims.row(key.0) is some(repair)
-        and not repair.is_stopped_for(report)
-        and every code: Code {
-          added.report.codes.has(code) == (report.codes.has(code) and repair.terms.codes.has(code))
-        }
+      before.claims.row(key.0) is some(repair) and is_lent(added, report, repair)
     }
   }
     and every id: Text {
@@ -207,9 +210,11 @@ pub fn add_scan(edit state: State, claim_id: Str, scan_id: Str, scan: Scan) {
 
   claim if (old state).is_valid() { state.is_valid() }
   claim if succeeds { state.heeds(scan, old state) }
+  claim if succeeds { identical(state.scans.row((claim_id, scan_id)), some(scan)) }
   claim every key: (Text, Text) {
     if (old state).scans.row(key) is none and state.scans.row(key) is some(added) {
-      added.is_borrowed or identical(added, scan)
+      (key == (claim_id, scan_id) and identical(added, scan))
+        or ((old state).claims.row(key.0) is some(other) and is_lent(added, scan.report, other))
     }
   }
 

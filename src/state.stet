@@ -181,6 +181,12 @@ pub State is saved_state.Stored {
     kept_verified_by_office = tx.keeps_rule("only the office verifies a claim", verified_by_office)
     proved require kept_verified_by_office
 
+    deleted_by_office =
+      claims.all_changes(before.claims, (_, _, now) => now is not none or access.is_office(tx.role))
+
+    kept_deleted_by_office = tx.keeps_rule("only the office deletes a claim", deleted_by_office)
+    proved require kept_deleted_by_office
+
     // The next two rules keep a change that verifies a claim from touching its scans.
     verified_on_evidence = claims.all_changes(before.claims, (id, _, now) => {
       now is not some(repair) or repair.verification is none or before.supports(id, repair.terms)
@@ -197,6 +203,26 @@ pub State is saved_state.Stored {
     kept_scans_have_claims =
       tx.keeps_rule("only an unfinished claim takes a scan", scans_have_claims)
     proved require kept_scans_have_claims
+
+    uploaded_by_owner = scans.all_changes(before.scans, ((claim_id, _), _, now) => {
+      now is not some(scan)
+        or scan.is_borrowed
+        or claims.get(claim_id)?.terms.garage_id == tx.user_id
+    })
+
+    kept_uploaded_by_owner = tx.keeps_rule("only a claim's garage uploads to it", uploaded_by_owner)
+    proved require kept_uploaded_by_owner
+
+    // Otherwise one garage's scan could count as another's repair, or show it other faults.
+    borrows_little = scans.all_changes(before.scans, ((claim_id, _), _, now) => {
+      if now is not some(scan) or not scan.is_borrowed { return true }
+      repair = claims.get(claim_id) else return false
+      scan.report.stage is :drive and scan.report.codes.all(code => repair.terms.codes.has(code))
+    })
+
+    kept_borrows_little =
+      tx.keeps_rule("a borrowed scan is a drive scan with only its claim's codes", borrows_little)
+    proved require kept_borrows_little
 
     vins_match = scans.all_changes(before.scans, ((claim_id, _), _, now) => {
       now is none or now?.report.vin == claims.get(claim_id)?.terms.vin

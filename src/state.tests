@@ -61,6 +61,11 @@ fn verify(edit state: State) {
   edit_claim(edit state, repair => repair.verification = verification)
 }
 
+fn delete(edit state: State) {
+  state.claims.remove("c")
+  _ = state.scans.remove_range(:under("c"))
+}
+
 test "a garage opens its own claims, and their terms never change" {
   before = with_open_claim()
   expect is_allowed(before, "ann", state => state.claims.insert("d", Claim(terms)))
@@ -74,6 +79,30 @@ test "a scan is kept as it came while its claim exists" {
   before = with_open_claim()
   expect not is_allowed(before, "ann", state => state.scans.remove(("c", "2")))
   expect not is_allowed(before, "ann", state => state.scans.put(("c", "2"), scan(:after, 102)))
+}
+
+test "only the office deletes a claim" {
+  before = with_open_claim()
+  expect is_allowed(before, "office", delete)
+  expect not is_allowed(before, "ann", delete)
+}
+
+test "only a claim's garage uploads to it" {
+  user_id = each("ann", "bo", "office")
+  added = scan(:drive, 102)
+  expect is_allowed(with_open_claim(), user_id, state => state.scans.insert(("c", "3"), added))
+    == (user_id == "ann")
+}
+
+fn may_lend(take lent: Scan) -> Bool {
+  lent.is_borrowed = true
+  is_allowed(with_open_claim(), "bo", state => state.scans.insert(("c", "3"), lent))
+}
+
+test "a borrowed scan is a drive scan with only its claim's codes" {
+  expect may_lend(scan(:drive, 102, ["P0301"]))
+  expect not may_lend(scan(:after, 102, ["P0301"]))
+  expect not may_lend(scan(:drive, 102, ["P0301", "B1000"]))
 }
 
 test "a scan has its claim's VIN" {
