@@ -9,76 +9,14 @@ import server/scenarios {
   Reply, TestClient, anonymous, as_user, becomes_true, count_files_containing, day, kill,
   move_clock, power_loss, start, wait,
 }
-
-const car = "1HGCM82633A004352"
-const van = "WDB9066331S123456"
+import ./clients {
+  car, credentials, export, log_in, new_garage, open_claim, outcome, post_claim, post_key,
+  ready_claim, repaired_claim, tool_with, upload, van, verify,
+}
 
 fn with_server(scene: fn()) {
   scenarios.run(main, settings: ["OFFICE_NAME=office", "OFFICE_PASSWORD=office password"], scene)
 }
-
-fn credentials(name: Str) -> Text {
-  json.object().put("name", name).put("password", "{name} password").finish()
-}
-
-fn log_in(name: Str) -> TestClient {
-  as_user(name).with_login(anonymous().post("/login", credentials(name)))
-}
-
-fn new_garage(name: Str) -> TestClient {
-  expect log_in("office").post("/garages", credentials(name)).status() == 201
-  log_in(name)
-}
-
-fn post_claim(garage: TestClient, codes: List<Text> = ["P0301"], vin: Str = car) -> Reply {
-  body = json.object().put("vin", vin).put("codes", codes).put("description", "By {garage.name}")
-  garage.post("/claims", body.finish())
-}
-
-// Returns the new claim's path.
-fn open_claim(garage: TestClient, codes: List<Text> = ["P0301"], vin: Str = car) -> Text {
-  "/claims/{post_claim(garage, codes, vin).text_at("id")}"
-}
-
-fn export(stage: Str, cycles: Int, entries: List<Text> = [], vin: Str = car) -> Text {
-  var text =
-    "REPAIR-SCAN 1\nvin {vin}\nstage {stage}\ntaken 2027-03-01T08:00:00Z\ncycles {cycles}\n"
-  for entry in entries { text.add("code {entry}\n") }
-  text + "end\n"
-}
-
-fn upload(client: TestClient, path: Str, text: Str) -> Reply {
-  client.post("{path}/scans", text, :text)
-}
-
-// Returns the claim's status afterward, or the code of the refusal.
-fn outcome(client: TestClient, path: Str, text: Str) -> Text {
-  reply = upload(client, path, text)
-  reply.text_at(if reply.status() == 201 { "claim_status" } else { "error" })
-}
-
-// Opens a claim for P0301, and uploads scans from before and after the repair, both at cycle 100.
-fn repaired_claim(garage: TestClient, vin: Str = car) -> Text {
-  path = open_claim(garage, vin: vin)
-  expect outcome(garage, path, export("before", 100, ["P0301 stored"], vin)) == "awaiting_after"
-  expect outcome(garage, path, export("after", 100, [], vin)) == "counting"
-  path
-}
-
-fn ready_claim(garage: TestClient, vin: Str = car) -> Text {
-  path = repaired_claim(garage, vin)
-  expect outcome(garage, path, export("drive", 110, [], vin)) == "ready"
-  path
-}
-
-fn verify(client: TestClient, path: Str) -> Reply { client.post("{path}/verification", "") }
-
-fn post_key(garage: TestClient) -> Reply {
-  body = json.object().put("label", "{garage.name} bay 1").put("password", "{garage.name} password")
-  garage.post("/keys", body.finish())
-}
-
-fn tool_with(key: Reply) -> TestClient { as_user("tool").with_login(key, token_at: "key") }
 
 test "only the office adds garages, and it can't open a claim itself" with scenarios {
   with_server(() => {

@@ -1,0 +1,69 @@
+// The requests that the server's tests send.
+import json
+import server/scenarios { Reply, TestClient, anonymous, as_user }
+
+pub const car = "1HGCM82633A004352"
+pub const van = "WDB9066331S123456"
+
+pub fn credentials(name: Str) -> Text {
+  json.object().put("name", name).put("password", "{name} password").finish()
+}
+
+pub fn log_in(name: Str) -> TestClient {
+  as_user(name).with_login(anonymous().post("/login", credentials(name)))
+}
+
+pub fn new_garage(name: Str) -> TestClient {
+  expect log_in("office").post("/garages", credentials(name)).status() == 201
+  log_in(name)
+}
+
+pub fn post_claim(garage: TestClient, codes: List<Text> = ["P0301"], vin: Str = car) -> Reply {
+  body = json.object().put("vin", vin).put("codes", codes).put("description", "By {garage.name}")
+  garage.post("/claims", body.finish())
+}
+
+// Returns the new claim's path.
+pub fn open_claim(garage: TestClient, codes: List<Text> = ["P0301"], vin: Str = car) -> Text {
+  "/claims/{post_claim(garage, codes, vin).text_at("id")}"
+}
+
+pub fn export(stage: Str, cycles: Int, entries: List<Text> = [], vin: Str = car) -> Text {
+  var text =
+    "REPAIR-SCAN 1\nvin {vin}\nstage {stage}\ntaken 2027-03-01T08:00:00Z\ncycles {cycles}\n"
+  for entry in entries { text.add("code {entry}\n") }
+  text + "end\n"
+}
+
+pub fn upload(client: TestClient, path: Str, text: Str) -> Reply {
+  client.post("{path}/scans", text, :text)
+}
+
+// Returns the claim's status afterward, or the code of the refusal.
+pub fn outcome(client: TestClient, path: Str, text: Str) -> Text {
+  reply = upload(client, path, text)
+  reply.text_at(if reply.status() == 201 { "claim_status" } else { "error" })
+}
+
+// Opens a claim for P0301, and uploads scans from before and after the repair, both at cycle 100.
+pub fn repaired_claim(garage: TestClient, vin: Str = car) -> Text {
+  path = open_claim(garage, vin: vin)
+  expect outcome(garage, path, export("before", 100, ["P0301 stored"], vin)) == "awaiting_after"
+  expect outcome(garage, path, export("after", 100, [], vin)) == "counting"
+  path
+}
+
+pub fn ready_claim(garage: TestClient, vin: Str = car) -> Text {
+  path = repaired_claim(garage, vin)
+  expect outcome(garage, path, export("drive", 110, [], vin)) == "ready"
+  path
+}
+
+pub fn verify(client: TestClient, path: Str) -> Reply { client.post("{path}/verification", "") }
+
+pub fn post_key(garage: TestClient) -> Reply {
+  body = json.object().put("label", "{garage.name} bay 1").put("password", "{garage.name} password")
+  garage.post("/keys", body.finish())
+}
+
+pub fn tool_with(key: Reply) -> TestClient { as_user("tool").with_login(key, token_at: "key") }
