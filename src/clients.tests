@@ -59,6 +59,13 @@ pub fn ready_claim(garage: TestClient, vin: Str = car) -> Text {
   path
 }
 
+// Returns the claim's status, and each code's count.
+pub fn standing(client: TestClient, path: Str) -> (Text, List<Int>) {
+  shown = client.get(path)
+  counts = List.filled_by(shown.int_at("codes.size"), at => shown.int_at("codes.{at}.clear_cycles"))
+  (shown.text_at("status"), counts)
+}
+
 pub fn verify(client: TestClient, path: Str) -> Reply { client.post("{path}/verification", "") }
 
 pub fn post_key(garage: TestClient) -> Reply {

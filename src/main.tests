@@ -9,9 +9,10 @@ import server/scenarios {
   Reply, TestClient, anonymous, as_user, becomes_true, count_files_containing, day, kill,
   move_clock, power_loss, start, wait,
 }
+import ./clerk
 import ./clients {
   car, credentials, export, log_in, new_garage, open_claim, outcome, post_claim, post_key,
-  ready_claim, repaired_claim, tool_with, upload, van, verify,
+  ready_claim, repaired_claim, standing, tool_with, upload, van, verify,
 }
 
 fn with_server(scene: fn()) {
@@ -391,6 +392,69 @@ test "a key ends when it's revoked, or the office resets the password" with scen
     id = office.get("/garages").text_at("garages.0.id")
     expect office.put("/garages/{id}/password", `{"password":"shut out for now"}`).status() == 204
     expect upload(tool_with(second), path, export("drive", 102)).status() == 401
+  })
+}
+
+test "claims on shared vehicles agree with a clerk's tallies" (actions: clerk.Actions)
+    with scenarios {
+  set_time_limit(5m)
+  with_server(() => clerk.play(actions))
+}
+
+test "one scan sends several claims back, each for its own codes, and spares a verified one"
+    with scenarios {
+  with_server(() => {
+    (ann, bo, office) = (new_garage("ann"), new_garage("bo"), log_in("office"))
+    paths = [
+      open_claim(ann, ["P0301", "P0420"]),
+      open_claim(ann, ["P0420", "U0100", "C0035"]),
+      open_claim(ann, ["U0100"]),
+      open_claim(ann, ["P0420"]),
+    ]
+
+    all_four: List<Text> = ["P0301 stored", "P0420 stored", "U0100 stored", "C0035 stored"]
+    for text in [export("before", 100, all_four), export("after", 100), export("drive", 110)] {
+      for path in paths { expect upload(ann, path, text).status() == 201 }
+    }
+
+    expect verify(office, paths[3]).status() == 200
+    found = export("before", 114, ["B1000 stored", "C0035 pending", "P0420 pending"])
+    expect outcome(bo, open_claim(bo, ["B1000"]), found) == "awaiting_after"
+    expect standing(ann, paths[0]) == ("sent_back", [14, 0])
+    expect standing(ann, paths[1]) == ("sent_back", [0, 14, 0])
+    expect standing(ann, paths[2]) == ("ready", [10])
+    expect standing(ann, paths[3]) == ("verified", [10])
+    expect ann.get("{paths[1]}/scans").json_at("scans.3.claimed_codes") == `["P0420","C0035"]`
+  })
+}
+
+test "an export doesn't send back a claim that it was already uploaded to" with scenarios {
+  with_server(() => {
+    ann = new_garage("ann")
+    (path, first) = (repaired_claim(ann), export("before", 100, ["P0301 stored"]))
+    expect outcome(ann, open_claim(ann), first) == "awaiting_after"
+    expect standing(ann, path) == ("counting", [0])
+    expect outcome(ann, open_claim(ann), first + "# Scanned again") == "awaiting_after"
+    expect standing(ann, path) == ("sent_back", [0])
+  })
+}
+
+test "of a review and another garage's scan at the same time, the first decides" with scenarios {
+  with_server(() => {
+    (ann, bo, office) = (new_garage("ann"), new_garage("bo"), log_in("office"))
+    (path, bos_path) = (ready_claim(ann), open_claim(bo))
+    statuses = simulate(only: [], () => tasks.map_index(2, i => {
+      if i == 0 {
+        return upload(bo, bos_path, export("before", 111, ["P0301 pending"])).status()
+      }
+
+      wait(Duration.from_ms(Sim.below(3) * 50))
+      verify(office, path).status()
+    }))
+
+    expect statuses[0] == 201
+    ending = (statuses[1], standing(ann, path))
+    expect ending == (409, ("sent_back", [0])) or ending == (200, ("verified", [10]))
   })
 }
 

@@ -1,0 +1,195 @@
+// A model of the service: a clerk who keeps a tally for each claim, scan by scan. It follows
+// SPEC.md and NOTES.md, and shares no logic with the server.
+import json
+import server/scenarios { TestClient, power_loss, start }
+import ./clients { car, export, log_in, new_garage, open_claim, upload, van, verify }
+import ./scan_format { Stage }
+
+const known_codes: List<Text> = ["P0301", "P0420", "C0035"]
+
+// Each of these holds one claim at a time. `codes` are positions in `known_codes`.
+data Desk { garage: Text, vin: Text, codes: List<Int> }
+
+const desks: List<Desk> = [
+  Desk { garage: "ann", vin: car, codes: [0, 1] },
+  Desk { garage: "bo", vin: car, codes: [2, 1] },
+  Desk { garage: "ann", vin: car, codes: [0] },
+  Desk { garage: "bo", vin: van, codes: [0, 2] },
+]
+
+pub type DeskNumber = u8 where it < 4
+pub type FaultBits = u8 where it < 8
+pub type Driven = u8 where it <= 12
+
+pub type Action =
+  | scan(DeskNumber, Stage, Driven, FaultBits)
+  | clear_scan(DeskNumber, Stage, Driven)
+  | lower_scan(DeskNumber)
+  | send_again(DeskNumber)  // the latest export, whichever claim it was for
+  | review(DeskNumber)
+  | reopen(DeskNumber)
+  | crash
+
+pub type Actions = List<Action> where it.size <= 24
+
+data Reading { vin: Text, stage: Stage, cycles: Int, shown: List<Int>, note: Int = 0 }
+
+// `starts` has the cycle at which each claimed code's count began, if it's running.
+data Tally {
+  path: Text,
+  desk: Desk,
+  starts: List<Int?>,
+  uploads: List<Reading> = [],
+  filed_cycles: List<Int> = [],
+  is_verified: Bool = false,
+}
+
+fn Tally.counts(self) -> List<Int> {
+  latest = @filed_cycles.last() else 0
+  @starts.map(start => latest - (start else latest))
+}
+
+fn Tally.status(self) -> Text {
+  if @is_verified { return "verified" }
+  if @uploads.is_empty() { return "awaiting_before" }
+  if not @uploads.any(sent => sent.stage is :after) { return "awaiting_after" }
+  if @starts.has(none) { return "sent_back" }
+  if @counts().all(count => count >= 10) { "ready" } else { "counting" }
+}
+
+fn Tally.file(edit self, reading: Reading, is_repair: Bool) {
+  @filed_cycles.push(reading.cycles)
+  for at in 0..@starts.size {
+    if reading.shown.has(@desk.codes[at]) {
+      @starts[at] = none
+    } else if is_repair and @starts[at] is none {
+      @starts[at] = reading.cycles
+    }
+  }
+}
+
+data Clerk { clients: Map<Text, TestClient>, tallies: List<Tally> = [], latest: Reading? = none }
+
+fn Clerk.client(self, name: Str) -> TestClient { @clients[name] }
+
+fn Clerk.last_count(self, vin: Str) -> Int {
+  @tallies.filter(tally => tally.desk.vin == vin).flat_map(tally => tally.filed_cycles).max() else 0
+}
+
+fn Clerk.open(self, desk: Desk) -> Tally {
+  path =
+    open_claim(@client(desk.garage), desk.codes.map(fault => copy known_codes[fault]), desk.vin)
+  Tally { path, desk, starts: desk.codes.map(_ => none) }
+}
+
+fn Clerk.refusal(self, tally: Tally, reading: Reading) -> Text? {
+  if tally.is_verified { return "already_verified" }
+  if reading.vin != tally.desk.vin { return "wrong_vehicle" }
+  if reading.cycles < @last_count(reading.vin) { return "cycles_went_down" }
+  if tally.uploads.is_empty() {
+    if reading.stage is not :before { return "before_scan_needed" }
+    if not tally.desk.codes.all(fault => reading.shown.has(fault)) { return "code_not_shown" }
+  }
+
+  if reading.stage is :drive and tally.status() == "awaiting_after" { return "after_scan_needed" }
+  none
+}
+
+fn Clerk.send(edit self, at: Int, take reading: Reading) {
+  entries = reading.shown.map(fault => "{known_codes[fault]} pending")
+  text = export(reading.stage.name, reading.cycles, entries, reading.vin) + "# {reading.note}"
+  reply = upload(@client(desks[at].garage), @tallies[at].path, text)
+  if @tallies[at].uploads.has(reading) {
+    expect reply.status() == 200
+  } else if @refusal(@tallies[at], reading) is some(code) {
+    expect reply.status() == 409 and reply.text_at("error") == code
+  } else {
+    @tallies[at].uploads.push(reading)
+    @tallies[at].file(reading, is_repair: reading.stage is :after)
+    expect reply.status() == 201 and reply.text_at("claim_status") == @tallies[at].status()
+    for edit other in @tallies {
+      if other.is_verified or other.desk.vin != reading.vin or other.uploads.has(reading) {
+        continue
+      }
+
+      is_back = reading.shown.any(fault => {
+        other.desk.codes.find(fault) is some(place) and other.starts[place] is not none
+      })
+
+      if is_back { other.file(reading, is_repair: false) }
+    }
+  }
+
+  @latest = reading
+}
+
+fn Clerk.scan(edit self, at: Int, stage: Stage, driven: Int, shown: List<Int>) {
+  vin = desks[at].vin
+  note = (@latest?.note else 0) + 1
+  @send(at, Reading { vin, stage, cycles: max(@last_count(vin) + driven, 0), shown, note })
+}
+
+fn Clerk.review(edit self, at: Int) {
+  is_ready = @tallies[at].status() == "ready"
+  expect verify(@client("office"), @tallies[at].path).status() == if is_ready { 200 } else { 409 }
+  if is_ready { @tallies[at].is_verified = true }
+}
+
+// A verified claim can't be deleted, and its scans still count.
+fn Clerk.reopen(edit self, at: Int) {
+  status = @client("office").delete(@tallies[at].path).status()
+  expect status == if @tallies[at].is_verified { 409 } else { 204 }
+  if @tallies[at].is_verified { @tallies.push(@tallies[at]) }
+  @tallies[at] = @open(desks[at])
+}
+
+fn Clerk.compare(self) {
+  for tally in @tallies {
+    garage = @client(tally.desk.garage)
+    (shown, printed) = (garage.get(tally.path), garage.get("{tally.path}/verification"))
+    expect shown.text_at("status") == tally.status()
+    expect printed.status() == if tally.is_verified { 200 } else { 409 }
+    expect garage.get("/claims?status={tally.status()}").contains(shown.text_at("id"))
+    for at, count in tally.counts() {
+      code = known_codes[tally.desk.codes[at]]
+      expect shown.json_at("codes.{at}")
+        == json.object().put("code", code).put("clear_cycles", count).finish()
+      if tally.is_verified {
+        expect printed.body.contains("<tr><td>{code}</td><td>{count}</td></tr>")
+      }
+    }
+
+    listed = garage.get("{tally.path}/scans")
+    filed = List.filled_by(listed.int_at("scans.size"), at => listed.int_at("scans.{at}.cycles"))
+    expect filed == tally.filed_cycles
+  }
+}
+
+// Takes each action on a running server, and compares every claim after it. Each claim has been
+// repaired at the start, since few generated histories would get that far.
+pub fn play(actions: [Action]) {
+  clients = [new_garage("ann"), new_garage("bo"), log_in("office")]
+  var clerk = Clerk { clients: Map.of(clients, client => (copy client.name, copy client)) }
+  clerk.tallies = desks.map(desk => clerk.open(desk))
+  for at, desk in desks { clerk.scan(at, :before, 5, desk.codes) }
+  for at in 0..desks.size { clerk.scan(at, :after, 1, []) }
+  for action in actions {
+    match action {
+      :scan(at, stage, driven, bits) => {
+        every_fault: List<Int> = [0, 1, 2]
+        clerk.scan(at, stage, driven, every_fault.filter(fault => (Int(bits) >> fault) % 2 == 1))
+      }
+      :clear_scan(at, stage, driven) => clerk.scan(at, stage, driven, [])
+      :lower_scan(at) => clerk.scan(at, :after, -1, [])
+      :send_again(at) => clerk.send(at, clerk.latest else panic("the scene begins with scans"))
+      :review(at) => clerk.review(at)
+      :reopen(at) => clerk.reopen(at)
+      :crash => {
+        power_loss()
+        start([])
+      }
+    }
+
+    clerk.compare()
+  }
+}
