@@ -33,6 +33,13 @@ pub data ClaimView is Json {
 }
 
 pub fn view(id: Str, repair: Claim) -> ClaimView {
+  claim result.status
+    == if repair.verification is none { repair.progress.status } else { Status.verified }
+  claim result.codes.size == repair.progress.counts.size
+  claim every at, count in repair.progress.counts {
+    result.codes[at].code == count.code and result.codes[at].clear_cycles == count.clear_cycles
+  }
+
   Terms { garage_name, vin, description, required_cycles, opened_at, .. } = repair.terms
   ClaimView {
     id,

@@ -47,6 +47,16 @@ fn refusal(repair: Claim, scan_count: Int, last_cycles: Cycles?, report: Report)
     report.stage is :before and every code in repair.terms.codes { report.codes.has(code) }
   }
 
+  // A repaired claim takes its vehicle's next scan, and can't be too full for a reappearance.
+  claim if repair.verification is none
+      and report.vin == repair.terms.vin
+      and report.cycles >= (last_cycles else 0)
+      and scan_count > 0
+      and repair.progress.status is not :awaiting_after
+      and (scan_count < 1_000 or not repair.is_stopped_for(report)) {
+    result is none
+  }
+
   if repair.verification is not none { return :already_verified }
   if report.vin != repair.terms.vin { return :wrong_vehicle }
   if last_cycles is some(last) and report.cycles < last { return :cycles_went_down }
