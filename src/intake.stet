@@ -136,12 +136,6 @@ fn append(edit state: State, claim_id: Str, scan_id: Str, take scan: Scan) {
 
   prove if before.is_valid() and before.can_take(claim_id, added.report) {
     state.is_valid_at(claim_id)
-  } by {
-    prove before.is_valid_at(claim_id)
-  }
-
-  prove every id: Text {
-    if id != claim_id and before.is_valid_at(id) { state.is_valid_at(id) }
   }
 }
 

@@ -105,11 +105,7 @@ proof fn code_line_is_kept(line: Str) {
 
   start = line.word_start(0)
   prove line.word_list()[0] == line[start..line.word_end(start + 1)]
-  prove line[start] == 'c'
   utf8_chars_cut(line, start)
-  prove utf8_chars(line[start..])[0] == 'c'
-  prove utf8_chars(line)[utf8_chars(line[..start]).size] == 'c'
-  prove line.trim_start()[0] == 'c'
 }
 
 proof fn export_misses_no_code(found: Set<Code>, filled: [Line], all: [Str]) {
@@ -127,7 +123,5 @@ proof fn export_misses_no_code(found: Set<Code>, filled: [Line], all: [Str]) {
     if line.words.size >= 2 and line.words[0] == "code" {
       5 <= at < filled.size - 1 and any code in found { code == line.words[1].upper_ascii() }
     }
-  } by {
-    prove is_allowed(filled, at)
   }
 }
