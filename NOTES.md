@@ -10,6 +10,9 @@
   count can't be below any that the vehicle has reported, and a claimed code in another claim's scan
   sends this claim back too. A wrong count that's too high blocks the vehicle until the office
   deletes the claims that cite that scan.
+- **May a garage claim any vehicle?** Here it may, and its scans are taken at their word. So it can
+  learn any vehicle's count and watch for codes on it, as README.md says, or send a rival's claim back
+  with a false scan. The office can download that export.
 - **Who sets the required number of drive cycles?** Here the office does, with one setting for all
   claims, which is 10 unless it's changed.
 - **May two claims name the same code on one vehicle?** Nothing refuses that. The office can list a
@@ -18,16 +21,22 @@
 ## Rules that must always hold
 1. The office never pays for a fault that came back: a claim is verified only if an after-repair
    scan and every later scan lack every claimed code, over the required number of drive cycles.
-2. A code that reappears, even as pending, sends the claim back and restarts its count at zero.
+2. A code that reappears, even as pending or in another claim's scan, sends the claim back and
+   restarts its count at zero.
 3. A scan is never misread: an entry that isn't one of the letters and four hexadecimal digits is
    refused with its line number, and so is an export that was cut short.
 4. A vehicle's drive-cycle count never goes down from one scan to the next.
-5. Only the office verifies a claim, only a verified claim has a page, and it never changes again.
+5. Only the office verifies or deletes a claim. Only a verified claim has a page, and it never
+   changes again.
 6. Every accepted export is kept, byte for byte, for as long as a claim that cites it exists.
 7. A garage can't read another garage's claims or upload to them, and a scan tool can only upload.
+   It learns nothing of another's claims but what README.md lists.
+8. A claim's scans are all of its own vehicle, and the first is a before-repair scan that shows every
+   claimed code.
+9. The status and counts that callers see, and that the page prints, are those that the claim's stored
+   scans call for.
 
 ## Other rules
-- A claim's first scan has to be a before-repair scan that shows every claimed code.
 - A `drive` scan is refused until there's an after-repair scan. Later scans may be of any stage.
 - A second after-repair scan doesn't restart a count that's still running.
 - Scans count in the order that they're accepted. An export's `taken` time is shown, but not checked.

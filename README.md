@@ -85,25 +85,65 @@ A claim's status goes from `awaiting_before` to `awaiting_after`, `counting`, `r
 A claimed code in a scan after the repair makes it `sent_back`, until a new after-repair scan lacks
 that code.
 
-## What's proved, and what isn't
-**Proved**
-- No route verifies a claim unless its scans include an after-repair scan that lacks every claimed
-  code, as does every later one, over at least the required cycles. Reading a claim's scans from the
-  store, in order, is only tested.
-- Scans like that, whose counts never go down, make a claim ready. After a repair, a claimed code in
-  the latest scan sends it back, and that code's count is zero until the next after-repair scan.
-  Saving that answer with the claim is only tested, and so are the exact counts.
-- Only the office verifies a claim. A verified claim is never changed or deleted, and takes no scan.
-- A claim's terms never change, and none of its scans is changed or removed while it exists.
-- A text is read as a trouble code exactly when it's one of the letters and four hexadecimal digits.
-  Reading an export's entries passes over none of them, whatever its state. Finding the entries among
-  the lines, and the line numbers, are only tested.
+## What a garage can learn about the others
+A garage sees no other's claims, but the rules about a vehicle's scans tell it two things. It can
+open a claim on any VIN, so both go for any vehicle.
+- **The vehicle's highest drive-cycle count,** since a lower one is refused.
+- **That a code which it's counting has been found again.** Its claim gets a scan marked
+  `from_other_claim`, with the cycle count, when it was taken and received, and which of this claim's
+  codes it showed. That doesn't give the other garage or claim, the stage, any other code, or the
+  export or its hash.
 
-**Checked on every change**
-- A vehicle's drive-cycle count never goes down. Looking up its last count is only tested.
+An export also counts toward its sender's quota for as long as any claim cites it. So a garage at
+its limit could notice that another's claim does.
+
+## What's proved, and what isn't
+The proofs take the store's own claims on trust, and say nothing of a request that panics.
+
+**Proved of every route**
+- A claim is verified only if its stored scans begin with a before-repair scan that shows every
+  claimed code, and include an after-repair scan that lacks them all, as does every later one, over
+  at least the required cycles.
+- Only the office verifies or deletes a claim. A verified claim is never changed or deleted, and
+  takes no scan.
+- A claim's terms never change, and none of its scans is changed or removed while it exists.
+- A new scan has its claim's VIN, and a count that's at least that of every scan of the vehicle that
+  was already stored.
+- Only a claim's garage uploads to it. A scan that it gets from another claim has only its own codes,
+  and never counts as an after-repair scan.
+- A new upload stops the count of each code that it shows, in every unfinished claim on that vehicle,
+  apart from one that the same export was uploaded to earlier.
+- Each claim's saved status and counts are those that its stored scans call for. A count is the
+  cycles from the first after-repair scan since its code was last seen to the latest scan, or zero if
+  there's no such scan. A claim is `ready` exactly when its repair has lasted as above, and then no
+  count is short of the required cycles. This is proved from an empty data folder onward, and nothing
+  checks it of data that an earlier version saved.
+
+All but the last two are also checked on every change.
+
+**Proved of one function.** That the routes call these with the right values, and send what they
+return, is only tested.
+- `scan_format.parse` accepts only the format above, and any export in it with up to 200 entries. It
+  returns the header's values and exactly the entries' codes, and misses no `code` line. A refusal
+  names the first line that's wrong, or the one past the last if `end` is missing. The refusal's
+  wording, the exact limit on codes, and what counts as a VIN or a time are only tested.
+- A text is read as a trouble code exactly when it's one of the letters and four hexadecimal digits.
+- `State.last_cycles` is the highest count among the vehicle's stored scans.
+- `intake.refusal` lets a repaired, unfinished claim take its vehicle's next scan, unless the claim is
+  full and no code reappears.
+- `intake.add_scan` adds a scan to another claim only if it stops a count there.
+- `claims.view` gives a claim's saved status and counts.
+- `access.visible_claim` and `access.export` give a garage only its own claims and uploads.
+
+**Checked on every upload**
+- A new scan's id sorts after those of the claim's other scans. The proofs take that for the order
+  in which they were accepted.
 
 **Only tested**
-- Garages can't read or upload to each other's claims, and a key can only upload.
-- A code in another claim's scan sends a claim back.
+- A garage's replies don't depend on another's claims, beyond the section above. Three scenes are
+  each run with and without a secret, and every route's replies are compared. Timing isn't.
+- Good requests are accepted, and bad ones get the right refusal. Generated histories of claims that
+  share a vehicle are compared with a model, in src/clerk.tests.
+- A key can only upload, and the office can't open claims or make keys.
 - Exports come back byte for byte, through crashes, disk faults and retries.
 - Only a verified claim has a page, and what's on it.

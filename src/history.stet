@@ -16,6 +16,7 @@ pub spec fn State.history(self, claim_id: Str) -> [Report] {
   @filed(claim_id).map(((_, scan)) => scan.report)
 }
 
+// The saved progress is true of these scans, and they are ones that this claim may have.
 pub spec fn Claim.agrees_with(self, scans: [Report]) -> Bool {
   @progress.is_true_of(scans, @terms.codes, @terms.required_cycles)
     and (@verification is none or @progress.status is :ready)
@@ -88,6 +89,7 @@ pub spec fn State.has_none_above(self, report: Report) -> Bool {
   }
 }
 
+// The report may come next in the claim's history.
 pub spec fn State.can_take(self, claim_id: Str, report: Report) -> Bool {
   @claims.row(claim_id) is some(repair)
     and (@history(claim_id).size > 0 or progress.begins_with_fault([report], repair.terms.codes))
