@@ -34,6 +34,7 @@ fn verify(office: Staff<Text>, request: Request, id: Str) -> Response {
 }
 
 fn remove_with_scans(edit state: State, id: Str) {
+  claim state.claims.row(id) is none and state.history(id).size == 0
   claim if (old state).is_valid() { state.is_valid() }
 
   spec before = state
