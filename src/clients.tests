@@ -28,9 +28,16 @@ pub fn open_claim(garage: TestClient, codes: List<Text> = ["P0301"], vin: Str = 
   "/claims/{post_claim(garage, codes, vin).text_at("id")}"
 }
 
-pub fn export(stage: Str, cycles: Int, entries: List<Text> = [], vin: Str = car) -> Text {
-  var text =
-    "REPAIR-SCAN 1\nvin {vin}\nstage {stage}\ntaken 2027-03-01T08:00:00Z\ncycles {cycles}\n"
+// The scan is taken at this minute past eight.
+pub fn export(
+  stage: Str,
+  cycles: Int,
+  entries: List<Text> = [],
+  vin: Str = car,
+  minute: Int = 0,
+) -> Text {
+  taken = "2027-03-01T08:{minute.zero_pad(2)}:00Z"
+  var text = "REPAIR-SCAN 1\nvin {vin}\nstage {stage}\ntaken {taken}\ncycles {cycles}\n"
   for entry in entries { text.add("code {entry}\n") }
   text + "end\n"
 }

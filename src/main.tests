@@ -163,6 +163,38 @@ test "an export that's sent again doesn't count as a second repair" with scenari
   })
 }
 
+test "an after-repair scan from before a code came back isn't a repair in a new claim"
+    with scenarios {
+  with_server(() => {
+    ann = new_garage("ann")
+    first = repaired_claim(ann)
+    expect outcome(ann, first, export("drive", 100, ["P0301 pending"], minute: 5)) == "sent_back"
+
+    second = open_claim(ann)
+    expect outcome(ann, second, export("before", 100, ["P0301 stored"])) == "awaiting_after"
+    expect outcome(ann, second, export("after", 100)) == "fault_seen_later"
+    expect outcome(ann, second, export("after", 100, minute: 6)) == "counting"
+  })
+}
+
+test "an after-repair scan that arrives late doesn't clear a code that was found since"
+    with scenarios {
+  is_found_by_bo = each(false, true)
+  with_server(() => {
+    (ann, bo) = (new_garage("ann"), new_garage("bo"))
+    path = open_claim(ann)
+    expect outcome(ann, path, export("before", 100, ["P0301 stored"])) == "awaiting_after"
+    (finder, finders_path) = if is_found_by_bo { (bo, open_claim(bo)) } else { (ann, path) }
+    found = export("before", 100, ["P0301 pending"], minute: 30)
+    expect upload(finder, finders_path, found).status() == 201
+    expect outcome(ann, path, export("after", 100, minute: 29)) == "fault_seen_later"
+    expect standing(ann, path) == ("awaiting_after", [0])
+
+    // A higher count is later, whatever the tools' clocks say.
+    expect outcome(ann, path, export("after", 101, minute: 29)) == "counting"
+  })
+}
+
 test "the office reviews a claim's scans, and gets each export as it was sent" with scenarios {
   with_server(() => {
     (ann, office) = (new_garage("ann"), log_in("office"))
