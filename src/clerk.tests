@@ -20,11 +20,14 @@ const desks: List<Desk> = [
 pub type DeskNumber = u8 where it < 4
 pub type FaultBits = u8 where it < 8
 pub type Driven = u8 where it <= 12
+pub type MinutesLate = u8 where it <= 4
 
 pub type Action =
   | scan(DeskNumber, Stage, Driven, FaultBits)
   | clear_scan(DeskNumber, Stage, Driven)
   | lower_scan(DeskNumber)
+  | late_scan(DeskNumber, Stage, FaultBits, MinutesLate)  // at the vehicle's last count
+  | late_repair(DeskNumber, MinutesLate, DeskNumber)  // just after the second desk sees its faults
   | send_again(DeskNumber)  // the latest export, whichever claim it was for
   | review(DeskNumber)
   | reopen(DeskNumber)
@@ -32,7 +35,12 @@ pub type Action =
 
 pub type Actions = List<Action> where it.size <= 24
 
-data Reading { vin: Text, stage: Stage, cycles: Int, shown: List<Int>, note: Int = 0 }
+data Reading { vin: Text, stage: Stage, cycles: Int, minute: Int, shown: List<Int>, note: Int }
+
+fn faults_in(bits: FaultBits) -> List<Int> {
+  every_fault: List<Int> = [0, 1, 2]
+  every_fault.filter(fault => (Int(bits) >> fault) % 2 == 1)
+}
 
 // `starts` has the cycle at which each claimed code's count began, if it's running.
 data Tally {
@@ -40,12 +48,12 @@ data Tally {
   desk: Desk,
   starts: List<Int?>,
   uploads: List<Reading> = [],
-  filed_cycles: List<Int> = [],
+  filed: List<Reading> = [],
   is_verified: Bool = false,
 }
 
 fn Tally.counts(self) -> List<Int> {
-  latest = @filed_cycles.last() else 0
+  latest = @filed.last()?.cycles else 0
   @starts.map(start => latest - (start else latest))
 }
 
@@ -58,7 +66,7 @@ fn Tally.status(self) -> Text {
 }
 
 fn Tally.file(edit self, reading: Reading, is_repair: Bool) {
-  @filed_cycles.push(reading.cycles)
+  @filed.push(reading)
   for at in 0..@starts.size {
     if reading.shown.has(@desk.codes[at]) {
       @starts[at] = none
@@ -72,9 +80,11 @@ data Clerk { clients: Map<Text, TestClient>, tallies: List<Tally> = [], latest: 
 
 fn Clerk.client(self, name: Str) -> TestClient { @clients[name] }
 
-fn Clerk.last_count(self, vin: Str) -> Int {
-  @tallies.filter(tally => tally.desk.vin == vin).flat_map(tally => tally.filed_cycles).max() else 0
+fn Clerk.on_file(self, vin: Str) -> List<Reading> {
+  @tallies.filter(tally => tally.desk.vin == vin).flat_map(tally => tally.filed)
 }
+
+fn Clerk.last_count(self, vin: Str) -> Int { @on_file(vin).map(filed => filed.cycles).max() else 0 }
 
 fn Clerk.open(self, desk: Desk) -> Tally {
   path =
@@ -97,7 +107,8 @@ fn Clerk.refusal(self, tally: Tally, reading: Reading) -> Text? {
 
 fn Clerk.send(edit self, at: Int, take reading: Reading) {
   entries = reading.shown.map(fault => "{known_codes[fault]} pending")
-  text = export(reading.stage.name, reading.cycles, entries, reading.vin) + "# {reading.note}"
+  text = export(reading.stage.name, reading.cycles, entries, reading.vin, reading.minute)
+    + "# {reading.note}"
   reply = upload(@client(desks[at].garage), @tallies[at].path, text)
   if @tallies[at].uploads.has(reading) {
     expect reply.status() == 200
@@ -116,17 +127,20 @@ fn Clerk.send(edit self, at: Int, take reading: Reading) {
         other.desk.codes.find(fault) is some(place) and other.starts[place] is not none
       })
 
-      if is_back { other.file(reading, is_repair: false) }
+      shown = reading.shown.filter(fault => other.desk.codes.has(fault))
+      if is_back { other.file(Reading { ..reading, shown }, is_repair: false) }
     }
   }
 
   @latest = reading
 }
 
-fn Clerk.scan(edit self, at: Int, stage: Stage, driven: Int, shown: List<Int>) {
+// Scans are uploaded a minute apart.
+fn Clerk.scan(edit self, at: Int, stage: Stage, driven: Int, shown: List<Int>, late: Int = 0) {
   vin = desks[at].vin
   note = (@latest?.note else 0) + 1
-  @send(at, Reading { vin, stage, cycles: max(@last_count(vin) + driven, 0), shown, note })
+  cycles = max(@last_count(vin) + driven, 0)
+  @send(at, Reading { vin, stage, cycles, minute: note - late, shown, note })
 }
 
 fn Clerk.review(edit self, at: Int) {
@@ -143,11 +157,23 @@ fn Clerk.reopen(edit self, at: Int) {
   @tallies[at] = @open(desks[at])
 }
 
+// Whatever order they were uploaded in, the claim has an after-repair scan that's no older than any
+// scan of the vehicle that shows one of its codes.
+fn Clerk.is_still_repaired(self, tally: Tally) -> Bool {
+  sightings =
+    @on_file(tally.desk.vin).filter(filed => filed.shown.any(fault => tally.desk.codes.has(fault)))
+  tally.uploads.any(repair => {
+    repair.stage is :after
+      and sightings.all(seen => (seen.cycles, seen.minute) <= (repair.cycles, repair.minute))
+  })
+}
+
 fn Clerk.compare(self) {
   for tally in @tallies {
     garage = @client(tally.desk.garage)
     (shown, printed) = (garage.get(tally.path), garage.get("{tally.path}/verification"))
     expect shown.text_at("status") == tally.status()
+    if shown.text_at("status") is "counting" | "ready" { expect @is_still_repaired(tally) }
     expect printed.status() == if tally.is_verified { 200 } else { 409 }
     expect garage.get("/claims?status={tally.status()}").contains(shown.text_at("id"))
     for at, count in tally.counts() {
@@ -161,7 +187,7 @@ fn Clerk.compare(self) {
 
     listed = garage.get("{tally.path}/scans")
     filed = List.filled_by(listed.int_at("scans.size"), at => listed.int_at("scans.{at}.cycles"))
-    expect filed == tally.filed_cycles
+    expect filed == tally.filed.map(reading => reading.cycles)
   }
 }
 
@@ -175,12 +201,14 @@ pub fn play(actions: [Action]) {
   for at in 0..desks.size { clerk.scan(at, :after, 1, []) }
   for action in actions {
     match action {
-      :scan(at, stage, driven, bits) => {
-        every_fault: List<Int> = [0, 1, 2]
-        clerk.scan(at, stage, driven, every_fault.filter(fault => (Int(bits) >> fault) % 2 == 1))
-      }
+      :scan(at, stage, driven, bits) => clerk.scan(at, stage, driven, faults_in(bits))
       :clear_scan(at, stage, driven) => clerk.scan(at, stage, driven, [])
       :lower_scan(at) => clerk.scan(at, :after, -1, [])
+      :late_scan(at, stage, bits, late) => clerk.scan(at, stage, 0, faults_in(bits), late)
+      :late_repair(at, late, finder) => {
+        clerk.scan(finder, :drive, 0, desks[finder].codes)
+        clerk.scan(at, :after, 0, [], late)
+      }
       :send_again(at) => clerk.send(at, clerk.latest else panic("the scene begins with scans"))
       :review(at) => clerk.review(at)
       :reopen(at) => clerk.reopen(at)

@@ -71,6 +71,35 @@ spec fn State.heeds_new_uploads(self, before: State) -> Bool {
   }
 }
 
+// The count says which of two scans is later, and if it's the same, so does when they were taken.
+spec fn is_later(one: Report, other: Report) -> Bool {
+  one.cycles > other.cycles or (one.cycles == other.cycles and one.taken_at > other.taken_at)
+}
+
+// A stored scan of the vehicle is later than this report, and shows one of these codes that it
+// lacks.
+pub spec fn State.overtakes(self, report: Report, claimed: [Code]) -> Bool {
+  any key: (Text, Text) {
+    @scans.row(key) is some(scan)
+      and scan.report.vin == report.vin
+      and is_later(scan.report, report)
+      and any code in claimed { scan.report.codes.has(code) and not report.codes.has(code) }
+  }
+}
+
+// No new after-repair scan says that a claimed code is gone, when it's known to have come back
+// since.
+spec fn State.clears_no_later_fault(self, before: State) -> Bool {
+  every key: (Text, Text) {
+    if before.scans.row(key) is none
+        and @scans.row(key) is some(scan)
+        and scan.report.stage is :after
+        and @claims.row(key.0) is some(repair) {
+      not before.overtakes(scan.report, repair.terms.codes)
+    }
+  }
+}
+
 // A claim that's stopped for one of its codes has a count of zero for it, and can't be verified.
 pub proof fn stopped_claim_waits(repair: Claim, scans: [Report], report: Report, at: Int) {
   require repair.agrees_with(scans), repair.is_stopped_for(report)

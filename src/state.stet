@@ -251,6 +251,7 @@ pub State is saved_state.Stored {
     if not tx.skips_proof {
       proved require if before.is_valid() { after.is_valid() }
       proved require after.heeds_new_uploads(before)
+      proved require after.clears_no_later_fault(before)
     }
   }
 }
