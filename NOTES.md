@@ -22,7 +22,7 @@
 1. The office never pays for a fault that came back: a claim is verified only if an after-repair
    scan and every later scan lack every claimed code, over the required number of drive cycles.
 2. A code that reappears, even as pending or in another claim's scan, sends the claim back and
-   restarts its count at zero.
+   restarts its count at zero. An after-repair scan from before it was seen doesn't clear it.
 3. A scan is never misread: an entry that isn't one of the letters and four hexadecimal digits is
    refused with its line number, and so is an export that was cut short.
 4. A vehicle's drive-cycle count never goes down from one scan to the next.
@@ -39,7 +39,9 @@
 ## Other rules
 - A `drive` scan is refused until there's an after-repair scan. Later scans may be of any stage.
 - A second after-repair scan doesn't restart a count that's still running.
-- Scans count in the order that they're accepted. An export's `taken` time is shown, but not checked.
+- Scans count in the order that they're accepted. `taken` times are compared only between scans with
+  the same count: an after-repair scan gets 409 `fault_seen_later` if it lacks a claimed code that a
+  later one shows, in any of the vehicle's claims. Equal times are taken in either order.
 - An export that was already uploaded to a claim gets 200 there and the same scan's id, and changes
   nothing. Nor does it send that claim back when it's uploaded to another. So two different scans
   have to differ somewhere, as in their `taken` times.

@@ -86,13 +86,15 @@ A claimed code in a scan after the repair makes it `sent_back`, until a new afte
 that code.
 
 ## What a garage can learn about the others
-A garage sees no other's claims, but the rules about a vehicle's scans tell it two things. It can
-open a claim on any VIN, so both go for any vehicle.
+A garage sees no other's claims, but the rules about a vehicle's scans tell it three things. It can
+open a claim on any VIN, so they go for any vehicle.
 - **The vehicle's highest drive-cycle count,** since a lower one is refused.
 - **That a code which it's counting has been found again.** Its claim gets a scan marked
   `from_other_claim`, with the cycle count, when it was taken and received, and which of this claim's
   codes it showed. That doesn't give the other garage or claim, the stage, any other code, or the
   export or its hash.
+- **That a code was found at the vehicle's highest count, and when that scan was taken,** since an
+  earlier after-repair scan is refused.
 
 An export also counts toward its sender's quota for as long as any claim cites it. So a garage at
 its limit could notice that another's claim does.
@@ -113,13 +115,15 @@ The proofs take the store's own claims on trust, and say nothing of a request th
   and never counts as an after-repair scan.
 - A new upload stops the count of each code that it shows, in every unfinished claim on that vehicle,
   apart from one that the same export was uploaded to earlier.
+- An after-repair scan isn't accepted if a later scan of the vehicle is already stored, and shows a
+  claimed code that it lacks. Later means a higher count, or the same one and a later `taken` time.
 - Each claim's saved status and counts are those that its stored scans call for. A count is the
   cycles from the first after-repair scan since its code was last seen to the latest scan, or zero if
   there's no such scan. A claim is `ready` exactly when its repair has lasted as above, and then no
   count is short of the required cycles. This is proved from an empty data folder onward, and nothing
   checks it of data that an earlier version saved.
 
-All but the last two are also checked on every change.
+All but the last three are also checked on every change.
 
 **Proved of one function.** That the routes call these with the right values, and send what they
 return, is only tested.
@@ -129,8 +133,9 @@ return, is only tested.
   wording, the exact limit on codes, and what counts as a VIN or a time are only tested.
 - A text is read as a trouble code exactly when it's one of the letters and four hexadecimal digits.
 - `State.last_cycles` is the highest count among the vehicle's stored scans.
-- `intake.refusal` lets a repaired, unfinished claim take its vehicle's next scan, unless the claim is
-  full and no code reappears.
+- `State.has_later_fault` finds just those later scans, for an export whose count isn't too low.
+- `intake.refusal` lets a repaired, unfinished claim take its vehicle's next scan, unless that's an
+  outdated after-repair scan, or the claim is full and no code reappears.
 - `intake.add_scan` adds a scan to another claim only if it stops a count there.
 - `claims.view` gives a claim's saved status and counts.
 - `access.visible_claim` and `access.export` give a garage only its own claims and uploads.

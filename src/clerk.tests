@@ -102,6 +102,14 @@ fn Clerk.refusal(self, tally: Tally, reading: Reading) -> Text? {
   }
 
   if reading.stage is :drive and tally.status() == "awaiting_after" { return "after_scan_needed" }
+  seen_since = @on_file(reading.vin)
+    .filter(filed => filed.cycles == reading.cycles and filed.minute > reading.minute)
+    .flat_map(filed => filed.shown)
+  if reading.stage is :after
+      and tally.desk.codes.any(fault => seen_since.has(fault) and not reading.shown.has(fault)) {
+    return "fault_seen_later"
+  }
+
   none
 }
 

@@ -14,6 +14,7 @@ type Refusal =
   | before_scan_needed
   | code_not_shown
   | after_scan_needed
+  | fault_seen_later
   | too_many_scans
 
 fn Refusal.error(self) -> error.Error {
@@ -24,6 +25,7 @@ fn Refusal.error(self) -> error.Error {
     :before_scan_needed => "A claim's first scan has to be from before the repair."
     :code_not_shown => "The before-repair scan has to show every claimed code."
     :after_scan_needed => "Upload the after-repair scan first."
+    :fault_seen_later => "A claimed code was found after this after-repair scan was taken."
     :too_many_scans => "A claim may have at most {max_scans} scans."
   }
 
@@ -35,7 +37,14 @@ fn restarts_a_count(report: Report, repair: Claim) -> Bool {
 }
 
 // `last_cycles` is the count in the vehicle's last scan, whichever claim that was for.
-fn refusal(repair: Claim, scan_count: Int, last_cycles: Cycles?, report: Report) -> Refusal? {
+// `is_outdated` means that this is an after-repair scan, and a code that it clears was found later.
+fn refusal(
+  repair: Claim,
+  scan_count: Int,
+  last_cycles: Cycles?,
+  report: Report,
+  is_outdated: Bool,
+) -> Refusal? {
   claim if result is none {
     report.vin == repair.terms.vin and report.cycles >= (last_cycles else 0)
   }
@@ -51,6 +60,7 @@ fn refusal(repair: Claim, scan_count: Int, last_cycles: Cycles?, report: Report)
   claim if repair.verification is none
       and report.vin == repair.terms.vin
       and report.cycles >= (last_cycles else 0)
+      and not is_outdated
       and scan_count > 0
       and repair.progress.status is not :awaiting_after
       and (scan_count < 1_000 or not repair.is_stopped_for(report)) {
@@ -68,6 +78,8 @@ fn refusal(repair: Claim, scan_count: Int, last_cycles: Cycles?, report: Report)
   if report.stage is :drive and repair.progress.status is :awaiting_after {
     return :after_scan_needed
   }
+
+  if is_outdated { return :fault_seen_later }
 
   // Filling a claim with scans mustn't keep a reappearance out of it.
   if scan_count >= max_scans and not restarts_a_count(report, repair) { return :too_many_scans }
@@ -214,6 +226,11 @@ pub fn add_scan(edit state: State, claim_id: Str, scan_id: Str, scan: Scan) {
 
   claim if (old state).is_valid() { state.is_valid() }
   claim if succeeds { state.heeds(scan, old state) }
+  claim if succeeds and scan.report.stage is :after {
+    (old state).claims.row(claim_id) is some(repair)
+      and not (old state).overtakes(scan.report, repair.terms.codes)
+  }
+
   claim if succeeds { identical(state.scans.row((claim_id, scan_id)), some(scan)) }
   claim every key: (Text, Text) {
     if (old state).scans.row(key) is none and state.scans.row(key) is some(added) {
@@ -224,11 +241,15 @@ pub fn add_scan(edit state: State, claim_id: Str, scan_id: Str, scan: Scan) {
 
   repair = error.found(state.claims.get(claim_id))
   last_cycles = state.last_cycles(scan.report.vin)
-  if refusal(repair, state.scans.count_under(claim_id), last_cycles, scan.report) is some(reason) {
+  scan_count = state.scans.count_under(claim_id)
+  is_outdated =
+    scan.report.stage is :after and state.has_later_fault(scan.report, repair.terms.codes)
+  if refusal(repair, scan_count, last_cycles, scan.report, is_outdated) is some(reason) {
     fail reason.error()
   }
 
   prove state.has_none_above(scan.report)
+  prove if scan.report.stage is :after { not state.overtakes(scan.report, repair.terms.codes) }
   prove if state.is_valid() { state.can_take(claim_id, scan.report) } by {
     prove state.is_valid_at(claim_id)
   }

@@ -19,7 +19,7 @@ fn report(stage: Stage, shown: List<Code>) -> Report {
 test "a full claim takes only a scan in which a code reappears" {
   scans = [report(:before, ["P0301"]), report(:after, [])]
   repair = Claim { terms, progress: progress.assess(scans, terms.codes, terms.required_cycles) }
-  expect refusal(repair, 999, 5, report(:drive, [])) is none
-  expect refusal(repair, 1_000, 5, report(:drive, ["B1000"])) == :too_many_scans
-  expect refusal(repair, 1_000, 5, report(:drive, ["P0301"])) is none
+  expect refusal(repair, 999, 5, report(:drive, []), is_outdated: false) is none
+  expect refusal(repair, 1_000, 5, report(:drive, ["B1000"]), is_outdated: false) == :too_many_scans
+  expect refusal(repair, 1_000, 5, report(:drive, ["P0301"]), is_outdated: false) is none
 }

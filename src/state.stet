@@ -150,6 +150,18 @@ pub fn State.last_cycles(self, vin: Str) -> Cycles? {
   highest.first()?.report.cycles
 }
 
+// Whether a scan with the same count was taken after this one, and found a claimed code that this
+// one lacks. It may be in any of the vehicle's claims.
+pub fn State.has_later_fault(self, report: Report, claimed: [Code]) -> Bool {
+  claim if @has_none_above(report) { result == @overtakes(report, claimed) }
+
+  cleared = claimed.filter(code => not report.codes.has(code))
+  tied = @scans.all_with_key(it => it.cycles, (report.vin, report.cycles)).values()
+  tied.any(scan => {
+    scan.report.taken_at > report.taken_at and cleared.any(code => scan.report.codes.has(code))
+  })
+}
+
 pub const database = saved_state.Database<State>.new()
 
 pub State is saved_state.Stored {
