@@ -66,6 +66,11 @@ test "a code after the end isn't passed over" {
   expect refusal(sample_with(6, "end")) == (7, :text_after_end)
 }
 
+test "a code after a comment that ends in a bare CR isn't passed over" {
+  expect refusal(sample_with(7, "# Bank 1\rcode P0302 pending")) == (7, :bad_entry)
+  expect refusal(sample_with(8, "end\n# Later\rcode P0302 pending")) == (9, :text_after_end)
+}
+
 test "an export may have 200 different codes" {
   var entries = List.filled_by(200, n => "code P{n.zero_pad(4)} stored")
   expect parse(sample_with(7, entries[1..].join("\n"))).codes.size == 200
