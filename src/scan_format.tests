@@ -101,6 +101,44 @@ test "what a tool writes is read back" (
   expect report.stage == stage and report.cycles == cycles and report.codes.keys() == written.keys()
 }
 
+// Everything that Unicode counts as the end of a line. The format has just the first two.
+table LineEnd         | text: Str {
+  lf                  | "\n"
+  cr_lf               | "\r\n"
+  cr                  | "\r"
+  vertical_tab        | "\u{B}"
+  form_feed           | "\u{C}"
+  next_line           | "\u{85}"
+  line_separator      | "\u{2028}"
+  paragraph_separator | "\u{2029}"
+}
+
+type BodyLine = blank | comment | entry(u8)
+type BodyLines = List<(BodyLine, LineEnd)> where it.size <= 4
+
+test "an export that's accepted has every code that a person would see in it" (body: BodyLines) {
+  var text = sample_lines[..5].join("\n") + "\n", written = Set<Text>()
+  for (line, ending) in body {
+    match line {
+      :blank => {}
+      :comment => text.add("# Bank 1")
+      :entry(number) => {
+        text.add("code P{Int(number).zero_pad(4)} pending")
+        written.add("P{Int(number).zero_pad(4)}")
+      }
+    }
+
+    text.add(ending.text)
+  }
+
+  report = parse(text + "\nend\n") catch _ {
+    expect body.any(((_, ending)) => ending is not :lf | :cr_lf)
+    return
+  }
+
+  expect report.codes.keys() == written.keys()
+}
+
 test "a damaged export is read or refused, and never causes a panic" (at: u8, junk: List<u8>) {
   whole = sample_lines.join("\n")
   cut = Int(at) % whole.size
