@@ -53,8 +53,9 @@ curl -s $url/claims/$claim/verification --oauth2-bearer $garage -o tmp/verificat
 
 The first five lines come in that order. `stage` is `before`, `after` or `drive`, and `cycles` is the
 vehicle's drive-cycle count. Each `code` line has a capital P, C, B or U and four hexadecimal digits in
-either case, and then `stored`, `pending` or `permanent`. The last line is `end`. Blank lines and lines
-that start with `#` are skipped. Anything else refuses the whole export, with a 400 such as
+either case, and then `stored`, `pending` or `permanent`. The last line is `end`. Lines end with LF or
+CR LF. Blank lines are skipped, and so are comments, which start with `#` and have no other kind of line
+break inside them, such as a bare CR. Anything else refuses the whole export, with a 400 such as
 `{"error":"bad_export","message":"line 7: …","line":7}`.
 
 ## Routes

@@ -42,6 +42,16 @@ data Line { number: Int, words: List<Text> }
 // The lines that are neither blank nor comments. `missing` is the number that one more would have.
 data Lines { filled: List<Line>, missing: Int }
 
+// Lines end at LF, but an editor may start a new one at any of these.
+fn has_line_break(text: Str) -> Bool {
+  text.chars.any(char => char is '\u{B}'..='\r' | '\u{85}' | '\u{2028}' | '\u{2029}')
+}
+
+// What follows a break would look like an entry, so such a line isn't skipped, and gets refused.
+fn is_comment(line: Str) -> Bool {
+  line.trim_start().starts_with("#") and not has_line_break(line.trim())
+}
+
 fn split_lines(text: Str) -> Lines {
   claim are_filled_lines(result.filled, lines_of(text))
   claim result.missing == lines_of(text).size + 1
@@ -51,7 +61,7 @@ fn split_lines(text: Str) -> Lines {
   for at, line in all {
     invariant are_filled_lines(filled, all[..at])
 
-    if line.is_blank() or line.trim_start().starts_with("#") { continue }
+    if line.is_blank() or is_comment(line) { continue }
     filled.push(Line { number: at + 1, words: line.words().map(word => copy word) })
   }
 

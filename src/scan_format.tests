@@ -32,6 +32,11 @@ test "spacing, comments, CR LF and a byte order mark change nothing" {
   expect parse(concat(["\u{FEFF}", spaced, "\r\n# caf", [0xE9]])) == parse(sample_lines.join("\n"))
 }
 
+test "a comment may have any other text, and stray CRs at its ends" {
+  comment = each("\r# Bank 1\r\r", "# Zündspule…\t\u{1F527}", "#code P0302 stored")
+  expect parse(sample_with(7, comment)).codes.keys() == ["P0301"]
+}
+
 test "any other code is refused with its line number" {
   code = each("X0301", "p0301", "P030", "P03011", "P030G", "0301", "P+301", "P0301,P0302")
   expect refusal(sample_with(7, "code {code} pending")) == (7, :bad_code)

@@ -3,7 +3,15 @@ part of scan_format
 
 spec fn lines_of(text: Str) -> [Str] { text.trim_prefix("\u{FEFF}").lines() }
 
-spec fn is_skipped(line: Str) -> Bool { line.is_blank() or line.trim_start().starts_with("#") }
+spec fn is_one_line(text: Str) -> Bool {
+  every char in text.char_list() {
+    char is not '\u{B}' | '\u{C}' | '\r' | '\u{85}' | '\u{2028}' | '\u{2029}'
+  }
+}
+
+spec fn is_skipped(line: Str) -> Bool {
+  line.is_blank() or (line.trim_start().starts_with("#") and is_one_line(line.trim()))
+}
 
 // `filled` has just the lines of `all` that aren't skipped, in order, each under its own number.
 spec fn are_filled_lines(filled: [Line], all: [Str]) -> Bool {
