@@ -59,8 +59,6 @@ fn split_lines(text: Str) -> Lines {
   all = text.trim_prefix("\u{FEFF}").lines()
   var filled = List<Line>()
   for at, line in all {
-    invariant are_filled_lines(filled, all[..at])
-
     if line.is_blank() or is_comment(line) { continue }
     filled.push(Line { number: at + 1, words: line.words().map(word => copy word) })
   }

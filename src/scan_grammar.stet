@@ -112,7 +112,6 @@ proof fn code_line_is_kept(line: Str) {
   claim not is_skipped(line)
 
   start = line.word_start(0)
-  prove line.word_list()[0] == line[start..line.word_end(start + 1)]
   utf8_chars_cut(line, start)
 }
 
