@@ -71,11 +71,16 @@ pub ClaimIndexes is store.Indexes<Text, Claim> {
 }
 
 // `export` leaves out borrowed scans, or a garage could test its guesses at another's export.
-pub data ScanIndexes { cycles: store.Index<(Text, Int)>, export: store.Index<(Text, Text)> }
+pub data ScanIndexes {
+  cycles: store.Index<(Text, Int)>,
+  taken: store.Index<(Text, Moment)>,
+  export: store.Index<(Text, Text)>,
+}
 
 pub ScanIndexes is store.Indexes<(Text, Text), Scan> {
   fn add_keys(edit self, key: (Text, Text), scan: Scan) {
     @cycles.add((scan.report.vin, scan.report.cycles))
+    @taken.add((scan.report.vin, scan.report.taken_at))
     if not scan.is_borrowed { @export.add_unique((key.0, scan.file.sha256)) }
   }
 }
@@ -156,10 +161,21 @@ pub fn State.has_later_fault(self, report: Report, claimed: [Code]) -> Bool {
   claim if @has_none_above(report) { result == @overtakes(report, claimed) }
 
   cleared = claimed.filter(code => not report.codes.has(code))
-  tied = @scans.all_with_key(it => it.cycles, (report.vin, report.cycles)).values()
-  tied.any(scan => {
-    scan.report.taken_at > report.taken_at and cleared.any(code => scan.report.codes.has(code))
-  })
+  later =
+    @scans.all_by(it => it.taken).under(report.vin).after((report.vin, report.taken_at)).values()
+  prove every scan in later { scan.report.vin == report.vin }
+  prove every scan in later { scan.report.taken_at > report.taken_at }
+  prove every key: (Text, Text) {
+    if @scans.row(key) is some(scan)
+        and scan.report.vin == report.vin
+        and scan.report.taken_at > report.taken_at {
+      any found in later { identical(found, scan) }
+    }
+  }
+
+  later.any(
+    scan => scan.report.cycles == report.cycles and cleared.any(code => scan.report.codes.has(code))
+  )
 }
 
 pub const database = saved_state.Database<State>.new()

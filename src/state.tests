@@ -126,6 +126,14 @@ test "a vehicle's last count is the highest in any claim, and never another vehi
   expect state.last_cycles(each("1HGCM82633A004351", "1HGCM82633A004353", "1HGCM")) is none
 }
 
+test "a fault counts as later by a microsecond, but not at the same time or on another vehicle" {
+  (state, repair) = (with_open_claim(), scan(:after, 100).report)
+  earlier = Report { ..repair, taken_at: repair.taken_at - 1us }
+  expect state.has_later_fault(earlier, terms.codes)
+  expect not state.has_later_fault(repair, terms.codes)
+  expect not state.has_later_fault(Report { ..earlier, vin: "1HGCM82633A004351" }, terms.codes)
+}
+
 test "only the office verifies a claim, and only if its scans support it" {
   expect is_allowed(with_scan(scan(:drive, 111)), "office", verify)
   expect not is_allowed(with_scan(scan(:drive, 111)), "ann", verify)
