@@ -8,15 +8,28 @@
   has verified the claim. After that the claim is final, and takes no more scans.
 - **Is "each scan of a vehicle" wider than one claim?** Here it covers every claim and garage. So a
   count can't be below any that the vehicle has reported, and a claimed code in another claim's scan
-  sends this claim back too. A wrong count that's too high blocks the vehicle until the office
-  deletes the claims that cite that scan.
+  sends this claim back too.
+- **Should the office be able to strike out one wrong scan?** Here it can only delete whole claims. A
+  count that's too high blocks the vehicle until every claim that cites the scan is deleted, even a
+  rival's that it sent back. If it made a claim ready and that was verified, the block is for good.
+- **Should a code count if its scan was refused, or its claim deleted?** Here it doesn't, unless it had
+  already sent another claim back. So a pending code at cycle 105 that's uploaded after a clear scan at
+  110 is rejected, as the spec says, and the claim can be verified with no trace of it.
+- **Can the tools' clocks be trusted?** Here they order scans with the same count, but only to refuse
+  an after-repair scan. A slow clock can get a good one refused until the count goes up, and a stopped
+  or fast one can let an old one through. A code in an older scan still sends a claim back.
 - **May a garage claim any vehicle?** Here it may, and its scans are taken at their word. So it can
   learn any vehicle's count and watch for codes on it, as README.md says, or send a rival's claim back
   with a false scan. The office can download that export.
 - **Who sets the required number of drive cycles?** Here the office does, with one setting for all
   claims, which is 10 unless it's changed.
-- **May two claims name the same code on one vehicle?** Nothing refuses that. The office can list a
-  vehicle's claims before it verifies one.
+- **May two claims name the same code on one vehicle?** Nothing refuses that, so the same three
+  exports can get one repair verified twice. The office can list a vehicle's claims before it verifies
+  one.
+- **Should an office account ever be shut out?** Here nobody else can remove one or reset its password,
+  so someone who leaves the office can still verify and delete claims.
+- **How much may one garage store?** Its limits below allow several GB of memory, so on a smaller
+  machine it can fill that, and every garage's writes are refused. README.md has the sizes.
 
 ## Rules that must always hold
 1. The office never pays for a fault that came back: a claim is verified only if an after-repair

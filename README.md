@@ -17,6 +17,10 @@ a page to print. NOTES.md has the open questions and the finer rules.
 | `HOST`, `PORT` | Where it listens | 127.0.0.1, 8080 |
 | `DATA` | The folder for its data and the exports | data |
 
+What each scan found is kept in memory, and one with 200 codes takes about 16 KB. So a garage that fills
+its 1 GiB with those takes over 4 GB. Once three quarters of the machine's memory, or of `STET_MEMORY`,
+is in use, new claims and scans get 507 until claims are deleted or there's more.
+
 This takes one claim from start to finish:
 
 ```sh
@@ -131,7 +135,8 @@ return, is only tested.
 - `scan_format.parse` accepts only the format above, and any export in it with up to 200 entries. It
   returns the header's values and exactly the entries' codes, and misses no `code` line. A refusal
   names the first line that's wrong, or the one past the last if `end` is missing. The refusal's
-  wording, the exact limit on codes, and what counts as a VIN or a time are only tested.
+  wording, the exact limit on codes, what counts as a VIN or a time, and that no odd line ending hides
+  a code are only tested.
 - A text is read as a trouble code exactly when it's one of the letters and four hexadecimal digits.
 - `State.last_cycles` is the highest count among the vehicle's stored scans.
 - `State.has_later_fault` finds just those later scans, for an export whose count isn't too low.
