@@ -109,8 +109,8 @@ The proofs take the store's own claims on trust, and say nothing of a request th
 
 **Proved of every route**
 - A claim is verified only if its stored scans begin with a before-repair scan that shows every
-  claimed code, and include an after-repair scan that lacks them all, as does every later one, over
-  at least the required cycles.
+  claimed code, and include an after-repair scan that lacks them all, as does every one accepted since,
+  over at least the required cycles.
 - Only the office verifies or deletes a claim. A verified claim is never changed or deleted, and
   takes no scan.
 - A claim's terms never change, and none of its scans is changed or removed while it exists.
@@ -139,7 +139,8 @@ return, is only tested.
   a code are only tested.
 - A text is read as a trouble code exactly when it's one of the letters and four hexadecimal digits.
 - `State.last_cycles` is the highest count among the vehicle's stored scans.
-- `State.has_later_fault` finds just those later scans, for an export whose count isn't too low.
+- `State.has_later_fault` calls an after-repair scan outdated only if a later scan shows a claimed code
+  that it lacks. A scan whose count is too low is left out, since it's refused anyway.
 - `intake.refusal` lets a repaired, unfinished claim take its vehicle's next scan, unless that's an
   outdated after-repair scan, or the claim is full and no code reappears.
 - `intake.add_scan` adds a scan to another claim only if it stops a count there.
