@@ -1,35 +1,7 @@
 # Notes
 
 ## Open questions
-- **Can a claim that was sent back still be verified?** The spec wants every scan after the repair
-  to be clear, and also says that a code's count restarts. Here it can, but only from a new
-  after-repair scan. The code's count stays at zero until then, however many clear scans follow.
-- **Does a code count if it reappears after the required cycles?** Here it does, until the office
-  has verified the claim. After that the claim is final, and takes no more scans.
-- **Is "each scan of a vehicle" wider than one claim?** Here it covers every claim and garage. So a
-  count can't be below any that the vehicle has reported, and a claimed code in another claim's scan
-  sends this claim back too.
-- **Should the office be able to strike out one wrong scan?** Here it can only delete whole claims. A
-  count that's too high blocks the vehicle until every claim that cites the scan is deleted, even a
-  rival's that it sent back. If it made a claim ready and that was verified, the block is for good.
-- **Should a code count if its scan was refused, or its claim deleted?** Here it doesn't, unless it had
-  already sent another claim back. So a pending code at cycle 105 that's uploaded after a clear scan at
-  110 is rejected, as the spec says, and the claim can be verified with no trace of it.
-- **Can the tools' clocks be trusted?** Here they order scans with the same count, but only to refuse
-  an after-repair scan. A slow clock can get a good one refused until the count goes up, and a stopped
-  or fast one can let an old one through. A code in an older scan still sends a claim back.
-- **May a garage claim any vehicle?** Here it may, and its scans are taken at their word. So it can
-  learn any vehicle's count and watch for codes on it, as README.md says, or send a rival's claim back
-  with a false scan. The office can download that export.
-- **Who sets the required number of drive cycles?** Here the office does, with one setting for all
-  claims, which is 10 unless it's changed.
-- **May two claims name the same code on one vehicle?** Nothing refuses that, so the same three
-  exports can get one repair verified twice. The office can list a vehicle's claims before it verifies
-  one.
-- **Should an office account ever be shut out?** Here nobody else can remove one or reset its password,
-  so someone who leaves the office can still verify and delete claims.
-- **How much may one garage store?** Its limits below allow several GB of memory, so on a smaller
-  machine it can fill that, and every garage's writes are refused. README.md has the sizes.
+None.
 
 ## Rules that must always hold
 1. The office never pays for a fault that came back: a claim is verified only if an after-repair
@@ -48,8 +20,24 @@
    claimed code.
 9. The status and counts that callers see, and that the page prints, are those that the claim's stored
    scans call for.
+10. An office account that was shut out can do nothing more, and one office account always remains.
+11. Data from an earlier version opens, with every claim's status, scans and page as they were.
 
 ## Other rules
+- A claim that was sent back can still be verified, but only from a new after-repair scan. The code's
+  count stays at zero until then, however many clear scans follow.
+- A code counts until the office verifies the claim, even if it reappears after the required cycles.
+- A vehicle's scans span claims and garages. So a count can't be below any that the vehicle has
+  reported, and a claimed code in another claim's scan sends this claim back too.
+- A garage may claim any vehicle, and its scans are taken at their word. A false one can send a rival's
+  claim back, and the office can download that export.
+- A refused scan isn't kept, and counts for nothing, even if it shows a claimed code. Nor does a deleted
+  claim's scan count, unless another claim has borrowed it.
+- The tools' clocks only ever refuse an after-repair scan, and never excuse a code. So a slow clock can
+  get a good scan refused until the count goes up, and a code in an older scan still sends a claim back.
+- One setting gives the required cycles. A claim keeps the number that it was opened under.
+- The office can't strike out a single scan. A count that's too high blocks the vehicle until every
+  claim that cites the scan is deleted, and for good if one of them was verified.
 - A `drive` scan is refused until there's an after-repair scan. Later scans may be of any stage.
 - A second after-repair scan doesn't restart a count that's still running.
 - Scans count in the order that they're accepted. `taken` times are compared only between scans with
@@ -58,14 +46,15 @@
 - An export that was already uploaded to a claim gets 200 there and the same scan's id, and changes
   nothing. Nor does it send that claim back when it's uploaded to another. So two different scans
   have to differ somewhere, as in their `taken` times.
-- A refused export isn't kept, and counts for nothing.
 - Another claim's scan is added to a claim only if it restarts a count there. Only the office can
   download it or see its hash, which isn't on the page. It doesn't count as uploaded to this claim.
 - A code that a claim names twice is claimed once.
 - The office can't open claims, upload scans or make keys.
 - A new password ends an account's sessions and keys, so that's how the office shuts a garage out. The
   office can sign in as a garage whose password it has set, until the garage changes it.
+- Any office account can shut out any other, and that can't be undone. Its login gets 403 `shut_out`, and
+  its name stays taken, so the name on a page never comes to mean someone else.
 - An export may have 64 KiB and 200 different codes. A claim may have 50 codes, a description of 2,000
   bytes and 1,000 scans, after which it takes only a scan in which a code reappears.
 - A garage may have 10,000 unfinished claims, 20 of them on one vehicle, 100 keys, and a million
-  exports that take 1 GiB in all.
+  exports that take 1 GiB in all. That can be more than the memory holds, as README.md says.

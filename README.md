@@ -3,7 +3,7 @@
 An HTTP service for a warranty office. A garage opens a claim for some trouble codes, and uploads
 diagnostic scans from before the repair, after it, and after the car has been driven. Once every code
 has stayed cleared for the required drive cycles, the office verifies the claim, and the garage gets
-a page to print. NOTES.md has the open questions and the finer rules.
+a page to print. NOTES.md has the finer rules.
 
 ## Running it
 
