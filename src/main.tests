@@ -490,6 +490,104 @@ test "of a review and another garage's scan at the same time, the first decides"
   })
 }
 
+// The exports of one repair at this count, which is ready ten cycles on. They're taken a minute
+// apart.
+fn repair_exports(cycles: Int, entries: List<Text> = ["P0301 stored"]) -> List<Text> {
+  [
+    export("before", cycles, entries, minute: cycles - 100),
+    export("after", cycles, minute: cycles - 99),
+    export("drive", cycles + 10, minute: cycles - 98),
+  ]
+}
+
+// Uploads each export to every claim before it goes on to the next.
+fn upload_to_each(garage: TestClient, paths: [Text], exports: [Text]) {
+  for text in exports {
+    for path in paths { expect upload(garage, path, text).status() == 201 }
+  }
+}
+
+// The office can't verify the first claim, and is told that the second is why.
+fn expect_paid_already(office: TestClient, path: Str, paid_path: Str) {
+  refused = verify(office, path)
+  expect refused.status() == 409 and refused.text_at("error") == "repair_already_verified"
+  expect refused.text_at("message").contains(office.get(paid_path).text_at("id"))
+  expect office.get(path).text_at("status") == "ready"
+  expect office.get("{path}/verification").text_at("error") == "not_verified"
+}
+
+test "the same exports in two claims are paid for once, until the fault comes back" with scenarios {
+  with_server(() => {
+    (ann, bo, office) = (new_garage("ann"), new_garage("bo"), log_in("office"))
+    (first, second) = (open_claim(ann), open_claim(ann))
+    upload_to_each(ann, [first, second], repair_exports(100))
+    expect verify(office, first).status() == 200
+    expect_paid_already(office, second, first)
+    expect outcome(ann, second, export("drive", 150, minute: 10)) == "ready"
+    expect_paid_already(office, second, first)
+
+    // Ann's claim borrows the scan in which Bo finds the fault again.
+    bos_path = open_claim(bo)
+    found = export("before", 160, ["P0301 stored"], minute: 20)
+    expect outcome(bo, bos_path, found) == "awaiting_after"
+    expect verify(office, second).text_at("error") == "not_ready"
+    expect outcome(ann, second, export("after", 160, minute: 21)) == "counting"
+    expect outcome(bo, bos_path, export("after", 160, minute: 22)) == "counting"
+    expect outcome(ann, second, export("drive", 170, minute: 23)) == "ready"
+    expect outcome(bo, bos_path, export("drive", 170, minute: 24)) == "ready"
+    expect verify(office, second).status() == 200
+    expect_paid_already(office, bos_path, second)
+  })
+}
+
+test "of two garages' claims that share a code and a repair, only the first is verified"
+    with scenarios {
+  is_bo_first = each(true, false)
+  with_server(() => {
+    (ann, bo, office) = (new_garage("ann"), new_garage("bo"), log_in("office"))
+    (anns_path, bos_path) = (open_claim(ann), open_claim(bo, ["P0301", "C0035"]))
+    bos_exports = repair_exports(100, ["P0301 stored", "C0035 stored"])
+    for at, text in repair_exports(100) {
+      expect upload(ann, anns_path, text).status() == 201
+      expect upload(bo, bos_path, bos_exports[at] + "# Bo's own").status() == 201
+    }
+
+    (first, second) = if is_bo_first { (bos_path, anns_path) } else { (anns_path, bos_path) }
+    expect verify(office, first).status() == 200
+    expect_paid_already(office, second, first)
+  })
+}
+
+test "claims for different codes are both verified on the same exports" with scenarios {
+  with_server(() => {
+    (ann, office) = (new_garage("ann"), log_in("office"))
+    paths = [open_claim(ann), open_claim(ann, ["C0035"])]
+    upload_to_each(ann, paths, repair_exports(100, ["P0301 stored", "C0035 stored"]))
+    for path in paths { expect verify(office, path).status() == 200 }
+  })
+}
+
+test "a fault that comes back at a verified claim's last count is paid for again" with scenarios {
+  with_server(() => {
+    (ann, office) = (new_garage("ann"), log_in("office"))
+    for cycles in [100, 110] {
+      path = open_claim(ann)
+      upload_to_each(ann, [path], repair_exports(cycles))
+      expect verify(office, path).status() == 200
+    }
+  })
+}
+
+test "of two reviews of one repair at the same time, only one gets through" with scenarios {
+  with_server(() => {
+    (ann, office) = (new_garage("ann"), log_in("office"))
+    paths = [open_claim(ann), open_claim(ann)]
+    upload_to_each(ann, paths, repair_exports(100))
+    statuses = simulate(only: [], () => tasks.map_index(2, i => verify(office, paths[i]).status()))
+    expect statuses.sorted() == [200, 409]
+  })
+}
+
 fn set_up_customer(name: Str) -> Customer {
   _ = new_garage(name).put(
     "/password",
