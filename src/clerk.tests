@@ -30,6 +30,8 @@ pub type Action =
   | late_repair(DeskNumber, MinutesLate, DeskNumber)  // just after the second desk sees its faults
   | send_again(DeskNumber)  // the latest export, whichever claim it was for
   | review(DeskNumber)
+  | drive_and_review(DeskNumber)
+  | repair_again(DeskNumber, Driven)  // from finding its faults to the review
   | reopen(DeskNumber)
   | crash
 
@@ -74,6 +76,14 @@ fn Tally.file(edit self, reading: Reading, is_repair: Bool) {
       @starts[at] = reading.cycles
     }
   }
+}
+
+// This claim is verified, and the other names one of its faults but hasn't seen that since.
+fn Tally.has_paid_for(self, other: Tally) -> Bool {
+  if not @is_verified or @desk.vin != other.desk.vin { return false }
+  last = @filed[@filed.size - 1].cycles
+  seen_since = other.filed.filter(filed => filed.cycles >= last).flat_map(filed => filed.shown)
+  @desk.codes.any(fault => other.desk.codes.has(fault) and not seen_since.has(fault))
 }
 
 data Clerk { clients: Map<Text, TestClient>, tallies: List<Tally> = [], latest: Reading? = none }
@@ -152,9 +162,27 @@ fn Clerk.scan(edit self, at: Int, stage: Stage, driven: Int, shown: List<Int>, l
 }
 
 fn Clerk.review(edit self, at: Int) {
-  is_ready = @tallies[at].status() == "ready"
-  expect verify(@client("office"), @tallies[at].path).status() == if is_ready { 200 } else { 409 }
-  if is_ready { @tallies[at].is_verified = true }
+  tally = @tallies[at]
+  reply = verify(@client("office"), tally.path)
+  in_the_way = @tallies.filter(paid => paid.has_paid_for(tally))
+  if tally.status() != "ready" {
+    expect reply.status() == 409
+    expect reply.text_at("error")
+      == if tally.is_verified { "already_verified" } else { "not_ready" }
+  } else if in_the_way.is_empty() {
+    expect reply.status() == 200
+    @tallies[at].is_verified = true
+  } else {
+    expect reply.status() == 409 and reply.text_at("error") == "repair_already_verified"
+    expect in_the_way.any(
+      paid => reply.text_at("message").contains(paid.path.trim_prefix("/claims/"))
+    )
+  }
+}
+
+fn Clerk.drive_and_review(edit self, at: Int) {
+  @scan(at, :drive, 10, [])
+  @review(at)
 }
 
 // A verified claim can't be deleted, and its scans still count.
@@ -219,6 +247,12 @@ pub fn play(actions: [Action]) {
       }
       :send_again(at) => clerk.send(at, clerk.latest else panic("the scene begins with scans"))
       :review(at) => clerk.review(at)
+      :drive_and_review(at) => clerk.drive_and_review(at)
+      :repair_again(at, driven) => {
+        clerk.scan(at, :before, driven, desks[at].codes)
+        clerk.scan(at, :after, 0, [])
+        clerk.drive_and_review(at)
+      }
       :reopen(at) => clerk.reopen(at)
       :crash => {
         power_loss()

@@ -28,7 +28,7 @@ pub fn open_claim(garage: TestClient, codes: List<Text> = ["P0301"], vin: Str = 
   "/claims/{post_claim(garage, codes, vin).text_at("id")}"
 }
 
-// The scan is taken at this minute past eight.
+// The scan is taken this many minutes after eight.
 pub fn export(
   stage: Str,
   cycles: Int,
@@ -36,7 +36,7 @@ pub fn export(
   vin: Str = car,
   minute: Int = 0,
 ) -> Text {
-  taken = "2027-03-01T08:{minute.zero_pad(2)}:00Z"
+  taken = "2027-03-01T{(8 + minute / 60).zero_pad(2)}:{(minute % 60).zero_pad(2)}:00Z"
   var text = "REPAIR-SCAN 1\nvin {vin}\nstage {stage}\ntaken {taken}\ncycles {cycles}\n"
   for entry in entries { text.add("code {entry}\n") }
   text + "end\n"

@@ -100,6 +100,28 @@ spec fn State.clears_no_later_fault(self, before: State) -> Bool {
   }
 }
 
+// Both claims name a code on one vehicle, and the second is verified. The first has no scan that
+// shows the fault to have come back since.
+pub spec fn State.repeats(self, id: Str, paid_id: Str) -> Bool {
+  @claims.row(id) is some(repair)
+    and @claims.row(paid_id) is some(paid)
+    and paid.verification is not none
+    and paid.terms.vin == repair.terms.vin
+    and any code in repair.terms.codes {
+      paid.terms.codes.has(code)
+        and not progress.has_come_back(@history(id), code, @history(paid_id))
+    }
+}
+
+// No claim that has just been verified repeats another.
+spec fn State.pays_once(self, before: State) -> Bool {
+  every id: Text {
+    if before.claims.row(id)?.verification is none and @claims.row(id)?.verification is not none {
+      every paid_id: Text { paid_id == id or not @repeats(id, paid_id) }
+    }
+  }
+}
+
 // A claim that's stopped for one of its codes has a count of zero for it, and can't be verified.
 pub proof fn stopped_claim_waits(repair: Claim, scans: [Report], report: Report, at: Int) {
   require repair.agrees_with(scans), repair.is_stopped_for(report)

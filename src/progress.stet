@@ -37,6 +37,36 @@ pub spec fn has_stayed_fixed(scans: [Report], claimed: [Code], required_cycles: 
   }
 }
 
+// One of the scans shows the code, at a count that none of an earlier claim's scans is above.
+pub spec fn has_come_back(scans: [Report], code: Code, earlier: [Report]) -> Bool {
+  any seen in scans {
+    seen.codes.has(code) and every scan in earlier { scan.cycles <= seen.cycles }
+  }
+}
+
+// The office never pays for the same drive cycles twice, or for the same sighting of a fault.
+pub proof fn later_repair_is_new(
+  scans: [Report],
+  code: Code,
+  paid: [Report],
+  required_cycles: Int,
+) {
+  require never_goes_down(paid),
+    required_cycles > 0,
+    has_stayed_fixed(paid, [code], required_cycles)
+  require never_goes_down(scans), has_come_back(scans, code, paid)
+  claim every start in 0..scans.size {
+    if is_clear_from(scans, start, [code]) {
+      every scan in paid { scan.cycles <= scans[start].cycles }
+    }
+  }
+
+  claim any seen in scans {
+    seen.codes.has(code)
+      and every scan in paid { not scan.codes.has(code) or scan.cycles < seen.cycles }
+  }
+}
+
 pub spec fn never_goes_down(scans: [Report]) -> Bool {
   every later in 0..scans.size {
     every earlier in 0..later { scans[earlier].cycles <= scans[later].cycles }

@@ -275,11 +275,12 @@ pub State is saved_state.Stored {
       tx.keeps_rule("a vehicle's drive-cycle count never goes down", cycles_in_order)
     proved require kept_cycles_in_order
 
-    // These are proved and never run, since they would do an upload's work a second time.
+    // These are proved and never run, since they would do a route's work a second time.
     if not tx.skips_proof {
       proved require if before.is_valid() { after.is_valid() }
       proved require after.heeds_new_uploads(before)
       proved require after.clears_no_later_fault(before)
+      proved require if before.is_valid() { after.pays_once(before) }
     }
   }
 }
