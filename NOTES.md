@@ -22,6 +22,8 @@ None.
    scans call for.
 10. An office account that was shut out can do nothing more, and one office account always remains.
 11. Data from an earlier version opens, with every claim's status, scans and page as they were.
+12. The office pays for a code on a vehicle again only if the fault came back after the repair that it
+    last paid for.
 
 ## Other rules
 - A claim that was sent back can still be verified, but only from a new after-repair scan. The code's
@@ -48,6 +50,8 @@ None.
   have to differ somewhere, as in their `taken` times.
 - Another claim's scan is added to a claim only if it restarts a count there. Only the office can
   download it or see its hash, which isn't on the page. It doesn't count as uploaded to this claim.
+- The scan that shows that a fault came back has to be among the ready claim's own, borrowed or not. One
+  that's only in another claim doesn't let it be verified.
 - A code that a claim names twice is claimed once.
 - The office can't open claims, upload scans or make keys.
 - A new password ends an account's sessions and keys, so that's how the office shuts a garage out. The

@@ -90,6 +90,11 @@ A claim's status goes from `awaiting_before` to `awaiting_after`, `counting`, `r
 A claimed code in a scan after the repair makes it `sent_back`, until a new after-repair scan lacks
 that code.
 
+A repair is paid for once. For each code that a ready claim shares with a verified claim on its vehicle,
+from any garage, it needs a scan that shows the code at a count at least as high as the verified claim's
+last. Otherwise verifying gets 409 `repair_already_verified`, with that claim's id in the message, and
+the claim stays `ready`.
+
 ## What a garage can learn about the others
 A garage sees no other's claims, but the rules about a vehicle's scans tell it three things. It can
 open a claim on any VIN, so they go for any vehicle.
@@ -127,8 +132,11 @@ The proofs take the store's own claims on trust, and say nothing of a request th
   there's no such scan. A claim is `ready` exactly when its repair has lasted as above, and then no
   count is short of the required cycles. This is proved from an empty data folder onward, and nothing
   checks it of data that an earlier version saved.
+- A claim is verified only if, for each code that it shares with another verified claim on its vehicle,
+  one of its scans shows the code at a count that none of the other's is above. So the two don't count
+  the same drive cycles for it. This rests on the point above.
 
-All but the last three are also checked on every change.
+All but the last four are also checked on every change.
 
 **Proved of one function.** That the routes call these with the right values, and send what they
 return, is only tested.
@@ -144,6 +152,7 @@ return, is only tested.
 - `intake.refusal` lets a repaired, unfinished claim take its vehicle's next scan, unless that's an
   outdated after-repair scan, or the claim is full and no code reappears.
 - `intake.add_scan` adds a scan to another claim only if it stops a count there.
+- `review.find_payment` names a verified claim exactly when one stands in the way, and it's one that does.
 - `claims.view` gives a claim's saved status and counts.
 - `access.visible_claim` and `access.export` give a garage only its own claims and uploads.
 
