@@ -1,63 +1,10 @@
 #!/usr/bin/env python3
 """Runs the built server, for what a simulation can't show: real sockets, files and sizes."""
-import json
-import os
-import subprocess
-import urllib.error
-import urllib.request
+from client import (
+    CLAIMED, MAX_SCANS, OTHERS, call, credentials, export, log_in, open_claim, start, upload,
+)
 
-VIN = "1HGCM82633A004352"
-CLAIMED = [f"P{number:04X}" for number in range(50)]
-OTHERS = [f"U{number:04X}" for number in range(200)]
-MAX_SCANS = 1000
 MAX_EXPORT_BYTES = 65536
-
-
-def start():
-    settings = {"OFFICE_NAME": "office", "OFFICE_PASSWORD": "office password"}
-    server = subprocess.Popen(
-        [os.environ["PROGRAM"]], env={**os.environ, **settings}, stdout=subprocess.PIPE
-    )
-    assert server.stdout.readline(), "the server didn't start"
-    return server
-
-
-def call(token, method, path, body=None, status=200):
-    """Sends bytes as they are and anything else as JSON, and checks the reply's status."""
-    headers = {"Authorization": f"Bearer {token}"} if token else {}
-    if body is not None and not isinstance(body, bytes):
-        body = json.dumps(body).encode()
-        headers["Content-Type"] = "application/json"
-    request = urllib.request.Request(os.environ["URL"] + path, body, headers, method=method)
-    try:
-        reply = urllib.request.urlopen(request, timeout=60)
-    except urllib.error.HTTPError as refusal:
-        reply = refusal
-    content = reply.read()
-    assert reply.status == status, (method, path, reply.status, content[:300])
-    return json.loads(content) if "json" in reply.headers.get("Content-Type", "") else content
-
-
-def credentials(name):
-    return {"name": name, "password": f"{name} password"}
-
-
-def log_in(name):
-    return call(None, "POST", "/login", credentials(name))["token"]
-
-
-def export(stage, cycles, codes):
-    head = f"REPAIR-SCAN 1\nvin {VIN}\nstage {stage}\ntaken 2027-01-07T09:30:00Z\ncycles {cycles}\n"
-    return (head + "".join(f"code {code} pending\n" for code in codes) + "end\n").encode()
-
-
-def open_claim(garage):
-    draft = {"vin": VIN, "codes": CLAIMED, "description": "x" * 2000}
-    return "/claims/" + call(garage, "POST", "/claims", draft, 201)["id"]
-
-
-def upload(tool, path, contents, status=201):
-    return call(tool, "POST", path + "/scans", contents, status)
 
 
 def fill_claim(tool, path):
