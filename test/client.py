@@ -11,8 +11,8 @@ OTHERS = [f"U{number:04X}" for number in range(200)]
 MAX_SCANS = 1000
 
 
-def start():
-    settings = {"OFFICE_NAME": "office", "OFFICE_PASSWORD": "office password"}
+def start(**more):
+    settings = {"OFFICE_NAME": "office", "OFFICE_PASSWORD": "office password", **more}
     server = subprocess.Popen(
         [os.environ["PROGRAM"]], env={**os.environ, **settings}, stdout=subprocess.PIPE
     )
@@ -20,8 +20,8 @@ def start():
     return server
 
 
-def call(token, method, path, body=None, status=200):
-    """Sends bytes as they are and anything else as JSON, and checks the reply's status."""
+def send(token, method, path, body=None):
+    """Sends bytes as they are and anything else as JSON, and returns the status and the body."""
     headers = {"Authorization": f"Bearer {token}"} if token else {}
     if body is not None and not isinstance(body, bytes):
         body = json.dumps(body).encode()
@@ -32,8 +32,15 @@ def call(token, method, path, body=None, status=200):
     except urllib.error.HTTPError as refusal:
         reply = refusal
     content = reply.read()
-    assert reply.status == status, (method, path, reply.status, content[:300])
-    return json.loads(content) if "json" in reply.headers.get("Content-Type", "") else content
+    is_json = "json" in reply.headers.get("Content-Type", "")
+    return reply.status, json.loads(content) if is_json else content
+
+
+def call(token, method, path, body=None, status=200):
+    """Like `send`, but checks the status and returns just the body."""
+    got, content = send(token, method, path, body)
+    assert got == status, (method, path, got, str(content)[:300])
+    return content
 
 
 def credentials(name):
