@@ -116,6 +116,7 @@ fn append(edit state: State, claim_id: Str, scan_id: Str, take scan: Scan) {
     and unfinished.verification is none
     and unfinished.terms.vin == scan.report.vin
   claim only_files((old scan).report, old state, state)
+  claim state.scans.size() >= (old state).scans.size()
   claim state.claims.differs_only_at(old state.claims, claim_id)
   claim state.scans.differs_only_at(old state.scans, (claim_id, scan_id))
   claim identical(state.history(claim_id), (old state).history(claim_id) + [(old scan).report])
@@ -185,6 +186,7 @@ spec fn only_lends(report: Report, before: State, after: State) -> Bool {
 // vehicle.
 fn send_back_other_claims(edit state: State, scan_id: Str, scan: Scan) {
   claim only_files(scan.report, old state, state)
+  claim state.scans.size() >= (old state).scans.size()
   spec was_valid = (old state).is_valid() and (old state).has_none_above(scan.report)
   claim if was_valid { state.is_valid() }
   claim only_lends(scan.report, old state, state)
@@ -220,6 +222,7 @@ fn send_back_other_claims(edit state: State, scan_id: Str, scan: Scan) {
 // Fails with 409 if the claim can't take this scan.
 pub fn add_scan(edit state: State, claim_id: Str, scan_id: Str, scan: Scan) {
   claim only_files(scan.report, old state, state)
+  claim state.scans.size() >= (old state).scans.size()
   claim if succeeds {
     scan.report.cycles >= ((old state).last_cycles(scan.report.vin) else 0)
   }

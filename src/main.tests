@@ -1,5 +1,6 @@
 // These tests run the real server on a simulated network, disk and clock.
 import json
+import runtime
 import sim
 import tasks
 import server/access_test { Customer }
@@ -7,7 +8,7 @@ import server/request_search
 import server/two_worlds
 import server/scenarios {
   Reply, TestClient, anonymous, as_user, becomes_true, count_files_containing, day, kill,
-  move_clock, power_loss, start, wait,
+  move_clock, power_loss, start, stored_rows, wait,
 }
 import ./clerk
 import ./clients {
@@ -316,6 +317,29 @@ test "a claim's exports go when the office deletes it, and so does a wrong count
     expect ann.get(path).status() == 404
     expect becomes_true(10m, () => count_files_containing("# mistyped") == 0)
     _ = repaired_claim(ann)
+  })
+}
+
+// Opens a claim for P0301, and uploads this many scans that show it, from cycle 500 on.
+fn long_claim(garage: TestClient, size: Int) -> Text {
+  path = open_claim(garage)
+  for at in 0..size {
+    expect upload(garage, path, export("before", 500 + at, ["P0301 stored"]) + "# long").status()
+      == 201
+  }
+
+  path
+}
+
+test "a claim of any length is deleted with all its scans, even if memory is short" with scenarios {
+  size = each(0, 1, 50, 51, 100, 101)
+  with_server(() => {
+    (ann, office) = (new_garage("ann"), log_in("office"))
+    path = long_claim(ann, size)
+    runtime.simulate_memory_shortage(true)
+    expect post_claim(ann).status() == 507
+    expect office.delete(path).status() == 204
+    expect ann.get(path).status() == 404 and stored_rows("scans").is_empty()
   })
 }
 

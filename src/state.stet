@@ -178,6 +178,9 @@ pub fn State.has_later_fault(self, report: Report, claimed: [Code]) -> Bool {
   )
 }
 
+// A change needs memory for each scan that it removes, and a full service has little to spare.
+pub const max_removed_scans = 50
+
 pub const database = saved_state.Database<State>.new()
 
 pub State is saved_state.Stored {
@@ -266,6 +269,10 @@ pub State is saved_state.Stored {
     kept_scans_are_kept =
       tx.keeps_rule("a scan is kept as it came while its claim exists", scans_are_kept)
     proved require kept_scans_are_kept
+
+    removes_few = before.scans.size() - scans.size() <= max_removed_scans
+    kept_removes_few = tx.keeps_rule("a change is small enough for a full service", removes_few)
+    proved require kept_removes_few
 
     cycles_in_order = scans.all_changes(before.scans, (_, _, now) => {
       now is not some(scan) or scan.report.cycles >= (before.last_cycles(scan.report.vin) else 0)

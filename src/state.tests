@@ -87,6 +87,13 @@ test "only the office deletes a claim" {
   expect not is_allowed(before, "ann", delete)
 }
 
+test "a change is small enough for a full service" {
+  size = each(50, 51)
+  var before = with_open_claim()
+  for at in 2..size { before.scans.insert(("c", "3.{at}"), scan(:drive, 100 + at)) }
+  expect is_allowed(before, "office", delete) == (size == 50)
+}
+
 test "only a claim's garage uploads to it" {
   user_id = each("ann", "bo", "office")
   added = scan(:drive, 102)
