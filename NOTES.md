@@ -52,6 +52,8 @@ None.
   download it or see its hash, which isn't on the page. It doesn't count as uploaded to this claim.
 - The scan that shows that a fault came back has to be among the ready claim's own, borrowed or not. One
   that's only in another claim doesn't let it be verified.
+- A deleted claim is gone at once, and its scans stop counting. They're removed before the reply, or by
+  the service itself if that's cut short, and count toward their sender's quota until then.
 - A code that a claim names twice is claimed once.
 - The office can't open claims, upload scans or make keys.
 - A new password ends an account's sessions and keys, so that's how the office shuts a garage out. The

@@ -19,7 +19,13 @@ a page to print. NOTES.md has the finer rules.
 
 What each scan found is kept in memory, and one with 200 codes takes about 16 KB. So a garage that fills
 its 1 GiB with those takes over 4 GB. Once three quarters of the machine's memory, or of `STET_MEMORY`,
-is in use, new claims and scans get 507 until claims are deleted or there's more.
+is in use, new claims and scans get 507. The office can then delete unfinished claims of any size, and
+the room comes back within moments.
+
+Deleting can't be promised to make room. Verified claims can't be deleted, and a full service may answer
+a login with 503 or 507, especially one with less than 112 MB. A session that's already open still works.
+If there's none, or anything else is refused, restart with a higher `STET_MEMORY`, such as twice as much,
+on a machine that has it. Then sign in and delete what should go, before you lower it again.
 
 This takes one claim from start to finish:
 
@@ -110,7 +116,8 @@ An export also counts toward its sender's quota for as long as any claim cites i
 its limit could notice that another's claim does.
 
 ## What's proved, and what isn't
-The proofs take the store's own claims on trust, and say nothing of a request that panics.
+The proofs take the store's own claims on trust, and say nothing of a request that panics. "Stored"
+leaves out the scans of a deleted claim, which are removed a few at a time.
 
 **Proved of every route**
 - A claim is verified only if its stored scans begin with a before-repair scan that shows every
@@ -119,6 +126,7 @@ The proofs take the store's own claims on trust, and say nothing of a request th
 - Only the office verifies or deletes a claim. A verified claim is never changed or deleted, and
   takes no scan.
 - A claim's terms never change, and none of its scans is changed or removed while it exists.
+- No change removes more than 50 scans, so that one fits in what a full service has to spare.
 - A new scan has its claim's VIN, and a count that's at least that of every scan of the vehicle that
   was already stored.
 - Only a claim's garage uploads to it. A scan that it gets from another claim has only its own codes,
@@ -167,4 +175,5 @@ return, is only tested.
   share a vehicle are compared with a model, in src/clerk.tests.
 - A key can only upload, and the office can't open claims or make keys.
 - Exports come back byte for byte, through crashes, disk faults and retries.
+- A deleted claim's scans and exports all go, even after a crash, and a full service can be emptied.
 - Only a verified claim has a page, and what's on it.

@@ -105,6 +105,7 @@ fn open(caller: SignedIn<Text>, request: Request, new: NewClaim) -> Response {
     }
 
     (id, repair) = (tx.new_id(), Claim(terms))
+    if state.deletions.has(id) { panic("a new claim has a deleted one's id") }
     state.claims.insert(id, repair)
     Created(view(id, repair)).respond()
   })

@@ -16,6 +16,11 @@ pub spec fn State.history(self, claim_id: Str) -> [Report] {
   @filed(claim_id).map(((_, scan)) => scan.report)
 }
 
+// The stored scan, unless its claim has been deleted.
+pub spec fn State.counted(self, key: (Text, Text)) -> Scan? {
+  if @deletions.row(key.0) is none { @scans.row(key) } else { none }
+}
+
 // The saved progress is true of these scans, and they are ones that this claim may have.
 pub spec fn Claim.agrees_with(self, scans: [Report]) -> Bool {
   @progress.is_true_of(scans, @terms.codes, @terms.required_cycles)
@@ -27,13 +32,13 @@ pub spec fn Claim.agrees_with(self, scans: [Report]) -> Bool {
 
 pub spec fn State.is_valid_at(self, id: Str) -> Bool {
   match @claims.row(id) {
-    some(repair) => repair.agrees_with(@history(id))
-    none => @history(id).size == 0
+    some(repair) => repair.agrees_with(@history(id)) and @deletions.row(id) is none
+    none => @history(id).size == 0 or @deletions.row(id) is not none
   }
 }
 
-// What callers are shown of each claim is true of its stored scans, and every scan has a claim.
-// `State.rules` proves that each change keeps this so.
+// What callers are shown of each claim is true of its stored scans, and every scan has a claim or
+// is waiting to be removed. `State.rules` proves that each change keeps this so.
 pub spec fn State.is_valid(self) -> Bool {
   every id: Text { @is_valid_at(id) }
 }
@@ -80,7 +85,7 @@ spec fn is_later(one: Report, other: Report) -> Bool {
 // lacks.
 pub spec fn State.overtakes(self, report: Report, claimed: [Code]) -> Bool {
   any key: (Text, Text) {
-    @scans.row(key) is some(scan)
+    @counted(key) is some(scan)
       and scan.report.vin == report.vin
       and is_later(scan.report, report)
       and any code in claimed { scan.report.codes.has(code) and not report.codes.has(code) }
@@ -134,7 +139,7 @@ pub proof fn stopped_claim_waits(repair: Claim, scans: [Report], report: Report,
 // No stored scan of this report's vehicle has a higher count.
 pub spec fn State.has_none_above(self, report: Report) -> Bool {
   every key: (Text, Text) {
-    if @scans.row(key) is some(scan) and scan.report.vin == report.vin {
+    if @counted(key) is some(scan) and scan.report.vin == report.vin {
       scan.report.cycles <= report.cycles
     }
   }

@@ -89,16 +89,17 @@ fn refusal(
 // The only new scans have this report's VIN and count, and are in that vehicle's unfinished claims.
 // Nothing else has changed but those claims' progress.
 spec fn only_files(report: Report, before: State, after: State) -> Bool {
-  every id: Text {
-    match (before.claims.row(id), after.claims.row(id)) {
-      (some(was), some(now)) => identical(was, now)
-        or (identical(was.terms, now.terms)
-          and was.verification is none
-          and now.verification is none)
-      (none, none) => true
-      else => false
+  identical(before.deletions, after.deletions)
+    and every id: Text {
+      match (before.claims.row(id), after.claims.row(id)) {
+        (some(was), some(now)) => identical(was, now)
+          or (identical(was.terms, now.terms)
+            and was.verification is none
+            and now.verification is none)
+        (none, none) => true
+        else => false
+      }
     }
-  }
     and every key: (Text, Text) {
       identical(before.scans.row(key), after.scans.row(key))
         or (before.scans.row(key) is none

@@ -343,6 +343,26 @@ test "a claim of any length is deleted with all its scans, even if memory is sho
   })
 }
 
+test "whatever fails, a claim is whole or gone, and then its scans go too" with scenarios {
+  set_time_limit(5m)
+  with_server(() => {
+    (ann, office) = (new_garage("ann"), log_in("office"))
+    (path, next_path) = (long_claim(ann, 51), open_claim(ann))
+    deleted = simulate(() => office.delete(path))
+    is_gone = ann.get(path).status() == 404
+    if deleted.end is :status(204) { expect is_gone }
+    lower = outcome(ann, next_path, export("before", 100, ["P0301 stored"]))
+    if is_gone {
+      expect lower == "awaiting_after"
+      expect becomes_true(10m, () => count_files_containing("# long") == 0)
+      expect stored_rows("scans").size == 1 and stored_rows("deletions").is_empty()
+    } else {
+      expect lower == "cycles_went_down"
+      expect ann.get("{path}/scans?limit=200").int_at("scans.size") == 51
+    }
+  })
+}
+
 test "a code that another garage finds sends the claim back too" with scenarios {
   with_server(() => {
     (ann, bo, office) = (new_garage("ann"), new_garage("bo"), log_in("office"))

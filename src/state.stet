@@ -85,10 +85,19 @@ pub ScanIndexes is store.Indexes<(Text, Text), Scan> {
   }
 }
 
+// Stands in for a deleted claim until its scans have all been removed. They no longer count.
+pub data Deletion { due_at: Moment }
+pub data DeletionIndexes { due: store.Due }
+
+pub DeletionIndexes is store.Indexes<Text, Deletion> {
+  fn add_keys(edit self, _claim_id: Text, deletion: Deletion) { @due.add(deletion.due_at) }
+}
+
 // A scan's key is its claim's id and its own. Ids sort in the order that they were made.
 pub type State {
   pub claims: store.Table<Text, Claim, store.InMemory, ClaimIndexes> = store.Table(),
   pub scans: store.Table<(Text, Text), Scan, store.InMemory, ScanIndexes> = store.Table(),
+  pub deletions: store.Table<Text, Deletion, store.InMemory, DeletionIndexes> = store.Table(),
 }
 
 pub State is store.Tables
@@ -139,7 +148,7 @@ pub fn State.supports(self, claim_id: Str, terms: Terms) -> Bool {
 // Counts never go down, so the vehicle's highest is its last.
 pub fn State.last_cycles(self, vin: Str) -> Cycles? {
   claim every key: (Text, Text) {
-    if @scans.row(key) is some(scan) and scan.report.vin == vin {
+    if @counted(key) is some(scan) and scan.report.vin == vin {
       result is some(last) and scan.report.cycles <= last
     }
   }
@@ -147,12 +156,30 @@ pub fn State.last_cycles(self, vin: Str) -> Cycles? {
   // A scan is never refused over a count that the vehicle didn't report.
   claim if result is some(last) {
     any key: (Text, Text) {
-      @scans.row(key) is some(scan) and scan.report.vin == vin and scan.report.cycles == last
+      @counted(key) is some(scan) and scan.report.vin == vin and scan.report.cycles == last
     }
   }
 
-  highest = @scans.all_by(it => it.cycles).under(vin).reversed().limit(1).values()
-  highest.first()?.report.cycles
+  if @deletions.size() == 0 {
+    prove every id: Text { @deletions.row(id) is none }
+    highest = @scans.all_by(it => it.cycles).under(vin).reversed().limit(1).values()
+    return highest.first()?.report.cycles
+  }
+
+  // For a moment, there may be any number of scans to pass over.
+  rows = @scans.all_by(it => it.cycles).under(vin).to_list()
+  prove every (key, scan) in rows {
+    identical(@scans.row(key), some(scan)) and scan.report.vin == vin
+  }
+
+  prove every key: (Text, Text) {
+    if @scans.row(key) is some(scan) and scan.report.vin == vin {
+      any (found, _) in rows { found == key }
+    }
+  }
+
+  counted = rows.filter(((key, _)) => not @deletions.has(key.0))
+  counted.map(((_, scan)) => scan.report.cycles).max()
 }
 
 // Whether a scan with the same count was taken after this one, and found a claimed code that this
@@ -162,20 +189,22 @@ pub fn State.has_later_fault(self, report: Report, claimed: [Code]) -> Bool {
 
   cleared = claimed.filter(code => not report.codes.has(code))
   later =
-    @scans.all_by(it => it.taken).under(report.vin).after((report.vin, report.taken_at)).values()
-  prove every scan in later { scan.report.vin == report.vin }
-  prove every scan in later { scan.report.taken_at > report.taken_at }
+    @scans.all_by(it => it.taken).under(report.vin).after((report.vin, report.taken_at)).to_list()
+  prove every (_, scan) in later { scan.report.vin == report.vin }
+  prove every (_, scan) in later { scan.report.taken_at > report.taken_at }
   prove every key: (Text, Text) {
     if @scans.row(key) is some(scan)
         and scan.report.vin == report.vin
         and scan.report.taken_at > report.taken_at {
-      any found in later { identical(found, scan) }
+      any (found_key, found) in later { found_key == key and identical(found, scan) }
     }
   }
 
-  later.any(
-    scan => scan.report.cycles == report.cycles and cleared.any(code => scan.report.codes.has(code))
-  )
+  later.any(((key, scan)) => {
+    scan.report.cycles == report.cycles
+      and not @deletions.has(key.0)
+      and cleared.any(code => scan.report.codes.has(code))
+  })
 }
 
 // A change needs memory for each scan that it removes, and a full service has little to spare.
@@ -189,7 +218,7 @@ pub State is saved_state.Stored {
 
   // This runs after every change, whichever route made it. If a rule is broken, nothing is saved.
   fn rules(before: State, after: State, edit tx: Tx) {
-    State { claims, scans } = after
+    State { claims, scans, deletions: _ } = after
 
     terms_are_fixed = claims.all_changes(before.claims, (_, was, now) => match (was, now) {
       (some(earlier), some(later)) => earlier.terms == later.terms

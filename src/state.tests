@@ -133,6 +133,19 @@ test "a vehicle's last count is the highest in any claim, and never another vehi
   expect state.last_cycles(each("1HGCM82633A004351", "1HGCM82633A004353", "1HGCM")) is none
 }
 
+test "a deleted claim's scans count for nothing while they wait to be removed" {
+  var state = with_open_claim()
+  state.scans.insert(("b", "1"), scan(:before, 101, terms.codes))
+  state.scans.insert(("b", "2"), scan(:drive, 1_000))
+  repair = Report { ..scan(:after, 101).report, taken_at: Moment.epoch() - 1s }
+  expect state.last_cycles(terms.vin) == 1_000 and state.has_later_fault(repair, terms.codes)
+
+  state.deletions.insert("b", Deletion { due_at: Moment.epoch() })
+  expect state.last_cycles(terms.vin) == 101 and not state.has_later_fault(repair, terms.codes)
+  state.deletions.insert("c", Deletion { due_at: Moment.epoch() })
+  expect state.last_cycles(terms.vin) is none
+}
+
 test "a fault counts as later by a microsecond, but not at the same time or on another vehicle" {
   (state, repair) = (with_open_claim(), scan(:after, 100).report)
   earlier = Report { ..repair, taken_at: repair.taken_at - 1us }

@@ -9,6 +9,7 @@ VIN = "1HGCM82633A004352"
 CLAIMED = [f"P{number:04X}" for number in range(50)]
 OTHERS = [f"U{number:04X}" for number in range(200)]
 MAX_SCANS = 1000
+DRAFT = {"vin": VIN, "codes": CLAIMED, "description": "x" * 2000}
 
 
 def start(**more):
@@ -57,8 +58,7 @@ def export(stage, cycles, codes):
 
 
 def open_claim(garage):
-    draft = {"vin": VIN, "codes": CLAIMED, "description": "x" * 2000}
-    return "/claims/" + call(garage, "POST", "/claims", draft, 201)["id"]
+    return "/claims/" + call(garage, "POST", "/claims", DRAFT, 201)["id"]
 
 
 def upload(tool, path, contents, status=201):
