@@ -40,7 +40,6 @@ fn find_payment(state: State, id: Str, terms: Terms) -> Text? {
     }
   }
 
-  reports = state.reports(id)
   key = (any_value, terms.vin, Status.verified.name)
   verified = state.claims.all_with_key(it => it.listed, key).keys()
   for done, paid_id in verified {
@@ -49,16 +48,17 @@ fn find_payment(state: State, id: Str, terms: Terms) -> Text? {
     }
 
     paid = state.claims.get(paid_id) else panic("an indexed claim is missing")
-    last = state.reports(paid_id).last() else panic("a verified claim has no scans")
+    last = state.reports(paid_id).last()?.cycles else panic("a verified claim has no scans")
     prove if state.is_valid() {
-      every scan in state.history(paid_id) { scan.cycles <= last.cycles }
+      every scan in state.history(paid_id) { scan.cycles <= last }
     } by {
       prove state.is_valid_at(paid_id)
     }
 
+    reports = state.reports(id)
     shared = terms.codes.filter(code => paid.terms.codes.has(code))
     has_come_back = shared.all(code => {
-      reports.any(seen => seen.cycles >= last.cycles and seen.codes.has(code))
+      reports.any(seen => seen.cycles >= last and seen.codes.has(code))
     })
 
     if not has_come_back { return paid_id }
