@@ -131,6 +131,8 @@ leaves out the scans of a deleted claim, which are removed a few at a time.
   was already stored.
 - Only a claim's garage uploads to it. A scan that it gets from another claim has only its own codes,
   and never counts as an after-repair scan.
+- A scan that a claim gets from another has that upload's export and count, and the times when it was
+  taken and received.
 - A new upload stops the count of each code that it shows, in every unfinished claim on that vehicle,
   apart from one that the same export was uploaded to earlier.
 - An after-repair scan isn't accepted if a later scan of the vehicle is already stored, and shows a
@@ -144,7 +146,7 @@ leaves out the scans of a deleted claim, which are removed a few at a time.
   one of its scans shows the code at a count that none of the other's is above. So the two don't count
   the same drive cycles for it. This rests on the point above.
 
-All but the last four are also checked on every change.
+All but the last five are also checked on every change.
 
 **Proved of one function.** That the routes call these with the right values, and send what they
 return, is only tested.

@@ -76,6 +76,27 @@ spec fn State.heeds_new_uploads(self, before: State) -> Bool {
   }
 }
 
+// It has the upload's export, vehicle, count and times.
+pub spec fn Scan.is_record_of(self, upload: Scan) -> Bool {
+  identical(@file, upload.file)
+    and @report.vin == upload.report.vin
+    and @report.cycles == upload.report.cycles
+    and @report.taken_at == upload.report.taken_at
+    and @received_at == upload.received_at
+}
+
+// Each new borrowed scan is a record of an upload. It's all that's left of that upload if the other
+// claim is deleted.
+spec fn State.borrows_truly(self, before: State) -> Bool {
+  every key: (Text, Text) {
+    if before.scans.row(key) is none and @scans.row(key) is some(scan) and scan.is_borrowed {
+      any source: (Text, Text) {
+        @scans.row(source) is some(upload) and not upload.is_borrowed and scan.is_record_of(upload)
+      }
+    }
+  }
+}
+
 // The count says which of two scans is later, and if it's the same, so does when they were taken.
 spec fn is_later(one: Report, other: Report) -> Bool {
   one.cycles > other.cycles or (one.cycles == other.cycles and one.taken_at > other.taken_at)

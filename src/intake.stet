@@ -160,26 +160,28 @@ pub fn find_export(state: State, claim_id: Str, sha256: Str) -> Text? {
   state.scans.find(it => it.export, (claim_id, sha256)).map((((_, scan_id), _)) => copy scan_id)
 }
 
-// The scan stops a count in this claim, and has just those of the report's codes that it names.
-spec fn is_lent(scan: Scan, report: Report, repair: Claim) -> Bool {
+// The scan stops a count in this claim, and has just those of the upload's codes that it names.
+spec fn is_lent(scan: Scan, upload: Scan, repair: Claim) -> Bool {
   scan.is_borrowed
+    and scan.is_record_of(upload)
     and scan.report.stage is :drive
-    and not repair.is_stopped_for(report)
+    and not repair.is_stopped_for(upload.report)
     and every code: Code {
-      scan.report.codes.has(code) == (report.codes.has(code) and repair.terms.codes.has(code))
+      scan.report.codes.has(code)
+        == (upload.report.codes.has(code) and repair.terms.codes.has(code))
     }
 }
 
-// Each new scan is lent, and any claim that has changed is stopped for the report's codes.
-spec fn only_lends(report: Report, before: State, after: State) -> Bool {
+// Each new scan is lent, and any claim that has changed is stopped for the upload's codes.
+spec fn only_lends(upload: Scan, before: State, after: State) -> Bool {
   every key: (Text, Text) {
     if before.scans.row(key) is none and after.scans.row(key) is some(added) {
-      before.claims.row(key.0) is some(repair) and is_lent(added, report, repair)
+      before.claims.row(key.0) is some(repair) and is_lent(added, upload, repair)
     }
   }
     and every id: Text {
       identical(before.claims.row(id), after.claims.row(id))
-        or (after.claims.row(id) is some(repair) and repair.is_stopped_for(report))
+        or (after.claims.row(id) is some(repair) and repair.is_stopped_for(upload.report))
     }
 }
 
@@ -190,12 +192,12 @@ fn send_back_other_claims(edit state: State, scan_id: Str, scan: Scan) {
   claim state.scans.size() >= (old state).scans.size()
   spec was_valid = (old state).is_valid() and (old state).has_none_above(scan.report)
   claim if was_valid { state.is_valid() }
-  claim only_lends(scan.report, old state, state)
+  claim only_lends(scan, old state, state)
   claim state.heeds(scan, old state)
 
   ids = state.claims.all_with_key(it => it.listed, (any_value, scan.report.vin, any_value)).keys()
   for done, id in ids {
-    invariant only_lends(scan.report, old state, state)
+    invariant only_lends(scan, old state, state)
     invariant every at in 0..done {
       state.claims.row(ids[at]) is some(seen)
         and (seen.verification is not none
@@ -239,7 +241,7 @@ pub fn add_scan(edit state: State, claim_id: Str, scan_id: Str, scan: Scan) {
   claim every key: (Text, Text) {
     if (old state).scans.row(key) is none and state.scans.row(key) is some(added) {
       (key == (claim_id, scan_id) and identical(added, scan))
-        or ((old state).claims.row(key.0) is some(other) and is_lent(added, scan.report, other))
+        or ((old state).claims.row(key.0) is some(other) and is_lent(added, scan, other))
     }
   }
 

@@ -196,6 +196,29 @@ test "an after-repair scan that arrives late doesn't clear a code that was found
   })
 }
 
+test "a borrowed scan keeps its times, and refuses an older repair once its source is deleted"
+    with scenarios {
+  with_server(() => {
+    (ann, bo, office) = (new_garage("ann"), new_garage("bo"), log_in("office"))
+    (path, bos_path) = (open_claim(ann), open_claim(bo))
+    expect outcome(ann, path, export("before", 100, ["P0301 stored"])) == "awaiting_after"
+    expect outcome(ann, path, export("after", 100, minute: 60)) == "counting"
+    wait(3h)
+    found = export("before", 105, ["P0301 stored"], minute: 180)
+    expect outcome(bo, bos_path, found) == "awaiting_after"
+    expect standing(ann, path) == ("sent_back", [0])
+
+    (borrowed, source) = (ann.get("{path}/scans"), bo.get("{bos_path}/scans"))
+    for field in ["taken_at", "received_at"] {
+      expect borrowed.text_at("scans.2.{field}") == source.text_at("scans.0.{field}")
+    }
+
+    expect office.delete(bos_path).status() == 204
+    expect outcome(ann, path, export("after", 105, minute: 150)) == "fault_seen_later"
+    expect outcome(ann, path, export("after", 105, minute: 210)) == "counting"
+  })
+}
+
 test "the office reviews a claim's scans, and gets each export as it was sent" with scenarios {
   with_server(() => {
     (ann, office) = (new_garage("ann"), log_in("office"))

@@ -315,6 +315,7 @@ pub State is saved_state.Stored {
     if not tx.skips_proof {
       proved require if before.is_valid() { after.is_valid() }
       proved require after.heeds_new_uploads(before)
+      proved require after.borrows_truly(before)
       proved require after.clears_no_later_fault(before)
       proved require if before.is_valid() { after.pays_once(before) }
     }
