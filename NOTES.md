@@ -59,7 +59,8 @@ None.
 - A new password ends an account's sessions and keys, so that's how the office shuts a garage out. The
   office can sign in as a garage whose password it has set, until the garage changes it.
 - Any office account can shut out any other, and that can't be undone. Its login gets 403 `shut_out`, and
-  its name stays taken, so the name on a page never comes to mean someone else.
+  its name stays taken, so the name on a page never comes to mean someone else. Garages' passwords
+  stay as they are, so the office has to reset any that the leaver knew.
 - An export may have 64 KiB and 200 different codes. A claim may have 50 codes, a description of 2,000
   bytes and 1,000 scans, after which it takes only a scan in which a code reappears.
 - A garage may have 10,000 unfinished claims, 20 of them on one vehicle, 100 keys, and a million

@@ -12,7 +12,7 @@ a page to print. NOTES.md has the finer rules.
 
 | Setting | Meaning | Default |
 |-|-|-|
-| `OFFICE_NAME`, `OFFICE_PASSWORD` | Adds an office account. Start once with another name to add another | none |
+| `OFFICE_NAME`, `OFFICE_PASSWORD` | Adds an office account. Start once with another name to add another. A name works only once | none |
 | `REQUIRED_CYCLES` | The drive cycles that new claims need, from 1 to 1,000 | 10 |
 | `HOST`, `PORT` | Where it listens | 127.0.0.1, 8080 |
 | `DATA` | The folder for its data and the exports | data |
@@ -78,6 +78,8 @@ claims. An error has a code in `error` and a sentence in `message`.
 | `PUT /password` | Office, garage | Takes `password` and `new_password` |
 | `POST /garages`, `GET /garages` | Office | Adds a garage by `name` and `password`, or lists them |
 | `PUT /garages/:id/password` | Office | Sets a garage's `password` |
+| `GET /office-accounts` | Office | The office accounts that can sign in |
+| `DELETE /office-accounts/:id` | Office | Shuts another office account out for good, and ends its sessions |
 | `POST /keys`, `GET /keys`, `DELETE /keys/:id` | Garage | Its scan tools' keys. A new one takes `label` and `password` |
 | `POST /claims` | Garage | Takes `vin`, `codes` and `description` |
 | `GET /claims`, `GET /claims/:id` | Office, garage | The status, and each code's count. Filter the list by `vin` and `status` |
@@ -165,6 +167,7 @@ return, is only tested.
 - `review.find_payment` names a verified claim exactly when one stands in the way, and it's one that does.
 - `claims.view` gives a claim's saved status and counts.
 - `access.visible_claim` and `access.export` give a garage only its own claims and uploads.
+- `access.permit_shutting_out` lets the office shut out any office account that can sign in, but its own.
 
 **Checked on every upload**
 - A new scan's id sorts after those of the claim's other scans. The proofs take that for the order
@@ -175,6 +178,8 @@ return, is only tested.
   each run with and without a secret, and every route's replies are compared. Timing isn't.
 - Good requests are accepted, and bad ones get the right refusal. Generated histories of claims that
   share a vehicle are compared with a model, in src/clerk.tests.
+- An account that was shut out can't sign in or use its sessions, even after a restart. If two shut each
+  other out at once, one remains.
 - A key can only upload, and the office can't open claims or make keys.
 - Exports come back byte for byte, through crashes, disk faults and retries.
 - A deleted claim's scans and exports all go, even after a crash, and a full service can be emptied.

@@ -8,3 +8,6 @@ limits src/main.stet
   may edit ($DATA or data) including $MORE_DATA
   // The proof that claims agree with their scans leaves out any change that calls this.
   nobody may use saved_state.Tx.skip_proof
+  // An office account that was shut out stays so.
+  nobody may use members.enable
+  only src/accounts may use members.allowed_by_app

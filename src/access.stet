@@ -3,6 +3,7 @@
 import error
 import server/attachments
 import server/http
+import server/members { Member }
 import server/saved_state { Tx }
 import ./state { Claim, Scan, State }
 
@@ -38,6 +39,21 @@ pub fn Viewer.may_read_export(self, scan: Scan) -> Bool { @is_office or not scan
 // The garage that the viewer's lists are limited to, or none for the office.
 pub fn Viewer.own_garage(self) -> Text? {
   if @is_office { none } else { @id }
+}
+
+pub fn has_office_access(member: Member) -> Bool { is_office(member.role) and not member.disabled }
+
+// The store refuses a change whose writer has been shut out meanwhile. So the writer remains, even
+// if two accounts try to shut each other out at once.
+pub fn permit_shutting_out(writer: Viewer, member: Member) {
+  claim succeeds
+    == (writer.is_office and member.id != writer.id and member.role > 0 and not member.disabled)
+
+  if not writer.is_office { fail error.forbidden() }
+  if not has_office_access(member) { fail error.not_found() }
+  if member.id == writer.id {
+    fail error.conflict("An account can't shut itself out.", code: "own_account")
+  }
 }
 
 // Another garage's claim gets 404, as if it didn't exist.

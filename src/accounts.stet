@@ -1,5 +1,6 @@
 // Accounts. The office's come from the settings, and it adds one for each garage that it works
 // with.
+import error
 import json
 import server/account
 import server/http { Anyone, NoLimit, Request, Response, SignedIn, Staff }
@@ -10,6 +11,8 @@ import ./state { database }
 
 pub fn add_routes(edit router: http.Router<Text>) {
   router.read("GET /garages", list_garages)
+  router.read("GET /office-accounts", list_office_accounts)
+  router.write("DELETE /office-accounts/:id", shut_out)
   router.write("POST /logout", log_out)
 
   // These hash a password, so they get a longer time limit.
@@ -43,12 +46,12 @@ fn change_password(caller: SignedIn<Text>, request: Request, change: PasswordCha
   )
 }
 
-data GarageView is json.Json { id: Text, name: Text }
-data GarageList is json.Json { garages: List<GarageView> }
+data AccountView is json.Json { id: Text, name: Text }
+data GarageList is json.Json { garages: List<AccountView> }
 
 fn list_garages(_: Staff<Text>) -> GarageList {
   garages = database.members().list().items.filter(member => not access.is_office(member.role))
-  GarageList { garages: garages.map(member => GarageView { id: member.id, name: member.name }) }
+  GarageList { garages: garages.map(member => AccountView { id: member.id, name: member.name }) }
 }
 
 data NewGarage is json.Json { name: Text, password: Text }
@@ -67,6 +70,27 @@ fn reset_password(office: Staff<Text>, request: Request, id: Str, new: NewPasswo
   password = members.hash_password(new.password, database)
   database.write(request, office, (_, tx) => {
     members.set_password(edit tx, id, password, members.as_staff(office), database)
+    http.empty(204)
+  })
+}
+
+data OfficeAccountList is json.Json { accounts: List<AccountView> }
+
+fn list_office_accounts(_: Staff<Text>) -> OfficeAccountList {
+  accounts = database.members().list().items.filter(access.has_office_access)
+  OfficeAccountList {
+    accounts: accounts.map(member => AccountView { id: member.id, name: member.name }),
+  }
+}
+
+// The account is kept, so that nobody else can take the name that's on its pages.
+fn shut_out(office: Staff<Text>, request: Request, id: Str) -> Response {
+  database.write(request, office, (_, tx) => {
+    access.permit_shutting_out(access.writer_for(tx), error.found(tx.members.get(id)))
+    tx.allow_when_full()
+
+    // `as_staff` doesn't cover someone of the same role.
+    members.disable(edit tx, id, members.allowed_by_app(), database)
     http.empty(204)
   })
 }

@@ -45,6 +45,78 @@ test "a new password ends a garage's sessions, whoever sets it" with scenarios {
   })
 }
 
+fn restart_as(name: Str) {
+  start(["OFFICE_NAME={name}", "OFFICE_PASSWORD={name} password"])
+}
+
+// Returns the paths of the accounts `office` and `second`.
+fn add_second_office() -> (Text, Text) {
+  restart_as("second")
+  listed = log_in("office").get("/office-accounts")
+  expect listed.text_at("accounts.0.name") == "office"
+    and listed.text_at("accounts.1.name") == "second"
+  (
+    "/office-accounts/{listed.text_at("accounts.0.id")}",
+    "/office-accounts/{listed.text_at("accounts.1.id")}",
+  )
+}
+
+test "the office shuts out another of its accounts for good, and pages keep its name"
+    with scenarios {
+  with_server(() => {
+    (own_path, seconds_path) = add_second_office()
+    (ann, office, second) = (new_garage("ann"), log_in("office"), log_in("second"))
+    path = ready_claim(ann)
+    expect verify(second, path).status() == 200
+    expect office.get("/office-accounts").int_at("accounts.size") == 2
+    expect ann.get("/office-accounts").status() == 403 and ann.delete(seconds_path).status() == 403
+
+    refused = office.delete(own_path)
+    expect refused.status() == 409 and refused.text_at("error") == "own_account"
+    anns_id = office.get("/garages").text_at("garages.0.id")
+    expect office.delete("/office-accounts/{anns_id}").status() == 404
+    expect office.delete("/office-accounts/nobody").status() == 404
+    expect office.delete(seconds_path).status() == 204
+    expect office.delete(seconds_path).status() == 404
+
+    for name in ["", "second", "SECOND"] {
+      if name != "" { restart_as(name) }
+      expect second.get("/claims").status() == 401 and second.delete(own_path).status() == 401
+      expect anonymous().post("/login", credentials("second")).text_at("error") == "shut_out"
+      expect anonymous().post("/login", credentials("SECOND")).status() == 401
+    }
+
+    listed = office.get("/office-accounts")
+    expect listed.int_at("accounts.size") == 1 and listed.text_at("accounts.0.name") == "office"
+    expect ann.get("{path}/verification").body.contains("<dd>2027-03-01 by second</dd>")
+    expect office.post("/garages", credentials("second")).text_at("error") == "taken"
+  })
+}
+
+test "an account can be shut out when memory is short" with scenarios {
+  with_server(() => {
+    (_, seconds_path) = add_second_office()
+    (office, second) = (log_in("office"), log_in("second"))
+    runtime.simulate_memory_shortage(true)
+    expect office.delete(seconds_path).status() == 204
+    expect second.get("/claims").status() == 401
+  })
+}
+
+test "of two office accounts that shut each other out at the same time, one remains"
+    with scenarios {
+  with_server(() => {
+    (offices_path, seconds_path) = add_second_office()
+    (accounts, targets) = ([log_in("office"), log_in("second")], [seconds_path, offices_path])
+    statuses =
+      simulate(only: [], () => tasks.map_index(2, i => accounts[i].delete(targets[i]).status()))
+    expect statuses.sorted() == [204, 401]
+    winner = accounts[if statuses[0] == 204 { 0 } else { 1 }]
+    listed = winner.get("/office-accounts")
+    expect listed.int_at("accounts.size") == 1 and listed.text_at("accounts.0.name") == winner.name
+  })
+}
+
 test "a garage opens a claim, with each code once" with scenarios {
   with_server(() => {
     opened = post_claim(new_garage("ann"), ["P0a1f", "U0100", "P0A1F"])
@@ -656,6 +728,7 @@ test "of two reviews of one repair at the same time, only one gets through" with
 }
 
 fn set_up_customer(name: Str) -> Customer {
+  restart_as("{name}-clerk")
   _ = new_garage(name).put(
     "/password",
     json.object()
@@ -672,12 +745,22 @@ fn set_up_customer(name: Str) -> Customer {
   expect verify(office, ready_claim(garage, vin)).status() == 200
   _ = ready_claim(garage, vin[..16] + "8")
   tool = tool_with(post_key(garage))
+  listed = office.get("/office-accounts")
+  clerk_id = listed.text_at("accounts.{listed.int_at("accounts.size") - 1}.id")
   Customer {
     people: [garage, tool],
     refused: [(tool, "/* except /claims/:id/scans /login /healthz")],
     staff: [office],
-    staff_only: ["/garages/*", "POST /claims/:id/verification", "DELETE /claims/:id"],
-    leavers: [(spare, spare.new_request("POST", "/logout", ""))],
+    staff_only: [
+      "/garages/*",
+      "/office-accounts/*",
+      "POST /claims/:id/verification",
+      "DELETE /claims/:id",
+    ],
+    leavers: [
+      (spare, spare.new_request("POST", "/logout", "")),
+      (log_in("{name}-clerk"), office.new_request("DELETE", "/office-accounts/{clerk_id}", "")),
+    ],
   }
 }
 
