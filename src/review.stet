@@ -51,8 +51,6 @@ fn find_payment(state: State, id: Str, terms: Terms) -> Text? {
     last = state.reports(paid_id).last()?.cycles else panic("a verified claim has no scans")
     prove if state.is_valid() {
       every scan in state.history(paid_id) { scan.cycles <= last }
-    } by {
-      prove state.is_valid_at(paid_id)
     }
 
     reports = state.reports(id)
