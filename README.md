@@ -184,3 +184,6 @@ return, is only tested.
 - Exports come back byte for byte, through crashes, disk faults and retries.
 - A deleted claim's scans and exports all go, even after a crash, and a full service can be emptied.
 - Only a verified claim has a page, and what's on it.
+
+That an earlier version's data opens rests on `stet check`, which compares the stored types with those
+in saved/. No test opens such data.
