@@ -128,7 +128,8 @@ leaves out the scans of a deleted claim, which are removed a few at a time.
 - Only the office verifies or deletes a claim. A verified claim is never changed or deleted, and
   takes no scan.
 - A claim's terms never change, and none of its scans is changed or removed while it exists.
-- No change removes more than 50 scans, so that one fits in what a full service has to spare.
+- No change lowers the number of scans by more than 50. That a full service has the memory for such a
+  change is only tested.
 - A new scan has its claim's VIN, and a count that's at least that of every scan of the vehicle that
   was already stored.
 - Only a claim's garage uploads to it. A scan that it gets from another claim has only its own codes,
