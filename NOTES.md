@@ -1,9 +1,14 @@
 # Notes
 
 ## Open questions
-None.
+- Should a strike bring back what a deleted claim's scan found? Today, all that's left of such a scan is
+  the copies that other claims borrowed, each with just that claim's codes. After a strike, a claim
+  borrows from those, but a code that none of them shows is lost. So where a rival's scan may be true,
+  the office should turn its claim down, and not delete it.
 
 ## Rules that must always hold
+A scan is *standing* unless the office has struck it out. Rules 1, 2, 4, 9 and 12 are about standing scans.
+
 1. The office never pays for a fault that came back: a claim is verified only if an after-repair
    scan and every later scan lack every claimed code, over the required number of drive cycles.
 2. A code that reappears, even as pending or in another claim's scan, sends the claim back and
@@ -17,13 +22,17 @@ None.
 7. A garage can't read another garage's claims or upload to them, and a scan tool can only upload.
    It learns nothing of another's claims but what README.md lists.
 8. A claim's scans are all of its own vehicle, and the first is a before-repair scan that shows every
-   claimed code.
+   claimed code. That one stands, unless the claim has been turned down.
 9. The status and counts that callers see, and that the page prints, are those that the claim's stored
    scans call for.
 10. An office account that was shut out can do nothing more, and one office account always remains.
 11. Data from an earlier version opens, with every claim's status, scans and page as they were.
 12. The office pays for a code on a vehicle again only if the fault came back after the repair that it
     last paid for.
+13. A strike never hides a code that a standing scan found.
+14. Only the office strikes a scan or turns a claim down, and neither loses an export or changes a
+    verified claim.
+15. A claim is never verified on the strength of a struck scan, or while it's turned down.
 
 ## Other rules
 - A claim that was sent back can still be verified, but only from a new after-repair scan. The code's
@@ -32,24 +41,29 @@ None.
 - A vehicle's scans span claims and garages. So a count can't be below any that the vehicle has
   reported, and a claimed code in another claim's scan sends this claim back too.
 - A garage may claim any vehicle, and its scans are taken at their word. A false one can send a rival's
-  claim back, and the office can download that export.
+  claim back, and the office can download that export and strike it.
 - A refused scan isn't kept, and counts for nothing, even if it shows a claimed code. Nor does a deleted
   claim's scan count, unless another claim has borrowed it.
 - The tools' clocks only ever refuse an after-repair scan, and never excuse a code. So a slow clock can
   get a good scan refused until the count goes up, and a code in an older scan still sends a claim back.
 - One setting gives the required cycles. A claim keeps the number that it was opened under.
-- The office can't strike out a single scan. A count that's too high blocks the vehicle until every
-  claim that cites the scan is deleted, and for good if one of them was verified.
+- A count that's too high blocks the vehicle until the office strikes the scan or deletes every claim
+  that cites it, and for good if one of them was verified.
+- Neither a strike nor a turn-down can be undone.
+- A strike changes a turned-down claim's counts too, though that claim borrows nothing.
+- A deleted claim's first scan can be struck through a claim that borrowed it.
 - A `drive` scan is refused until there's an after-repair scan. Later scans may be of any stage.
 - A second after-repair scan doesn't restart a count that's still running.
 - Scans count in the order that they're accepted. `taken` times are compared only between scans with
   the same count: an after-repair scan gets 409 `fault_seen_later` if it lacks a claimed code that a
   later one shows, in any of the vehicle's claims. Equal times are taken in either order.
 - An export that was already uploaded to a claim gets 200 there and the same scan's id, and changes
-  nothing. Nor does it send that claim back when it's uploaded to another. So two different scans
-  have to differ somewhere, as in their `taken` times.
-- Another claim's scan is added to a claim only if it restarts a count there. Only the office can
-  download it or see its hash, which isn't on the page. It doesn't count as uploaded to this claim.
+  nothing, even if the claim has been turned down. Nor does it send that claim back when it's uploaded
+  to another, for as long as the first upload stands. So two different scans have to differ somewhere,
+  as in their `taken` times.
+- Another claim's scan is added to a claim only if it restarts a count there, or would have but for a
+  struck scan. Only the office can download it or see its hash, which isn't on the page. It doesn't
+  count as uploaded to this claim.
 - The scan that shows that a fault came back has to be among the ready claim's own, borrowed or not. One
   that's only in another claim doesn't let it be verified.
 - A deleted claim is gone at once, and its scans stop counting. They're removed before the reply, or by
@@ -62,6 +76,6 @@ None.
   its name stays taken, so the name on a page never comes to mean someone else. Garages' passwords
   stay as they are, so the office has to reset any that the leaver knew.
 - An export may have 64 KiB and 200 different codes. A claim may have 50 codes, a description of 2,000
-  bytes and 1,000 scans, after which it takes only a scan in which a code reappears.
+  bytes and 1,000 scans, struck or not, after which it takes only a scan in which a code reappears.
 - A garage may have 10,000 unfinished claims, 20 of them on one vehicle, 100 keys, and a million
   exports that take 1 GiB in all. That can be more than the memory holds, as README.md says.
