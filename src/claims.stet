@@ -7,7 +7,7 @@ import server/verbs { Verbs }
 import ./access
 import ./codes { Code, Vin }
 import ./progress { Status }
-import ./state { any_value, Claim, database, Description, RequiredCycles, State, Terms }
+import ./state { any_value, Claim, database, Decision, Description, RequiredCycles, State, Terms }
 
 // What the office asks of new claims.
 pub data Policy { required_cycles: RequiredCycles }
@@ -20,6 +20,12 @@ pub fn add_routes(edit router: http.Router<Text>) {
 
 pub data CodeView is Json { code: Text, clear_cycles: Int }
 
+pub data DecisionView is Json { by: Text, at: Moment, reason: Text? }
+
+pub fn decision_view(decision: Decision) -> DecisionView {
+  DecisionView { by: decision.by, at: decision.at, reason: decision.reason }
+}
+
 pub data ClaimView is Json {
   id: Text,
   garage: Text,
@@ -30,11 +36,16 @@ pub data ClaimView is Json {
   required_cycles: Int,
   opened_at: Moment,
   verified_at: Moment?,
+  turned_down: DecisionView?,
 }
 
 pub fn view(id: Str, repair: Claim) -> ClaimView {
-  claim result.status
-    == if repair.verification is none { repair.progress.status } else { Status.verified }
+  claim result.status == match (repair.verification, repair.turned_down) {
+    (some(_), _) => Status.verified
+    (none, some(_)) => Status.turned_down
+    (none, none) => repair.progress.status
+  }
+
   claim result.codes.size == repair.progress.counts.size
   claim every at, count in repair.progress.counts {
     result.codes[at].code == count.code and result.codes[at].clear_cycles == count.clear_cycles
@@ -54,6 +65,7 @@ pub fn view(id: Str, repair: Claim) -> ClaimView {
     required_cycles,
     opened_at,
     verified_at: repair.verification?.verified_at,
+    turned_down: repair.turned_down.map(decision_view),
   }
 }
 

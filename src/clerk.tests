@@ -2,7 +2,9 @@
 // SPEC.md and NOTES.md, and shares no logic with the server.
 import json
 import server/scenarios { TestClient, power_loss, start }
-import ./clients { car, export, log_in, new_garage, open_claim, upload, van, verify }
+import ./clients {
+  car, conflict, export, log_in, new_garage, open_claim, turn_down, upload, van, verify,
+}
 import ./scan_format { Stage }
 
 const known_codes: List<Text> = ["P0301", "P0420", "C0035"]
@@ -32,6 +34,7 @@ pub type Action =
   | review(DeskNumber)
   | drive_and_review(DeskNumber)
   | repair_again(DeskNumber, Driven)  // from finding its faults to the review
+  | turn_down(DeskNumber)
   | reopen(DeskNumber)
   | crash
 
@@ -52,6 +55,7 @@ data Tally {
   uploads: List<Reading> = [],
   filed: List<Reading> = [],
   is_verified: Bool = false,
+  is_turned_down: Bool = false,
 }
 
 fn Tally.counts(self) -> List<Int> {
@@ -61,6 +65,7 @@ fn Tally.counts(self) -> List<Int> {
 
 fn Tally.status(self) -> Text {
   if @is_verified { return "verified" }
+  if @is_turned_down { return "turned_down" }
   if @uploads.is_empty() { return "awaiting_before" }
   if not @uploads.any(sent => sent.stage is :after) { return "awaiting_after" }
   if @starts.has(none) { return "sent_back" }
@@ -104,6 +109,7 @@ fn Clerk.open(self, desk: Desk) -> Tally {
 
 fn Clerk.refusal(self, tally: Tally, reading: Reading) -> Text? {
   if tally.is_verified { return "already_verified" }
+  if tally.is_turned_down { return "turned_down" }
   if reading.vin != tally.desk.vin { return "wrong_vehicle" }
   if reading.cycles < @last_count(reading.vin) { return "cycles_went_down" }
   if tally.uploads.is_empty() {
@@ -137,7 +143,10 @@ fn Clerk.send(edit self, at: Int, take reading: Reading) {
     @tallies[at].file(reading, is_repair: reading.stage is :after)
     expect reply.status() == 201 and reply.text_at("claim_status") == @tallies[at].status()
     for edit other in @tallies {
-      if other.is_verified or other.desk.vin != reading.vin or other.uploads.has(reading) {
+      if other.is_verified
+          or other.is_turned_down
+          or other.desk.vin != reading.vin
+          or other.uploads.has(reading) {
         continue
       }
 
@@ -183,6 +192,18 @@ fn Clerk.review(edit self, at: Int) {
 fn Clerk.drive_and_review(edit self, at: Int) {
   @scan(at, :drive, 10, [])
   @review(at)
+}
+
+fn Clerk.turn_down(edit self, at: Int) {
+  reply = turn_down(@client("office"), @tallies[at].path)
+  if @tallies[at].is_verified {
+    expect conflict(reply) == "already_verified"
+  } else if @tallies[at].is_turned_down {
+    expect conflict(reply) == "turned_down"
+  } else {
+    expect reply.status() == 200
+    @tallies[at].is_turned_down = true
+  }
 }
 
 // A verified claim can't be deleted, and its scans still count.
@@ -253,6 +274,7 @@ pub fn play(actions: [Action]) {
         clerk.scan(at, :after, 0, [])
         clerk.drive_and_review(at)
       }
+      :turn_down(at) => clerk.turn_down(at)
       :reopen(at) => clerk.reopen(at)
       :crash => {
         power_loss()

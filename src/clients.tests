@@ -1,9 +1,18 @@
-// The requests that the server's tests send.
+// The server that the scenes run, and the requests that they send.
 import json
 import server/scenarios { Reply, TestClient, anonymous, as_user }
+import ./main
 
 pub const car = "1HGCM82633A004352"
 pub const van = "WDB9066331S123456"
+
+pub fn with_server(scene: fn()) {
+  scenarios.run(
+    main.main,
+    settings: ["OFFICE_NAME=office", "OFFICE_PASSWORD=office password"],
+    scene,
+  )
+}
 
 pub fn credentials(name: Str) -> Text {
   json.object().put("name", name).put("password", "{name} password").finish()
@@ -74,6 +83,16 @@ pub fn standing(client: TestClient, path: Str) -> (Text, List<Int>) {
 }
 
 pub fn verify(client: TestClient, path: Str) -> Reply { client.post("{path}/verification", "") }
+
+pub fn turn_down(client: TestClient, path: Str, reason: Str = "Paid already") -> Reply {
+  client.post("{path}/turn-down", json.object().put("reason", reason).finish())
+}
+
+// Returns the code of a reply that has to be a 409.
+pub fn conflict(reply: Reply) -> Text {
+  expect reply.status() == 409
+  reply.text_at("error")
+}
 
 pub fn post_key(garage: TestClient) -> Reply {
   body = json.object().put("label", "{garage.name} bay 1").put("password", "{garage.name} password")

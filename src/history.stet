@@ -61,7 +61,7 @@ pub spec fn State.was_uploaded(self, claim_id: Str, sha256: Str) -> Bool {
 pub spec fn State.heeds(self, scan: Scan, before: State) -> Bool {
   every id: Text {
     if @claims.row(id) is some(repair)
-        and repair.verification is none
+        and repair.is_unfinished()
         and repair.terms.vin == scan.report.vin {
       repair.is_stopped_for(scan.report) or before.was_uploaded(id, scan.file.sha256)
     }
@@ -153,7 +153,7 @@ pub proof fn stopped_claim_waits(repair: Claim, scans: [Report], report: Report,
   require repair.agrees_with(scans), repair.is_stopped_for(report)
   require 0 <= at < repair.terms.codes.size, report.codes.has(repair.terms.codes[at])
   claim repair.progress.counts[at].clear_cycles == 0
-  claim repair.status() is :awaiting_before | :awaiting_after | :sent_back
+  claim repair.status() is :awaiting_before | :awaiting_after | :sent_back | :turned_down
   claim not progress.has_stayed_fixed(scans, repair.terms.codes, repair.terms.required_cycles)
 }
 

@@ -9,6 +9,7 @@ const max_scans = 1_000
 
 type Refusal =
   | already_verified
+  | turned_down
   | wrong_vehicle
   | cycles_went_down
   | before_scan_needed
@@ -20,6 +21,7 @@ type Refusal =
 fn Refusal.error(self) -> error.Error {
   reason: error.Sentence = match self {
     :already_verified => "The claim has been verified, and is final."
+    :turned_down => "The claim has been turned down."
     :wrong_vehicle => "The export's VIN isn't the claim's."
     :cycles_went_down => "The drive-cycle count is lower than in this vehicle's last scan."
     :before_scan_needed => "A claim's first scan has to be from before the repair."
@@ -57,7 +59,7 @@ fn refusal(
   }
 
   // A repaired claim takes its vehicle's next scan, and can't be too full for a reappearance.
-  claim if repair.verification is none
+  claim if repair.is_unfinished()
       and report.vin == repair.terms.vin
       and report.cycles >= (last_cycles else 0)
       and not is_outdated
@@ -68,6 +70,7 @@ fn refusal(
   }
 
   if repair.verification is not none { return :already_verified }
+  if repair.turned_down is not none { return :turned_down }
   if report.vin != repair.terms.vin { return :wrong_vehicle }
   if last_cycles is some(last) and report.cycles < last { return :cycles_went_down }
   if scan_count == 0 {
@@ -93,9 +96,7 @@ spec fn only_files(report: Report, before: State, after: State) -> Bool {
     and every id: Text {
       match (before.claims.row(id), after.claims.row(id)) {
         (some(was), some(now)) => identical(was, now)
-          or (identical(was.terms, now.terms)
-            and was.verification is none
-            and now.verification is none)
+          or (identical(was.terms, now.terms) and was.is_unfinished() and now.is_unfinished())
         (none, none) => true
         else => false
       }
@@ -107,14 +108,14 @@ spec fn only_files(report: Report, before: State, after: State) -> Bool {
           and added.report.vin == report.vin
           and added.report.cycles == report.cycles
           and before.claims.row(key.0) is some(repair)
-          and repair.verification is none
+          and repair.is_unfinished()
           and repair.terms.vin == report.vin)
     }
 }
 
 fn append(edit state: State, claim_id: Str, scan_id: Str, take scan: Scan) {
   proved require state.claims.row(claim_id) is some(unfinished)
-    and unfinished.verification is none
+    and unfinished.is_unfinished()
     and unfinished.terms.vin == scan.report.vin
   claim only_files((old scan).report, old state, state)
   claim state.scans.size() >= (old state).scans.size()
@@ -200,7 +201,7 @@ fn send_back_other_claims(edit state: State, scan_id: Str, scan: Scan) {
     invariant only_lends(scan, old state, state)
     invariant every at in 0..done {
       state.claims.row(ids[at]) is some(seen)
-        and (seen.verification is not none
+        and (not seen.is_unfinished()
           or seen.is_stopped_for(scan.report)
           or (old state).was_uploaded(ids[at], scan.file.sha256))
     }
@@ -209,7 +210,7 @@ fn send_back_other_claims(edit state: State, scan_id: Str, scan: Scan) {
     invariant if was_valid { state.is_valid() }
 
     other = state.claims.get(id) else panic("an indexed claim is missing")
-    if other.verification is not none or not restarts_a_count(scan.report, other) { continue }
+    if not other.is_unfinished() or not restarts_a_count(scan.report, other) { continue }
     if find_export(state, id, scan.file.sha256) is not none { continue }
 
     // The other garage learns only of its own codes, in its own order, and this isn't a scan of its

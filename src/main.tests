@@ -13,11 +13,7 @@ import server/scenarios {
 import ./clerk
 import ./clients {
   car, credentials, export, log_in, new_garage, open_claim, outcome, post_claim, post_key,
-  ready_claim, repaired_claim, standing, tool_with, upload, van, verify,
-}
-
-fn with_server(scene: fn()) {
-  scenarios.run(main, settings: ["OFFICE_NAME=office", "OFFICE_PASSWORD=office password"], scene)
+  ready_claim, repaired_claim, standing, tool_with, upload, van, verify, with_server,
 }
 
 test "only the office adds garages, and it can't open a claim itself" with scenarios {
@@ -755,6 +751,7 @@ fn set_up_customer(name: Str) -> Customer {
       "/garages/*",
       "/office-accounts/*",
       "POST /claims/:id/verification",
+      "POST /claims/:id/turn-down",
       "DELETE /claims/:id",
     ],
     leavers: [

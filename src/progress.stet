@@ -3,8 +3,17 @@ import json { Json }
 import ./codes { Code }
 import ./scan_format { Report }
 
-// `ready` is as far as scans can take a claim. Only the office's review makes it `verified`.
-pub type Status = awaiting_before | awaiting_after | counting | sent_back | ready | verified
+// `ready` is as far as scans can take a claim. Only the office's review makes it `verified` or
+// `turned_down`.
+pub type Status =
+  | awaiting_before
+  | awaiting_after
+  | counting
+  | sent_back
+  | ready
+  | verified
+  | turned_down
+
 pub Status is Json
 
 // A code's count runs from an after-repair scan that lacks it, until it reappears.
@@ -103,7 +112,7 @@ spec fn is_true_status(
     :counting => is_clear
       and if never_goes_down(scans) { not has_stayed_fixed(scans, claimed, required_cycles) }
     :ready => has_stayed_fixed(scans, claimed, required_cycles)
-    :verified => false
+    :verified | :turned_down => false
   }
 }
 
@@ -164,7 +173,7 @@ fn count_of(scans: [Report], code: Code) -> Count {
 }
 
 pub fn status_of(scans: [Report], claimed: [Code], required_cycles: Int) -> Status {
-  claim result is not :verified
+  claim result is not :verified | :turned_down
   claim is_true_status(result, scans, claimed, required_cycles)
   claim if result is :ready { has_stayed_fixed(scans, claimed, required_cycles) }
 

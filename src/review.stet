@@ -9,19 +9,20 @@ import server/verbs { Verbs }
 import ./claims
 import ./progress { Status }
 import ./state {
-  any_value, Claim, database, Deletion, history_is_kept, max_removed_scans, State, Terms,
-  Verification,
+  any_value, Claim, database, Decision, Deletion, history_is_kept, max_removed_scans, Reason, State,
+  Terms, Verification,
 }
 
 pub fn add_routes(edit router: http.Router<Text>) {
   router.write("POST /claims/:id/verification", verify)
+  router.write("POST /claims/:id/turn-down", turn_down)
   router.write("DELETE /claims/:id", delete)
   router.background(() => {
     jobs.when_due(database, state => state.deletions.times(it => it.due), remove_some_scans)
   })
 }
 
-fn unfinished_claim(state: State, id: Str) -> Claim {
+fn unverified_claim(state: State, id: Str) -> Claim {
   repair = error.found(state.claims.get(id))
   if repair.verification is not none {
     fail error.conflict("The claim has been verified, and is final.", code: "already_verified")
@@ -73,16 +74,38 @@ fn refuse_repeat(paid_id: Str) -> Response {
   http.json(409, json.encode(Refusal { error: "repair_already_verified", message }))
 }
 
+fn reviewer_name(tx: Tx) -> Text {
+  tx.members.get(tx.user_id)?.name else panic("the caller has no account")
+}
+
 fn verify(office: Staff<Text>, request: Request, id: Str) -> Response {
   database.write(request, office, (state, tx) => {
-    var repair = unfinished_claim(state, id)
-    if not state.supports(id, repair.terms) {
+    var repair = unverified_claim(state, id)
+    if repair.turned_down is not none or not state.supports(id, repair.terms) {
       fail error.conflict("The claim isn't ready: it's {repair.status()}.", code: "not_ready")
     }
 
     if find_payment(state, id, repair.terms) is some(paid_id) { return refuse_repeat(paid_id) }
-    reviewer = tx.members.get(tx.user_id) else panic("the caller has no account")
-    repair.verification = Verification { reviewer_name: reviewer.name, verified_at: tx.now }
+    repair.verification = Verification { reviewer_name: reviewer_name(tx), verified_at: tx.now }
+    state.claims.put(id, repair)
+    http.json_of(200, claims.view(id, repair))
+  })
+}
+
+data Grounds is Json { reason: Reason }
+
+fn decide(tx: Tx, grounds: Grounds) -> Decision {
+  Decision { by: reviewer_name(tx), at: tx.now, reason: grounds.reason }
+}
+
+fn turn_down(office: Staff<Text>, request: Request, id: Str, grounds: Grounds) -> Response {
+  database.write(request, office, (state, tx) => {
+    var repair = unverified_claim(state, id)
+    if repair.turned_down is not none {
+      fail error.conflict("The claim has already been turned down.", code: "turned_down")
+    }
+
+    repair.turned_down = decide(tx, grounds)
     state.claims.put(id, repair)
     http.json_of(200, claims.view(id, repair))
   })
@@ -136,7 +159,7 @@ fn remove_claim(edit state: State, id: Str, now: Moment) {
 // A garage can't do this, since it could then erase a scan in which a code reappeared.
 fn delete(office: Staff<Text>, request: Request, id: Str) -> Response {
   response = database.write(request, office, (state, tx) => {
-    _ = unfinished_claim(state, id)
+    _ = unverified_claim(state, id)
     remove_claim(edit state, id, tx.now)
     remove_some_scans(edit state, edit tx, id)
     http.empty(204)

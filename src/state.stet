@@ -12,6 +12,7 @@ import ./scan_format { Cycles, Report }
 
 pub type RequiredCycles = Int where 1 <= it <= 1_000
 pub type Description = Text where 1 <= it.size <= 2_000
+pub type Reason = Text where 1 <= it.size <= 2_000
 
 // What a garage claims, and what that's measured against. None of it changes later.
 pub data Terms {
@@ -26,16 +27,28 @@ pub data Terms {
 
 pub data Verification { reviewer_name: Text, verified_at: Moment }
 
+// `by` is the name of an office account.
+pub data Decision { by: Text, at: Moment, reason: Reason }
+
 // `progress` is worked out again from all of the claim's scans whenever it gets one.
-pub data Claim { terms: Terms, progress: Progress, verification: Verification? = none }
+pub data Claim {
+  terms: Terms,
+  progress: Progress,
+  verification: Verification? = none,
+  turned_down: Decision? = none,
+}
 
 pub fn Claim.new(take terms: Terms) -> Claim {
   Claim { progress: progress.assess([], terms.codes, terms.required_cycles), terms }
 }
 
 pub fn Claim.status(self) -> Status {
-  if @verification is none { @progress.status } else { :verified }
+  if @verification is not none { return :verified }
+  if @turned_down is not none { return :turned_down }
+  @progress.status
 }
+
+pub fn Claim.is_unfinished(self) -> Bool { @verification is none and @turned_down is none }
 
 // `is_borrowed` means that it was uploaded to another claim, and a code of this one's reappeared in
 // it.
@@ -105,7 +118,9 @@ pub State is store.Tables
 // Either of these may be `any_value`.
 pub fn State.count_unfinished(self, garage_id: Str, vin: Str) -> Int {
   all = @claims.count_by(it => it.listed, (garage_id, vin, any_value))
-  all - @claims.count_by(it => it.listed, (garage_id, vin, Status.verified.name))
+  verified = @claims.count_by(it => it.listed, (garage_id, vin, Status.verified.name))
+  turned_down = @claims.count_by(it => it.listed, (garage_id, vin, Status.turned_down.name))
+  all - verified - turned_down
 }
 
 // What a claim's scans say, oldest first.
@@ -247,6 +262,26 @@ pub State is saved_state.Stored {
     kept_deleted_by_office = tx.keeps_rule("only the office deletes a claim", deleted_by_office)
     proved require kept_deleted_by_office
 
+    turned_down_by_office = claims.all_changes(before.claims, (_, was, now) => {
+      now is none
+        or now?.turned_down == was?.turned_down
+        or (was?.turned_down is none and access.is_office(tx.role))
+    })
+
+    kept_turned_down_by_office = tx.keeps_rule(
+      "only the office turns a claim down, and that's for good",
+      turned_down_by_office,
+    )
+    proved require kept_turned_down_by_office
+
+    turned_down_is_unpaid = claims.all_changes(before.claims, (_, _, now) => {
+      now?.verification is none or now?.turned_down is none
+    })
+
+    kept_turned_down_is_unpaid =
+      tx.keeps_rule("a turned-down claim is never verified", turned_down_is_unpaid)
+    proved require kept_turned_down_is_unpaid
+
     // The next two rules keep a change that verifies a claim from touching its scans.
     verified_on_evidence = claims.all_changes(before.claims, (id, _, now) => {
       now is not some(repair) or repair.verification is none or before.supports(id, repair.terms)
@@ -257,7 +292,7 @@ pub State is saved_state.Stored {
     proved require kept_verified_on_evidence
 
     scans_have_claims = scans.all_changes(before.scans, ((claim_id, _), _, now) => {
-      now is none or (claims.get(claim_id) is some(repair) and repair.verification is none)
+      now is none or (claims.get(claim_id) is some(repair) and repair.is_unfinished())
     })
 
     kept_scans_have_claims =

@@ -180,3 +180,29 @@ test "a verified claim never changes, and takes no scan" {
   expect not is_allowed(before, "office", state => state.claims.remove("c"))
   expect not is_allowed(before, "ann", state => state.scans.insert(("c", "4"), scan(:drive, 112)))
 }
+
+const decision = Decision { by: "office", at: Moment.epoch(), reason: "Mistyped" }
+
+fn turn_down(edit state: State) {
+  edit_claim(edit state, repair => repair.turned_down = decision)
+}
+
+test "only the office turns a claim down, and that's for good" {
+  var before = with_open_claim()
+  expect is_allowed(before, "office", turn_down)
+  expect not is_allowed(before, "ann", turn_down)
+
+  turn_down(edit before)
+  other = each(none, some(Decision { ..decision, reason: "Paid already" }))
+  expect not is_allowed(before, "office", state => {
+    edit_claim(edit state, repair => repair.turned_down = other)
+  })
+}
+
+test "a turned-down claim is never verified, and takes no scan" {
+  var before = with_scan(scan(:drive, 111))
+  turn_down(edit before)
+  expect not is_allowed(before, "office", verify)
+  expect not is_allowed(before, "ann", state => state.scans.insert(("c", "4"), scan(:drive, 112)))
+  expect is_allowed(before, "office", delete)
+}
