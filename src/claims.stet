@@ -18,7 +18,7 @@ pub fn add_routes(edit router: http.Router<Text>) {
   router.read("GET /claims/:id", show)
 }
 
-pub data CodeView is Json { code: Text, clear_cycles: Int }
+pub data CodeView is Json { code: Text, clear_cycles: Int, seen_in: Text? }
 
 pub data DecisionView is Json { by: Text, at: Moment, reason: Text? }
 
@@ -39,7 +39,7 @@ pub data ClaimView is Json {
   turned_down: DecisionView?,
 }
 
-pub fn view(id: Str, repair: Claim) -> ClaimView {
+pub fn view(state: State, id: Str, repair: Claim) -> ClaimView {
   claim result.status == match (repair.verification, repair.turned_down) {
     (some(_), _) => Status.verified
     (none, some(_)) => Status.turned_down
@@ -51,6 +51,9 @@ pub fn view(id: Str, repair: Claim) -> ClaimView {
     result.codes[at].code == count.code and result.codes[at].clear_cycles == count.clear_cycles
   }
 
+  stopped =
+    repair.progress.counts.filter(count => not count.is_running).map(count => copy count.code)
+  seen_in = if repair.status() is :sent_back { state.last_seen(id, stopped) } else { Map() }
   Terms { garage_name, vin, description, required_cycles, opened_at, .. } = repair.terms
   ClaimView {
     id,
@@ -60,6 +63,7 @@ pub fn view(id: Str, repair: Claim) -> ClaimView {
     codes: repair.progress.counts.map(count => CodeView {
       code: count.code,
       clear_cycles: count.clear_cycles,
+      seen_in: seen_in.get(count.code),
     }),
     description,
     required_cycles,
@@ -119,14 +123,14 @@ fn open(caller: SignedIn<Text>, request: Request, new: NewClaim) -> Response {
     (id, repair) = (tx.new_id(), Claim(terms))
     if state.deletions.has(id) { panic("a new claim has a deleted one's id") }
     state.claims.insert(id, repair)
-    Created(view(id, repair)).respond()
+    Created(view(state, id, repair)).respond()
   })
 }
 
 fn show(caller: SignedIn<Text>, request: Request, id: Str) -> ClaimView {
   database.read(
     request,
-    state => view(id, access.visible_claim(state, access.viewer_for(caller), id)),
+    state => view(state, id, access.visible_claim(state, access.viewer_for(caller), id)),
   )
 }
 
@@ -147,7 +151,7 @@ fn list(caller: SignedIn<Text>, request: Request, wanted: Wanted) -> ClaimList {
     )
     rows = state.claims.all_with_key(it => it.listed, key)
     page = rows.page(wanted.from, wanted.limit, (id, repair) => {
-      if viewer.may_see(repair) { view(id, repair) } else { none }
+      if viewer.may_see(repair) { view(state, id, repair) } else { none }
     })
 
     ClaimList { claims: page.items, next: page.next }

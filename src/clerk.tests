@@ -47,19 +47,24 @@ fn faults_in(bits: FaultBits) -> List<Int> {
   every_fault.filter(fault => (Int(bits) >> fault) % 2 == 1)
 }
 
+// A scan in a claim, under the id that the server gave its upload.
+data Entry { id: Text, reading: Reading }
+
 // `starts` has the cycle at which each claimed code's count began, if it's running.
 data Tally {
   path: Text,
   desk: Desk,
   starts: List<Int?>,
   uploads: List<Reading> = [],
-  filed: List<Reading> = [],
+  entries: List<Entry> = [],
   is_verified: Bool = false,
   is_turned_down: Bool = false,
 }
 
+fn Tally.filed(self) -> List<Reading> { @entries.map(entry => copy entry.reading) }
+
 fn Tally.counts(self) -> List<Int> {
-  latest = @filed.last()?.cycles else 0
+  latest = @filed().last()?.cycles else 0
   @starts.map(start => latest - (start else latest))
 }
 
@@ -72,8 +77,8 @@ fn Tally.status(self) -> Text {
   if @counts().all(count => count >= 10) { "ready" } else { "counting" }
 }
 
-fn Tally.file(edit self, reading: Reading, is_repair: Bool) {
-  @filed.push(reading)
+fn Tally.file(edit self, id: Str, reading: Reading, is_repair: Bool) {
+  @entries.push(Entry { id, reading })
   for at in 0..@starts.size {
     if reading.shown.has(@desk.codes[at]) {
       @starts[at] = none
@@ -86,8 +91,8 @@ fn Tally.file(edit self, reading: Reading, is_repair: Bool) {
 // This claim is verified, and the other names one of its faults but hasn't seen that since.
 fn Tally.has_paid_for(self, other: Tally) -> Bool {
   if not @is_verified or @desk.vin != other.desk.vin { return false }
-  last = @filed[@filed.size - 1].cycles
-  seen_since = other.filed.filter(filed => filed.cycles >= last).flat_map(filed => filed.shown)
+  last = @filed().last()?.cycles else panic("a verified claim has scans")
+  seen_since = other.filed().filter(filed => filed.cycles >= last).flat_map(filed => filed.shown)
   @desk.codes.any(fault => other.desk.codes.has(fault) and not seen_since.has(fault))
 }
 
@@ -96,7 +101,7 @@ data Clerk { clients: Map<Text, TestClient>, tallies: List<Tally> = [], latest: 
 fn Clerk.client(self, name: Str) -> TestClient { @clients[name] }
 
 fn Clerk.on_file(self, vin: Str) -> List<Reading> {
-  @tallies.filter(tally => tally.desk.vin == vin).flat_map(tally => tally.filed)
+  @tallies.filter(tally => tally.desk.vin == vin).flat_map(tally => tally.filed())
 }
 
 fn Clerk.last_count(self, vin: Str) -> Int { @on_file(vin).map(filed => filed.cycles).max() else 0 }
@@ -140,7 +145,7 @@ fn Clerk.send(edit self, at: Int, take reading: Reading) {
     expect reply.status() == 409 and reply.text_at("error") == code
   } else {
     @tallies[at].uploads.push(reading)
-    @tallies[at].file(reading, is_repair: reading.stage is :after)
+    @tallies[at].file(reply.text_at("id"), reading, is_repair: reading.stage is :after)
     expect reply.status() == 201 and reply.text_at("claim_status") == @tallies[at].status()
     for edit other in @tallies {
       if other.is_verified
@@ -155,7 +160,9 @@ fn Clerk.send(edit self, at: Int, take reading: Reading) {
       })
 
       shown = reading.shown.filter(fault => other.desk.codes.has(fault))
-      if is_back { other.file(Reading { ..reading, shown }, is_repair: false) }
+      if is_back {
+        other.file(reply.text_at("id"), Reading { ..reading, shown }, is_repair: false)
+      }
     }
   }
 
@@ -235,8 +242,13 @@ fn Clerk.compare(self) {
     expect garage.get("/claims?status={tally.status()}").contains(shown.text_at("id"))
     for at, count in tally.counts() {
       code = known_codes[tally.desk.codes[at]]
-      expect shown.json_at("codes.{at}")
-        == json.object().put("code", code).put("clear_cycles", count).finish()
+      var expected = json.object().put("code", code).put("clear_cycles", count)
+      if tally.status() == "sent_back" and tally.starts[at] is none {
+        seen = tally.entries.last_where(entry => entry.reading.shown.has(tally.desk.codes[at]))
+        expected = expected.put("seen_in", seen?.id else panic("the first scan shows every code"))
+      }
+
+      expect shown.json_at("codes.{at}") == expected.finish()
       if tally.is_verified {
         expect printed.body.contains("<tr><td>{code}</td><td>{count}</td></tr>")
       }
@@ -244,7 +256,7 @@ fn Clerk.compare(self) {
 
     listed = garage.get("{tally.path}/scans")
     filed = List.filled_by(listed.int_at("scans.size"), at => listed.int_at("scans.{at}.cycles"))
-    expect filed == tally.filed.map(reading => reading.cycles)
+    expect filed == tally.filed().map(reading => reading.cycles)
   }
 }
 

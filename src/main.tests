@@ -13,7 +13,7 @@ import server/scenarios {
 import ./clerk
 import ./clients {
   car, credentials, export, log_in, new_garage, open_claim, outcome, post_claim, post_key,
-  ready_claim, repaired_claim, standing, tool_with, upload, van, verify, with_server,
+  ready_claim, repaired_claim, standing, tool_with, turn_down, upload, van, verify, with_server,
 }
 
 test "only the office adds garages, and it can't open a claim itself" with scenarios {
@@ -180,6 +180,26 @@ test "a code that reappears in any state sends the claim back, and restarts its 
     expect outcome(ann, path, export("after", 131)) == "counting"
     expect outcome(ann, path, export("drive", 140)) == "counting"
     expect outcome(ann, path, export("drive", 141)) == "ready"
+  })
+}
+
+test "a claim that's sent back names the latest scan that shows each stopped code" with scenarios {
+  with_server(() => {
+    ann = new_garage("ann")
+    path = open_claim(ann, ["P0301", "P0420", "C0035"])
+    faults: List<Text> = ["P0301 stored", "P0420 stored", "C0035 stored"]
+    expect outcome(ann, path, export("before", 100, faults)) == "awaiting_after"
+    expect not ann.get(path).contains("seen_in")
+    expect outcome(ann, path, export("after", 100)) == "counting"
+    both = upload(ann, path, export("drive", 101, faults[..2])).text_at("id")
+    one = upload(ann, path, export("drive", 102, ["P0420 pending"])).text_at("id")
+    expect outcome(ann, path, export("drive", 103)) == "sent_back"
+
+    shown = ann.get(path)
+    expect shown.text_at("codes.0.seen_in") == both and shown.text_at("codes.1.seen_in") == one
+    expect shown.json_at("codes.2") == `{"code":"C0035","clear_cycles":3}`
+    expect ann.get("/claims").json_at("claims.0") == shown.body
+    expect not turn_down(log_in("office"), path).contains("seen_in")
   })
 }
 

@@ -88,7 +88,7 @@ fn verify(office: Staff<Text>, request: Request, id: Str) -> Response {
     if find_payment(state, id, repair.terms) is some(paid_id) { return refuse_repeat(paid_id) }
     repair.verification = Verification { reviewer_name: reviewer_name(tx), verified_at: tx.now }
     state.claims.put(id, repair)
-    http.json_of(200, claims.view(id, repair))
+    http.json_of(200, claims.view(state, id, repair))
   })
 }
 
@@ -107,7 +107,7 @@ fn turn_down(office: Staff<Text>, request: Request, id: Str, grounds: Grounds) -
 
     repair.turned_down = decide(tx, grounds)
     state.claims.put(id, repair)
-    http.json_of(200, claims.view(id, repair))
+    http.json_of(200, claims.view(state, id, repair))
   })
 }
 

@@ -132,6 +132,21 @@ pub fn State.reports(self, claim_id: Str) -> List<Report> {
   rows.map(((_, scan)) => scan.report)
 }
 
+// The id of the claim's latest scan that shows each of these codes. A list asks this of every claim
+// that was sent back, so it reads no further back than it has to.
+pub fn State.last_seen(self, claim_id: Str, wanted: [Code]) -> Map<Code, Text> {
+  var seen_in = Map<Code, Text>(), missing = copy wanted
+  for row in @scans.all().under(claim_id).reversed() {
+    if missing.is_empty() { break }
+    scan = row.value()
+    shown = missing.filter(code => scan.report.codes.has(code))
+    for code in shown { seen_in[code] = row.key().1 }
+    missing.retain(code => not shown.has(code))
+  }
+
+  seen_in
+}
+
 // Whether a scan with this id would come after all that the claim has.
 pub fn State.would_be_latest(self, claim_id: Str, scan_id: Str) -> Bool {
   claim result == every id: Text { id < scan_id or @scans.row((claim_id, id)) is none }
