@@ -1,24 +1,29 @@
 // Describes each claim's stored scans, for the proofs about them. None of this runs.
 part of state
 
-spec fn State.filed(self, claim_id: Str) -> [((Text, Text), Scan)] {
-  claim result.strictly_sorted((one, other) => one.0 < other.0)
-  claim every (key, scan) in result { key.0 == claim_id and identical(@scans.row(key), some(scan)) }
-  claim every scan_id: Text {
-    @scans.row((claim_id, scan_id)) is none or any (key, _) in result { key.1 == scan_id }
-  }
-
-  @scans.entries().filter(((key, _)) => key.0 == claim_id)
+// The stored scan, unless it has been struck.
+pub spec fn State.standing(self, key: (Text, Text)) -> Scan? {
+  if @scans.row(key)?.struck is none { @scans.row(key) } else { none }
 }
 
-// What all of a claim's stored scans say, in the order of their ids.
+spec fn State.filed(self, claim_id: Str) -> [((Text, Text), Scan)] {
+  claim result.strictly_sorted((one, other) => one.0 < other.0)
+  claim every (key, scan) in result { key.0 == claim_id and identical(@standing(key), some(scan)) }
+  claim every scan_id: Text {
+    @standing((claim_id, scan_id)) is none or any (key, _) in result { key.1 == scan_id }
+  }
+
+  @scans.entries().filter(((key, scan)) => key.0 == claim_id and scan.struck is none)
+}
+
+// What all of a claim's standing scans say, in the order of their ids.
 pub spec fn State.history(self, claim_id: Str) -> [Report] {
   @filed(claim_id).map(((_, scan)) => scan.report)
 }
 
-// The stored scan, unless its claim has been deleted.
+// The standing scan, unless its claim has been deleted.
 pub spec fn State.counted(self, key: (Text, Text)) -> Scan? {
-  if @deletions.row(key.0) is none { @scans.row(key) } else { none }
+  if @deletions.row(key.0) is none { @standing(key) } else { none }
 }
 
 // The saved progress is true of these scans, and they are ones that this claim may have.
@@ -48,16 +53,17 @@ pub spec fn Claim.is_stopped_for(self, report: Report) -> Bool {
   every count in @progress.counts { not (count.is_running and report.codes.has(count.code)) }
 }
 
+// One of the claim's own uploads is this export, and stands.
 pub spec fn State.was_uploaded(self, claim_id: Str, sha256: Str) -> Bool {
   any scan_id: Text {
-    @scans.row((claim_id, scan_id)) is some(scan)
+    @standing((claim_id, scan_id)) is some(scan)
       and not scan.is_borrowed
       and scan.file.sha256 == sha256
   }
 }
 
 // The scan has stopped its codes' counts in each of the vehicle's unfinished claims, unless it was
-// one of that claim's own uploads `before`.
+// one of that claim's own standing uploads `before`.
 pub spec fn State.heeds(self, scan: Scan, before: State) -> Bool {
   every id: Text {
     if @claims.row(id) is some(repair)
@@ -191,7 +197,7 @@ pub proof fn history_is_kept(before: State, after: State, claim_id: Str) {
 
 pub proof fn history_grows(before: State, after: State, claim_id: Text, scan_id: Text, scan: Scan) {
   require after.scans.differs_only_at(before.scans, (claim_id, scan_id))
-  require identical(after.scans.row((claim_id, scan_id)), some(scan))
+  require identical(after.standing((claim_id, scan_id)), some(scan))
   require every id: Text { id < scan_id or before.scans.row((claim_id, id)) is none }
   claim identical(after.history(claim_id), before.history(claim_id) + [scan.report])
 

@@ -154,11 +154,22 @@ fn append(edit state: State, claim_id: Str, scan_id: Str, take scan: Scan) {
   }
 }
 
-// Returns the id of the scan that was uploaded to this claim with this hash.
+spec fn is_upload(state: State, key: (Text, Text), sha256: Str) -> Bool {
+  state.scans.row(key) is some(scan) and not scan.is_borrowed and scan.file.sha256 == sha256
+}
+
+// Returns the id of the scan that was uploaded to this claim with this hash, struck or not.
 pub fn find_export(state: State, claim_id: Str, sha256: Str) -> Text? {
-  claim (result is not none) == state.was_uploaded(claim_id, sha256)
+  claim (result is not none) == any scan_id: Text { is_upload(state, (claim_id, scan_id), sha256) }
+  claim if result is some(scan_id) { is_upload(state, (claim_id, scan_id), sha256) }
 
   state.scans.find(it => it.export, (claim_id, sha256)).map((((_, scan_id), _)) => copy scan_id)
+}
+
+// Like `find_export`, but none if that scan has been struck.
+pub fn find_standing_export(state: State, claim_id: Str, sha256: Str) -> Text? {
+  scan_id = try find_export(state, claim_id, sha256)
+  if state.scans.get((claim_id, scan_id))?.struck is none { scan_id } else { none }
 }
 
 // The scan stops a count in this claim, and has just those of the upload's codes that it names.
@@ -211,7 +222,7 @@ fn send_back_other_claims(edit state: State, scan_id: Str, scan: Scan) {
 
     other = state.claims.get(id) else panic("an indexed claim is missing")
     if not other.is_unfinished() or not restarts_a_count(scan.report, other) { continue }
-    if find_export(state, id, scan.file.sha256) is not none { continue }
+    if find_standing_export(state, id, scan.file.sha256) is not none { continue }
 
     // The other garage learns only of its own codes, in its own order, and this isn't a scan of its
     // repair.

@@ -30,7 +30,7 @@ pub data Verification { reviewer_name: Text, verified_at: Moment }
 // `by` is the name of an office account.
 pub data Decision { by: Text, at: Moment, reason: Reason }
 
-// `progress` is worked out again from all of the claim's scans whenever it gets one.
+// `progress` is worked out again from all of the claim's standing scans whenever they change.
 pub data Claim {
   terms: Terms,
   progress: Progress,
@@ -51,12 +51,13 @@ pub fn Claim.status(self) -> Status {
 pub fn Claim.is_unfinished(self) -> Bool { @verification is none and @turned_down is none }
 
 // `is_borrowed` means that it was uploaded to another claim, and a code of this one's reappeared in
-// it.
+// it. An upload and its borrowed copies share an id. A scan that isn't `struck` is standing.
 pub data Scan {
   report: Report,
   file: attachments.File,
   received_at: Moment,
   is_borrowed: Bool = false,
+  struck: Decision? = none,
 }
 
 // Stands for a part of a `listed` key that a search leaves open.
@@ -83,7 +84,8 @@ pub ClaimIndexes is store.Indexes<Text, Claim> {
   }
 }
 
-// `export` leaves out borrowed scans, or a garage could test its guesses at another's export.
+// `cycles` and `taken` have only standing scans. `export` leaves out borrowed ones, or a garage
+// could test its guesses at another's export.
 pub data ScanIndexes {
   cycles: store.Index<(Text, Int)>,
   taken: store.Index<(Text, Moment)>,
@@ -92,8 +94,11 @@ pub data ScanIndexes {
 
 pub ScanIndexes is store.Indexes<(Text, Text), Scan> {
   fn add_keys(edit self, key: (Text, Text), scan: Scan) {
-    @cycles.add((scan.report.vin, scan.report.cycles))
-    @taken.add((scan.report.vin, scan.report.taken_at))
+    if scan.struck is none {
+      @cycles.add((scan.report.vin, scan.report.cycles))
+      @taken.add((scan.report.vin, scan.report.taken_at))
+    }
+
     if not scan.is_borrowed { @export.add_unique((key.0, scan.file.sha256)) }
   }
 }
@@ -123,22 +128,24 @@ pub fn State.count_unfinished(self, garage_id: Str, vin: Str) -> Int {
   all - verified - turned_down
 }
 
-// What a claim's scans say, oldest first.
+// What a claim's standing scans say, oldest first.
 pub fn State.reports(self, claim_id: Str) -> List<Report> {
   claim identical(result, @history(claim_id))
 
-  rows = @scans.all().under(claim_id).to_list()
+  var rows = @scans.all().under(claim_id).to_list()
+  rows.retain(((_, scan)) => scan.struck is none)
   proof same_members_sorted(rows, @filed(claim_id), (one, other) => one.0 < other.0)
   rows.map(((_, scan)) => scan.report)
 }
 
-// The id of the claim's latest scan that shows each of these codes. A list asks this of every claim
-// that was sent back, so it reads no further back than it has to.
+// The id of the claim's latest standing scan that shows each of these codes. A list asks this of
+// every claim that was sent back, so it reads no further back than it has to.
 pub fn State.last_seen(self, claim_id: Str, wanted: [Code]) -> Map<Code, Text> {
   var seen_in = Map<Code, Text>(), missing = copy wanted
   for row in @scans.all().under(claim_id).reversed() {
     if missing.is_empty() { break }
     scan = row.value()
+    if scan.struck is not none { continue }
     shown = missing.filter(code => scan.report.codes.has(code))
     for code in shown { seen_in[code] = row.key().1 }
     missing.retain(code => not shown.has(code))
@@ -159,8 +166,8 @@ pub fn State.would_be_latest(self, claim_id: Str, scan_id: Str) -> Bool {
   later.is_empty()
 }
 
-// Whether the claim's stored scans show the fault, and then that the repair has lasted. It doesn't
-// trust `progress`.
+// Whether the claim's standing scans show the fault, and then that the repair has lasted. It
+// doesn't trust `progress`.
 pub fn State.supports(self, claim_id: Str, terms: Terms) -> Bool {
   spec history = @history(claim_id)
   spec is_earned = progress.begins_with_fault(history, terms.codes)
@@ -199,11 +206,11 @@ pub fn State.last_cycles(self, vin: Str) -> Cycles? {
   // For a moment, there may be any number of scans to pass over.
   rows = @scans.all_by(it => it.cycles).under(vin).to_list()
   prove every (key, scan) in rows {
-    identical(@scans.row(key), some(scan)) and scan.report.vin == vin
+    identical(@standing(key), some(scan)) and scan.report.vin == vin
   }
 
   prove every key: (Text, Text) {
-    if @scans.row(key) is some(scan) and scan.report.vin == vin {
+    if @standing(key) is some(scan) and scan.report.vin == vin {
       any (found, _) in rows { found == key }
     }
   }
@@ -223,7 +230,7 @@ pub fn State.has_later_fault(self, report: Report, claimed: [Code]) -> Bool {
   prove every (_, scan) in later { scan.report.vin == report.vin }
   prove every (_, scan) in later { scan.report.taken_at > report.taken_at }
   prove every key: (Text, Text) {
-    if @scans.row(key) is some(scan)
+    if @standing(key) is some(scan)
         and scan.report.vin == report.vin
         and scan.report.taken_at > report.taken_at {
       any (found_key, found) in later { found_key == key and identical(found, scan) }
@@ -297,7 +304,7 @@ pub State is saved_state.Stored {
       tx.keeps_rule("a turned-down claim is never verified", turned_down_is_unpaid)
     proved require kept_turned_down_is_unpaid
 
-    // The next two rules keep a change that verifies a claim from touching its scans.
+    // The rules on scans keep a change that verifies a claim from touching its own.
     verified_on_evidence = claims.all_changes(before.claims, (id, _, now) => {
       now is not some(repair) or repair.verification is none or before.supports(id, repair.terms)
     })
@@ -306,16 +313,17 @@ pub State is saved_state.Stored {
       tx.keeps_rule("a claim is verified only if its scans support it", verified_on_evidence)
     proved require kept_verified_on_evidence
 
-    scans_have_claims = scans.all_changes(before.scans, ((claim_id, _), _, now) => {
-      now is none or (claims.get(claim_id) is some(repair) and repair.is_unfinished())
+    scans_have_claims = scans.all_changes(before.scans, ((claim_id, _), was, _) => {
+      was is not none or (claims.get(claim_id) is some(repair) and repair.is_unfinished())
     })
 
     kept_scans_have_claims =
       tx.keeps_rule("only an unfinished claim takes a scan", scans_have_claims)
     proved require kept_scans_have_claims
 
-    uploaded_by_owner = scans.all_changes(before.scans, ((claim_id, _), _, now) => {
-      now is not some(scan)
+    uploaded_by_owner = scans.all_changes(before.scans, ((claim_id, _), was, now) => {
+      was is not none
+        or now is not some(scan)
         or scan.is_borrowed
         or claims.get(claim_id)?.terms.garage_id == tx.user_id
     })
@@ -324,8 +332,8 @@ pub State is saved_state.Stored {
     proved require kept_uploaded_by_owner
 
     // Otherwise one garage's scan could count as another's repair, or show it other faults.
-    borrows_little = scans.all_changes(before.scans, ((claim_id, _), _, now) => {
-      if now is not some(scan) or not scan.is_borrowed { return true }
+    borrows_little = scans.all_changes(before.scans, ((claim_id, _), was, now) => {
+      if was is not none or now is not some(scan) or not scan.is_borrowed { return true }
       repair = claims.get(claim_id) else return false
       scan.report.stage is :drive and scan.report.codes.all(code => repair.terms.codes.has(code))
     })
@@ -334,27 +342,47 @@ pub State is saved_state.Stored {
       tx.keeps_rule("a borrowed scan is a drive scan with only its claim's codes", borrows_little)
     proved require kept_borrows_little
 
-    vins_match = scans.all_changes(before.scans, ((claim_id, _), _, now) => {
-      now is none or now?.report.vin == claims.get(claim_id)?.terms.vin
+    vins_match = scans.all_changes(before.scans, ((claim_id, _), was, now) => {
+      was is not none or now?.report.vin == claims.get(claim_id)?.terms.vin
     })
 
     kept_vins_match = tx.keeps_rule("a scan has its claim's VIN", vins_match)
     proved require kept_vins_match
 
-    scans_are_kept = scans.all_changes(before.scans, ((claim_id, _), was, now) => {
-      was is none or (now is none and not claims.has(claim_id))
+    scans_are_kept = scans.all_changes(before.scans, ((claim_id, _), was, now) => match (was, now) {
+      (some(earlier), some(later)) => earlier.struck is none
+        and earlier == Scan { ..later, struck: none }
+      (some(_), none) => not claims.has(claim_id)
+      (none, _) => true
     })
 
-    kept_scans_are_kept =
-      tx.keeps_rule("a scan is kept as it came while its claim exists", scans_are_kept)
+    kept_scans_are_kept = tx.keeps_rule(
+      "a scan is kept as it came, but for one strike, while its claim exists",
+      scans_are_kept,
+    )
     proved require kept_scans_are_kept
+
+    struck_by_office = scans.all_changes(before.scans, ((claim_id, _), _, now) => {
+      now?.struck is none
+        or (access.is_office(tx.role)
+          and claims.get(claim_id) is some(repair)
+          and repair.verification is none)
+    })
+
+    kept_struck_by_office = tx.keeps_rule(
+      "only the office strikes a scan, and never a verified claim's",
+      struck_by_office,
+    )
+    proved require kept_struck_by_office
 
     removes_few = before.scans.size() - scans.size() <= max_removed_scans
     kept_removes_few = tx.keeps_rule("a change is small enough for a full service", removes_few)
     proved require kept_removes_few
 
-    cycles_in_order = scans.all_changes(before.scans, (_, _, now) => {
-      now is not some(scan) or scan.report.cycles >= (before.last_cycles(scan.report.vin) else 0)
+    cycles_in_order = scans.all_changes(before.scans, (_, was, now) => {
+      was is not none
+        or now is not some(scan)
+        or scan.report.cycles >= (before.last_cycles(scan.report.vin) else 0)
     })
 
     kept_cycles_in_order =

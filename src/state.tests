@@ -206,3 +206,56 @@ test "a turned-down claim is never verified, and takes no scan" {
   expect not is_allowed(before, "ann", state => state.scans.insert(("c", "4"), scan(:drive, 112)))
   expect is_allowed(before, "office", delete)
 }
+
+fn strike(edit state: State, scan_id: Str) {
+  expect state.scans.update(("c", scan_id), scan => scan.struck = decision)
+}
+
+test "only the office strikes a scan, and never a verified claim's" {
+  var before = with_scan(scan(:drive, 111))
+  expect is_allowed(before, "office", state => strike(edit state, "2"))
+  expect not is_allowed(before, "ann", state => strike(edit state, "2"))
+  expect not is_allowed(before, "office", state => {
+    strike(edit state, "3")
+    verify(edit state)
+  })
+
+  verify(edit before)
+  expect not is_allowed(before, "office", state => strike(edit state, "2"))
+}
+
+test "a strike changes nothing else in a scan, and is for good" {
+  var before = with_open_claim()
+  expect not is_allowed(before, "office", state => {
+    state.scans.put(("c", "2"), Scan { ..scan(:after, 102), struck: decision })
+  })
+
+  strike(edit before, "2")
+  struck = each(none, some(Decision { ..decision, reason: "False" }))
+  expect not is_allowed(before, "office", state => {
+    expect state.scans.update(("c", "2"), scan => scan.struck = struck)
+  })
+
+  expect not is_allowed(before, "office", state => state.scans.remove(("c", "2")))
+}
+
+test "a claim isn't verified on the strength of a struck scan" {
+  var before = with_scan(scan(:drive, 111))
+  strike(edit before, each("1", "2", "3"))
+  expect not is_allowed(before, "office", verify)
+}
+
+test "a struck scan isn't the vehicle's last count, a later fault or where a code was seen" {
+  var state = with_scan(scan(:drive, 105, terms.codes))
+  repair = Report { ..scan(:after, 105).report, taken_at: Moment.epoch() - 1s }
+  expect state.last_cycles(terms.vin) == 105 and state.has_later_fault(repair, terms.codes)
+  expect state.last_seen("c", terms.codes).get("P0301") == "3"
+
+  strike(edit state, "3")
+  if each(false, true) {
+    state.deletions.insert("b", Deletion { due_at: Moment.epoch() })
+  }
+
+  expect state.last_cycles(terms.vin) == 101 and not state.has_later_fault(repair, terms.codes)
+  expect state.last_seen("c", terms.codes).get("P0301") == "1"
+}
