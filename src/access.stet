@@ -36,6 +36,9 @@ pub fn Viewer.may_see(self, repair: Claim) -> Bool { @is_office or repair.terms.
 // is short enough to be guessed from that.
 pub fn Viewer.may_read_export(self, scan: Scan) -> Bool { @is_office or not scan.is_borrowed }
 
+// The office's reason for striking a borrowed scan is about another claim.
+pub fn Viewer.may_read_reason(self, scan: Scan) -> Bool { @is_office or not scan.is_borrowed }
+
 // The garage that the viewer's lists are limited to, or none for the office.
 pub fn Viewer.own_garage(self) -> Text? {
   if @is_office { none } else { @id }

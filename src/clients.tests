@@ -88,6 +88,10 @@ pub fn turn_down(client: TestClient, path: Str, reason: Str = "Paid already") ->
   client.post("{path}/turn-down", json.object().put("reason", reason).finish())
 }
 
+pub fn strike(client: TestClient, path: Str, scan_id: Str, reason: Str = "Mistyped") -> Reply {
+  client.post("{path}/scans/{scan_id}/strike", json.object().put("reason", reason).finish())
+}
+
 // Returns the code of a reply that has to be a 409.
 pub fn conflict(reply: Reply) -> Text {
   expect reply.status() == 409

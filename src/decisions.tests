@@ -1,10 +1,10 @@
 // Scenes in which the office turns a claim down or strikes a scan.
 import sim
 import tasks
-import server/scenarios { power_loss, start, wait }
+import server/scenarios { TestClient, power_loss, start, wait }
 import ./clients {
   conflict, export, log_in, new_garage, open_claim, outcome, post_claim, ready_claim,
-  repaired_claim, standing, turn_down, upload, verify, with_server,
+  repaired_claim, standing, strike, turn_down, upload, verify, with_server,
 }
 
 test "the office turns a claim down at any status, and its garage reads why" with scenarios {
@@ -95,5 +95,188 @@ test "of verifying a claim and turning it down at the same time, only one gets t
 
     ending = (statuses[0], statuses[1], copy ann.get(path).text_at("status"))
     expect ending == (200, 409, "verified") or ending == (409, 200, "turned_down")
+  })
+}
+
+// An export that shows these codes. The higher its count, the later it's taken, and an after-repair
+// scan is taken a minute after the others at its count.
+fn scan(stage: Str, cycles: Int, shown: List<Text> = []) -> Text {
+  minute = min(cycles, 400) * 2 + if stage == "after" { 1 } else { 0 }
+  export(stage, cycles, shown.map(code => "{code} stored"), minute: minute)
+}
+
+// Uploads a scan that has to be accepted, and returns its id.
+fn send(garage: TestClient, path: Str, stage: Str, cycles: Int, shown: List<Text> = []) -> Text {
+  reply = upload(garage, path, scan(stage, cycles, shown))
+  expect reply.status() == 201
+  reply.text_at("id")
+}
+
+fn id_at(client: TestClient, path: Str, at: Int) -> Text {
+  client.get("{path}/scans").text_at("scans.{at}.id")
+}
+
+test "a mistyped count is struck, and is kept as evidence" with scenarios {
+  with_server(() => {
+    (ann, office) = (new_garage("ann"), log_in("office"))
+    path = repaired_claim(ann)
+    mistyped = send(ann, path, "drive", 4180)
+    expect standing(ann, path) == ("ready", [4080])
+    expect outcome(ann, path, scan("drive", 108)) == "cycles_went_down"
+    expect not ann.get("{path}/scans").contains("struck")
+
+    struck = strike(office, path, mistyped)
+    expect struck.status() == 200 and struck.body == ann.get(path).body
+    expect standing(ann, path) == ("counting", [0])
+    listed = ann.get("{path}/scans")
+    expect listed.int_at("scans.size") == 3 and listed.text_at("scans.2.struck.by") == "office"
+    expect listed.text_at("scans.2.struck.reason") == "Mistyped"
+    expect ann.get("{path}/scans/{mistyped}").body == scan("drive", 4180)
+    again = upload(ann, path, scan("drive", 4180))
+    expect again.status() == 200 and again.text_at("id") == mistyped
+    expect again.text_at("claim_status") == "counting"
+
+    expect outcome(ann, path, scan("drive", 108)) == "counting"
+    expect outcome(ann, path, scan("drive", 110)) == "ready"
+    expect verify(office, path).status() == 200
+    printed = ann.get("{path}/verification").body
+    expect printed.contains("<tr><td>P0301</td><td>10</td></tr>")
+    expect printed.contains("Struck out</strong></td><td>2027-03-01</td><td>4180</td>")
+    expect printed.count("Struck out") == 1 and not printed.contains("Mistyped")
+
+    next = open_claim(ann)
+    _ = send(ann, next, "before", 110, ["P0301"])
+    _ = send(ann, next, "after", 110)
+    _ = send(ann, next, "drive", 120)
+    expect verify(office, next).status() == 200
+  })
+}
+
+test "a rival's false first scan is struck once its claim is turned down" with scenarios {
+  with_server(() => {
+    (ann, bo, office) = (new_garage("ann"), new_garage("bo"), log_in("office"))
+    (path, bos_path) = (ready_claim(ann), open_claim(bo))
+    found = send(bo, bos_path, "before", 112, ["P0301"])
+    expect ann.get(path).text_at("codes.0.seen_in") == found
+    for through in [path, bos_path] {
+      expect conflict(strike(office, through, found)) == "first_scan"
+    }
+
+    expect turn_down(office, bos_path).status() == 200
+    expect standing(ann, path) == ("sent_back", [0])
+
+    struck = strike(office, path, found, "A false scan")
+    expect struck.status() == 200 and not struck.contains("seen_in")
+    expect standing(ann, path) == ("ready", [10])
+    decision = bo.get("{bos_path}/scans").json_at("scans.0.struck")
+    expect office.get("{path}/scans").json_at("scans.3.struck") == decision
+    expect decision.ends_with(`,"reason":"A false scan"}`)
+    expect ann.get("{path}/scans").json_at("scans.3.struck")
+      == decision.replace(`,"reason":"A false scan"`, "")
+    expect verify(office, path).status() == 200
+  })
+}
+
+test "a deleted claim's first scan is struck through a claim that borrowed it" with scenarios {
+  with_server(() => {
+    (ann, bo, office) = (new_garage("ann"), new_garage("bo"), log_in("office"))
+    (path, bos_path) = (ready_claim(ann), open_claim(bo))
+    found = send(bo, bos_path, "before", 112, ["P0301"])
+    expect office.delete(bos_path).status() == 204
+    expect strike(office, bos_path, found).status() == 404
+    expect strike(office, path, found).text_at("status") == "ready"
+  })
+}
+
+test "striking after-repair scans moves a claim back" with scenarios {
+  with_server(() => {
+    (ann, office) = (new_garage("ann"), log_in("office"))
+    path = repaired_claim(ann)
+    _ = send(ann, path, "drive", 105)
+    second = send(ann, path, "after", 106)
+    expect outcome(ann, path, scan("drive", 110)) == "ready"
+    expect strike(office, path, id_at(ann, path, 1)).status() == 200
+    expect standing(ann, path) == ("counting", [4])
+    expect strike(office, path, second).status() == 200
+    expect standing(ann, path) == ("awaiting_after", [0])
+    expect outcome(ann, path, scan("drive", 111)) == "after_scan_needed"
+  })
+}
+
+test "a struck scan doesn't show that a fault came back, so the double claim is turned down"
+    with scenarios {
+  with_server(() => {
+    (ann, bo, office) = (new_garage("ann"), new_garage("bo"), log_in("office"))
+    (paid, path) = (open_claim(ann), open_claim(ann))
+    for text in [scan("before", 100, ["P0301"]), scan("after", 100), scan("drive", 110)] {
+      for to in [paid, path] { expect upload(ann, to, text).status() == 201 }
+    }
+
+    expect verify(office, paid).status() == 200
+    found = send(ann, path, "drive", 120, ["P0301"])
+    _ = send(ann, path, "after", 120)
+    _ = send(ann, path, "drive", 130)
+    expect strike(office, path, found).status() == 200
+    expect standing(ann, path) == ("ready", [30])
+    expect conflict(verify(office, path)) == "repair_already_verified"
+
+    expect turn_down(office, path, "Paid already").status() == 200
+    expect ann.get(path).text_at("turned_down.reason") == "Paid already"
+    expect ann.get("/claims?status=turned_down").json_at("claims") == "[{ann.get(path).body}]"
+    expect outcome(ann, path, scan("drive", 140)) == "turned_down"
+    expect conflict(verify(office, path)) == "not_ready"
+    bos_path = open_claim(bo)
+    expect outcome(bo, bos_path, scan("before", 125, ["P0301"])) == "cycles_went_down"
+    _ = send(bo, bos_path, "before", 130, ["P0301"])
+    expect ann.get("{path}/scans").int_at("scans.size") == 6
+    expect office.delete(path).status() == 204
+  })
+}
+
+test "a struck scan no longer refuses an earlier repair" with scenarios {
+  with_server(() => {
+    (ann, bo, office) = (new_garage("ann"), new_garage("bo"), log_in("office"))
+    (path, bos_path) = (open_claim(ann), open_claim(bo, ["C0035"]))
+    expect upload(bo, bos_path, export("before", 100, ["C0035 stored"])).status() == 201
+    found = upload(bo, bos_path, export("after", 100, ["P0301 stored"], minute: 240)).text_at("id")
+    expect upload(ann, path, export("before", 100, ["P0301 stored"], minute: 60)).status() == 201
+    expect outcome(ann, path, export("after", 100, minute: 120)) == "fault_seen_later"
+    expect strike(office, bos_path, found).status() == 200
+    expect outcome(ann, path, export("after", 100, minute: 120)) == "counting"
+  })
+}
+
+test "each decision is refused for a verified claim, a garage or a repeat, and outlasts a restart"
+    with scenarios {
+  with_server(() => {
+    (ann, bo, office) = (new_garage("ann"), new_garage("bo"), log_in("office"))
+    (path, bos_path) = (repaired_claim(ann), open_claim(bo, ["C0035"]))
+    _ = send(bo, bos_path, "before", 100, ["C0035"])
+    found = send(bo, bos_path, "after", 105, ["P0301"])
+    expect standing(ann, path) == ("sent_back", [0])
+    _ = send(ann, path, "after", 106)
+    _ = send(ann, path, "drive", 116)
+    expect verify(office, path).status() == 200
+
+    expect conflict(strike(office, bos_path, found)) == "already_verified"
+    expect conflict(strike(office, path, id_at(ann, path, 0))) == "already_verified"
+    expect conflict(turn_down(office, path)) == "already_verified"
+    expect strike(bo, bos_path, found).status() == 403 and turn_down(bo, bos_path).status() == 403
+    expect strike(office, bos_path, found, "").status() == 400
+    expect strike(office, bos_path, found, "x".repeat(2_001)).status() == 400
+    expect strike(office, bos_path, "nothing").status() == 404
+
+    driven = send(bo, bos_path, "drive", 120)
+    expect strike(office, path, driven).status() == 404
+    expect strike(office, bos_path, driven).status() == 200
+    expect conflict(strike(office, bos_path, driven)) == "already_struck"
+    expect turn_down(office, bos_path).status() == 200
+    expect conflict(turn_down(office, bos_path)) == "turned_down"
+
+    reads = [path, "{path}/scans", bos_path, "{bos_path}/scans"]
+    bodies = reads.map(read => copy office.get(read).body)
+    power_loss()
+    start([])
+    expect reads.map(read => copy office.get(read).body) == bodies
   })
 }

@@ -1,4 +1,4 @@
-// The routes by which the office ends a claim.
+// The routes by which the office ends a claim, or strikes a scan.
 import error
 import json { Json }
 import server/http { Request, Response, Staff }
@@ -12,10 +12,12 @@ import ./state {
   any_value, Claim, database, Decision, Deletion, history_is_kept, max_removed_scans, Reason, State,
   Terms, Verification,
 }
+import ./strikes
 
 pub fn add_routes(edit router: http.Router<Text>) {
   router.write("POST /claims/:id/verification", verify)
   router.write("POST /claims/:id/turn-down", turn_down)
+  router.write("POST /claims/:id/scans/:scan_id/strike", strike)
   router.write("DELETE /claims/:id", delete)
   router.background(() => {
     jobs.when_due(database, state => state.deletions.times(it => it.due), remove_some_scans)
@@ -107,6 +109,20 @@ fn turn_down(office: Staff<Text>, request: Request, id: Str, grounds: Grounds) -
 
     repair.turned_down = decide(tx, grounds)
     state.claims.put(id, repair)
+    http.json_of(200, claims.view(state, id, repair))
+  })
+}
+
+fn strike(
+  office: Staff<Text>,
+  request: Request,
+  id: Str,
+  scan_id: Str,
+  grounds: Grounds,
+) -> Response {
+  database.write(request, office, (state, tx) => {
+    strikes.strike(edit state, id, scan_id, decide(tx, grounds))
+    repair = state.claims.get(id) else panic("a strike removed its claim")
     http.json_of(200, claims.view(state, id, repair))
   })
 }

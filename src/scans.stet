@@ -5,7 +5,7 @@ import server/attachments
 import server/http { Request, Response, SignedIn }
 import server/verbs { Verbs }
 import ./access { Viewer }
-import ./claims { PageSize }
+import ./claims { DecisionView, PageSize }
 import ./codes { Code }
 import ./intake
 import ./progress { Status }
@@ -72,6 +72,7 @@ data ScanView is Json {
   other_codes: List<Code>,
   from_other_claim: Bool,
   sha256: Text?,
+  struck: DecisionView?,
 }
 
 fn view(id: Str, scan: Scan, terms: Terms, viewer: Viewer) -> ScanView {
@@ -86,6 +87,10 @@ fn view(id: Str, scan: Scan, terms: Terms, viewer: Viewer) -> ScanView {
     other_codes: shown.filter(code => not terms.codes.has(code)),
     from_other_claim: scan.is_borrowed,
     sha256: if viewer.may_read_export(scan) { scan.file.sha256 } else { none },
+    struck: scan.struck.map(decision => DecisionView {
+      ..claims.decision_view(decision),
+      reason: if viewer.may_read_reason(scan) { decision.reason } else { none },
+    }),
   }
 }
 

@@ -84,11 +84,12 @@ pub ClaimIndexes is store.Indexes<Text, Claim> {
   }
 }
 
-// `cycles` and `taken` have only standing scans. `export` leaves out borrowed ones, or a garage
-// could test its guesses at another's export.
+// The first three find a vehicle's standing scans, and `accepted` does so by their ids. `export`
+// leaves out borrowed scans, or a garage could test its guesses at another's export.
 pub data ScanIndexes {
   cycles: store.Index<(Text, Int)>,
   taken: store.Index<(Text, Moment)>,
+  accepted: store.Index<(Text, Text)>,
   export: store.Index<(Text, Text)>,
 }
 
@@ -97,6 +98,7 @@ pub ScanIndexes is store.Indexes<(Text, Text), Scan> {
     if scan.struck is none {
       @cycles.add((scan.report.vin, scan.report.cycles))
       @taken.add((scan.report.vin, scan.report.taken_at))
+      @accepted.add((scan.report.vin, key.1))
     }
 
     if not scan.is_borrowed { @export.add_unique((key.0, scan.file.sha256)) }
@@ -136,6 +138,22 @@ pub fn State.reports(self, claim_id: Str) -> List<Report> {
   rows.retain(((_, scan)) => scan.struck is none)
   proof same_members_sorted(rows, @filed(claim_id), (one, other) => one.0 < other.0)
   rows.map(((_, scan)) => scan.report)
+}
+
+// The id of the claim's first standing scan.
+pub fn State.first_scan_id(self, claim_id: Str) -> Text? {
+  for row in @scans.all().under(claim_id) {
+    if row.value().struck is none { return row.key().1 }
+  }
+
+  none
+}
+
+// A standing upload and each borrowed copy of it, apart from any whose claim has been deleted.
+pub fn State.copies(self, vin: Str, scan_id: Str) -> List<((Text, Text), Scan)> {
+  var rows = @scans.all_with_key(it => it.accepted, (vin, scan_id)).to_list()
+  rows.retain(((key, _)) => not @deletions.has(key.0))
+  rows
 }
 
 // The id of the claim's latest standing scan that shows each of these codes. A list asks this of

@@ -34,13 +34,14 @@ table stage_title(stage: Stage) -> Str {
 
 fn scan_row(scan: Scan, terms: Terms) -> Html {
   title = if scan.is_borrowed { "From another claim" } else { stage_title(scan.report.stage) }
+  mark: Html = if scan.struck is none { "" } else { "<br><strong>Struck out</strong>" }
   shown = terms.codes.filter(code => scan.report.codes.has(code))
   found: Text = if shown.is_empty() { "None" } else { shown.join(", ") }
 
   // The page is the garage's, whoever prints it, and a hash would give away another's export.
   hash = if scan.is_borrowed { "" } else { scan.file.sha256[..16] }
   """
-    <tr><td>{title}</td><td>{time.date(scan.received_at)}</td><td>{scan.report.cycles}</td>
+    <tr><td>{title}{mark}</td><td>{time.date(scan.received_at)}</td><td>{scan.report.cycles}</td>
     <td>{found}</td><td><code>{hash}</code></td></tr>
     """
 }
