@@ -280,3 +280,163 @@ test "each decision is refused for a verified claim, a garage or a repeat, and o
     expect reads.map(read => copy office.get(read).body) == bodies
   })
 }
+
+// Each of the claim's scans, as its count and what it's marked with.
+fn listing(client: TestClient, path: Str) -> Text {
+  listed = client.get("{path}/scans")
+  List
+    .filled_by(listed.int_at("scans.size"), at => {
+      borrowed = if listed.json_at("scans.{at}.from_other_claim") == "true" {
+        " borrowed"
+      } else {
+        ""
+      }
+
+      struck = if listed.json_at("scans.{at}").contains(`"struck"`) { " struck" } else { "" }
+      "{listed.int_at("scans.{at}.cycles")}{borrowed}{struck}"
+    })
+    .join(", ")
+}
+
+// Ann's drive 112 has sent her claim back, so it hasn't borrowed Bo's drive 115. Both show P0301.
+data KeptOut { path: Text, bos_path: Text, at_112: Text, at_115: Text }
+
+fn keep_out(ann: TestClient, bo: TestClient) -> KeptOut {
+  bos_path = open_claim(bo, ["C0035"])
+  _ = send(bo, bos_path, "before", 90, ["C0035"])
+  _ = send(bo, bos_path, "after", 90)
+  path = ready_claim(ann)
+  at_112 = send(ann, path, "drive", 112, ["P0301"])
+  at_115 = send(bo, bos_path, "drive", 115, ["P0301"])
+  expect listing(ann, path) == "100, 100, 110, 112"
+  KeptOut { path, bos_path, at_112, at_115 }
+}
+
+test "a claim borrows the true scan that a struck one kept out" with scenarios {
+  with_server(() => {
+    (ann, bo, office) = (new_garage("ann"), new_garage("bo"), log_in("office"))
+    KeptOut { path, bos_path, at_112, at_115 } = keep_out(ann, bo)
+    struck = strike(office, path, at_112)
+    expect struck.text_at("status") == "sent_back" and struck.text_at("codes.0.seen_in") == at_115
+    expect listing(ann, path) == "100, 100, 110, 112 struck, 115 borrowed"
+    expect conflict(verify(office, path)) == "not_ready"
+    expect ann.get("{path}/scans/{at_115}").status() == 403
+    expect standing(bo, bos_path) == ("ready", [25])
+
+    expect strike(office, path, at_115).status() == 200
+    expect standing(ann, path) == ("ready", [10])
+    expect standing(bo, bos_path) == ("counting", [0])
+  })
+}
+
+test "a scan that's borrowed late takes its place in the order that it was accepted"
+    with scenarios {
+  with_server(() => {
+    (ann, bo, office) = (new_garage("ann"), new_garage("bo"), log_in("office"))
+    KeptOut { path, at_112, .. } = keep_out(ann, bo)
+    _ = send(ann, path, "after", 116)
+    _ = send(ann, path, "drive", 120)
+    expect strike(office, path, at_112).status() == 200
+    expect listing(ann, path) == "100, 100, 110, 112 struck, 115 borrowed, 116, 120"
+    expect standing(ann, path) == ("counting", [4])
+  })
+}
+
+test "a strike borrows only the scans that stop a count, and none for a turned-down claim"
+    with scenarios {
+  is_turned_down = each(false, true)
+  with_server(() => {
+    (ann, bo, office) = (new_garage("ann"), new_garage("bo"), log_in("office"))
+    KeptOut { path, bos_path, at_112, .. } = keep_out(ann, bo)
+    _ = send(bo, bos_path, "drive", 117, ["P0301"])
+    if is_turned_down { expect turn_down(office, path).status() == 200 }
+    expect strike(office, path, at_112).status() == 200
+    expect listing(ann, path)
+      == "100, 100, 110, 112 struck" + if is_turned_down { "" } else { ", 115 borrowed" }
+  })
+}
+
+test "a struck export still counts as another claim's scan, sent before the strike or after"
+    with scenarios {
+  is_struck_first = each(false, true)
+  with_server(() => {
+    (ann, office) = (new_garage("ann"), log_in("office"))
+    (path, other) = (ready_claim(ann), open_claim(ann))
+    found = send(ann, path, "before", 112, ["P0301"])
+    if is_struck_first {
+      expect strike(office, path, found).text_at("status") == "ready"
+    }
+
+    again = send(ann, other, "before", 112, ["P0301"])
+    if not is_struck_first { expect strike(office, path, found).status() == 200 }
+    expect listing(ann, path) == "100, 100, 110, 112 struck, 112 borrowed"
+    expect listing(ann, other) == "112" and ann.get(path).text_at("codes.0.seen_in") == again
+  })
+}
+
+test "a claim borrows a deleted claim's scan from the copies that are left, with each one's codes"
+    with scenarios {
+  with_server(() => {
+    (ann, bo, office) = (new_garage("ann"), new_garage("bo"), log_in("office"))
+    both: List<Text> = ["P0301", "P0420"]
+    paths = [open_claim(ann, both), open_claim(ann, ["P0301"]), open_claim(ann, ["P0420"])]
+    for path in paths { _ = send(ann, path, "before", 100, both) }
+    _ = send(ann, paths[0], "after", 100)
+    false_scan = send(ann, paths[0], "drive", 101, both)
+    for path in paths[1..] { _ = send(ann, path, "after", 102) }
+    bos_path = open_claim(bo, ["C0035"])
+    found = send(bo, bos_path, "before", 105, ["C0035", "P0301", "P0420"])
+    expect office.delete(bos_path).status() == 204
+
+    struck = strike(office, paths[0], false_scan)
+    expect struck.text_at("codes.0.seen_in") == found and struck.text_at("codes.1.seen_in") == found
+    expect listing(ann, paths[0]) == "100, 100, 101 struck, 105 borrowed"
+  })
+}
+
+test "whatever fails, a strike and what it borrows are saved together or not at all"
+    with scenarios {
+  set_time_limit(5m)
+  with_server(() => {
+    (ann, bo, office) = (new_garage("ann"), new_garage("bo"), log_in("office"))
+    KeptOut { path, at_112, .. } = keep_out(ann, bo)
+    struck = simulate(() => strike(office, path, at_112))
+    is_saved = listing(ann, path) == "100, 100, 110, 112 struck, 115 borrowed"
+    expect is_saved
+      or (struck.end is not :status(200) and listing(ann, path) == "100, 100, 110, 112")
+    expect standing(ann, path) == ("sent_back", [0])
+  })
+}
+
+test "of a review and a strike at the same time, only one gets through" with scenarios {
+  with_server(() => {
+    (ann, office) = (new_garage("ann"), log_in("office"))
+    path = ready_claim(ann)
+    driven = id_at(ann, path, 2)
+    statuses = simulate(only: [], () => tasks.map_index(2, i => {
+      if i == 0 { verify(office, path).status() } else { strike(office, path, driven).status() }
+    }))
+
+    ending = (statuses[0], statuses[1], standing(ann, path))
+    expect ending == (200, 409, ("verified", [10])) or ending == (409, 200, ("counting", [0]))
+  })
+}
+
+test "a true scan that arrives during a strike is borrowed, whichever comes first" with scenarios {
+  with_server(() => {
+    (ann, bo, office) = (new_garage("ann"), new_garage("bo"), log_in("office"))
+    (path, bos_path) = (ready_claim(ann), open_claim(bo))
+    false_scan = send(ann, path, "drive", 112, ["P0301"])
+    statuses = simulate(only: [], () => tasks.map_index(2, i => {
+      if i == 0 {
+        return upload(bo, bos_path, scan("before", 115, ["P0301"])).status()
+      }
+
+      wait(Duration.from_ms(Sim.below(3) * 50))
+      strike(office, path, false_scan).status()
+    }))
+
+    expect statuses == [201, 200]
+    expect listing(ann, path) == "100, 100, 110, 112 struck, 115 borrowed"
+  })
+}

@@ -156,6 +156,13 @@ pub fn State.copies(self, vin: Str, scan_id: Str) -> List<((Text, Text), Scan)> 
   rows
 }
 
+// All of the vehicle's standing scans and their copies, in the order that they were accepted.
+pub fn State.vehicle_scans(self, vin: Str) -> List<((Text, Text), Scan)> {
+  var rows = @scans.all_by(it => it.accepted).under(vin).to_list()
+  rows.retain(((key, _)) => not @deletions.has(key.0))
+  rows
+}
+
 // The id of the claim's latest standing scan that shows each of these codes. A list asks this of
 // every claim that was sent back, so it reads no further back than it has to.
 pub fn State.last_seen(self, claim_id: Str, wanted: [Code]) -> Map<Code, Text> {
@@ -397,10 +404,14 @@ pub State is saved_state.Stored {
     kept_removes_few = tx.keeps_rule("a change is small enough for a full service", removes_few)
     proved require kept_removes_few
 
-    cycles_in_order = scans.all_changes(before.scans, (_, was, now) => {
-      was is not none
-        or now is not some(scan)
-        or scan.report.cycles >= (before.last_cycles(scan.report.vin) else 0)
+    // A copy that's borrowed late takes its upload's place in the order.
+    cycles_in_order = scans.all_changes(before.scans, ((_, scan_id), was, now) => {
+      if was is not none { return true }
+      scan = now else return true
+      Report { vin, cycles, .. } = scan.report
+      copies = before.copies(vin, scan_id)
+      if copies.is_empty() { return cycles >= (before.last_cycles(vin) else 0) }
+      scan.is_borrowed and copies.any(((_, other)) => other.report.cycles == cycles)
     })
 
     kept_cycles_in_order =

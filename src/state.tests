@@ -259,3 +259,14 @@ test "a struck scan isn't the vehicle's last count, a later fault or where a cod
   expect state.last_cycles(terms.vin) == 101 and not state.has_later_fault(repair, terms.codes)
   expect state.last_seen("c", terms.codes).get("P0301") == "1"
 }
+
+test "a scan below the vehicle's count is added only as a copy of a standing scan, with its count" {
+  var before = with_scan(scan(:drive, 111))
+  before.claims.insert("d", Claim(terms))
+  (scan_id, cycles, is_borrowed) = (each("2", "4"), each(100, 101), each(false, true))
+  is_struck = each(false, true)
+  if is_struck { strike(edit before, "2") }
+  late = Scan { ..scan(:drive, cycles), is_borrowed }
+  expect is_allowed(before, "ann", state => state.scans.insert(("d", scan_id), late))
+    == (scan_id == "2" and cycles == 101 and is_borrowed and not is_struck)
+}

@@ -1,7 +1,10 @@
-// Strikes a scan out of every claim that has it.
+// Strikes a scan out of every claim that has it, and has those claims borrow what it kept out.
 import error
+import ./codes { Code }
+import ./intake
 import ./progress
-import ./state { Decision, State }
+import ./scan_format { Report }
+import ./state { Decision, Scan, State, Terms }
 
 type Refusal = already_struck | already_verified | first_scan
 
@@ -22,12 +25,50 @@ fn begins_with(state: State, id: Str, scan_id: Str) -> Bool {
   state.claims.get(id)?.turned_down is none and state.first_scan_id(id) == scan_id
 }
 
-fn strike_in_claim(edit state: State, id: Str, scan_id: Str, decision: Decision) {
+// Adds a copy of another claim's scan. If the upload has been deleted, each copy that's left has
+// only its own claim's codes, so this reads them all.
+fn borrow(edit state: State, id: Str, terms: Terms, scan_id: Str, scan: Scan) {
+  copies = state.copies(terms.vin, scan_id)
+  shown = terms.codes.filter(code => copies.any(((_, other)) => other.report.codes.has(code)))
+  report = Report { ..scan.report, stage: :drive, codes: Frozen.of(Set.of(shown)) }
+  state.scans.insert((id, scan_id), Scan { ..scan, report, is_borrowed: true })
+}
+
+// Goes through the vehicle's scans as they were accepted, and borrows each that would have stopped
+// a running count.
+fn catch_up(edit state: State, id: Str, terms: Terms, rows: [((Text, Text), Scan)]) {
+  var running = List<Code>()
+  for ((holder, scan_id), scan) in rows {
+    if holder == id {
+      if scan.report.stage is :after { running = terms.codes }
+      running.retain(code => not scan.report.codes.has(code))
+      continue
+    }
+
+    if not running.any(code => scan.report.codes.has(code)) { continue }
+    if intake.find_standing_export(state, id, scan.file.sha256) is some(own) and own < scan_id {
+      continue
+    }
+
+    if not state.scans.has((id, scan_id)) { borrow(edit state, id, terms, scan_id, scan) }
+    running.retain(code => not scan.report.codes.has(code))
+  }
+}
+
+// `others` has the vehicle's other standing scans.
+fn strike_in_claim(
+  edit state: State,
+  id: Str,
+  scan_id: Str,
+  decision: Decision,
+  others: [((Text, Text), Scan)],
+) {
   var scan = state.scans.get((id, scan_id)) else panic("an indexed scan is missing")
   scan.struck = decision
   state.scans.put((id, scan_id), scan)
 
   var repair = state.claims.get(id) else panic("a scan's claim is missing")
+  if repair.is_unfinished() { catch_up(edit state, id, repair.terms, others) }
   repair.progress =
     progress.assess(state.reports(id), repair.terms.codes, repair.terms.required_cycles)
   state.claims.put(id, repair)
@@ -42,5 +83,8 @@ pub fn strike(edit state: State, claim_id: Str, scan_id: Str, decision: Decision
   if holders.any(id => is_verified(state, id)) { fail Refusal.already_verified.error() }
   if holders.any(id => begins_with(state, id, scan_id)) { fail Refusal.first_scan.error() }
 
-  for id in holders { strike_in_claim(edit state, id, scan_id, decision) }
+  // A claim that doesn't have the scan was never stopped by it, so it has missed nothing.
+  var others = state.vehicle_scans(scan.report.vin)
+  others.retain(((key, _)) => key.1 != scan_id)
+  for id in holders { strike_in_claim(edit state, id, scan_id, decision, others) }
 }
