@@ -3,7 +3,7 @@
 import json
 import server/scenarios { TestClient, power_loss, start }
 import ./clients {
-  car, conflict, export, log_in, new_garage, open_claim, turn_down, upload, van, verify,
+  car, conflict, export, log_in, new_garage, open_claim, strike, turn_down, upload, van, verify,
 }
 import ./scan_format { Stage }
 
@@ -24,6 +24,8 @@ pub type FaultBits = u8 where it < 8
 pub type Driven = u8 where it <= 12
 pub type MinutesLate = u8 where it <= 4
 
+pub type ScansBack = u8 where it < 5
+
 pub type Action =
   | scan(DeskNumber, Stage, Driven, FaultBits)
   | clear_scan(DeskNumber, Stage, Driven)
@@ -34,6 +36,8 @@ pub type Action =
   | review(DeskNumber)
   | drive_and_review(DeskNumber)
   | repair_again(DeskNumber, Driven)  // from finding its faults to the review
+  | strike(DeskNumber, ScansBack)
+  | strike_cover(DeskNumber, DeskNumber, FaultBits, Bool)  // a scan that kept the second desk's out
   | turn_down(DeskNumber)
   | reopen(DeskNumber)
   | crash
@@ -48,20 +52,27 @@ fn faults_in(bits: FaultBits) -> List<Int> {
 }
 
 // A scan in a claim, under the id that the server gave its upload.
-data Entry { id: Text, reading: Reading }
+data Entry { id: Text, reading: Reading, is_borrowed: Bool = false, is_struck: Bool = false }
 
 // `starts` has the cycle at which each claimed code's count began, if it's running.
 data Tally {
   path: Text,
   desk: Desk,
   starts: List<Int?>,
-  uploads: List<Reading> = [],
   entries: List<Entry> = [],
   is_verified: Bool = false,
   is_turned_down: Bool = false,
 }
 
-fn Tally.filed(self) -> List<Reading> { @entries.map(entry => copy entry.reading) }
+fn Tally.standing(self) -> List<Entry> { @entries.filter(entry => not entry.is_struck) }
+
+fn Tally.filed(self) -> List<Reading> { @standing().map(entry => copy entry.reading) }
+
+fn Tally.uploads(self) -> List<Reading> {
+  @standing().filter(entry => not entry.is_borrowed).map(entry => copy entry.reading)
+}
+
+fn Tally.holds(self, id: Str) -> Bool { @entries.any(entry => entry.id == id) }
 
 fn Tally.counts(self) -> List<Int> {
   latest = @filed().last()?.cycles else 0
@@ -71,20 +82,39 @@ fn Tally.counts(self) -> List<Int> {
 fn Tally.status(self) -> Text {
   if @is_verified { return "verified" }
   if @is_turned_down { return "turned_down" }
-  if @uploads.is_empty() { return "awaiting_before" }
-  if not @uploads.any(sent => sent.stage is :after) { return "awaiting_after" }
+  if @uploads().is_empty() { return "awaiting_before" }
+  if not @uploads().any(sent => sent.stage is :after) { return "awaiting_after" }
   if @starts.has(none) { return "sent_back" }
   if @counts().all(count => count >= 10) { "ready" } else { "counting" }
 }
 
-fn Tally.file(edit self, id: Str, reading: Reading, is_repair: Bool) {
-  @entries.push(Entry { id, reading })
+fn Tally.file(edit self, entry: Entry) {
+  @entries.push(entry)
+  if entry.is_struck { return }
+  reading = entry.reading
+  is_repair = reading.stage is :after and not entry.is_borrowed
   for at in 0..@starts.size {
     if reading.shown.has(@desk.codes[at]) {
       @starts[at] = none
     } else if is_repair and @starts[at] is none {
       @starts[at] = reading.cycles
     }
+  }
+}
+
+// The claim borrows an upload if that stops one of its counts.
+fn Tally.offer(edit self, sent: Entry) {
+  reading = sent.reading
+  if @is_verified or @is_turned_down or @desk.vin != reading.vin or @uploads().has(reading) {
+    return
+  }
+
+  is_back = reading.shown.any(
+    fault => @desk.codes.find(fault) is some(place) and @starts[place] is not none
+  )
+  shown = reading.shown.filter(fault => @desk.codes.has(fault))
+  if is_back {
+    @file(Entry { id: sent.id, reading: Reading { ..reading, shown }, is_borrowed: true })
   }
 }
 
@@ -96,7 +126,13 @@ fn Tally.has_paid_for(self, other: Tally) -> Bool {
   @desk.codes.any(fault => other.desk.codes.has(fault) and not seen_since.has(fault))
 }
 
-data Clerk { clients: Map<Text, TestClient>, tallies: List<Tally> = [], latest: Reading? = none }
+// `accepted` has every upload, in order.
+data Clerk {
+  clients: Map<Text, TestClient>,
+  tallies: List<Tally> = [],
+  accepted: List<Entry> = [],
+  latest: Reading? = none,
+}
 
 fn Clerk.client(self, name: Str) -> TestClient { @clients[name] }
 
@@ -117,7 +153,7 @@ fn Clerk.refusal(self, tally: Tally, reading: Reading) -> Text? {
   if tally.is_turned_down { return "turned_down" }
   if reading.vin != tally.desk.vin { return "wrong_vehicle" }
   if reading.cycles < @last_count(reading.vin) { return "cycles_went_down" }
-  if tally.uploads.is_empty() {
+  if tally.uploads().is_empty() {
     if reading.stage is not :before { return "before_scan_needed" }
     if not tally.desk.codes.all(fault => reading.shown.has(fault)) { return "code_not_shown" }
   }
@@ -139,31 +175,16 @@ fn Clerk.send(edit self, at: Int, take reading: Reading) {
   text = export(reading.stage.name, reading.cycles, entries, reading.vin, reading.minute)
     + "# {reading.note}"
   reply = upload(@client(desks[at].garage), @tallies[at].path, text)
-  if @tallies[at].uploads.has(reading) {
+  if @tallies[at].entries.any(entry => not entry.is_borrowed and entry.reading == reading) {
     expect reply.status() == 200
   } else if @refusal(@tallies[at], reading) is some(code) {
     expect reply.status() == 409 and reply.text_at("error") == code
   } else {
-    @tallies[at].uploads.push(reading)
-    @tallies[at].file(reply.text_at("id"), reading, is_repair: reading.stage is :after)
+    entry = Entry { id: reply.text_at("id"), reading }
+    @accepted.push(entry)
+    @tallies[at].file(entry)
     expect reply.status() == 201 and reply.text_at("claim_status") == @tallies[at].status()
-    for edit other in @tallies {
-      if other.is_verified
-          or other.is_turned_down
-          or other.desk.vin != reading.vin
-          or other.uploads.has(reading) {
-        continue
-      }
-
-      is_back = reading.shown.any(fault => {
-        other.desk.codes.find(fault) is some(place) and other.starts[place] is not none
-      })
-
-      shown = reading.shown.filter(fault => other.desk.codes.has(fault))
-      if is_back {
-        other.file(reply.text_at("id"), Reading { ..reading, shown }, is_repair: false)
-      }
-    }
+    for edit other in @tallies { other.offer(entry) }
   }
 
   @latest = reading
@@ -201,6 +222,53 @@ fn Clerk.drive_and_review(edit self, at: Int) {
   @review(at)
 }
 
+// Keeps the tally again from the start. It keeps what it has, and is offered what's left of the
+// rest.
+fn Clerk.recount(self, tally: Tally) -> Tally {
+  var again = Tally { ..tally, starts: tally.starts.map(_ => none), entries: [] }
+  left = @tallies.flat_map(other => other.standing())
+  for sent in @accepted {
+    if tally.entries.first_where(entry => entry.id == sent.id) is some(kept) {
+      again.file(kept)
+    } else {
+      shown = sent.reading.shown.filter(
+        fault => left.any(entry => entry.id == sent.id and entry.reading.shown.has(fault))
+      )
+      again.offer(Entry { ..sent, reading: Reading { ..sent.reading, shown } })
+    }
+  }
+
+  again
+}
+
+fn Clerk.strike(edit self, at: Int, named: Entry) {
+  reply = strike(@client("office"), @tallies[at].path, named.id)
+  holders = @tallies.filter(tally => tally.holds(named.id))
+  if named.is_struck {
+    expect conflict(reply) == "already_struck"
+  } else if holders.any(tally => tally.is_verified) {
+    expect conflict(reply) == "already_verified"
+  } else if holders.any(tally => not tally.is_turned_down and tally.entries[0].id == named.id) {
+    expect conflict(reply) == "first_scan"
+  } else {
+    for edit tally in @tallies {
+      for edit entry in tally.entries {
+        if entry.id == named.id { entry.is_struck = true }
+      }
+    }
+
+    recounted = @tallies.map(tally => @recount(tally))
+    @tallies = recounted
+    expect reply.status() == 200 and reply.text_at("status") == @tallies[at].status()
+  }
+}
+
+// Strikes the claim's latest scan, or one that's further back, if it has so many.
+fn Clerk.strike_recent(edit self, at: Int, back: Int) {
+  entries = copy @tallies[at].entries
+  if entries.get(entries.size - 1 - back) is some(named) { @strike(at, named) }
+}
+
 fn Clerk.turn_down(edit self, at: Int) {
   reply = turn_down(@client("office"), @tallies[at].path)
   if @tallies[at].is_verified {
@@ -222,11 +290,11 @@ fn Clerk.reopen(edit self, at: Int) {
 }
 
 // Whatever order they were uploaded in, the claim has an after-repair scan that's no older than any
-// scan of the vehicle that shows one of its codes.
+// standing scan of the vehicle that shows one of its codes.
 fn Clerk.is_still_repaired(self, tally: Tally) -> Bool {
   sightings =
     @on_file(tally.desk.vin).filter(filed => filed.shown.any(fault => tally.desk.codes.has(fault)))
-  tally.uploads.any(repair => {
+  tally.uploads().any(repair => {
     repair.stage is :after
       and sightings.all(seen => (seen.cycles, seen.minute) <= (repair.cycles, repair.minute))
   })
@@ -244,7 +312,7 @@ fn Clerk.compare(self) {
       code = known_codes[tally.desk.codes[at]]
       var expected = json.object().put("code", code).put("clear_cycles", count)
       if tally.status() == "sent_back" and tally.starts[at] is none {
-        seen = tally.entries.last_where(entry => entry.reading.shown.has(tally.desk.codes[at]))
+        seen = tally.standing().last_where(entry => entry.reading.shown.has(tally.desk.codes[at]))
         expected = expected.put("seen_in", seen?.id else panic("the first scan shows every code"))
       }
 
@@ -255,8 +323,15 @@ fn Clerk.compare(self) {
     }
 
     listed = garage.get("{tally.path}/scans")
-    filed = List.filled_by(listed.int_at("scans.size"), at => listed.int_at("scans.{at}.cycles"))
-    expect filed == tally.filed().map(reading => reading.cycles)
+    expect listed.int_at("scans.size") == tally.entries.size
+    for at, entry in tally.entries {
+      expect listed.text_at("scans.{at}.id") == entry.id
+      expect listed.int_at("scans.{at}.cycles") == entry.reading.cycles
+      expect listed.json_at("scans.{at}.from_other_claim") == "{entry.is_borrowed}"
+      expect listed.json_at("scans.{at}").contains(`"struck"`) == entry.is_struck
+      expect listed.json_at("scans.{at}").contains(`"reason"`)
+        == (entry.is_struck and not entry.is_borrowed)
+    }
   }
 }
 
@@ -285,6 +360,14 @@ pub fn play(actions: [Action]) {
         clerk.scan(at, :before, driven, desks[at].codes)
         clerk.scan(at, :after, 0, [])
         clerk.drive_and_review(at)
+      }
+      :strike(at, back) => clerk.strike_recent(at, back)
+      :strike_cover(at, finder, bits, is_repaired_since) => {
+        size = clerk.tallies[at].entries.size
+        clerk.scan(at, :drive, 1, desks[at].codes)
+        clerk.scan(finder, :drive, 1, faults_in(bits))
+        if is_repaired_since { clerk.scan(at, :after, 1, []) }
+        clerk.strike_recent(at, clerk.tallies[at].entries.size - 1 - size)
       }
       :turn_down(at) => clerk.turn_down(at)
       :reopen(at) => clerk.reopen(at)

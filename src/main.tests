@@ -13,7 +13,8 @@ import server/scenarios {
 import ./clerk
 import ./clients {
   car, credentials, export, log_in, new_garage, open_claim, outcome, post_claim, post_key,
-  ready_claim, repaired_claim, standing, tool_with, turn_down, upload, van, verify, with_server,
+  ready_claim, repaired_claim, standing, strike, tool_with, turn_down, upload, van, verify,
+  with_server,
 }
 
 test "only the office adds garages, and it can't open a claim itself" with scenarios {
@@ -875,6 +876,56 @@ test "a scan that sends a claim back tells its garage only the times, the count 
     _ = upload(ann, open_claim(ann, claimed), one)
     _ = ann.get(path)
     _ = upload(ann, path, one)
+    carry_on(ann, path)
+  })
+}
+
+test "a garage can't tell why a scan that it borrowed was struck, or why another's claim ended"
+    with scenarios {
+  set_time_limit(5m)
+  two_worlds.run(with_server, worlds => {
+    (ann, bo, office) = (new_garage("ann"), new_garage("bo"), log_in("office"))
+    (path, bos_path) = (repaired_claim(ann), open_claim(bo))
+    found = upload(bo, bos_path, export("before", 105, ["P0301 stored"])).text_at("id")
+    _ = worlds.secretly(owner: bo, outsiders: [ann], () => turn_down(office, open_claim(bo)))
+    expect turn_down(office, bos_path).status() == 200
+    _ = worlds.secretly_either(
+      owner: bo,
+      outsiders: [ann],
+      () => strike(office, bos_path, found, "Forged"),
+      () => strike(office, bos_path, found, "From another car"),
+    )
+
+    expect ann.get("{path}/scans").text_at("scans.2.struck.by") == "office"
+    carry_on(ann, path)
+    worlds.also_get(["/claims?status=turned_down"])
+  })
+}
+
+test "a scan that's borrowed late tells its garage no more than one that's borrowed at once"
+    with scenarios {
+  set_time_limit(5m)
+  claimed: List<Text> = ["P0301", "P0420"]
+  one = export("before", 105, ["C0035 stored", "P0301 stored", "P0420 stored"])
+  other = export("after", 105, ["P0420 pending", "B1000 stored", "P0301 permanent"]) + "# Misfire"
+  two_worlds.run(with_server, worlds => {
+    (ann, bo) = (new_garage("ann"), new_garage("bo"))
+    (path, bos_path) = (open_claim(ann, claimed), open_claim(bo, ["C0035"]))
+    _ = upload(bo, bos_path, export("before", 100, ["C0035 stored"]))
+    _ = upload(ann, path, export("before", 100, ["P0301 stored", "P0420 stored"]))
+    _ = upload(ann, path, export("after", 100))
+    false_scan = upload(ann, path, export("drive", 101, ["P0301 stored", "P0420 stored"]))
+    _ = worlds.secretly_either(
+      owner: bo,
+      outsiders: [ann],
+      () => upload(bo, bos_path, one),
+      () => upload(bo, bos_path, other),
+    )
+
+    // A right guess at what Bo sent doesn't keep his scan out.
+    _ = upload(ann, path, one)
+    expect strike(log_in("office"), path, false_scan.text_at("id")).status() == 200
+    expect ann.get("{path}/scans").json_at("scans.3.from_other_claim") == "true"
     carry_on(ann, path)
   })
 }
