@@ -17,8 +17,13 @@ import ./strikes
 pub fn add_routes(edit router: http.Router<Text>) {
   router.write("POST /claims/:id/verification", verify)
   router.write("POST /claims/:id/turn-down", turn_down)
-  router.write("POST /claims/:id/scans/:scan_id/strike", strike)
   router.write("DELETE /claims/:id", delete)
+
+  // A strike may have to go through all of a vehicle's scans for each of its claims.
+  router.with(http.Options { cpu: 20s }, group => {
+    group.write("POST /claims/:id/scans/:scan_id/strike", strike)
+  })
+
   router.background(() => {
     jobs.when_due(database, state => state.deletions.times(it => it.due), remove_some_scans)
   })

@@ -8,12 +8,13 @@ MAX_EXPORT_BYTES = 65536
 
 
 def fill_claim(tool, path):
-    """Gives a claim the most scans that it may have, each with the most codes."""
+    """Gives a claim the most scans that it may have, each with the most codes. Returns the last's id."""
     upload(tool, path, export("before", 0, CLAIMED + OTHERS[50:]))
     upload(tool, path, export("after", 0, OTHERS))
     for cycles in range(1, MAX_SCANS - 1):
-        upload(tool, path, export("drive", cycles, OTHERS))
+        last = upload(tool, path, export("drive", cycles, OTHERS))
     assert upload(tool, path, export("drive", 2000, []), 409)["error"] == "too_many_scans"
+    return last["id"]
 
 
 def count_scans(client, path):
@@ -31,9 +32,12 @@ try:
     garage = log_in("ann")
     tool = call(garage, "POST", "/keys", {"label": "Bay 1", "password": "ann password"}, 201)["key"]
 
-    # A full claim is verified and printed.
+    # A full claim is verified and printed. A struck scan still takes up its place.
     path = open_claim(garage)
-    fill_claim(tool, path)
+    last_id = fill_claim(tool, path)
+    struck = call(office, "POST", f"{path}/scans/{last_id}/strike", {"reason": "x" * 2000})
+    assert [code["clear_cycles"] for code in struck["codes"]] == [MAX_SCANS - 3] * len(CLAIMED)
+    assert upload(tool, path, export("drive", 2000, []), 409)["error"] == "too_many_scans"
     assert count_scans(office, path) == MAX_SCANS
     call(office, "POST", path + "/verification")
     assert call(garage, "GET", path + "/verification").count(b"<code>") == MAX_SCANS
