@@ -128,7 +128,7 @@ leaves out the scans of a deleted claim, which are removed a few at a time.
 - Only the office verifies or deletes a claim. A verified claim is never changed or deleted, and
   takes no scan.
 - A claim's terms never change, and none of its scans is changed or removed while it exists.
-- No change lowers the number of scans by more than 50. That a full service has the memory for such a
+- No change lowers the number of scans by more than 20. That a full service has the memory for such a
   change is only tested.
 - A new scan has its claim's VIN, and a count that's at least that of every scan of the vehicle that
   was already stored.

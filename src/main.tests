@@ -444,7 +444,7 @@ fn long_claim(garage: TestClient, size: Int) -> Text {
 }
 
 test "a claim of any length is deleted with all its scans, even if memory is short" with scenarios {
-  size = each(0, 1, 50, 51, 100, 101)
+  size = each(0, 1, 20, 21, 50, 51, 100, 101)
   with_server(() => {
     (ann, office) = (new_garage("ann"), log_in("office"))
     path = long_claim(ann, size)

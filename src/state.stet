@@ -57,7 +57,7 @@ pub data Scan {
   file: attachments.File,
   received_at: Moment,
   is_borrowed: Bool = false,
-  struck: Decision? = none,
+  struck: Frozen<Decision>? = none,  // Shared, since each upload copies all of its claim's scans.
 }
 
 // Stands for a part of a `listed` key that a search leaves open.
@@ -270,7 +270,7 @@ pub fn State.has_later_fault(self, report: Report, claimed: [Code]) -> Bool {
 }
 
 // A change needs memory for each scan that it removes, and a full service has little to spare.
-pub const max_removed_scans = 50
+pub const max_removed_scans = 20
 
 pub const database = saved_state.Database<State>.new()
 

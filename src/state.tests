@@ -88,10 +88,10 @@ test "only the office deletes a claim" {
 }
 
 test "a change is small enough for a full service" {
-  size = each(50, 51)
+  size = each(20, 21)
   var before = with_open_claim()
   for at in 2..size { before.scans.insert(("c", "3.{at}"), scan(:drive, 100 + at)) }
-  expect is_allowed(before, "office", delete) == (size == 50)
+  expect is_allowed(before, "office", delete) == (size == 20)
 }
 
 test "only a claim's garage uploads to it" {
@@ -208,7 +208,7 @@ test "a turned-down claim is never verified, and takes no scan" {
 }
 
 fn strike(edit state: State, scan_id: Str) {
-  expect state.scans.update(("c", scan_id), scan => scan.struck = decision)
+  expect state.scans.update(("c", scan_id), scan => scan.struck = Frozen.of(decision))
 }
 
 test "only the office strikes a scan, and never a verified claim's" {
@@ -227,11 +227,11 @@ test "only the office strikes a scan, and never a verified claim's" {
 test "a strike changes nothing else in a scan, and is for good" {
   var before = with_open_claim()
   expect not is_allowed(before, "office", state => {
-    state.scans.put(("c", "2"), Scan { ..scan(:after, 102), struck: decision })
+    state.scans.put(("c", "2"), Scan { ..scan(:after, 102), struck: Frozen.of(decision) })
   })
 
   strike(edit before, "2")
-  struck = each(none, some(Decision { ..decision, reason: "False" }))
+  struck = each(none, some(Frozen.of(Decision { ..decision, reason: "False" })))
   expect not is_allowed(before, "office", state => {
     expect state.scans.update(("c", "2"), scan => scan.struck = struck)
   })

@@ -64,7 +64,7 @@ fn strike_in_claim(
   others: [((Text, Text), Scan)],
 ) {
   var scan = state.scans.get((id, scan_id)) else panic("an indexed scan is missing")
-  scan.struck = decision
+  scan.struck = Frozen.of(decision)
   state.scans.put((id, scan_id), scan)
 
   var repair = state.claims.get(id) else panic("a scan's claim is missing")
