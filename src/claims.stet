@@ -51,6 +51,12 @@ pub fn view(state: State, id: Str, repair: Claim) -> ClaimView {
     result.codes[at].code == count.code and result.codes[at].clear_cycles == count.clear_cycles
   }
 
+  claim every at, count in repair.progress.counts {
+    if result.status is :sent_back and not count.is_running {
+      state.is_last_sighting(id, count.code, result.codes[at].seen_in)
+    }
+  }
+
   stopped =
     repair.progress.counts.filter(count => not count.is_running).map(count => copy count.code)
   seen_in = if repair.status() is :sent_back { state.last_seen(id, stopped) } else { Map() }

@@ -387,6 +387,7 @@ test "a claim borrows a deleted claim's scan from the copies that are left, with
     bos_path = open_claim(bo, ["C0035"])
     found = send(bo, bos_path, "before", 105, ["C0035", "P0301", "P0420"])
     expect office.delete(bos_path).status() == 204
+    _ = send(bo, open_claim(bo, both), "before", 106, both)  // Both counts have stopped by now.
 
     struck = strike(office, paths[0], false_scan)
     expect struck.text_at("codes.0.seen_in") == found and struck.text_at("codes.1.seen_in") == found

@@ -6,7 +6,7 @@ pub spec fn State.standing(self, key: (Text, Text)) -> Scan? {
   if @scans.row(key)?.struck is none { @scans.row(key) } else { none }
 }
 
-spec fn State.filed(self, claim_id: Str) -> [((Text, Text), Scan)] {
+pub spec fn State.filed(self, claim_id: Str) -> [ScanRow] {
   claim result.strictly_sorted((one, other) => one.0 < other.0)
   claim every (key, scan) in result { key.0 == claim_id and identical(@standing(key), some(scan)) }
   claim every scan_id: Text {
@@ -30,7 +30,9 @@ pub spec fn State.counted(self, key: (Text, Text)) -> Scan? {
 pub spec fn Claim.agrees_with(self, scans: [Report]) -> Bool {
   @progress.is_true_of(scans, @terms.codes, @terms.required_cycles)
     and (@verification is none or @progress.status is :ready)
-    and (scans.size == 0 or progress.begins_with_fault(scans, @terms.codes))
+    and (scans.size == 0
+      or @turned_down is not none
+      or progress.begins_with_fault(scans, @terms.codes))
     and progress.never_goes_down(scans)
     and every scan in scans { scan.vin == @terms.vin }
 }
@@ -91,14 +93,95 @@ pub spec fn Scan.is_record_of(self, upload: Scan) -> Bool {
     and @received_at == upload.received_at
 }
 
-// Each new borrowed scan is a record of an upload. It's all that's left of that upload if the other
-// claim is deleted.
+// Each new borrowed scan is a record of a standing upload, or of a standing copy that was there
+// before. It's all that's left of that upload if the other claim is deleted.
 spec fn State.borrows_truly(self, before: State) -> Bool {
   every key: (Text, Text) {
     if before.scans.row(key) is none and @scans.row(key) is some(scan) and scan.is_borrowed {
       any source: (Text, Text) {
-        @scans.row(source) is some(upload) and not upload.is_borrowed and scan.is_record_of(upload)
+        source.1 == key.1
+          and @standing(source) is some(other)
+          and (not other.is_borrowed or before.counted(source) is not none)
+          and scan.is_record_of(other)
       }
+    }
+  }
+}
+
+pub spec fn State.has_struck(self, key: (Text, Text), before: State) -> Bool {
+  before.standing(key) is not none and @scans.row(key)?.struck is not none
+}
+
+// No copy of a scan that has just been struck is left to count.
+pub spec fn State.strikes_every_copy(self, before: State) -> Bool {
+  every key: (Text, Text) {
+    if @has_struck(key, before) {
+      every id: Text {
+        @counted((id, key.1))?.report.vin != before.scans.row(key)?.report.vin
+      }
+    }
+  }
+}
+
+pub spec fn State.shows(self, claim_id: Str, scan_id: Str, code: Code) -> Bool {
+  @standing((claim_id, scan_id)) is some(scan) and scan.report.codes.has(code)
+}
+
+// This is the claim's latest standing scan that shows the code, or none if none does.
+pub spec fn State.is_last_sighting(self, claim_id: Str, code: Code, seen_in: Text?) -> Bool {
+  match seen_in {
+    some(id) => @shows(claim_id, id, code)
+      and every later: Text { later <= id or not @shows(claim_id, later, code) }
+    none => every id: Text { not @shows(claim_id, id, code) }
+  }
+}
+
+// The claim has a standing scan that shows the code, and that's no older than its scan `start_id`.
+// So the code's count can't run from that one.
+pub spec fn State.has_seen_since(self, claim_id: Str, start_id: Str, code: Code) -> Bool {
+  any scan_id: Text { start_id <= scan_id and @shows(claim_id, scan_id, code) }
+}
+
+// None of the claimed codes that were `found` can be counted from the claim's scan `start_id`,
+// unless the claim had that very scan `before`, or the same export as an upload of its own.
+pub spec fn State.answers_for(
+  self,
+  claim_id: Str,
+  claimed: [Code],
+  start_id: Str,
+  found_id: Str,
+  found: Scan,
+  before: State,
+) -> Bool {
+  before.scans.row((claim_id, found_id)) is not none
+    or @was_uploaded(claim_id, found.file.sha256)
+    or every code in claimed {
+      not found.report.codes.has(code) or @has_seen_since(claim_id, start_id, code)
+    }
+}
+
+// The claim answers for every standing scan of its vehicle that came after one of its repairs.
+pub spec fn State.answers_for_all(self, claim_id: Str, terms: Terms, before: State) -> Bool {
+  every start_id: Text {
+    every source: (Text, Text) {
+      if @counted((claim_id, start_id)) is some(start)
+          and start.report.stage is :after
+          and start.report.vin == terms.vin
+          and before.counted(source) is some(found)
+          and @standing(source) is not none
+          and found.report.vin == terms.vin
+          and start_id < source.1 {
+        @answers_for(claim_id, terms.codes, start_id, source.1, found, before)
+      }
+    }
+  }
+}
+
+// That's so of each unfinished claim that has just had a scan struck.
+pub spec fn State.hides_nothing(self, before: State) -> Bool {
+  every key: (Text, Text) {
+    if @has_struck(key, before) and @claims.row(key.0) is some(repair) and repair.is_unfinished() {
+      @answers_for_all(key.0, repair.terms, before)
     }
   }
 }
@@ -203,4 +286,36 @@ pub proof fn history_grows(before: State, after: State, claim_id: Text, scan_id:
 
   grown = before.filed(claim_id) + [((claim_id, scan_id), scan)]
   same_members_sorted(grown, after.filed(claim_id), (one, other) => one.0 < other.0)
+}
+
+// Any scan that the claim has gained or lost came after one that stood before.
+pub proof fn first_is_kept(before: State, after: State, claim_id: Str) {
+  require before.history(claim_id).size > 0
+  require every id: Text {
+    identical(before.standing((claim_id, id)), after.standing((claim_id, id)))
+      or any earlier: Text {
+        earlier < id and before.standing((claim_id, earlier)) is not none
+      }
+  }
+
+  claim after.history(claim_id).size > 0
+  claim identical(after.history(claim_id)[0], before.history(claim_id)[0])
+
+  spec first = before.filed(claim_id)[0]
+  prove every id: Text { before.standing((claim_id, id)) is none or first.0.1 <= id }
+  prove identical(after.standing(first.0), some(first.1))
+  prove every id: Text { after.standing((claim_id, id)) is none or first.0.1 <= id }
+  prove after.filed(claim_id).size > 0
+  prove after.filed(claim_id)[0].0 == first.0
+}
+
+pub proof fn vin_is_kept(before: State, after: State, claim_id: Str, vin: Str) {
+  require every report in before.history(claim_id) { report.vin == vin }
+  require every id: Text {
+    if after.standing((claim_id, id)) is some(scan) {
+      scan.report.vin == vin or identical(before.standing((claim_id, id)), some(scan))
+    }
+  }
+
+  claim every report in after.history(claim_id) { report.vin == vin }
 }

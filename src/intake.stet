@@ -54,7 +54,7 @@ fn refusal(
   claim if result is some(:cycles_went_down) { last_cycles is some(last) and report.cycles < last }
 
   // The office never pays for a fault that the vehicle wasn't shown to have.
-  claim if result is none and scan_count == 0 {
+  claim if result is none and repair.progress.status is :awaiting_before {
     report.stage is :before and every code in repair.terms.codes { report.codes.has(code) }
   }
 
@@ -63,8 +63,7 @@ fn refusal(
       and report.vin == repair.terms.vin
       and report.cycles >= (last_cycles else 0)
       and not is_outdated
-      and scan_count > 0
-      and repair.progress.status is not :awaiting_after
+      and repair.progress.status is not :awaiting_before | :awaiting_after
       and (scan_count < 1_000 or not repair.is_stopped_for(report)) {
     result is none
   }
@@ -73,7 +72,7 @@ fn refusal(
   if repair.turned_down is not none { return :turned_down }
   if report.vin != repair.terms.vin { return :wrong_vehicle }
   if last_cycles is some(last) and report.cycles < last { return :cycles_went_down }
-  if scan_count == 0 {
+  if repair.progress.status is :awaiting_before {
     if report.stage is not :before { return :before_scan_needed }
     if not repair.terms.codes.all(code => report.codes.has(code)) { return :code_not_shown }
   }
@@ -105,6 +104,7 @@ spec fn only_files(report: Report, before: State, after: State) -> Bool {
       identical(before.scans.row(key), after.scans.row(key))
         or (before.scans.row(key) is none
           and after.scans.row(key) is some(added)
+          and added.struck is none
           and added.report.vin == report.vin
           and added.report.cycles == report.cycles
           and before.claims.row(key.0) is some(repair)
@@ -117,6 +117,7 @@ fn append(edit state: State, claim_id: Str, scan_id: Str, take scan: Scan) {
   proved require state.claims.row(claim_id) is some(unfinished)
     and unfinished.is_unfinished()
     and unfinished.terms.vin == scan.report.vin
+  proved require scan.struck is none
   claim only_files((old scan).report, old state, state)
   claim state.scans.size() >= (old state).scans.size()
   claim state.claims.differs_only_at(old state.claims, claim_id)
@@ -168,6 +169,8 @@ pub fn find_export(state: State, claim_id: Str, sha256: Str) -> Text? {
 
 // Like `find_export`, but none if that scan has been struck.
 pub fn find_standing_export(state: State, claim_id: Str, sha256: Str) -> Text? {
+  claim if result is not none { state.was_uploaded(claim_id, sha256) }
+
   scan_id = try find_export(state, claim_id, sha256)
   if state.scans.get((claim_id, scan_id))?.struck is none { scan_id } else { none }
 }
@@ -185,10 +188,12 @@ spec fn is_lent(scan: Scan, upload: Scan, repair: Claim) -> Bool {
 }
 
 // Each new scan is lent, and any claim that has changed is stopped for the upload's codes.
-spec fn only_lends(upload: Scan, before: State, after: State) -> Bool {
+spec fn only_lends(scan_id: Str, upload: Scan, before: State, after: State) -> Bool {
   every key: (Text, Text) {
     if before.scans.row(key) is none and after.scans.row(key) is some(added) {
-      before.claims.row(key.0) is some(repair) and is_lent(added, upload, repair)
+      key.1 == scan_id
+        and before.claims.row(key.0) is some(repair)
+        and is_lent(added, upload, repair)
     }
   }
     and every id: Text {
@@ -200,16 +205,17 @@ spec fn only_lends(upload: Scan, before: State, after: State) -> Bool {
 // A fault that comes back counts against every unfinished claim for it, whoever scanned the
 // vehicle.
 fn send_back_other_claims(edit state: State, scan_id: Str, scan: Scan) {
+  proved require scan.struck is none
   claim only_files(scan.report, old state, state)
   claim state.scans.size() >= (old state).scans.size()
   spec was_valid = (old state).is_valid() and (old state).has_none_above(scan.report)
   claim if was_valid { state.is_valid() }
-  claim only_lends(scan, old state, state)
+  claim only_lends(scan_id, scan, old state, state)
   claim state.heeds(scan, old state)
 
   ids = state.claims.all_with_key(it => it.listed, (any_value, scan.report.vin, any_value)).keys()
   for done, id in ids {
-    invariant only_lends(scan, old state, state)
+    invariant only_lends(scan_id, scan, old state, state)
     invariant every at in 0..done {
       state.claims.row(ids[at]) is some(seen)
         and (not seen.is_unfinished()
@@ -236,6 +242,7 @@ fn send_back_other_claims(edit state: State, scan_id: Str, scan: Scan) {
 
 // Fails with 409 if the claim can't take this scan.
 pub fn add_scan(edit state: State, claim_id: Str, scan_id: Str, scan: Scan) {
+  proved require scan.struck is none
   claim only_files(scan.report, old state, state)
   claim state.scans.size() >= (old state).scans.size()
   claim if succeeds {
@@ -253,7 +260,9 @@ pub fn add_scan(edit state: State, claim_id: Str, scan_id: Str, scan: Scan) {
   claim every key: (Text, Text) {
     if (old state).scans.row(key) is none and state.scans.row(key) is some(added) {
       (key == (claim_id, scan_id) and identical(added, scan))
-        or ((old state).claims.row(key.0) is some(other) and is_lent(added, scan, other))
+        or (key.1 == scan_id
+          and (old state).claims.row(key.0) is some(other)
+          and is_lent(added, scan, other))
     }
   }
 

@@ -130,49 +130,122 @@ pub fn State.count_unfinished(self, garage_id: Str, vin: Str) -> Int {
   all - verified - turned_down
 }
 
+pub type ScanRow = ((Text, Text), Scan)
+
+// A claim's standing scans, oldest first.
+pub fn State.standing_scans(self, claim_id: Str) -> List<ScanRow> {
+  claim identical(result, @filed(claim_id))
+
+  var rows = @scans.all().under(claim_id).to_list()
+  prove every later in 0..rows.size {
+    every earlier in 0..later { rows[earlier].0 < rows[later].0 }
+  }
+
+  rows.retain(((_, scan)) => scan.struck is none)
+  prove every later in 0..rows.size {
+    every earlier in 0..later { rows[earlier].0 < rows[later].0 }
+  }
+
+  proof same_members_sorted(rows, @filed(claim_id), (one, other) => one.0 < other.0)
+  rows
+}
+
 // What a claim's standing scans say, oldest first.
 pub fn State.reports(self, claim_id: Str) -> List<Report> {
   claim identical(result, @history(claim_id))
 
-  var rows = @scans.all().under(claim_id).to_list()
-  rows.retain(((_, scan)) => scan.struck is none)
-  proof same_members_sorted(rows, @filed(claim_id), (one, other) => one.0 < other.0)
-  rows.map(((_, scan)) => scan.report)
-}
-
-// The id of the claim's first standing scan.
-pub fn State.first_scan_id(self, claim_id: Str) -> Text? {
-  for row in @scans.all().under(claim_id) {
-    if row.value().struck is none { return row.key().1 }
-  }
-
-  none
+  @standing_scans(claim_id).map(((_, scan)) => scan.report)
 }
 
 // A standing upload and each borrowed copy of it, apart from any whose claim has been deleted.
-pub fn State.copies(self, vin: Str, scan_id: Str) -> List<((Text, Text), Scan)> {
+pub fn State.copies(self, vin: Str, scan_id: Str) -> List<ScanRow> {
+  claim every (key, scan) in result {
+    identical(@counted(key), some(scan)) and scan.report.vin == vin and key.1 == scan_id
+  }
+
+  claim every id: Text {
+    if @counted((id, scan_id))?.report.vin == vin {
+      any (key, _) in result { key.0 == id }
+    }
+  }
+
+  claim result.strictly_sorted((one, other) => one.0 < other.0)
+
   var rows = @scans.all_with_key(it => it.accepted, (vin, scan_id)).to_list()
   rows.retain(((key, _)) => not @deletions.has(key.0))
   rows
 }
 
-// All of the vehicle's standing scans and their copies, in the order that they were accepted.
-pub fn State.vehicle_scans(self, vin: Str) -> List<((Text, Text), Scan)> {
+// The same for all of the vehicle's other scans, in the order that they were accepted.
+pub fn State.other_scans(self, vin: Str, scan_id: Str) -> List<ScanRow> {
+  claim every (key, scan) in result {
+    identical(@counted(key), some(scan)) and scan.report.vin == vin and key.1 != scan_id
+  }
+
+  claim every key: (Text, Text) {
+    if @counted(key)?.report.vin == vin and key.1 != scan_id {
+      any (found, _) in result { found == key }
+    }
+  }
+
+  claim every later in 0..result.size {
+    every earlier in 0..later { result[earlier].0.1 <= result[later].0.1 }
+  }
+
   var rows = @scans.all_by(it => it.accepted).under(vin).to_list()
-  rows.retain(((key, _)) => not @deletions.has(key.0))
+  prove every (key, scan) in rows {
+    identical(@standing(key), some(scan)) and scan.report.vin == vin
+  }
+
+  prove every key: (Text, Text) {
+    if @standing(key) is some(scan) and scan.report.vin == vin {
+      any (found, _) in rows { found == key }
+    }
+  }
+
+  prove every later in 0..rows.size {
+    every earlier in 0..later { rows[earlier].0.1 <= rows[later].0.1 }
+  }
+
+  rows.retain(((key, _)) => key.1 != scan_id and not @deletions.has(key.0))
   rows
 }
 
 // The id of the claim's latest standing scan that shows each of these codes. A list asks this of
 // every claim that was sent back, so it reads no further back than it has to.
 pub fn State.last_seen(self, claim_id: Str, wanted: [Code]) -> Map<Code, Text> {
+  claim every code in wanted { @is_last_sighting(claim_id, code, result.get(code)) }
+
   var seen_in = Map<Code, Text>(), missing = copy wanted
   for row in @scans.all().under(claim_id).reversed() {
+    invariant every code in wanted { missing.has(code) or seen_in.has(code) }
+    invariant every code in missing { not seen_in.has(code) }
+    invariant every code: Code {
+      if seen_in.has(code) { @is_last_sighting(claim_id, code, seen_in.get(code)) }
+    }
+
+    invariant every code in missing {
+      every id: Text {
+        if @shows(claim_id, id, code) { _rest.rows_left().has((claim_id, id)) }
+      }
+    }
+
     if missing.is_empty() { break }
     scan = row.value()
     if scan.struck is not none { continue }
     shown = missing.filter(code => scan.report.codes.has(code))
-    for code in shown { seen_in[code] = row.key().1 }
+    scan_id = copy row.key().1
+    prove every code in shown { @is_last_sighting(claim_id, code, some(scan_id)) }
+    spec before = seen_in
+    for done, code in shown {
+      invariant every other: Code {
+        seen_in.get(other)
+          == if shown[..done].has(other) { some(scan_id) } else { before.get(other) }
+      }
+
+      seen_in[code] = scan_id
+    }
+
     missing.retain(code => not shown.has(code))
   }
 
@@ -409,9 +482,9 @@ pub State is saved_state.Stored {
       if was is not none { return true }
       scan = now else return true
       Report { vin, cycles, .. } = scan.report
-      copies = before.copies(vin, scan_id)
-      if copies.is_empty() { return cycles >= (before.last_cycles(vin) else 0) }
-      scan.is_borrowed and copies.any(((_, other)) => other.report.cycles == cycles)
+      (scan.is_borrowed
+          and before.copies(vin, scan_id).any(((_, other)) => other.report.cycles == cycles))
+        or cycles >= (before.last_cycles(vin) else 0)
     })
 
     kept_cycles_in_order =
@@ -423,6 +496,8 @@ pub State is saved_state.Stored {
       proved require if before.is_valid() { after.is_valid() }
       proved require after.heeds_new_uploads(before)
       proved require after.borrows_truly(before)
+      proved require after.strikes_every_copy(before)
+      proved require after.hides_nothing(before)
       proved require after.clears_no_later_fault(before)
       proved require if before.is_valid() { after.pays_once(before) }
     }

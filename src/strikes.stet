@@ -4,7 +4,9 @@ import ./codes { Code }
 import ./intake
 import ./progress
 import ./scan_format { Report }
-import ./state { Decision, Scan, State, Terms }
+import ./state {
+  Claim, Decision, first_is_kept, history_is_kept, Scan, ScanRow, State, Terms, vin_is_kept,
+}
 
 type Refusal = already_struck | already_verified | first_scan
 
@@ -20,39 +22,197 @@ fn Refusal.error(self) -> error.Error {
 
 fn is_verified(state: State, id: Str) -> Bool { state.claims.get(id)?.verification is not none }
 
-// The claim rests on this scan to show that there was a fault.
-fn begins_with(state: State, id: Str, scan_id: Str) -> Bool {
-  state.claims.get(id)?.turned_down is none and state.first_scan_id(id) == scan_id
+// The claim has been turned down, or has a standing scan before this one.
+spec fn can_spare(state: State, id: Str, scan_id: Str) -> Bool {
+  state.claims.row(id)?.turned_down is not none or any earlier: Text {
+    earlier < scan_id and state.standing((id, earlier)) is not none
+  }
 }
 
-// Adds a copy of another claim's scan. If the upload has been deleted, each copy that's left has
-// only its own claim's codes, so this reads them all.
-fn borrow(edit state: State, id: Str, terms: Terms, scan_id: Str, scan: Scan) {
-  copies = state.copies(terms.vin, scan_id)
-  shown = terms.codes.filter(code => copies.any(((_, other)) => other.report.codes.has(code)))
+// The claim rests on this scan to show that there was a fault.
+fn begins_with(state: State, id: Str, scan_id: Str) -> Bool {
+  claim result == not can_spare(state, id, scan_id)
+
+  state.claims.get(id)?.turned_down is none
+    and not state.standing_scans(id).any(((key, _)) => key.1 < scan_id)
+}
+
+// It's a borrowed record of the rows' scan with this id, and has just the claimed codes that any
+// copy of that shows.
+spec fn is_late_copy(scan: Scan, scan_id: Str, claimed: [Code], rows: [ScanRow]) -> Bool {
+  scan.is_borrowed
+    and scan.struck is none
+    and scan.report.stage is :drive
+    and any (key, source) in rows { key.1 == scan_id and scan.is_record_of(source) }
+    and every code: Code {
+      scan.report.codes.has(code)
+        == (claimed.has(code)
+          and any (key, source) in rows { key.1 == scan_id and source.report.codes.has(code) })
+    }
+}
+
+// If the upload has been deleted, each copy that's left has only its own claim's codes. So this
+// reads them all.
+fn late_copy(rows: [ScanRow], at: Size, claimed: [Code]) -> Scan {
+  require at < rows.size
+  proved require rows[at].1.struck is none
+  claim is_late_copy(result, rows[at].0.1, claimed, rows)
+
+  ((_, scan_id), scan) = rows[at]
+  copies = rows.filter(((key, _)) => key.1 == scan_id)
+  shown = claimed.filter(code => copies.any(((_, other)) => other.report.codes.has(code)))
   report = Report { ..scan.report, stage: :drive, codes: Frozen.of(Set.of(shown)) }
-  state.scans.insert((id, scan_id), Scan { ..scan, report, is_borrowed: true })
+  Scan { ..scan, report, is_borrowed: true }
+}
+
+// The rows are in the order that they were accepted, and all of them stand.
+spec fn are_standing(rows: [ScanRow], state: State) -> Bool {
+  every (key, scan) in rows { identical(state.standing(key), some(scan)) }
+    and every later in 0..rows.size {
+      every earlier in 0..later { rows[earlier].0.1 <= rows[later].0.1 }
+    }
+}
+
+// Nothing has changed but that the claim has borrowed some of the rows, each after a scan of its
+// own.
+spec fn only_borrows(
+  id: Str,
+  claimed: [Code],
+  rows: [ScanRow],
+  before: State,
+  after: State,
+) -> Bool {
+  identical(before.claims, after.claims)
+    and identical(before.deletions, after.deletions)
+    and after.scans.size() >= before.scans.size()
+    and every key: (Text, Text) {
+      identical(before.scans.row(key), after.scans.row(key))
+        or (key.0 == id
+          and before.scans.row(key) is none
+          and after.scans.row(key) is some(added)
+          and is_late_copy(added, key.1, claimed, rows)
+          and any (own, _) in rows { own.0 == id and own.1 <= key.1 })
+    }
+}
+
+// The claim has answered for each of the first `done` rows that came after one of its repairs.
+spec fn answers_for_rows(
+  id: Str,
+  claimed: [Code],
+  rows: [ScanRow],
+  done: Int,
+  before: State,
+  after: State,
+) -> Bool {
+  require 0 <= done <= rows.size
+
+  every at in 0..done {
+    every start in 0..at {
+      if rows[start].0.0 == id and rows[start].1.report.stage is :after {
+        after.answers_for(id, claimed, rows[start].0.1, rows[at].0.1, rows[at].1, before)
+      }
+    }
+  }
+}
+
+// Only the claim's own scans matter to that.
+proof fn answers_are_kept(
+  id: Str,
+  claimed: [Code],
+  rows: [ScanRow],
+  before: State,
+  after: State,
+  earlier: State,
+  later: State,
+) {
+  require answers_for_rows(id, claimed, rows, rows.size, before, after)
+  require every scan_id: Text {
+    before.scans.row((id, scan_id)) is none or earlier.scans.row((id, scan_id)) is not none
+  }
+
+  require every scan_id: Text {
+    identical(after.scans.row((id, scan_id)), later.scans.row((id, scan_id)))
+  }
+
+  claim answers_for_rows(id, claimed, rows, rows.size, earlier, later)
 }
 
 // Goes through the vehicle's scans as they were accepted, and borrows each that would have stopped
 // a running count.
-fn catch_up(edit state: State, id: Str, terms: Terms, rows: [((Text, Text), Scan)]) {
+fn catch_up(edit state: State, id: Str, claimed: [Code], rows: [ScanRow]) {
+  proved require are_standing(rows, state)
+  claim only_borrows(id, claimed, rows, old state, state)
+  claim answers_for_rows(id, claimed, rows, rows.size, old state, state)
+
   var running = List<Code>()
-  for ((holder, scan_id), scan) in rows {
+  for done, ((holder, scan_id), scan) in rows {
+    invariant only_borrows(id, claimed, rows, old state, state)
+    invariant running.is_empty() or any start in 0..done { rows[start].0.0 == id }
+    invariant every code in running { claimed.has(code) }
+    invariant every start in 0..done {
+      if rows[start].0.0 == id and rows[start].1.report.stage is :after {
+        every code in claimed {
+          running.has(code) or state.has_seen_since(id, rows[start].0.1, code)
+        }
+      }
+    }
+
+    invariant answers_for_rows(id, claimed, rows, done, old state, state)
+
     if holder == id {
-      if scan.report.stage is :after { running = terms.codes }
+      if scan.report.stage is :after { running = copy claimed }
       running.retain(code => not scan.report.codes.has(code))
       continue
     }
 
     if not running.any(code => scan.report.codes.has(code)) { continue }
+    if state.scans.has((id, scan_id)) { continue }
     if intake.find_standing_export(state, id, scan.file.sha256) is some(own) and own < scan_id {
       continue
     }
 
-    if not state.scans.has((id, scan_id)) { borrow(edit state, id, terms, scan_id, scan) }
-    running.retain(code => not scan.report.codes.has(code))
+    borrowed = late_copy(rows, done, claimed)
+    running.retain(code => not borrowed.report.codes.has(code))
+    state.scans.insert((id, scan_id), borrowed)
   }
+}
+
+// Copies of one scan have been struck, in claims that aren't verified, and unfinished claims have
+// borrowed some of the rows. Nothing else has changed but those claims' progress.
+spec fn only_strikes(scan_id: Str, vin: Str, rows: [ScanRow], before: State, after: State) -> Bool {
+  identical(before.deletions, after.deletions)
+    and after.scans.size() >= before.scans.size()
+    and every id: Text {
+      match (before.claims.row(id), after.claims.row(id)) {
+        (some(was), some(now)) => identical(was, now)
+          or (was.verification is none and identical(now, Claim { ..was, progress: now.progress }))
+        (none, none) => true
+        else => false
+      }
+    }
+    and every key: (Text, Text) {
+      match (before.scans.row(key), after.scans.row(key)) {
+        (some(was), some(now)) => identical(was, now)
+          or (key.1 == scan_id
+            and now.struck is not none
+            and identical(was, Scan { ..now, struck: none })
+            and before.claims.row(key.0) is some(repair)
+            and repair.verification is none)
+        (none, some(added)) => before.claims.row(key.0) is some(repair)
+          and repair.is_unfinished()
+          and repair.terms.vin == vin
+          and is_late_copy(added, key.1, repair.terms.codes, rows)
+        (none, none) => true
+        else => false
+      }
+    }
+}
+
+// Each scan's count is at least that of the one before it.
+fn is_in_order(reports: [Report]) -> Bool {
+  claim if result { progress.never_goes_down(reports) }
+
+  reports.map(report => Int(report.cycles)).is_sorted()
 }
 
 // `others` has the vehicle's other standing scans.
@@ -61,30 +221,176 @@ fn strike_in_claim(
   id: Str,
   scan_id: Str,
   decision: Decision,
-  others: [((Text, Text), Scan)],
+  vin: Str,
+  others: [ScanRow],
 ) {
+  proved require are_standing(others, state)
+  proved require every (key, other) in others { key.1 != scan_id and other.report.vin == vin }
+  proved require state.standing((id, scan_id)) is not none and can_spare(state, id, scan_id)
+  proved require state.claims.row(id)?.verification is none
+  claim only_strikes(scan_id, vin, others, old state, state)
+  claim state.claims.differs_only_at(old state.claims, id)
+  claim every key: (Text, Text) {
+    key.0 == id or identical(state.scans.row(key), (old state).scans.row(key))
+  }
+
+  claim state.scans.row((id, scan_id))?.struck is not none
+  claim state.claims.row(id) is some(now)
+    and now.terms.vin == vin
+    and if now.is_unfinished() {
+      answers_for_rows(id, now.terms.codes, others, others.size, old state, state)
+    }
+
+  claim if (old state).is_valid() { state.is_valid() }
+
+  spec before = state
+  var repair = state.claims.get(id) else panic("a scan's claim is missing")
+  if repair.terms.vin != vin { panic("a scan doesn't have its claim's VIN") }
   var scan = state.scans.get((id, scan_id)) else panic("an indexed scan is missing")
   scan.struck = Frozen.of(decision)
   state.scans.put((id, scan_id), scan)
+  spec marked = state
+  if repair.is_unfinished() { catch_up(edit state, id, repair.terms.codes, others) }
 
-  var repair = state.claims.get(id) else panic("a scan's claim is missing")
-  if repair.is_unfinished() { catch_up(edit state, id, repair.terms, others) }
-  repair.progress =
-    progress.assess(state.reports(id), repair.terms.codes, repair.terms.required_cycles)
+  spec struck = state
+  reports = state.reports(id)
+  if not is_in_order(reports) {
+    panic("a vehicle's scans weren't accepted in the order of their counts")
+  }
+
+  repair.progress = progress.assess(reports, repair.terms.codes, repair.terms.required_cycles)
+  spec saved = repair
   state.claims.put(id, repair)
+  prove every other: Text {
+    if other != id { identical(state.history(other), before.history(other)) }
+  } by {
+    history_is_kept(before, state, other)
+  }
+
+  prove if saved.is_unfinished() {
+    answers_for_rows(id, saved.terms.codes, others, others.size, before, state)
+  } by {
+    answers_are_kept(id, saved.terms.codes, others, marked, struck, before, state)
+  }
+
+  prove if before.is_valid() { state.is_valid_at(id) } by {
+    prove before.is_valid_at(id)
+    prove identical(reports, state.history(id)) by { history_is_kept(struck, state, id) }
+    prove if saved.turned_down is none {
+      progress.begins_with_fault(state.history(id), saved.terms.codes)
+    } by {
+      prove before.history(id).size > 0
+      prove every (own, _) in others { before.standing(own) is not none }
+      first_is_kept(before, state, id)
+    }
+
+    prove every report in state.history(id) { report.vin == vin } by {
+      vin_is_kept(before, state, id, vin)
+    }
+  }
+}
+
+// The rows are all of the vehicle's standing scans, so the claim answers for those.
+proof fn rows_are_all(
+  id: Text,
+  scan_id: Text,
+  terms: Terms,
+  rows: [ScanRow],
+  before: State,
+  after: State,
+) {
+  require are_standing(rows, before),
+    answers_for_rows(id, terms.codes, rows, rows.size, before, after)
+  require every key: (Text, Text) {
+    if before.counted(key)?.report.vin == terms.vin and key.1 != scan_id {
+      any (found, _) in rows { found == key }
+    }
+  }
+
+  require only_strikes(scan_id, terms.vin, rows, before, after)
+  require every other: Text { after.counted((other, scan_id))?.report.vin != terms.vin }
+  claim after.answers_for_all(id, terms, before)
+
+  prove every start_id: Text {
+    if after.counted((id, start_id)) is some(start)
+        and start.report.stage is :after
+        and start.report.vin == terms.vin {
+      any (key, scan) in rows { key == (id, start_id) and identical(scan, start) }
+    }
+  }
+
+  prove every source: (Text, Text) {
+    if before.counted(source) is some(found)
+        and after.standing(source) is not none
+        and found.report.vin == terms.vin {
+      any (key, scan) in rows { key == source and identical(scan, found) }
+    }
+  }
 }
 
 // Fails with 404 if the claim has no such scan, or with 409 if it can't be struck.
 pub fn strike(edit state: State, claim_id: Str, scan_id: Str, decision: Decision) {
+  claim if succeeds {
+    (old state).scans.row((claim_id, scan_id)) is some(named)
+      and only_strikes(
+        scan_id,
+        named.report.vin,
+        (old state).other_scans(named.report.vin, scan_id),
+        old state,
+        state,
+      )
+  }
+
+  claim if succeeds and (old state).is_valid() { state.has_struck((claim_id, scan_id), old state) }
+  claim if succeeds {
+    state.strikes_every_copy(old state) and state.hides_nothing(old state)
+  }
+
+  claim if (old state).is_valid() { state.is_valid() }
+
   if not state.claims.has(claim_id) { fail error.not_found() }
   scan = error.found(state.scans.get((claim_id, scan_id)))
   if scan.struck is not none { fail Refusal.already_struck.error() }
-  holders = state.copies(scan.report.vin, scan_id).map(((key, _)) => copy key.0)
+  vin = scan.report.vin
+  holders = state.copies(vin, scan_id).map(((key, _)) => copy key.0)
   if holders.any(id => is_verified(state, id)) { fail Refusal.already_verified.error() }
   if holders.any(id => begins_with(state, id, scan_id)) { fail Refusal.first_scan.error() }
 
   // A claim that doesn't have the scan was never stopped by it, so it has missed nothing.
-  var others = state.vehicle_scans(scan.report.vin)
-  others.retain(((key, _)) => key.1 != scan_id)
-  for id in holders { strike_in_claim(edit state, id, scan_id, decision, others) }
+  others = state.other_scans(vin, scan_id)
+  spec before = state
+  for done, id in holders {
+    invariant only_strikes(scan_id, vin, others, old state, state)
+    invariant if (old state).is_valid() { state.is_valid() }
+    invariant every key: (Text, Text) {
+      identical(state.scans.row(key), (old state).scans.row(key))
+        or any at in 0..done { holders[at] == key.0 }
+    }
+
+    invariant every at in 0..done {
+      state.scans.row((holders[at], scan_id))?.struck is not none
+        and state.claims.row(holders[at]) is some(repair)
+        and repair.terms.vin == vin
+        and if repair.is_unfinished() {
+          answers_for_rows(holders[at], repair.terms.codes, others, others.size, old state, state)
+        }
+    }
+
+    strike_in_claim(edit state, id, scan_id, decision, vin, others)
+  }
+
+  prove every key: (Text, Text) {
+    if state.has_struck(key, before) { key.1 == scan_id and holders.has(key.0) }
+  }
+
+  prove every id: Text { state.counted((id, scan_id))?.report.vin != vin }
+  prove every id in holders {
+    if state.claims.row(id) is some(repair) and repair.is_unfinished() {
+      state.answers_for_all(id, repair.terms, before)
+    }
+  } by {
+    if state.claims.row(id) is some(repair) and repair.is_unfinished() {
+      rows_are_all(id, scan_id, repair.terms, others, before, state)
+    }
+  }
 }
