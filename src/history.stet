@@ -305,7 +305,6 @@ pub proof fn first_is_kept(before: State, after: State, claim_id: Str) {
   prove every id: Text { before.standing((claim_id, id)) is none or first.0.1 <= id }
   prove identical(after.standing(first.0), some(first.1))
   prove every id: Text { after.standing((claim_id, id)) is none or first.0.1 <= id }
-  prove after.filed(claim_id).size > 0
   prove after.filed(claim_id)[0].0 == first.0
 }
 

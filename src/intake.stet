@@ -277,9 +277,7 @@ pub fn add_scan(edit state: State, claim_id: Str, scan_id: Str, scan: Scan) {
 
   prove state.has_none_above(scan.report)
   prove if scan.report.stage is :after { not state.overtakes(scan.report, repair.terms.codes) }
-  prove if state.is_valid() { state.can_take(claim_id, scan.report) } by {
-    prove state.is_valid_at(claim_id)
-  }
+  prove if state.is_valid() { state.can_take(claim_id, scan.report) }
 
   append(edit state, claim_id, scan_id, scan)
   prove state.has_none_above(scan.report)

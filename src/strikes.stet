@@ -115,28 +115,6 @@ spec fn answers_for_rows(
   }
 }
 
-// Only the claim's own scans matter to that.
-proof fn answers_are_kept(
-  id: Str,
-  claimed: [Code],
-  rows: [ScanRow],
-  before: State,
-  after: State,
-  earlier: State,
-  later: State,
-) {
-  require answers_for_rows(id, claimed, rows, rows.size, before, after)
-  require every scan_id: Text {
-    before.scans.row((id, scan_id)) is none or earlier.scans.row((id, scan_id)) is not none
-  }
-
-  require every scan_id: Text {
-    identical(after.scans.row((id, scan_id)), later.scans.row((id, scan_id)))
-  }
-
-  claim answers_for_rows(id, claimed, rows, rows.size, earlier, later)
-}
-
 // Goes through the vehicle's scans as they were accepted, and borrows each that would have stopped
 // a running count.
 fn catch_up(edit state: State, id: Str, claimed: [Code], rows: [ScanRow]) {
@@ -249,10 +227,8 @@ fn strike_in_claim(
   var scan = state.scans.get((id, scan_id)) else panic("an indexed scan is missing")
   scan.struck = Frozen.of(decision)
   state.scans.put((id, scan_id), scan)
-  spec marked = state
   if repair.is_unfinished() { catch_up(edit state, id, repair.terms.codes, others) }
 
-  spec struck = state
   reports = state.reports(id)
   if not is_in_order(reports) {
     panic("a vehicle's scans weren't accepted in the order of their counts")
@@ -269,17 +245,13 @@ fn strike_in_claim(
 
   prove if saved.is_unfinished() {
     answers_for_rows(id, saved.terms.codes, others, others.size, before, state)
-  } by {
-    answers_are_kept(id, saved.terms.codes, others, marked, struck, before, state)
   }
 
   prove if before.is_valid() { state.is_valid_at(id) } by {
     prove before.is_valid_at(id)
-    prove identical(reports, state.history(id)) by { history_is_kept(struck, state, id) }
     prove if saved.turned_down is none {
       progress.begins_with_fault(state.history(id), saved.terms.codes)
     } by {
-      prove before.history(id).size > 0
       prove every (own, _) in others { before.standing(own) is not none }
       first_is_kept(before, state, id)
     }
@@ -316,14 +288,6 @@ proof fn rows_are_all(
         and start.report.stage is :after
         and start.report.vin == terms.vin {
       any (key, scan) in rows { key == (id, start_id) and identical(scan, start) }
-    }
-  }
-
-  prove every source: (Text, Text) {
-    if before.counted(source) is some(found)
-        and after.standing(source) is not none
-        and found.report.vin == terms.vin {
-      any (key, scan) in rows { key == source and identical(scan, found) }
     }
   }
 }
