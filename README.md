@@ -19,8 +19,8 @@ a page to print. NOTES.md has the finer rules.
 
 What each scan found is kept in memory, and one with 200 codes takes about 16 KB. So a garage that fills
 its 1 GiB with those takes over 4 GB. Once three quarters of the machine's memory, or of `STET_MEMORY`,
-is in use, new claims and scans get 507. The office can then delete unfinished claims of any size, and
-the room comes back within moments.
+is in use, new claims and scans get 507, and so may a strike or a turn-down. The office can then delete
+unverified claims of any size, and the room comes back within moments.
 
 Deleting can't be promised to make room. Verified claims can't be deleted, and a full service may answer
 a login with 503 or 507, especially one with less than 112 MB. A session that's already open still works.
@@ -86,6 +86,8 @@ claims. An error has a code in `error` and a sentence in `message`.
 | `POST /claims/:id/scans` | Garage, scan tool | The body is an export. A scan that the claim can't take gets 409 |
 | `GET /claims/:id/scans` | Office, garage | What each scan found |
 | `GET /claims/:id/scans/:scan_id` | Office, garage | The export, as it was sent |
+| `POST /claims/:id/scans/:scan_id/strike` | Office | Strikes a scan out. Takes `reason`, and returns the claim |
+| `POST /claims/:id/turn-down` | Office | Ends an unfinished claim. Takes `reason`, and returns the claim |
 | `POST /claims/:id/verification` | Office | Verifies a claim that's `ready` |
 | `GET /claims/:id/verification` | Office, garage | The printable page |
 | `DELETE /claims/:id` | Office | Deletes a claim that isn't verified, with its exports |
@@ -96,15 +98,39 @@ page's `next` as `from` to get the one after it.
 
 A claim's status goes from `awaiting_before` to `awaiting_after`, `counting`, `ready` and `verified`.
 A claimed code in a scan after the repair makes it `sent_back`, until a new after-repair scan lacks
-that code.
+that code. Meanwhile, each code whose count is stopped has `seen_in`, the id of the claim's latest
+standing scan that shows it.
 
 A repair is paid for once. For each code that a ready claim shares with a verified claim on its vehicle,
 from any garage, it needs a scan that shows the code at a count at least as high as the verified claim's
 last. Otherwise verifying gets 409 `repair_already_verified`, with that claim's id in the message, and
 the claim stays `ready`.
 
+## Striking a scan, and turning a claim down
+Each takes a `reason` of 1 to 2,000 bytes, and is recorded as `{"by":…,"at":…,"reason":…}`, in the scan's
+`struck` or the claim's `turned_down`. Those and `seen_in` are left out where they don't apply.
+
+**A strike** covers an upload and every borrowed copy of it, whichever is named. The same export in
+another claim is another scan. A scan that isn't struck is *standing*. A struck one counts for nothing but
+the limits, so a claim may move forward, or back as far as `awaiting_after`. It's still listed, its export
+can still be downloaded, and the page marks it "Struck out". In the same step, each unfinished claim
+borrows the standing scans that it would have borrowed without the struck one, in the order that they
+were accepted. A strike gets 409 with the first of these that applies:
+- `already_struck`.
+- `already_verified`, if any verified claim has the scan.
+- `first_scan`, if it's the first scan of a claim that hasn't been turned down.
+
+A strike goes through the vehicle's scans once for each claim that has the scan, and other writes wait
+for it. That takes about a second with 20 full claims on one vehicle, and ten with 60. Past 20 seconds it
+gets 422, and the office has to turn some of those claims down first.
+
+**A turned-down claim** has the status `turned_down`, and is finished. It leaves the garage's quotas of
+claims and borrows nothing more. A new export or a second turn-down gets 409 `turned_down`, and verifying
+gets 409 `not_ready`. Its standing scans still count for the vehicle, until they're struck or the claim
+is deleted. Turning down a verified claim gets 409 `already_verified`.
+
 ## What a garage can learn about the others
-A garage sees no other's claims, but the rules about a vehicle's scans tell it three things. It can
+A garage sees no other's claims, but the rules about a vehicle's scans tell it these things. It can
 open a claim on any VIN, so they go for any vehicle.
 - **The vehicle's highest drive-cycle count,** since a lower one is refused.
 - **That a code which it's counting has been found again.** Its claim gets a scan marked
@@ -113,43 +139,60 @@ open a claim on any VIN, so they go for any vehicle.
   export or its hash.
 - **That a code was found at the vehicle's highest count, and when that scan was taken,** since an
   earlier after-repair scan is refused.
+- **That a scan which it borrowed has been struck, when, and by which office account,** but not why. So it
+  knows that no claim with that scan had been verified, and that if the scan was a claim's first, that
+  claim has been turned down or deleted.
+- **That a code was found while its own count was stopped.** If the scan that stopped the count is struck,
+  its claim borrows that one late, and is told as much of it as above. If its own upload was struck, that
+  may be the same export in another claim, which it can guess from the count and the time.
+- **That some other scan of the vehicle has been struck or deleted,** since a count or an after-repair scan
+  that was refused is then accepted.
+- **Whatever the office writes in a reason** for striking the garage's own upload or turning its claim down.
 
 An export also counts toward its sender's quota for as long as any claim cites it. So a garage at
 its limit could notice that another's claim does.
 
 ## What's proved, and what isn't
 The proofs take the store's own claims on trust, and say nothing of a request that panics. "Stored"
-leaves out the scans of a deleted claim, which are removed a few at a time.
+leaves out the scans of a deleted claim, which are removed a few at a time, and "standing" leaves out
+struck ones too.
 
 **Proved of every route**
-- A claim is verified only if its stored scans begin with a before-repair scan that shows every
+- A claim is verified only if its standing scans begin with a before-repair scan that shows every
   claimed code, and include an after-repair scan that lacks them all, as does every one accepted since,
   over at least the required cycles.
-- Only the office verifies or deletes a claim. A verified claim is never changed or deleted, and
-  takes no scan.
-- A claim's terms never change, and none of its scans is changed or removed while it exists.
+- Only the office verifies, turns down or deletes a claim, or strikes a scan. A verified claim is never
+  changed or deleted, takes no scan, and has none struck.
+- A turned-down claim stays so, takes no scan, and is never verified.
+- A claim's terms never change, and none of its scans is removed while it exists, or changed except by
+  being struck, once.
 - No change lowers the number of scans by more than 20. That a full service has the memory for such a
   change is only tested.
-- A new scan has its claim's VIN, and a count that's at least that of every scan of the vehicle that
-  was already stored.
+- A new scan has its claim's VIN, and a count that's at least that of every standing scan of the vehicle.
+  Or else it's a borrowed copy of a standing scan, with that one's id and count.
 - Only a claim's garage uploads to it. A scan that it gets from another claim has only its own codes,
   and never counts as an after-repair scan.
-- A scan that a claim gets from another has that upload's export and count, and the times when it was
-  taken and received.
+- A scan that a claim gets from another has a standing scan's id, export and count, and the times when
+  that was taken and received.
+- A strike leaves no copy of the scan standing.
+- After a strike, no unfinished claim that had the scan can count a code from an after-repair scan, if a
+  standing scan of the vehicle was accepted later and shows it. That leaves out a scan that the claim
+  already had, which counts there for the codes that its copy shows, and one whose export is also a
+  standing upload of its own. That other claims have nothing to borrow is only tested.
 - A new upload stops the count of each code that it shows, in every unfinished claim on that vehicle,
-  apart from one that the same export was uploaded to earlier.
-- An after-repair scan isn't accepted if a later scan of the vehicle is already stored, and shows a
+  apart from one where the same export is already a standing upload.
+- An after-repair scan isn't accepted if the vehicle already has a later standing scan that shows a
   claimed code that it lacks. Later means a higher count, or the same one and a later `taken` time.
-- Each claim's saved status and counts are those that its stored scans call for. A count is the
+- Each claim's saved status and counts are those that its standing scans call for. A count is the
   cycles from the first after-repair scan since its code was last seen to the latest scan, or zero if
   there's no such scan. A claim is `ready` exactly when its repair has lasted as above, and then no
   count is short of the required cycles. This is proved from an empty data folder onward, and nothing
   checks it of data that an earlier version saved.
 - A claim is verified only if, for each code that it shares with another verified claim on its vehicle,
-  one of its scans shows the code at a count that none of the other's is above. So the two don't count
-  the same drive cycles for it. This rests on the point above.
+  one of its standing scans shows the code at a count that none of the other's standing scans is above.
+  So the two don't count the same drive cycles for it. This rests on the point above.
 
-All but the last five are also checked on every change.
+All but the last seven are also checked on every change.
 
 **Proved of one function.** That the routes call these with the right values, and send what they
 return, is only tested.
@@ -159,14 +202,17 @@ return, is only tested.
   wording, the exact limit on codes, what counts as a VIN or a time, and that no odd line ending hides
   a code are only tested.
 - A text is read as a trouble code exactly when it's one of the letters and four hexadecimal digits.
-- `State.last_cycles` is the highest count among the vehicle's stored scans.
-- `State.has_later_fault` calls an after-repair scan outdated only if a later scan shows a claimed code
-  that it lacks. A scan whose count is too low is left out, since it's refused anyway.
+- `State.last_cycles` is the highest count among the vehicle's standing scans.
+- `State.has_later_fault` calls an after-repair scan outdated only if a later standing scan shows a claimed
+  code that it lacks. A scan whose count is too low is left out, since it's refused anyway.
 - `intake.refusal` lets a repaired, unfinished claim take its vehicle's next scan, unless that's an
   outdated after-repair scan, or the claim is full and no code reappears.
 - `intake.add_scan` adds a scan to another claim only if it stops a count there.
 - `review.find_payment` names a verified claim exactly when one stands in the way, and it's one that does.
-- `claims.view` gives a claim's saved status and counts.
+- `strikes.strike` strikes the scan that's named and none with another id. It adds scans only to unfinished
+  claims, each with exactly the claimed codes that the vehicle's standing copies of it show.
+- `claims.view` gives a claim's saved status and counts. While it's sent back, each stopped code's `seen_in`
+  is the claim's latest standing scan that shows it.
 - `access.visible_claim` and `access.export` give a garage only its own claims and uploads.
 - `access.permit_shutting_out` lets the office shut out any office account that can sign in, but its own.
 
@@ -174,11 +220,16 @@ return, is only tested.
 - A new scan's id sorts after those of the claim's other scans. The proofs take that for the order
   in which they were accepted.
 
+**Checked on every strike**
+- The standing scans of each claim that had the scan are still in the order of their counts.
+
 **Only tested**
-- A garage's replies don't depend on another's claims, beyond the section above. Three scenes are
+- A garage's replies don't depend on another's claims, beyond the section above. Five scenes are
   each run with and without a secret, and every route's replies are compared. Timing isn't.
 - Good requests are accepted, and bad ones get the right refusal. Generated histories of claims that
   share a vehicle are compared with a model, in src/clerk.tests.
+- A strike borrows no more than the scans that would have stopped a count, and a borrowed scan's reason
+  is kept from its garage.
 - An account that was shut out can't sign in or use its sessions, even after a restart. If two shut each
   other out at once, one remains.
 - A key can only upload, and the office can't open claims or make keys.
