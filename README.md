@@ -121,7 +121,7 @@ were accepted. A strike gets 409 with the first of these that applies:
 - `first_scan`, if it's the first scan of a claim that hasn't been turned down.
 
 A strike goes through the vehicle's scans once for each claim that has the scan, and other writes wait
-for it. That takes about a second with 20 full claims on one vehicle, and ten with 60. Past 20 seconds it
+for it. That takes about a second with 20 full claims on one vehicle, and seven with 60. Past 20 seconds it
 gets 422, and the office has to turn some of those claims down first.
 
 **A turned-down claim** has the status `turned_down`, and is finished. It leaves the garage's quotas of

@@ -51,26 +51,32 @@ spec fn is_late_copy(scan: Scan, scan_id: Str, claimed: [Code], rows: [ScanRow])
     }
 }
 
+// That's the order in which they were accepted, so the copies of a scan are together.
+spec fn are_in_order(rows: [ScanRow]) -> Bool {
+  every later in 0..rows.size {
+    every earlier in 0..later { rows[earlier].0.1 <= rows[later].0.1 }
+  }
+}
+
 // If the upload has been deleted, each copy that's left has only its own claim's codes. So this
 // reads them all.
 fn late_copy(rows: [ScanRow], at: Size, claimed: [Code]) -> Scan {
   require at < rows.size
-  proved require rows[at].1.struck is none
+  proved require rows[at].1.struck is none and are_in_order(rows)
   claim is_late_copy(result, rows[at].0.1, claimed, rows)
 
   ((_, scan_id), scan) = rows[at]
-  copies = rows.filter(((key, _)) => key.1 == scan_id)
+  from = rows.partition_point(((key, _)) => key.1 < scan_id)
+  to = rows.partition_point(((key, _)) => key.1 <= scan_id)
+  copies = rows[from..to]
   shown = claimed.filter(code => copies.any(((_, other)) => other.report.codes.has(code)))
   report = Report { ..scan.report, stage: :drive, codes: Frozen.of(Set.of(shown)) }
   Scan { ..scan, report, is_borrowed: true }
 }
 
-// The rows are in the order that they were accepted, and all of them stand.
+// The rows are in order, and all of them stand.
 spec fn are_standing(rows: [ScanRow], state: State) -> Bool {
-  every (key, scan) in rows { identical(state.standing(key), some(scan)) }
-    and every later in 0..rows.size {
-      every earlier in 0..later { rows[earlier].0.1 <= rows[later].0.1 }
-    }
+  every (key, scan) in rows { identical(state.standing(key), some(scan)) } and are_in_order(rows)
 }
 
 // Nothing has changed but that the claim has borrowed some of the rows, each after a scan of its
@@ -187,7 +193,7 @@ spec fn only_strikes(scan_id: Str, vin: Str, rows: [ScanRow], before: State, aft
 }
 
 // Each scan's count is at least that of the one before it.
-fn is_in_order(reports: [Report]) -> Bool {
+fn counts_never_fall(reports: [Report]) -> Bool {
   claim if result { progress.never_goes_down(reports) }
 
   reports.map(report => Int(report.cycles)).is_sorted()
@@ -230,7 +236,7 @@ fn strike_in_claim(
   if repair.is_unfinished() { catch_up(edit state, id, repair.terms.codes, others) }
 
   reports = state.reports(id)
-  if not is_in_order(reports) {
+  if not counts_never_fall(reports) {
     panic("a vehicle's scans weren't accepted in the order of their counts")
   }
 
