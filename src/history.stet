@@ -69,7 +69,8 @@ pub spec fn State.was_uploaded(self, claim_id: Str, sha256: Str) -> Bool {
 pub spec fn State.heeds(self, scan: Scan, before: State) -> Bool {
   every id: Text {
     if @claims.row(id) is some(repair)
-        and repair.is_unfinished()
+        and repair.verification is none
+        and repair.turned_down is none
         and repair.terms.vin == scan.report.vin {
       repair.is_stopped_for(scan.report) or before.was_uploaded(id, scan.file.sha256)
     }
@@ -180,7 +181,10 @@ pub spec fn State.answers_for_all(self, claim_id: Str, terms: Terms, before: Sta
 // That's so of each unfinished claim that has just had a scan struck.
 pub spec fn State.hides_nothing(self, before: State) -> Bool {
   every key: (Text, Text) {
-    if @has_struck(key, before) and @claims.row(key.0) is some(repair) and repair.is_unfinished() {
+    if @has_struck(key, before)
+        and @claims.row(key.0) is some(repair)
+        and repair.verification is none
+        and repair.turned_down is none {
       @answers_for_all(key.0, repair.terms, before)
     }
   }

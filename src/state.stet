@@ -412,7 +412,10 @@ pub State is saved_state.Stored {
     proved require kept_verified_on_evidence
 
     scans_have_claims = scans.all_changes(before.scans, ((claim_id, _), was, _) => {
-      was is not none or (claims.get(claim_id) is some(repair) and repair.is_unfinished())
+      was is not none
+        or (claims.get(claim_id) is some(repair)
+          and repair.verification is none
+          and repair.turned_down is none)
     })
 
     kept_scans_have_claims =
