@@ -1,10 +1,12 @@
 # Notes
 
 ## Open questions
-- Should a strike bring back what a deleted claim's scan found? Today, all that's left of such a scan is
-  the copies that other claims borrowed, each with just that claim's codes. After a strike, a claim
-  borrows from those, but a code that none of them shows is lost. So where a rival's scan may be true,
-  the office should turn its claim down, and not delete it.
+- Should a reopened claim answer for what was found while it was turned down? The ticket has it carry on
+  from where it was, but the office would then pay for a fault that came back, against rules 1, 2 and 13.
+  So it first borrows the scans that it missed, and may come back `sent_back`.
+- Can a claim be reopened once its first scan has been struck? The ticket lists no refusal for that, but
+  nothing may be left to show that there was a fault, against rule 8. So it gets 409 `first_scan_struck`,
+  unless its first standing scan shows the fault just as well, or it has none and starts again.
 
 ## Rules that must always hold
 A scan is *standing* unless the office has struck it out. Rules 1, 2, 4, 9 and 12 are about standing scans.
@@ -22,7 +24,8 @@ A scan is *standing* unless the office has struck it out. Rules 1, 2, 4, 9 and 1
 7. A garage can't read another garage's claims or upload to them, and a scan tool can only upload.
    It learns nothing of another's claims but what README.md lists.
 8. A claim's scans are all of its own vehicle, and the first is a before-repair scan that shows every
-   claimed code. That one stands, unless the claim has been turned down.
+   claimed code. That one stands, unless the claim has been turned down. If it's then reopened, its
+   standing scans begin with such a scan, if it has any.
 9. The status and counts that callers see, and that the page prints, are those that the claim's stored
    scans call for.
 10. An office account that was shut out can do nothing more, and one office account always remains.
@@ -33,6 +36,8 @@ A scan is *standing* unless the office has struck it out. Rules 1, 2, 4, 9 and 1
 14. Only the office strikes a scan or turns a claim down, and neither loses an export or changes a
     verified claim.
 15. A claim is never verified on the strength of a struck scan, or while it's turned down.
+16. Only the office reopens a claim. That loses no scan or export, and changes no other claim.
+17. A claim never has both `turned_down` and `reopened`.
 
 ## Other rules
 - A claim that was sent back can still be verified, but only from a new after-repair scan. The code's
@@ -49,8 +54,11 @@ A scan is *standing* unless the office has struck it out. Rules 1, 2, 4, 9 and 1
 - One setting gives the required cycles. A claim keeps the number that it was opened under.
 - A count that's too high blocks the vehicle until the office strikes the scan or deletes every claim
   that cites it, and for good if one of them was verified.
-- Neither a strike nor a turn-down can be undone.
-- A strike changes a turned-down claim's counts too, though that claim borrows nothing.
+- A strike can't be undone. A claim may be turned down and reopened any number of times, and keeps only
+  the latest of those decisions.
+- A strike changes a turned-down claim's counts too, though that claim borrows nothing until it's reopened.
+- An export that was refused while its claim was turned down has to be sent again, and is judged as a new
+  one. So it's too late if the vehicle's count has gone up since.
 - A deleted claim's first scan can be struck through a claim that borrowed it.
 - A `drive` scan is refused until there's an after-repair scan. Later scans may be of any stage.
 - A second after-repair scan doesn't restart a count that's still running.
@@ -62,8 +70,8 @@ A scan is *standing* unless the office has struck it out. Rules 1, 2, 4, 9 and 1
   to another, for as long as the first upload stands. So two different scans have to differ somewhere,
   as in their `taken` times.
 - Another claim's scan is added to a claim only if it restarts a count there, or would have but for a
-  struck scan. Only the office can download it or see its hash, which isn't on the page. It doesn't
-  count as uploaded to this claim.
+  struck scan or a turn-down. Only the office can download it or see its hash, which isn't on the page.
+  It doesn't count as uploaded to this claim.
 - The scan that shows that a fault came back has to be among the ready claim's own, borrowed or not. One
   that's only in another claim doesn't let it be verified.
 - A deleted claim is gone at once, and its scans stop counting. They're removed before the reply, or by
