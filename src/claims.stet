@@ -37,6 +37,7 @@ pub data ClaimView is Json {
   opened_at: Moment,
   verified_at: Moment?,
   turned_down: DecisionView?,
+  reopened: DecisionView?,
 }
 
 pub fn view(state: State, id: Str, repair: Claim) -> ClaimView {
@@ -76,6 +77,7 @@ pub fn view(state: State, id: Str, repair: Claim) -> ClaimView {
     opened_at,
     verified_at: repair.verification?.verified_at,
     turned_down: repair.turned_down.map(decision_view),
+    reopened: repair.reopened.map(decision_view),
   }
 }
 

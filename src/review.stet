@@ -113,6 +113,7 @@ fn turn_down(office: Staff<Text>, request: Request, id: Str, grounds: Grounds) -
     }
 
     repair.turned_down = decide(tx, grounds)
+    repair.reopened = none
     state.claims.put(id, repair)
     http.json_of(200, claims.view(state, id, repair))
   })

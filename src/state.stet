@@ -36,6 +36,7 @@ pub data Claim {
   progress: Progress,
   verification: Verification? = none,
   turned_down: Decision? = none,
+  reopened: Decision? = none,
 }
 
 pub fn Claim.new(take terms: Terms) -> Claim {
@@ -382,20 +383,24 @@ pub State is saved_state.Stored {
     kept_deleted_by_office = tx.keeps_rule("only the office deletes a claim", deleted_by_office)
     proved require kept_deleted_by_office
 
-    turned_down_by_office = claims.all_changes(before.claims, (_, was, now) => {
-      now is none
-        or now?.turned_down == was?.turned_down
-        or (was?.turned_down is none and access.is_office(tx.role))
+    // Each of these decisions takes the other's place, so a claim never has both.
+    decided_by_office = claims.all_changes(before.claims, (_, was, now) => {
+      some(Claim { turned_down, reopened, .. }) = now else return true
+      if turned_down == was?.turned_down and reopened == was?.reopened { return true }
+      access.is_office(tx.role)
+        and if was?.turned_down is none {
+          turned_down is not none and reopened is none
+        } else {
+          turned_down is none and reopened is not none
+        }
     })
 
-    kept_turned_down_by_office = tx.keeps_rule(
-      "only the office turns a claim down, and that's for good",
-      turned_down_by_office,
-    )
-    proved require kept_turned_down_by_office
+    kept_decided_by_office =
+      tx.keeps_rule("only the office turns a claim down or reopens it, by turns", decided_by_office)
+    proved require kept_decided_by_office
 
-    turned_down_is_unpaid = claims.all_changes(before.claims, (_, _, now) => {
-      now?.verification is none or now?.turned_down is none
+    turned_down_is_unpaid = claims.all_changes(before.claims, (_, was, now) => {
+      now?.verification is none or (was?.turned_down is none and now?.turned_down is none)
     })
 
     kept_turned_down_is_unpaid =

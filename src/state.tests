@@ -184,10 +184,22 @@ test "a verified claim never changes, and takes no scan" {
 const decision = Decision { by: "office", at: Moment.epoch(), reason: "Mistyped" }
 
 fn turn_down(edit state: State) {
-  edit_claim(edit state, repair => repair.turned_down = decision)
+  edit_claim(edit state, repair => repair = Claim {
+    ..repair,
+    turned_down: decision,
+    reopened: none,
+  })
 }
 
-test "only the office turns a claim down, and that's for good" {
+fn reopen(edit state: State) {
+  edit_claim(edit state, repair => repair = Claim {
+    ..repair,
+    turned_down: none,
+    reopened: decision,
+  })
+}
+
+test "only the office turns a claim down, and that's never rewritten or just dropped" {
   var before = with_open_claim()
   expect is_allowed(before, "office", turn_down)
   expect not is_allowed(before, "ann", turn_down)
@@ -199,10 +211,47 @@ test "only the office turns a claim down, and that's for good" {
   })
 }
 
+test "only the office reopens a claim, and only one that's turned down" {
+  var before = with_open_claim()
+  expect not is_allowed(before, "office", reopen)
+  expect not is_allowed(before, "ann", state => {
+    state.claims.insert("d", Claim { ..Claim(terms), reopened: decision })
+  })
+
+  turn_down(edit before)
+  expect is_allowed(before, "office", reopen)
+  expect not is_allowed(before, "ann", reopen)
+
+  reopen(edit before)
+  other = each(none, some(Decision { ..decision, reason: "Invoice found" }))
+  expect not is_allowed(before, "office", state => {
+    edit_claim(edit state, repair => repair.reopened = other)
+  })
+}
+
+test "a claim is never both turned down and reopened" {
+  var before = with_open_claim()
+  turn_down(edit before)
+  expect not is_allowed(before, "office", state => {
+    edit_claim(edit state, repair => repair.reopened = decision)
+  })
+
+  reopen(edit before)
+  expect is_allowed(before, "office", turn_down)
+  expect not is_allowed(before, "office", state => {
+    edit_claim(edit state, repair => repair.turned_down = decision)
+  })
+}
+
 test "a turned-down claim is never verified, and takes no scan" {
   var before = with_scan(scan(:drive, 111))
   turn_down(edit before)
   expect not is_allowed(before, "office", verify)
+  expect not is_allowed(before, "office", state => {
+    reopen(edit state)
+    verify(edit state)
+  })
+
   expect not is_allowed(before, "ann", state => state.scans.insert(("c", "4"), scan(:drive, 112)))
   expect is_allowed(before, "office", delete)
 }
