@@ -104,7 +104,7 @@ fn parse_codes(texts: [Text]) -> List<Code> {
 const max_unfinished_per_vehicle = 20
 const max_unfinished = 10_000
 
-fn check_quota(state: State, garage_id: Str, vin: Str) {
+pub fn check_quota(state: State, garage_id: Str, vin: Str) {
   if state.count_unfinished(garage_id, vin) >= max_unfinished_per_vehicle
       or state.count_unfinished(garage_id, any_value) >= max_unfinished {
     fail error.conflict("The garage has too many unfinished claims.", code: "too_many_claims")

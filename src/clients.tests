@@ -88,6 +88,10 @@ pub fn turn_down(client: TestClient, path: Str, reason: Str = "Paid already") ->
   client.post("{path}/turn-down", json.object().put("reason", reason).finish())
 }
 
+pub fn reopen(client: TestClient, path: Str, reason: Str = "Invoice found") -> Reply {
+  client.post("{path}/reopen", json.object().put("reason", reason).finish())
+}
+
 pub fn strike(client: TestClient, path: Str, scan_id: Str, reason: Str = "Mistyped") -> Reply {
   client.post("{path}/scans/{scan_id}/strike", json.object().put("reason", reason).finish())
 }

@@ -1,9 +1,9 @@
-// Scenes in which the office turns a claim down or strikes a scan.
+// Scenes in which the office turns a claim down, strikes a scan or reopens a claim.
 import sim
 import tasks
 import server/scenarios { TestClient, power_loss, start, wait }
 import ./clients {
-  conflict, export, log_in, new_garage, open_claim, outcome, post_claim, ready_claim,
+  conflict, export, log_in, new_garage, open_claim, outcome, post_claim, ready_claim, reopen,
   repaired_claim, standing, strike, turn_down, upload, verify, with_server,
 }
 
@@ -439,5 +439,146 @@ test "a true scan that arrives during a strike is borrowed, whichever comes firs
 
     expect statuses == [201, 200]
     expect listing(ann, path) == "100, 100, 110, 112 struck, 115 borrowed"
+  })
+}
+
+test "a reopened claim carries on, and its garage reads why, but not on the page" with scenarios {
+  with_server(() => {
+    (ann, office) = (new_garage("ann"), log_in("office"))
+    path = ready_claim(ann)
+    expect not ann.get(path).contains("reopened")
+    expect turn_down(office, path, "No invoice").status() == 200
+
+    wait(1h)
+    reopened = reopen(office, path, "Invoice found")
+    expect reopened.status() == 200 and not reopened.contains("turned_down")
+    expect reopened.text_at("reopened.by") == "office"
+    expect reopened.text_at("reopened.at").starts_with("2027-03-01T10:")
+    expect reopened.text_at("reopened.reason") == "Invoice found"
+    expect standing(ann, path) == ("ready", [10]) and ann.get(path).body == reopened.body
+    expect ann.get("/claims?status=ready").json_at("claims") == "[{reopened.body}]"
+    expect ann.get("/claims?status=turned_down").json_at("claims") == "[]"
+
+    expect verify(office, path).status() == 200
+    expect ann.get(path).json_at("reopened") == reopened.json_at("reopened")
+    printed = ann.get("{path}/verification")
+    expect printed.status() == 200
+    expect not printed.contains("No invoice") and not printed.contains("Invoice found")
+  })
+}
+
+test "a reopened claim takes the export that it refused, and keeps its required cycles"
+    with scenarios {
+  with_server(() => {
+    (ann, office) = (new_garage("ann"), log_in("office"))
+    path = repaired_claim(ann)
+    _ = send(ann, path, "drive", 104)
+    expect turn_down(office, path).status() == 200
+    expect outcome(ann, path, scan("drive", 110)) == "turned_down"
+
+    power_loss()
+    start(["REQUIRED_CYCLES=3"])
+    expect reopen(office, path).int_at("required_cycles") == 10
+    expect standing(ann, path) == ("counting", [4])
+    expect outcome(ann, path, scan("drive", 110)) == "ready"
+  })
+}
+
+test "a claim is turned down and reopened by turns, and has only the latest decision"
+    with scenarios {
+  with_server(() => {
+    (ann, office) = (new_garage("ann"), log_in("office"))
+    path = open_claim(ann)
+    expect turn_down(office, path).status() == 200
+    expect reopen(office, path).text_at("status") == "awaiting_before"
+    expect conflict(reopen(office, path)) == "not_turned_down"
+
+    again = turn_down(office, path, "Still no scan")
+    expect again.text_at("turned_down.reason") == "Still no scan" and not again.contains("reopened")
+    reopened = reopen(office, path, "One more week")
+    expect reopened.status() == 200 and reopened.text_at("reopened.reason") == "One more week"
+
+    power_loss()
+    start([])
+    expect ann.get(path).body == reopened.body
+  })
+}
+
+test "a reopened claim keeps every export, and its struck scans stay struck" with scenarios {
+  with_server(() => {
+    (ann, office) = (new_garage("ann"), log_in("office"))
+    path = open_claim(ann)
+    exports = [scan("before", 100, ["P0301"]), scan("after", 100), scan("drive", 4180)]
+    ids = exports.map(text => copy upload(ann, path, text).text_at("id"))
+    expect turn_down(office, path).status() == 200
+    expect strike(office, path, ids[2]).status() == 200
+
+    expect reopen(office, path).status() == 200
+    expect standing(ann, path) == ("counting", [0])
+    expect listing(ann, path) == "100, 100, 4180 struck"
+    for at, id in ids { expect ann.get("{path}/scans/{id}").body == exports[at] }
+    expect outcome(ann, path, export("drive", 110, minute: 900)) == "ready"
+  })
+}
+
+test "reopening a double claim doesn't get its repair paid for twice" with scenarios {
+  with_server(() => {
+    (ann, office) = (new_garage("ann"), log_in("office"))
+    (paid, path) = (open_claim(ann), open_claim(ann))
+    for text in [scan("before", 100, ["P0301"]), scan("after", 100), scan("drive", 110)] {
+      for to in [paid, path] { expect upload(ann, to, text).status() == 201 }
+    }
+
+    expect turn_down(office, path).status() == 200
+    expect verify(office, paid).status() == 200
+    expect conflict(reopen(office, paid)) == "already_verified"
+    expect reopen(office, path).status() == 200
+    expect standing(ann, path) == ("ready", [10])
+    expect conflict(verify(office, path)) == "repair_already_verified"
+  })
+}
+
+test "a reopened claim takes its place again among the garage's 20 on a vehicle" with scenarios {
+  with_server(() => {
+    (ann, office) = (new_garage("ann"), log_in("office"))
+    paths = List.filled_by(20, _ => open_claim(ann))
+    decided = turn_down(office, paths[0])
+    expect post_claim(ann).status() == 201
+    expect conflict(reopen(office, paths[0])) == "too_many_claims"
+    expect ann.get(paths[0]).body == decided.body
+    expect conflict(reopen(office, paths[1])) == "not_turned_down"
+
+    expect turn_down(office, paths[1]).status() == 200
+    expect post_claim(new_garage("bo")).status() == 201  // That isn't one of Ann's.
+    expect reopen(office, paths[0]).status() == 200
+    expect conflict(post_claim(ann)) == "too_many_claims"
+  })
+}
+
+test "of reopening a claim and opening one at the same time, only one gets the last place"
+    with scenarios {
+  with_server(() => {
+    (ann, office) = (new_garage("ann"), log_in("office"))
+    paths = List.filled_by(20, _ => open_claim(ann))
+    expect turn_down(office, paths[0]).status() == 200
+    statuses = simulate(only: [], () => tasks.map_index(2, i => {
+      if i == 0 { reopen(office, paths[0]).status() } else { post_claim(ann).status() }
+    }))
+
+    expect statuses == [200, 409] or statuses == [409, 201]
+  })
+}
+
+test "reopening takes the office, a reason of 1 to 2,000 bytes and a claim" with scenarios {
+  with_server(() => {
+    (ann, bo, office) = (new_garage("ann"), new_garage("bo"), log_in("office"))
+    path = open_claim(ann)
+    decided = turn_down(office, path)
+    expect reopen(ann, path).status() == 403 and reopen(bo, path).status() == 403
+    expect reopen(office, path, "").status() == 400
+    expect reopen(office, path, "é".repeat(1_000) + ".").status() == 400
+    expect ann.get(path).body == decided.body
+    expect reopen(office, "/claims/nothing").status() == 404
+    expect reopen(office, path, "é".repeat(1_000)).status() == 200
   })
 }

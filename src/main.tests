@@ -773,6 +773,7 @@ fn set_up_customer(name: Str) -> Customer {
       "/office-accounts/*",
       "POST /claims/:id/verification",
       "POST /claims/:id/turn-down",
+      "POST /claims/:id/reopen",
       "POST /claims/:id/scans/:scan_id/strike",
       "DELETE /claims/:id",
     ],

@@ -1,4 +1,4 @@
-// The routes by which the office ends a claim, or strikes a scan.
+// The routes by which the office ends or reopens a claim, or strikes a scan.
 import error
 import json { Json }
 import server/http { Request, Response, Staff }
@@ -17,6 +17,7 @@ import ./strikes
 pub fn add_routes(edit router: http.Router<Text>) {
   router.write("POST /claims/:id/verification", verify)
   router.write("POST /claims/:id/turn-down", turn_down)
+  router.write("POST /claims/:id/reopen", reopen)
   router.write("DELETE /claims/:id", delete)
 
   // A strike may have to go through all of a vehicle's scans for each of its claims.
@@ -114,6 +115,21 @@ fn turn_down(office: Staff<Text>, request: Request, id: Str, grounds: Grounds) -
 
     repair.turned_down = decide(tx, grounds)
     repair.reopened = none
+    state.claims.put(id, repair)
+    http.json_of(200, claims.view(state, id, repair))
+  })
+}
+
+fn reopen(office: Staff<Text>, request: Request, id: Str, grounds: Grounds) -> Response {
+  database.write(request, office, (state, tx) => {
+    var repair = unverified_claim(state, id)
+    if repair.turned_down is none {
+      fail error.conflict("The claim isn't turned down.", code: "not_turned_down")
+    }
+
+    claims.check_quota(state, repair.terms.garage_id, repair.terms.vin)
+    repair.turned_down = none
+    repair.reopened = decide(tx, grounds)
     state.claims.put(id, repair)
     http.json_of(200, claims.view(state, id, repair))
   })
