@@ -582,3 +582,103 @@ test "reopening takes the office, a reason of 1 to 2,000 bytes and a claim" with
     expect reopen(office, path, "é".repeat(1_000)).status() == 200
   })
 }
+
+test "a reopened claim is sent back by a fault that was found while it was turned down"
+    with scenarios {
+  bos_ending = each("counting", "verified", "turned_down")
+  with_server(() => {
+    (ann, bo, office) = (new_garage("ann"), new_garage("bo"), log_in("office"))
+    (path, bos_path) = (ready_claim(ann), open_claim(bo, ["C0035"]))
+    expect turn_down(office, path).status() == 200
+    _ = send(bo, bos_path, "before", 111, ["C0035"])
+    found = send(bo, bos_path, "after", 112, ["P0301", "B1000"])
+    _ = send(bo, bos_path, "drive", if bos_ending == "verified" { 122 } else { 113 }, ["P0301"])
+    if bos_ending == "verified" { expect verify(office, bos_path).status() == 200 }
+    if bos_ending == "turned_down" { expect turn_down(office, bos_path).status() == 200 }
+    reads = [bos_path, "{bos_path}/scans"]
+    bodies = reads.map(read => copy office.get(read).body)
+
+    reopened = reopen(office, path)
+    expect reopened.text_at("status") == "sent_back"
+      and reopened.text_at("codes.0.seen_in") == found
+    expect listing(ann, path) == "100, 100, 110, 112 borrowed"
+    expect not ann.get("{path}/scans").contains("B1000")
+    expect ann.get("{path}/scans/{found}").status() == 403
+    expect conflict(verify(office, path)) == "not_ready"
+    expect reads.map(read => copy office.get(read).body) == bodies
+
+    _ = send(ann, path, "after", 130)
+    _ = send(ann, path, "drive", 140)
+    expect verify(office, path).status() == 200
+  })
+}
+
+test "a reopened claim doesn't borrow a scan that was struck or deleted meanwhile" with scenarios {
+  is_struck = each(false, true)
+  with_server(() => {
+    (ann, bo, office) = (new_garage("ann"), new_garage("bo"), log_in("office"))
+    (path, bos_path) = (ready_claim(ann), open_claim(bo, ["C0035"]))
+    expect turn_down(office, path).status() == 200
+    _ = send(bo, bos_path, "before", 111, ["C0035"])
+    found = send(bo, bos_path, "after", 112, ["P0301"])
+    if is_struck {
+      expect strike(office, bos_path, found).status() == 200
+    } else {
+      expect office.delete(bos_path).status() == 204
+    }
+
+    expect reopen(office, path).text_at("status") == "ready"
+    expect listing(ann, path) == "100, 100, 110"
+  })
+}
+
+test "a reopened claim borrows what a scan kept out that was struck while it was turned down"
+    with scenarios {
+  with_server(() => {
+    (ann, bo, office) = (new_garage("ann"), new_garage("bo"), log_in("office"))
+    KeptOut { path, at_112, .. } = keep_out(ann, bo)
+    _ = send(ann, path, "after", 116)
+    _ = send(ann, path, "drive", 120)
+    expect turn_down(office, path).status() == 200
+    expect strike(office, path, at_112).status() == 200
+    expect standing(ann, path) == ("turned_down", [20])
+
+    expect reopen(office, path).status() == 200
+    expect listing(ann, path) == "100, 100, 110, 112 struck, 115 borrowed, 116, 120"
+    expect standing(ann, path) == ("counting", [4])
+  })
+}
+
+test "a fault that's found during a reopening is borrowed, whichever comes first" with scenarios {
+  with_server(() => {
+    (ann, bo, office) = (new_garage("ann"), new_garage("bo"), log_in("office"))
+    (path, bos_path) = (ready_claim(ann), open_claim(bo))
+    expect turn_down(office, path).status() == 200
+    statuses = simulate(only: [], () => tasks.map_index(2, i => {
+      if i == 0 {
+        return upload(bo, bos_path, scan("before", 115, ["P0301"])).status()
+      }
+
+      wait(Duration.from_ms(Sim.below(3) * 50))
+      reopen(office, path).status()
+    }))
+
+    expect statuses == [201, 200] and listing(ann, path) == "100, 100, 110, 115 borrowed"
+    expect standing(ann, path) == ("sent_back", [0])
+  })
+}
+
+test "whatever fails, a reopening and what it borrows are saved together or not at all"
+    with scenarios {
+  set_time_limit(5m)
+  with_server(() => {
+    (ann, bo, office) = (new_garage("ann"), new_garage("bo"), log_in("office"))
+    path = ready_claim(ann)
+    expect turn_down(office, path).status() == 200
+    _ = send(bo, open_claim(bo), "before", 115, ["P0301"])
+    reopened = simulate(() => reopen(office, path))
+    ending = (standing(ann, path), listing(ann, path))
+    expect ending == (("sent_back", [0]), "100, 100, 110, 115 borrowed")
+      or (reopened.end is not :status(200) and ending == (("turned_down", [10]), "100, 100, 110"))
+  })
+}

@@ -13,7 +13,7 @@ import server/scenarios {
 import ./clerk
 import ./clients {
   car, credentials, export, log_in, new_garage, open_claim, outcome, post_claim, post_key,
-  ready_claim, repaired_claim, standing, strike, tool_with, turn_down, upload, van, verify,
+  ready_claim, reopen, repaired_claim, standing, strike, tool_with, turn_down, upload, van, verify,
   with_server,
 }
 
@@ -927,6 +927,34 @@ test "a scan that's borrowed late tells its garage no more than one that's borro
     _ = upload(ann, path, one)
     expect strike(log_in("office"), path, false_scan.text_at("id")).status() == 200
     expect ann.get("{path}/scans").json_at("scans.3.from_other_claim") == "true"
+    carry_on(ann, path)
+  })
+}
+
+test "a reopened claim tells its garage no more than if it had never been turned down"
+    with scenarios {
+  set_time_limit(5m)
+  one = export("before", 105, ["C0035 stored", "P0301 stored"])
+  other = export("after", 105, ["B1000 stored", "P0301 permanent"]) + "# Misfire"
+  two_worlds.run(with_server, worlds => {
+    (ann, bo, office) = (new_garage("ann"), new_garage("bo"), log_in("office"))
+    (path, bos_path) = (repaired_claim(ann), open_claim(bo, ["C0035"]))
+    expect turn_down(office, path).status() == 200
+    _ = upload(bo, bos_path, export("before", 100, ["C0035 stored"]))
+    _ = worlds.secretly_either(
+      owner: bo,
+      outsiders: [ann],
+      () => {
+        _ = upload(bo, bos_path, one)
+        _ = upload(bo, bos_path, export("before", 110, ["P0301 stored"]))
+        _ = turn_down(office, bos_path)
+        reopen(office, bos_path)
+      },
+      () => upload(bo, bos_path, other),
+    )
+
+    expect reopen(office, path).status() == 200
+    expect ann.get("{path}/scans").json_at("scans.2.from_other_claim") == "true"
     carry_on(ann, path)
   })
 }

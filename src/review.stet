@@ -8,6 +8,7 @@ import server/saved_state { Tx }
 import server/verbs { Verbs }
 import ./claims
 import ./progress { Status }
+import ./reopening
 import ./state {
   any_value, Claim, database, Decision, Deletion, history_is_kept, max_removed_scans, Reason, State,
   Terms, Verification,
@@ -17,12 +18,12 @@ import ./strikes
 pub fn add_routes(edit router: http.Router<Text>) {
   router.write("POST /claims/:id/verification", verify)
   router.write("POST /claims/:id/turn-down", turn_down)
-  router.write("POST /claims/:id/reopen", reopen)
   router.write("DELETE /claims/:id", delete)
 
-  // A strike may have to go through all of a vehicle's scans for each of its claims.
+  // These go through all of a vehicle's scans, and a strike may do so for each of its claims.
   router.with(http.Options { cpu: 20s }, group => {
     group.write("POST /claims/:id/scans/:scan_id/strike", strike)
+    group.write("POST /claims/:id/reopen", reopen)
   })
 
   router.background(() => {
@@ -122,15 +123,9 @@ fn turn_down(office: Staff<Text>, request: Request, id: Str, grounds: Grounds) -
 
 fn reopen(office: Staff<Text>, request: Request, id: Str, grounds: Grounds) -> Response {
   database.write(request, office, (state, tx) => {
-    var repair = unverified_claim(state, id)
-    if repair.turned_down is none {
-      fail error.conflict("The claim isn't turned down.", code: "not_turned_down")
-    }
-
-    claims.check_quota(state, repair.terms.garage_id, repair.terms.vin)
-    repair.turned_down = none
-    repair.reopened = decide(tx, grounds)
-    state.claims.put(id, repair)
+    _ = unverified_claim(state, id)
+    reopening.reopen(edit state, id, decide(tx, grounds))
+    repair = state.claims.get(id) else panic("reopening removed its claim")
     http.json_of(200, claims.view(state, id, repair))
   })
 }

@@ -177,14 +177,14 @@ pub fn State.copies(self, vin: Str, scan_id: Str) -> List<ScanRow> {
   rows
 }
 
-// The same for all of the vehicle's other scans, in the order that they were accepted.
-pub fn State.other_scans(self, vin: Str, scan_id: Str) -> List<ScanRow> {
+// The same for all of the vehicle's scans, in the order that they were accepted.
+pub fn State.vehicle_scans(self, vin: Str) -> List<ScanRow> {
   claim every (key, scan) in result {
-    identical(@counted(key), some(scan)) and scan.report.vin == vin and key.1 != scan_id
+    identical(@counted(key), some(scan)) and scan.report.vin == vin
   }
 
   claim every key: (Text, Text) {
-    if @counted(key)?.report.vin == vin and key.1 != scan_id {
+    if @counted(key)?.report.vin == vin {
       any (found, _) in result { found == key }
     }
   }
@@ -208,7 +208,28 @@ pub fn State.other_scans(self, vin: Str, scan_id: Str) -> List<ScanRow> {
     every earlier in 0..later { rows[earlier].0.1 <= rows[later].0.1 }
   }
 
-  rows.retain(((key, _)) => key.1 != scan_id and not @deletions.has(key.0))
+  rows.retain(((key, _)) => not @deletions.has(key.0))
+  rows
+}
+
+// Those, without this scan's copies.
+pub fn State.other_scans(self, vin: Str, scan_id: Str) -> List<ScanRow> {
+  claim every (key, scan) in result {
+    identical(@counted(key), some(scan)) and scan.report.vin == vin and key.1 != scan_id
+  }
+
+  claim every key: (Text, Text) {
+    if @counted(key)?.report.vin == vin and key.1 != scan_id {
+      any (found, _) in result { found == key }
+    }
+  }
+
+  claim every later in 0..result.size {
+    every earlier in 0..later { result[earlier].0.1 <= result[later].0.1 }
+  }
+
+  var rows = @vehicle_scans(vin)
+  rows.retain(((key, _)) => key.1 != scan_id)
   rows
 }
 
