@@ -682,3 +682,48 @@ test "whatever fails, a reopening and what it borrows are saved together or not 
       or (reopened.end is not :status(200) and ending == (("turned_down", [10]), "100, 100, 110"))
   })
 }
+
+test "a claim isn't reopened if the scan that showed its fault has been struck" with scenarios {
+  second =
+    each(scan("after", 101), scan("before", 101, ["P0301"]), scan("after", 101, ["P0301", "P0420"]))
+  with_server(() => {
+    (ann, office) = (new_garage("ann"), log_in("office"))
+    path = open_claim(ann, ["P0301", "P0420"])
+    first = send(ann, path, "before", 100, ["P0301", "P0420"])
+    expect upload(ann, path, second).status() == 201
+    _ = send(ann, path, "after", 102)
+    expect outcome(ann, path, scan("drive", 112)) == "ready"
+    expect turn_down(office, path).status() == 200
+    struck = strike(office, path, first)
+    expect struck.status() == 200
+
+    expect conflict(reopen(office, path)) == "first_scan_struck"
+    expect ann.get(path).body == struck.body
+    expect conflict(verify(office, path)) == "not_ready"
+  })
+}
+
+test "a claim whose first scan was struck is reopened if the next shows its fault, or there's none"
+    with scenarios {
+  is_scanned_twice = each(false, true)
+  with_server(() => {
+    (ann, office) = (new_garage("ann"), log_in("office"))
+    path = open_claim(ann)
+    first = send(ann, path, "before", 100, ["P0301"])
+    if is_scanned_twice { _ = send(ann, path, "before", 101, ["P0301"]) }
+    expect turn_down(office, path).status() == 200
+    expect strike(office, path, first).status() == 200
+
+    status = reopen(office, path).text_at("status")
+    expect status == if is_scanned_twice { "awaiting_after" } else { "awaiting_before" }
+    if not is_scanned_twice {
+      expect outcome(ann, path, scan("after", 101)) == "before_scan_needed"
+      _ = send(ann, path, "before", 101, ["P0301"])
+    }
+
+    expect conflict(strike(office, path, id_at(ann, path, 1))) == "first_scan"
+    _ = send(ann, path, "after", 101)
+    _ = send(ann, path, "drive", 111)
+    expect verify(office, path).status() == 200
+  })
+}

@@ -38,6 +38,12 @@ pub spec fn begins_with_fault(scans: [Report], claimed: [Code]) -> Bool {
     and every code in claimed { scans[0].codes.has(code) }
 }
 
+pub fn shows_fault(scan: Report, claimed: [Code]) -> Bool {
+  claim result == begins_with_fault([scan], claimed)
+
+  scan.stage is :before and claimed.all(code => scan.codes.has(code))
+}
+
 // What the office pays for.
 pub spec fn has_stayed_fixed(scans: [Report], claimed: [Code], required_cycles: Int) -> Bool {
   any start in 0..scans.size {

@@ -2,6 +2,7 @@
 import error
 import ./claims
 import ./late_copies { catch_up, reassess }
+import ./progress
 import ./state { Decision, State }
 
 // For a claim that isn't verified. Fails with 409 if it can't be reopened.
@@ -12,6 +13,15 @@ pub fn reopen(edit state: State, id: Str, decision: Decision) {
   }
 
   claims.check_quota(state, repair.terms.garage_id, repair.terms.vin)
+
+  // Only a turned-down claim can lose its first scan, and no later upload could take that place.
+  if state.reports(id).first() is some(first)
+      and not progress.shows_fault(first, repair.terms.codes) {
+    fail error.conflict(
+      "The scan that showed the claim's fault has been struck out.",
+      code: "first_scan_struck",
+    )
+  }
 
   // A turned-down claim borrows nothing, so its fault may have come back without its knowing.
   rows = state.vehicle_scans(repair.terms.vin)

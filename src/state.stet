@@ -297,8 +297,7 @@ pub fn State.supports(self, claim_id: Str, terms: Terms) -> Bool {
 
   reports = @reports(claim_id)
   reports.first() is some(first)
-    and first.stage is :before
-    and terms.codes.all(code => first.codes.has(code))
+    and progress.shows_fault(first, terms.codes)
     and progress.status_of(reports, terms.codes, terms.required_cycles) is :ready
 }
 
