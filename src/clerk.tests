@@ -3,7 +3,8 @@
 import json
 import server/scenarios { TestClient, power_loss, start }
 import ./clients {
-  car, conflict, export, log_in, new_garage, open_claim, strike, turn_down, upload, van, verify,
+  car, conflict, export, log_in, new_garage, open_claim, reopen, strike, turn_down, upload, van,
+  verify,
 }
 import ./scan_format { Stage }
 
@@ -40,6 +41,10 @@ pub type Action =
   | strike_cover(DeskNumber, DeskNumber, FaultBits, Bool)  // a scan that kept the second desk's out
   | turn_down(DeskNumber)
   | reopen(DeskNumber)
+  // the second desk's, while it's turned down
+  | reopen_after_scan(DeskNumber, DeskNumber, FaultBits)
+  | reopen_after_strike(DeskNumber, ScansBack)
+  | replace(DeskNumber)
   | crash
 
 pub type Actions = List<Action> where it.size <= 24
@@ -62,6 +67,7 @@ data Tally {
   entries: List<Entry> = [],
   is_verified: Bool = false,
   is_turned_down: Bool = false,
+  is_reopened: Bool = false,
 }
 
 fn Tally.standing(self) -> List<Entry> { @entries.filter(entry => not entry.is_struck) }
@@ -248,7 +254,7 @@ fn Clerk.strike(edit self, at: Int, named: Entry) {
     expect conflict(reply) == "already_struck"
   } else if holders.any(tally => tally.is_verified) {
     expect conflict(reply) == "already_verified"
-  } else if holders.any(tally => not tally.is_turned_down and tally.entries[0].id == named.id) {
+  } else if holders.any(tally => not tally.is_turned_down and tally.standing()[0].id == named.id) {
     expect conflict(reply) == "first_scan"
   } else {
     for edit tally in @tallies {
@@ -278,11 +284,32 @@ fn Clerk.turn_down(edit self, at: Int) {
   } else {
     expect reply.status() == 200
     @tallies[at].is_turned_down = true
+    @tallies[at].is_reopened = false
+  }
+}
+
+// No garage here has enough claims to reach its quota.
+fn Clerk.reopen(edit self, at: Int) {
+  tally = copy @tallies[at]
+  reply = reopen(@client("office"), tally.path)
+  has_lost_fault = tally.standing().first() is some(first)
+    and (first.is_borrowed
+      or first.reading.stage is not :before
+      or tally.desk.codes.any(fault => not first.reading.shown.has(fault)))
+  if tally.is_verified {
+    expect conflict(reply) == "already_verified"
+  } else if not tally.is_turned_down {
+    expect conflict(reply) == "not_turned_down"
+  } else if has_lost_fault {
+    expect conflict(reply) == "first_scan_struck"
+  } else {
+    @tallies[at] = @recount(Tally { ..tally, is_turned_down: false, is_reopened: true })
+    expect reply.status() == 200 and reply.text_at("status") == @tallies[at].status()
   }
 }
 
 // A verified claim can't be deleted, and its scans still count.
-fn Clerk.reopen(edit self, at: Int) {
+fn Clerk.replace(edit self, at: Int) {
   status = @client("office").delete(@tallies[at].path).status()
   expect status == if @tallies[at].is_verified { 409 } else { 204 }
   if @tallies[at].is_verified { @tallies.push(@tallies[at]) }
@@ -306,6 +333,8 @@ fn Clerk.compare(self) {
     (shown, printed) = (garage.get(tally.path), garage.get("{tally.path}/verification"))
     expect shown.text_at("status") == tally.status()
     if shown.text_at("status") is "counting" | "ready" { expect @is_still_repaired(tally) }
+    expect shown.body.contains(`"turned_down":`) == tally.is_turned_down
+    expect shown.body.contains(`"reopened":`) == tally.is_reopened
     expect printed.status() == if tally.is_verified { 200 } else { 409 }
     expect garage.get("/claims?status={tally.status()}").contains(shown.text_at("id"))
     for at, count in tally.counts() {
@@ -371,6 +400,17 @@ pub fn play(actions: [Action]) {
       }
       :turn_down(at) => clerk.turn_down(at)
       :reopen(at) => clerk.reopen(at)
+      :reopen_after_scan(at, finder, bits) => {
+        clerk.turn_down(at)
+        clerk.scan(finder, :drive, 1, faults_in(bits))
+        clerk.reopen(at)
+      }
+      :reopen_after_strike(at, back) => {
+        clerk.turn_down(at)
+        clerk.strike_recent(at, back)
+        clerk.reopen(at)
+      }
+      :replace(at) => clerk.replace(at)
       :crash => {
         power_loss()
         start([])
