@@ -30,6 +30,7 @@ pub spec fn State.counted(self, key: (Text, Text)) -> Scan? {
 pub spec fn Claim.agrees_with(self, scans: [Report]) -> Bool {
   @progress.is_true_of(scans, @terms.codes, @terms.required_cycles)
     and (@verification is none or @progress.status is :ready)
+    and (@turned_down is none or @reopened is none)
     and (scans.size == 0
       or @turned_down is not none
       or progress.begins_with_fault(scans, @terms.codes))
@@ -187,6 +188,39 @@ pub spec fn State.hides_nothing(self, before: State) -> Bool {
         and repair.turned_down is none {
       @answers_for_all(key.0, repair.terms, before)
     }
+  }
+}
+
+pub spec fn State.has_reopened(self, id: Str, before: State) -> Bool {
+  before.claims.row(id)?.turned_down is not none
+    and @claims.row(id) is some(repair)
+    and repair.turned_down is none
+}
+
+// It's also so of a claim that has just been reopened.
+pub spec fn State.misses_nothing(self, before: State) -> Bool {
+  every id: Text {
+    if @has_reopened(id, before) and @claims.row(id) is some(repair) {
+      @answers_for_all(id, repair.terms, before)
+    }
+  }
+}
+
+// No other claim has changed, nor has any scan, and only this claim may have new ones.
+pub spec fn State.touches_only(self, id: Str, before: State) -> Bool {
+  identical(@deletions, before.deletions)
+    and every other: Text {
+      other == id or identical(@claims.row(other), before.claims.row(other))
+    }
+    and every key: (Text, Text) {
+      identical(@scans.row(key), before.scans.row(key))
+        or (key.0 == id and before.scans.row(key) is none)
+    }
+}
+
+spec fn State.reopens_alone(self, before: State) -> Bool {
+  every id: Text {
+    if @has_reopened(id, before) { @touches_only(id, before) }
   }
 }
 

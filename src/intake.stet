@@ -95,7 +95,7 @@ spec fn only_files(report: Report, before: State, after: State) -> Bool {
     and every id: Text {
       match (before.claims.row(id), after.claims.row(id)) {
         (some(was), some(now)) => identical(was, now)
-          or (identical(was.terms, now.terms) and was.is_unfinished() and now.is_unfinished())
+          or (was.is_unfinished() and identical(now, Claim { ..was, progress: now.progress }))
         (none, none) => true
         else => false
       }

@@ -1,12 +1,38 @@
 // Makes a turned-down claim unfinished again, and has it borrow what it missed meanwhile.
 import error
 import ./claims
-import ./late_copies { catch_up, reassess }
+import ./late_copies { answers_for_rows, catch_up, is_late_copy, reassess }
 import ./progress
-import ./state { Decision, State }
+import ./state { Claim, Decision, first_is_kept, history_is_kept, State, vin_is_kept }
 
 // For a claim that isn't verified. Fails with 409 if it can't be reopened.
 pub fn reopen(edit state: State, id: Str, decision: Decision) {
+  proved require state.claims.row(id) is some(found) and found.verification is none
+  claim if fails { identical(state, old state) }
+  claim state.touches_only(id, old state)
+  claim state.scans.size() >= (old state).scans.size()
+  claim if succeeds {
+    (old state).claims.row(id) is some(was)
+      and was.turned_down is not none
+      and state.claims.row(id) is some(now)
+      and identical(now, Claim {
+        ..was,
+        progress: now.progress,
+        turned_down: none,
+        reopened: decision,
+      })
+      and state.answers_for_all(id, was.terms, old state)
+      and every scan_id: Text {
+        if (old state).scans.row((id, scan_id)) is none
+            and state.scans.row((id, scan_id)) is some(added) {
+          is_late_copy(added, scan_id, was.terms.codes, (old state).vehicle_scans(was.terms.vin))
+        }
+      }
+  }
+
+  claim if (old state).is_valid() { state.is_valid() }
+
+  spec before = state
   var repair = state.claims.get(id) else panic("a claim that was just found is missing")
   if repair.turned_down is none {
     fail error.conflict("The claim isn't turned down.", code: "not_turned_down")
@@ -29,5 +55,39 @@ pub fn reopen(edit state: State, id: Str, decision: Decision) {
   repair.progress = reassess(state, id, repair.terms)
   repair.turned_down = none
   repair.reopened = decision
+  spec terms = repair.terms
   state.claims.put(id, repair)
+  prove answers_for_rows(id, terms.codes, rows, rows.size, before, state)
+  prove every start_id: Text {
+    if state.counted((id, start_id)) is some(start)
+        and start.report.stage is :after
+        and start.report.vin == terms.vin {
+      any (key, scan) in rows { key == (id, start_id) and identical(scan, start) }
+    }
+  }
+
+  prove state.answers_for_all(id, terms, before)
+  prove every other: Text {
+    if other != id { identical(state.history(other), before.history(other)) }
+  } by {
+    history_is_kept(before, state, other)
+  }
+
+  prove if before.is_valid() { state.is_valid_at(id) } by {
+    prove before.is_valid_at(id)
+    prove every (own, _) in rows { before.standing(own) is not none }
+    prove if before.history(id).size == 0 { state.history(id).size == 0 } by {
+      history_is_kept(before, state, id)
+    }
+
+    prove if before.history(id).size > 0 {
+      progress.begins_with_fault(state.history(id), terms.codes)
+    } by {
+      first_is_kept(before, state, id)
+    }
+
+    prove every report in state.history(id) { report.vin == terms.vin } by {
+      vin_is_kept(before, state, id, terms.vin)
+    }
+  }
 }

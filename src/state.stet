@@ -526,6 +526,8 @@ pub State is saved_state.Stored {
       proved require after.borrows_truly(before)
       proved require after.strikes_every_copy(before)
       proved require after.hides_nothing(before)
+      proved require after.misses_nothing(before)
+      proved require after.reopens_alone(before)
       proved require after.clears_no_later_fault(before)
       proved require if before.is_valid() { after.pays_once(before) }
     }

@@ -172,6 +172,13 @@ pub fn strike(edit state: State, claim_id: Str, scan_id: Str, decision: Decision
       )
   }
 
+  claim every key: (Text, Text) {
+    if (old state).scans.row(key) is none and state.scans.row(key) is some(added) {
+      state.claims.row(key.0) is some(repair)
+        and added.report.codes.all(code => repair.terms.codes.has(code))
+    }
+  }
+
   claim if succeeds and (old state).is_valid() { state.has_struck((claim_id, scan_id), old state) }
   claim if succeeds {
     state.strikes_every_copy(old state) and state.hides_nothing(old state)
