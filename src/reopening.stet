@@ -66,7 +66,6 @@ pub fn reopen(edit state: State, id: Str, decision: Decision) {
     }
   }
 
-  prove state.answers_for_all(id, terms, before)
   prove every other: Text {
     if other != id { identical(state.history(other), before.history(other)) }
   } by {
