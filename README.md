@@ -19,8 +19,8 @@ a page to print. NOTES.md has the finer rules.
 
 What each scan found is kept in memory, and one with 200 codes takes about 16 KB. So a garage that fills
 its 1 GiB with those takes over 4 GB. Once three quarters of the machine's memory, or of `STET_MEMORY`,
-is in use, new claims and scans get 507, and so may a strike or a turn-down. The office can then delete
-unverified claims of any size, and the room comes back within moments.
+is in use, new claims and scans get 507, and so may a strike, a turn-down or a reopening. The office can
+then delete unverified claims of any size, and the room comes back within moments.
 
 Deleting can't be promised to make room. Verified claims can't be deleted, and a full service may answer
 a login with 503 or 507, especially one with less than 112 MB. A session that's already open still works.
@@ -88,6 +88,7 @@ claims. An error has a code in `error` and a sentence in `message`.
 | `GET /claims/:id/scans/:scan_id` | Office, garage | The export, as it was sent |
 | `POST /claims/:id/scans/:scan_id/strike` | Office | Strikes a scan out. Takes `reason`, and returns the claim |
 | `POST /claims/:id/turn-down` | Office | Ends an unfinished claim. Takes `reason`, and returns the claim |
+| `POST /claims/:id/reopen` | Office | Undoes a turn-down. Takes `reason`, and returns the claim |
 | `POST /claims/:id/verification` | Office | Verifies a claim that's `ready` |
 | `GET /claims/:id/verification` | Office, garage | The printable page |
 | `DELETE /claims/:id` | Office | Deletes a claim that isn't verified, with its exports |
@@ -106,9 +107,10 @@ from any garage, it needs a scan that shows the code at a count at least as high
 last. Otherwise verifying gets 409 `repair_already_verified`, with that claim's id in the message, and
 the claim stays `ready`.
 
-## Striking a scan, and turning a claim down
+## Striking a scan, turning a claim down and reopening it
 Each takes a `reason` of 1 to 2,000 bytes, and is recorded as `{"by":…,"at":…,"reason":…}`, in the scan's
-`struck` or the claim's `turned_down`. Those and `seen_in` are left out where they don't apply.
+`struck` or the claim's `turned_down` or `reopened`. Those and `seen_in` are left out where they don't
+apply.
 
 **A strike** covers an upload and every borrowed copy of it, whichever is named. The same export in
 another claim is another scan. A scan that isn't struck is *standing*. A struck one counts for nothing but
@@ -118,7 +120,7 @@ borrows the standing scans that it would have borrowed without the struck one, i
 were accepted. A strike gets 409 with the first of these that applies:
 - `already_struck`.
 - `already_verified`, if any verified claim has the scan.
-- `first_scan`, if it's the first scan of a claim that hasn't been turned down.
+- `first_scan`, if it's the first standing scan of a claim that isn't turned down.
 
 A strike goes through the vehicle's scans once for each claim that has the scan, and other writes wait
 for it. That takes about a second with 20 full claims on one vehicle, and seven with 60. Past 20 seconds it
@@ -128,6 +130,23 @@ gets 422, and the office has to turn some of those claims down first.
 claims and borrows nothing more. A new export or a second turn-down gets 409 `turned_down`, and verifying
 gets 409 `not_ready`. Its standing scans still count for the vehicle, until they're struck or the claim
 is deleted. Turning down a verified claim gets 409 `already_verified`.
+
+**A reopened claim** is unfinished again, with the same required cycles, and its struck scans stay struck.
+In the same step, it borrows the standing scans that it would have borrowed if it hadn't been turned down.
+So if its fault was found meanwhile, it comes back `sent_back`. It has `reopened` in place of `turned_down`
+until it's turned down again. That stays once it's verified, but isn't on the page. Reopening goes through
+the vehicle's scans once, which takes about a tenth of a second with 20 full claims. It gets 409 with the
+first of these that applies:
+- `already_verified`.
+- `not_turned_down`, if the claim is unfinished.
+- `too_many_claims`, if its garage's quotas have no room for it.
+- `first_scan_struck`, if it has standing scans, and they no longer begin with a before-repair scan that
+  shows every claimed code.
+
+**Neither a strike nor a reopening brings back what a deleted claim's scan found.** All that's left of such
+a scan is the copies that other claims borrowed, each with just that claim's codes. A claim borrows from
+those, but a code that none of them shows is lost. So where a rival's scan may be true, turn its claim
+down, and don't delete it.
 
 ## What a garage can learn about the others
 A garage sees no other's claims, but the rules about a vehicle's scans tell it these things. It can
@@ -145,9 +164,12 @@ open a claim on any VIN, so they go for any vehicle.
 - **That a code was found while its own count was stopped.** If the scan that stopped the count is struck,
   its claim borrows that one late, and is told as much of it as above. If its own upload was struck, that
   may be the same export in another claim, which it can guess from the count and the time.
+- **That a code was found while its claim was turned down.** If the claim is reopened, it borrows that scan
+  late in the same way.
 - **That some other scan of the vehicle has been struck or deleted,** since a count or an after-repair scan
   that was refused is then accepted.
-- **Whatever the office writes in a reason** for striking the garage's own upload or turning its claim down.
+- **Whatever the office writes in a reason** for striking the garage's own upload, or for turning its claim
+  down or reopening it.
 
 An export also counts toward its sender's quota for as long as any claim cites it. So a garage at
 its limit could notice that another's claim does.
@@ -161,9 +183,10 @@ struck ones too.
 - A claim is verified only if its standing scans begin with a before-repair scan that shows every
   claimed code, and include an after-repair scan that lacks them all, as does every one accepted since,
   over at least the required cycles.
-- Only the office verifies, turns down or deletes a claim, or strikes a scan. A verified claim is never
-  changed or deleted, takes no scan, and has none struck.
-- A turned-down claim stays so, takes no scan, and is never verified.
+- Only the office verifies, turns down, reopens or deletes a claim, or strikes a scan. A verified claim is
+  never changed or deleted, takes no scan, and has none struck.
+- A turned-down claim takes no scan and isn't verified, until it's reopened. Each of those two decisions
+  takes the other's place, so a claim never has both.
 - A claim's terms never change, and none of its scans is removed while it exists, or changed except by
   being struck, once.
 - No change lowers the number of scans by more than 20. That a full service has the memory for such a
@@ -179,6 +202,8 @@ struck ones too.
   standing scan of the vehicle was accepted later and shows it. That leaves out a scan that the claim
   already had, which counts there for the codes that its copy shows, and one whose export is also a
   standing upload of its own. That other claims have nothing to borrow is only tested.
+- The same goes for a claim that has just been reopened, with the same exceptions.
+- Reopening a claim changes no other claim and no stored scan, and adds scans only to that claim.
 - A new upload stops the count of each code that it shows, in every unfinished claim on that vehicle,
   apart from one where the same export is already a standing upload.
 - An after-repair scan isn't accepted if the vehicle already has a later standing scan that shows a
@@ -192,7 +217,7 @@ struck ones too.
   one of its standing scans shows the code at a count that none of the other's standing scans is above.
   So the two don't count the same drive cycles for it. This rests on the point above.
 
-All but the last seven are also checked on every change.
+All but the last nine are also checked on every change.
 
 **Proved of one function.** That the routes call these with the right values, and send what they
 return, is only tested.
@@ -211,6 +236,8 @@ return, is only tested.
 - `review.find_payment` names a verified claim exactly when one stands in the way, and it's one that does.
 - `strikes.strike` strikes the scan that's named and none with another id. It adds scans only to unfinished
   claims, each with exactly the claimed codes that the vehicle's standing copies of it show.
+- `reopening.reopen` changes nothing if it refuses. Otherwise it records the decision, and each scan that it
+  adds has exactly the claimed codes that the vehicle's standing copies of it show.
 - `claims.view` gives a claim's saved status and counts. While it's sent back, each stopped code's `seen_in`
   is the claim's latest standing scan that shows it.
 - `access.visible_claim` and `access.export` give a garage only its own claims and uploads.
@@ -220,16 +247,18 @@ return, is only tested.
 - A new scan's id sorts after those of the claim's other scans. The proofs take that for the order
   in which they were accepted.
 
-**Checked on every strike**
-- The standing scans of each claim that had the scan are still in the order of their counts.
+**Checked on every strike and reopening**
+- The standing scans of each claim that it touches are still in the order of their counts.
 
 **Only tested**
-- A garage's replies don't depend on another's claims, beyond the section above. Five scenes are
+- A garage's replies don't depend on another's claims, beyond the section above. Six scenes are
   each run with and without a secret, and every route's replies are compared. Timing isn't.
 - Good requests are accepted, and bad ones get the right refusal. Generated histories of claims that
   share a vehicle are compared with a model, in src/clerk.tests.
-- A strike borrows no more than the scans that would have stopped a count, and a borrowed scan's reason
-  is kept from its garage.
+- A strike or a reopening borrows no more than the scans that would have stopped a count, and a borrowed
+  scan's reason is kept from its garage.
+- A reopened claim takes its place among its garage's 20 on a vehicle. The limit of 10,000 is checked by the
+  same function, and no test reaches it.
 - An account that was shut out can't sign in or use its sessions, even after a restart. If two shut each
   other out at once, one remains.
 - A key can only upload, and the office can't open claims or make keys.
