@@ -175,49 +175,55 @@ An export also counts toward its sender's quota for as long as any claim cites i
 its limit could notice that another's claim does.
 
 ## What's proved, and what isn't
-The proofs take the store's own claims on trust, and say nothing of a request that panics. "Stored"
-leaves out the scans of a deleted claim, which are removed a few at a time, and "standing" leaves out
-struck ones too.
+The proofs take the store's own claims on trust, and say nothing of a request that panics. They're about
+the scans that the service holds, so a refused scan counts for nothing in them, and nor does a deleted
+claim's, unless another claim borrowed it. They also start from what was stored. These are only tested:
+- A claim is stored with the codes that its garage sent, and the required cycles that were set.
+- A stored scan says what its export says.
+- Only the office's accounts are signed in as the office.
 
-**Proved of every route**
-- A claim is verified only if its standing scans begin with a before-repair scan that shows every
-  claimed code, and include an after-repair scan that lacks them all, as does every one accepted since,
-  over at least the required cycles.
-- Only the office verifies, turns down, reopens or deletes a claim, or strikes a scan. A verified claim is
-  never changed or deleted, takes no scan, and has none struck.
-- A turned-down claim takes no scan and isn't verified, until it's reopened. Each of those two decisions
-  takes the other's place, so a claim never has both.
-- A claim's terms never change, and none of its scans is removed while it exists, or changed except by
-  being struck, once.
+**Proved of every route, and also checked on every change**
+- A claim is verified only if its repair has lasted. That is, its standing scans begin with a before-repair
+  scan that shows every claimed code. They include an after-repair scan that lacks them all, as does every
+  one accepted since, over at least the required cycles.
+- Only the office verifies, turns down, reopens or deletes a claim, or strikes a scan.
+- Once a claim is verified, it's never changed or deleted, it takes no scan, and no more of its scans can
+  be struck.
+- A turned-down claim takes no scan and isn't verified, until it's reopened. A claim never has both
+  `turned_down` and `reopened`.
+- A claim's garage, VIN, codes, description and required cycles never change. While it exists, none of its
+  scans is removed, or changed except by being struck, once.
 - No change lowers the number of scans by more than 20. That a full service has the memory for such a
   change is only tested.
-- A new scan has its claim's VIN, and a count that's at least that of every standing scan of the vehicle.
-  Or else it's a borrowed copy of a standing scan, with that one's id and count.
-- Only a claim's garage uploads to it. A scan that it gets from another claim has only its own codes,
-  and never counts as an after-repair scan.
-- A scan that a claim gets from another has a standing scan's id, export and count, and the times when
-  that was taken and received.
-- A strike leaves no copy of the scan standing.
-- After a strike, no unfinished claim that had the scan can count a code from an after-repair scan, if a
-  standing scan of the vehicle was accepted later and shows it. That leaves out a scan that the claim
-  already had, which counts there for the codes that its copy shows, and one whose export is also a
-  standing upload of its own. That other claims have nothing to borrow is only tested.
-- The same goes for a claim that has just been reopened, with the same exceptions.
-- Reopening a claim changes no other claim and no stored scan, and adds scans only to that claim.
+- A new scan has its claim's VIN. Its count is at least that of every standing scan of the vehicle, unless
+  it's a borrowed copy of one of them.
+- Only a claim's garage uploads to it. A borrowed scan shows only codes that the borrowing claim names, and
+  never counts as an after-repair scan.
+
+**Proved of every route**
+- A borrowed scan has a standing scan's id, export and count, and the times when that was taken and
+  received.
 - A new upload stops the count of each code that it shows, in every unfinished claim on that vehicle,
   apart from one where the same export is already a standing upload.
 - An after-repair scan isn't accepted if the vehicle already has a later standing scan that shows a
   claimed code that it lacks. Later means a higher count, or the same one and a later `taken` time.
+- A strike leaves no copy of the scan standing.
+- Reopening a claim changes no other claim and no stored scan, and adds scans only to that claim.
+- After a strike or a reopening, a code's count can't run from an after-repair scan if a standing scan of
+  the vehicle was accepted later and shows that code. That's proved of the reopened claim, and of each
+  unfinished claim that had the struck scan. That other claims have nothing to borrow is only tested.
+  There are two exceptions:
+  - If the claim had already borrowed that scan, only the codes in its own copy count.
+  - If the same export is one of the claim's own standing uploads, only that upload counts.
+
+**Proved of every route, from an empty data folder onward.** Nothing checks these of data that an earlier
+version saved.
 - Each claim's saved status and counts are those that its standing scans call for. A count is the
   cycles from the first after-repair scan since its code was last seen to the latest scan, or zero if
-  there's no such scan. A claim is `ready` exactly when its repair has lasted as above, and then no
-  count is short of the required cycles. This is proved from an empty data folder onward, and nothing
-  checks it of data that an earlier version saved.
-- A claim is verified only if, for each code that it shares with another verified claim on its vehicle,
-  one of its standing scans shows the code at a count that none of the other's standing scans is above.
-  So the two don't count the same drive cycles for it. This rests on the point above.
-
-All but the last nine are also checked on every change.
+  there's no such scan. An unfinished claim is `ready` exactly when its repair has lasted, and then no
+  count is short of the required cycles.
+- Two verified claims never count the same drive cycles for a code on a vehicle. The second is verified
+  only if one of its standing scans shows the code, at a count at least as high as the first claim's last.
 
 **Proved of one function.** That the routes call these with the right values, and send what they
 return, is only tested.
@@ -240,12 +246,13 @@ return, is only tested.
   adds has exactly the claimed codes that the vehicle's standing copies of it show.
 - `claims.view` gives a claim's saved status and counts. While it's sent back, each stopped code's `seen_in`
   is the claim's latest standing scan that shows it.
-- `access.visible_claim` and `access.export` give a garage only its own claims and uploads.
+- `access.visible_claim` and `access.export` give a garage only its own claims and uploads. The list of
+  claims uses neither, and is only tested.
 - `access.permit_shutting_out` lets the office shut out any office account that can sign in, but its own.
 
 **Checked on every upload**
-- A new scan's id sorts after those of the claim's other scans. The proofs take that for the order
-  in which they were accepted.
+- A new scan's id sorts after those of the claim's other scans. The proofs take the order of ids for the
+  order in which scans were accepted. Between one claim's scans and another's, that rests on the store.
 
 **Checked on every strike and reopening**
 - The standing scans of each claim that it touches are still in the order of their counts.
