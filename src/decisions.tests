@@ -632,6 +632,23 @@ test "a reopened claim doesn't borrow a scan that was struck or deleted meanwhil
   })
 }
 
+test "a turned-down claim keeps a fault that was found in a claim that's then deleted"
+    with scenarios {
+  with_server(() => {
+    (ann, bo, office) = (new_garage("ann"), new_garage("bo"), log_in("office"))
+    (path, bos_path) = (ready_claim(ann), open_claim(bo))
+    expect turn_down(office, path).status() == 200
+    found = send(bo, bos_path, "before", 115, ["P0301"])
+    expect standing(ann, path) == ("turned_down", [0])
+    expect listing(ann, path) == "100, 100, 110, 115 borrowed"
+
+    expect office.delete(bos_path).status() == 204
+    wait(1h)
+    expect office.get("{path}/scans/{found}").body == scan("before", 115, ["P0301"])
+    expect reopen(office, path).text_at("status") == "sent_back"
+  })
+}
+
 test "a reopened claim borrows what a scan kept out that was struck while it was turned down"
     with scenarios {
   with_server(() => {
