@@ -41,8 +41,8 @@ pub type Action =
   | strike_cover(DeskNumber, DeskNumber, FaultBits, Bool)  // a scan that kept the second desk's out
   | turn_down(DeskNumber)
   | reopen(DeskNumber)
-  // the second desk's, while it's turned down
-  | reopen_after_scan(DeskNumber, DeskNumber, FaultBits)
+  // the second desk's, while it's turned down, and that desk's claim may then be deleted
+  | reopen_after_scan(DeskNumber, DeskNumber, FaultBits, Bool)
   | reopen_after_strike(DeskNumber, ScansBack)
   | replace(DeskNumber)
   | crash
@@ -111,9 +111,7 @@ fn Tally.file(edit self, entry: Entry) {
 // The claim borrows an upload if that stops one of its counts.
 fn Tally.offer(edit self, sent: Entry) {
   reading = sent.reading
-  if @is_verified or @is_turned_down or @desk.vin != reading.vin or @uploads().has(reading) {
-    return
-  }
+  if @is_verified or @desk.vin != reading.vin or @uploads().has(reading) { return }
 
   is_back = reading.shown.any(
     fault => @desk.codes.find(fault) is some(place) and @starts[place] is not none
@@ -228,15 +226,15 @@ fn Clerk.drive_and_review(edit self, at: Int) {
   @review(at)
 }
 
-// Keeps the tally again from the start. It keeps what it has, and is offered what's left of the
-// rest.
+// Keeps the tally again from the start. It keeps what it has, and unless it's turned down, it's
+// offered what's left of the rest.
 fn Clerk.recount(self, tally: Tally) -> Tally {
   var again = Tally { ..tally, starts: tally.starts.map(_ => none), entries: [] }
   left = @tallies.flat_map(other => other.standing())
   for sent in @accepted {
     if tally.entries.first_where(entry => entry.id == sent.id) is some(kept) {
       again.file(kept)
-    } else {
+    } else if not tally.is_turned_down {
       shown = sent.reading.shown.filter(
         fault => left.any(entry => entry.id == sent.id and entry.reading.shown.has(fault))
       )
@@ -400,9 +398,10 @@ pub fn play(actions: [Action]) {
       }
       :turn_down(at) => clerk.turn_down(at)
       :reopen(at) => clerk.reopen(at)
-      :reopen_after_scan(at, finder, bits) => {
+      :reopen_after_scan(at, finder, bits, is_deleted) => {
         clerk.turn_down(at)
         clerk.scan(finder, :drive, 1, faults_in(bits))
+        if is_deleted { clerk.replace(finder) }
         clerk.reopen(at)
       }
       :reopen_after_strike(at, back) => {

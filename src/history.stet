@@ -65,13 +65,13 @@ pub spec fn State.was_uploaded(self, claim_id: Str, sha256: Str) -> Bool {
   }
 }
 
-// The scan has stopped its codes' counts in each of the vehicle's unfinished claims, unless it was
-// one of that claim's own standing uploads `before`.
+// The scan has stopped its codes' counts in each of the vehicle's claims that could still be paid,
+// unless it was one of that claim's own standing uploads `before`. A count stops only by a scan
+// that the claim holds, so nothing that's done to another claim can then lose the fault.
 pub spec fn State.heeds(self, scan: Scan, before: State) -> Bool {
   every id: Text {
     if @claims.row(id) is some(repair)
         and repair.verification is none
-        and repair.turned_down is none
         and repair.terms.vin == scan.report.vin {
       repair.is_stopped_for(scan.report) or before.was_uploaded(id, scan.file.sha256)
     }
