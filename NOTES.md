@@ -1,12 +1,7 @@
 # Notes
 
 ## Open questions
-- Should a reopened claim answer for what was found while it was turned down? The ticket has it carry on
-  from where it was, but the office would then pay for a fault that came back, against rules 1, 2 and 13.
-  So it first borrows the scans that it missed, and may come back `sent_back`.
-- Can a claim be reopened once its first scan has been struck? The ticket lists no refusal for that, but
-  nothing may be left to show that there was a fault, against rule 8. So it gets 409 `first_scan_struck`,
-  unless its first standing scan shows the fault just as well, or it has none and starts again.
+None.
 
 ## Rules that must always hold
 A scan is *standing* unless the office has struck it out. Rules 1, 2, 4, 9 and 12 are about standing scans.
@@ -14,7 +9,8 @@ A scan is *standing* unless the office has struck it out. Rules 1, 2, 4, 9 and 1
 1. The office never pays for a fault that came back: a claim is verified only if an after-repair
    scan and every later scan lack every claimed code, over the required number of drive cycles.
 2. A code that reappears, even as pending or in another claim's scan, sends the claim back and
-   restarts its count at zero. An after-repair scan from before it was seen doesn't clear it.
+   restarts its count at zero. A turned-down claim's count stops too, though its status stays. An
+   after-repair scan from before the code was seen doesn't clear it.
 3. A scan is never misread: an entry that isn't one of the letters and four hexadecimal digits is
    refused with its line number, and so is an export that was cut short.
 4. A vehicle's drive-cycle count never goes down from one scan to the next.
@@ -56,7 +52,8 @@ A scan is *standing* unless the office has struck it out. Rules 1, 2, 4, 9 and 1
   that cites it, and for good if one of them was verified.
 - A strike can't be undone. A claim may be turned down and reopened any number of times, and keeps only
   the latest of those decisions.
-- A strike changes a turned-down claim's counts too, though that claim borrows nothing until it's reopened.
+- A strike changes a turned-down claim's counts too, though what it uncovers is borrowed only when that
+  claim is reopened.
 - An export that was refused while its claim was turned down has to be sent again, and is judged as a new
   one. So it's too late if the vehicle's count has gone up since.
 - A deleted claim's first scan can be struck through a claim that borrowed it.
@@ -70,7 +67,7 @@ A scan is *standing* unless the office has struck it out. Rules 1, 2, 4, 9 and 1
   to another, for as long as the first upload stands. So two different scans have to differ somewhere,
   as in their `taken` times.
 - Another claim's scan is added to a claim only if it restarts a count there, or would have but for a
-  struck scan or a turn-down. Only the office can download it or see its hash, which isn't on the page.
+  struck scan. Only the office can download it or see its hash, which isn't on the page.
   It doesn't count as uploaded to this claim.
 - The scan that shows that a fault came back has to be among the ready claim's own, borrowed or not. One
   that's only in another claim doesn't let it be verified.

@@ -127,13 +127,14 @@ for it. That takes about a second with 20 full claims on one vehicle, and seven 
 gets 422, and the office has to turn some of those claims down first.
 
 **A turned-down claim** has the status `turned_down`, and is finished. It leaves the garage's quotas of
-claims and borrows nothing more. A new export or a second turn-down gets 409 `turned_down`, and verifying
-gets 409 `not_ready`. Its standing scans still count for the vehicle, until they're struck or the claim
-is deleted. Turning down a verified claim gets 409 `already_verified`.
+claims. It goes on borrowing each new scan that stops one of its counts, and stays `turned_down`. A new
+export or a second turn-down gets 409 `turned_down`, and verifying gets 409 `not_ready`. Its standing scans
+still count for the vehicle, until they're struck or the claim is deleted. Turning down a verified claim
+gets 409 `already_verified`.
 
 **A reopened claim** is unfinished again, with the same required cycles, and its struck scans stay struck.
-In the same step, it borrows the standing scans that it would have borrowed if it hadn't been turned down.
-So if its fault was found meanwhile, it comes back `sent_back`. It has `reopened` in place of `turned_down`
+In the same step, it borrows the standing scans that a strike uncovered while it was turned down.
+If its fault was found meanwhile, it comes back `sent_back`. It has `reopened` in place of `turned_down`
 until it's turned down again. That stays once it's verified, but isn't on the page. Reopening goes through
 the vehicle's scans once, which takes about a tenth of a second with 20 full claims. It gets 409 with the
 first of these that applies:
@@ -164,8 +165,7 @@ open a claim on any VIN, so they go for any vehicle.
 - **That a code was found while its own count was stopped.** If the scan that stopped the count is struck,
   its claim borrows that one late, and is told as much of it as above. If its own upload was struck, that
   may be the same export in another claim, which it can guess from the count and the time.
-- **That a code was found while its claim was turned down.** If the claim is reopened, it borrows that scan
-  late in the same way.
+- **That a code was found while its claim was turned down,** since the claim goes on borrowing.
 - **That some other scan of the vehicle has been struck or deleted,** since a count or an after-repair scan
   that was refused is then accepted.
 - **Whatever the office writes in a reason** for striking the garage's own upload, or for turning its claim
@@ -189,7 +189,7 @@ claim's, unless another claim borrowed it. They also start from what was stored.
 - Only the office verifies, turns down, reopens or deletes a claim, or strikes a scan.
 - Once a claim is verified, it's never changed or deleted, it takes no scan, and no more of its scans can
   be struck.
-- A turned-down claim takes no scan and isn't verified, until it's reopened. A claim never has both
+- A turned-down claim takes no upload and isn't verified, until it's reopened. A claim never has both
   `turned_down` and `reopened`.
 - A claim's garage, VIN, codes, description and required cycles never change. While it exists, none of its
   scans is removed, or changed except by being struck, once.
@@ -203,7 +203,7 @@ claim's, unless another claim borrowed it. They also start from what was stored.
 **Proved of every route**
 - A borrowed scan has a standing scan's id, export and count, and the times when that was taken and
   received.
-- A new upload stops the count of each code that it shows, in every unfinished claim on that vehicle,
+- A new upload stops the count of each code that it shows, in every unverified claim on that vehicle,
   apart from one where the same export is already a standing upload.
 - An after-repair scan isn't accepted if the vehicle already has a later standing scan that shows a
   claimed code that it lacks. Later means a higher count, or the same one and a later `taken` time.

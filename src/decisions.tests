@@ -57,16 +57,15 @@ test "turning down takes the office, a reason of 1 to 2,000 bytes and an unverif
   })
 }
 
-test "a turned-down claim borrows nothing and blocks no payment, but its scans count"
-    with scenarios {
+test "a turned-down claim blocks no payment, but its scans count" with scenarios {
   with_server(() => {
     (ann, bo, office) = (new_garage("ann"), new_garage("bo"), log_in("office"))
     (path, bos_path) = (ready_claim(ann), open_claim(bo))
     expect turn_down(office, path).status() == 200
     expect outcome(bo, bos_path, export("before", 109, ["P0301 stored"])) == "cycles_went_down"
     expect outcome(bo, bos_path, export("before", 110, ["P0301 stored"])) == "awaiting_after"
-    expect standing(ann, path) == ("turned_down", [10])
-    expect ann.get("{path}/scans").int_at("scans.size") == 3
+    expect standing(ann, path) == ("turned_down", [0])
+    expect ann.get("{path}/scans").int_at("scans.size") == 4
     expect outcome(bo, bos_path, export("after", 110)) == "counting"
     expect outcome(bo, bos_path, export("drive", 120)) == "ready"
     expect verify(office, bos_path).status() == 200
@@ -228,7 +227,7 @@ test "a struck scan doesn't show that a fault came back, so the double claim is 
     bos_path = open_claim(bo)
     expect outcome(bo, bos_path, scan("before", 125, ["P0301"])) == "cycles_went_down"
     _ = send(bo, bos_path, "before", 130, ["P0301"])
-    expect ann.get("{path}/scans").int_at("scans.size") == 6
+    expect ann.get("{path}/scans").int_at("scans.size") == 7  // It has borrowed Bo's.
     expect office.delete(path).status() == 204
   })
 }
@@ -617,18 +616,17 @@ test "a reopened claim doesn't borrow a scan that was struck or deleted meanwhil
   is_struck = each(false, true)
   with_server(() => {
     (ann, bo, office) = (new_garage("ann"), new_garage("bo"), log_in("office"))
-    (path, bos_path) = (ready_claim(ann), open_claim(bo, ["C0035"]))
+    KeptOut { path, bos_path, at_112, at_115 } = keep_out(ann, bo)
     expect turn_down(office, path).status() == 200
-    _ = send(bo, bos_path, "before", 111, ["C0035"])
-    found = send(bo, bos_path, "after", 112, ["P0301"])
+    expect strike(office, path, at_112).status() == 200
     if is_struck {
-      expect strike(office, bos_path, found).status() == 200
+      expect strike(office, bos_path, at_115).status() == 200
     } else {
       expect office.delete(bos_path).status() == 204
     }
 
     expect reopen(office, path).text_at("status") == "ready"
-    expect listing(ann, path) == "100, 100, 110"
+    expect listing(ann, path) == "100, 100, 110, 112 struck"
   })
 }
 
@@ -690,13 +688,14 @@ test "whatever fails, a reopening and what it borrows are saved together or not 
   set_time_limit(5m)
   with_server(() => {
     (ann, bo, office) = (new_garage("ann"), new_garage("bo"), log_in("office"))
-    path = ready_claim(ann)
+    KeptOut { path, at_112, .. } = keep_out(ann, bo)
     expect turn_down(office, path).status() == 200
-    _ = send(bo, open_claim(bo), "before", 115, ["P0301"])
+    expect strike(office, path, at_112).status() == 200
     reopened = simulate(() => reopen(office, path))
     ending = (standing(ann, path), listing(ann, path))
-    expect ending == (("sent_back", [0]), "100, 100, 110, 115 borrowed")
-      or (reopened.end is not :status(200) and ending == (("turned_down", [10]), "100, 100, 110"))
+    expect ending == (("sent_back", [0]), "100, 100, 110, 112 struck, 115 borrowed")
+      or (reopened.end is not :status(200)
+        and ending == (("turned_down", [10]), "100, 100, 110, 112 struck"))
   })
 }
 

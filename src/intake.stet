@@ -88,14 +88,14 @@ fn refusal(
   none
 }
 
-// The only new scans have this report's VIN and count, and are in that vehicle's unfinished claims.
+// The only new scans have this report's VIN and count, and are in that vehicle's unverified claims.
 // Nothing else has changed but those claims' progress.
 spec fn only_files(report: Report, before: State, after: State) -> Bool {
   identical(before.deletions, after.deletions)
     and every id: Text {
       match (before.claims.row(id), after.claims.row(id)) {
         (some(was), some(now)) => identical(was, now)
-          or (was.is_unfinished() and identical(now, Claim { ..was, progress: now.progress }))
+          or (was.verification is none and identical(now, Claim { ..was, progress: now.progress }))
         (none, none) => true
         else => false
       }
@@ -108,15 +108,15 @@ spec fn only_files(report: Report, before: State, after: State) -> Bool {
           and added.report.vin == report.vin
           and added.report.cycles == report.cycles
           and before.claims.row(key.0) is some(repair)
-          and repair.is_unfinished()
+          and repair.verification is none
           and repair.terms.vin == report.vin)
     }
 }
 
 fn append(edit state: State, claim_id: Str, scan_id: Str, take scan: Scan) {
-  proved require state.claims.row(claim_id) is some(unfinished)
-    and unfinished.is_unfinished()
-    and unfinished.terms.vin == scan.report.vin
+  proved require state.claims.row(claim_id) is some(unverified)
+    and unverified.verification is none
+    and unverified.terms.vin == scan.report.vin
   proved require scan.struck is none
   claim only_files((old scan).report, old state, state)
   claim state.scans.size() >= (old state).scans.size()
@@ -202,8 +202,8 @@ spec fn only_lends(scan_id: Str, upload: Scan, before: State, after: State) -> B
     }
 }
 
-// A fault that comes back counts against every unfinished claim for it, whoever scanned the
-// vehicle.
+// A fault that comes back counts against every claim for it that could still be paid, whoever
+// scanned the vehicle. That includes one that's turned down, since it may be reopened.
 fn send_back_other_claims(edit state: State, scan_id: Str, scan: Scan) {
   proved require scan.struck is none
   claim only_files(scan.report, old state, state)
@@ -218,7 +218,7 @@ fn send_back_other_claims(edit state: State, scan_id: Str, scan: Scan) {
     invariant only_lends(scan_id, scan, old state, state)
     invariant every at in 0..done {
       state.claims.row(ids[at]) is some(seen)
-        and (not seen.is_unfinished()
+        and (seen.verification is not none
           or seen.is_stopped_for(scan.report)
           or (old state).was_uploaded(ids[at], scan.file.sha256))
     }
@@ -227,7 +227,7 @@ fn send_back_other_claims(edit state: State, scan_id: Str, scan: Scan) {
     invariant if was_valid { state.is_valid() }
 
     other = state.claims.get(id) else panic("an indexed claim is missing")
-    if not other.is_unfinished() or not restarts_a_count(scan.report, other) { continue }
+    if other.verification is not none or not restarts_a_count(scan.report, other) { continue }
     if find_standing_export(state, id, scan.file.sha256) is not none { continue }
 
     // The other garage learns only of its own codes, in its own order, and this isn't a scan of its
@@ -256,6 +256,7 @@ pub fn add_scan(edit state: State, claim_id: Str, scan_id: Str, scan: Scan) {
       and not (old state).overtakes(scan.report, repair.terms.codes)
   }
 
+  claim if succeeds { (old state).claims.row(claim_id)?.turned_down is none }
   claim if succeeds { identical(state.scans.row((claim_id, scan_id)), some(scan)) }
   claim every key: (Text, Text) {
     if (old state).scans.row(key) is none and state.scans.row(key) is some(added) {

@@ -49,7 +49,7 @@ pub fn reopen(edit state: State, id: Str, decision: Decision) {
     )
   }
 
-  // A turned-down claim borrows nothing, so its fault may have come back without its knowing.
+  // A strike doesn't make a turned-down claim borrow the scans that it uncovers.
   rows = state.vehicle_scans(repair.terms.vin)
   catch_up(edit state, id, repair.terms.codes, rows)
   repair.progress = reassess(state, id, repair.terms)

@@ -436,15 +436,17 @@ pub State is saved_state.Stored {
       tx.keeps_rule("a claim is verified only if its scans support it", verified_on_evidence)
     proved require kept_verified_on_evidence
 
-    scans_have_claims = scans.all_changes(before.scans, ((claim_id, _), was, _) => {
+    scans_have_claims = scans.all_changes(before.scans, ((claim_id, _), was, now) => {
       was is not none
         or (claims.get(claim_id) is some(repair)
           and repair.verification is none
-          and repair.turned_down is none)
+          and (repair.turned_down is none or now?.is_borrowed == true))
     })
 
-    kept_scans_have_claims =
-      tx.keeps_rule("only an unfinished claim takes a scan", scans_have_claims)
+    kept_scans_have_claims = tx.keeps_rule(
+      "a verified claim takes no scan, and a turned-down one only borrows",
+      scans_have_claims,
+    )
     proved require kept_scans_have_claims
 
     uploaded_by_owner = scans.all_changes(before.scans, ((claim_id, _), was, now) => {

@@ -178,7 +178,8 @@ test "a verified claim never changes, and takes no scan" {
   })
 
   expect not is_allowed(before, "office", state => state.claims.remove("c"))
-  expect not is_allowed(before, "ann", state => state.scans.insert(("c", "4"), scan(:drive, 112)))
+  added = Scan { ..scan(:drive, 112), is_borrowed: each(false, true) }
+  expect not is_allowed(before, "ann", state => state.scans.insert(("c", "4"), added))
 }
 
 const decision = Decision { by: "office", at: Moment.epoch(), reason: "Mistyped" }
@@ -243,7 +244,7 @@ test "a claim is never both turned down and reopened" {
   })
 }
 
-test "a turned-down claim is never verified, and takes no scan" {
+test "a turned-down claim is never verified, and takes no scan but a borrowed one" {
   var before = with_scan(scan(:drive, 111))
   turn_down(edit before)
   expect not is_allowed(before, "office", verify)
@@ -253,6 +254,8 @@ test "a turned-down claim is never verified, and takes no scan" {
   })
 
   expect not is_allowed(before, "ann", state => state.scans.insert(("c", "4"), scan(:drive, 112)))
+  lent = Scan { ..scan(:drive, 112, terms.codes), is_borrowed: true }
+  expect is_allowed(before, "bo", state => state.scans.insert(("c", "4"), lent))
   expect is_allowed(before, "office", delete)
 }
 
