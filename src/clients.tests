@@ -108,3 +108,44 @@ pub fn post_key(garage: TestClient) -> Reply {
 }
 
 pub fn tool_with(key: Reply) -> TestClient { as_user("tool").with_login(key, token_at: "key") }
+
+// An export that shows these codes. The higher its count, the later it's taken, and an after-repair
+// scan is taken a minute after the others at its count.
+pub fn scan(stage: Str, cycles: Int, shown: List<Text> = []) -> Text {
+  minute = min(cycles, 400) * 2 + if stage == "after" { 1 } else { 0 }
+  export(stage, cycles, shown.map(code => "{code} stored"), minute: minute)
+}
+
+// Uploads a scan that has to be accepted, and returns its id.
+pub fn send(
+  garage: TestClient,
+  path: Str,
+  stage: Str,
+  cycles: Int,
+  shown: List<Text> = [],
+) -> Text {
+  reply = upload(garage, path, scan(stage, cycles, shown))
+  expect reply.status() == 201
+  reply.text_at("id")
+}
+
+pub fn id_at(client: TestClient, path: Str, at: Int) -> Text {
+  client.get("{path}/scans").text_at("scans.{at}.id")
+}
+
+// Each of the claim's scans, as its count and what it's marked with.
+pub fn listing(client: TestClient, path: Str) -> Text {
+  listed = client.get("{path}/scans")
+  List
+    .filled_by(listed.int_at("scans.size"), at => {
+      borrowed = if listed.json_at("scans.{at}.from_other_claim") == "true" {
+        " borrowed"
+      } else {
+        ""
+      }
+
+      struck = if listed.json_at("scans.{at}").contains(`"struck"`) { " struck" } else { "" }
+      "{listed.int_at("scans.{at}.cycles")}{borrowed}{struck}"
+    })
+    .join(", ")
+}

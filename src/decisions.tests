@@ -3,8 +3,8 @@ import sim
 import tasks
 import server/scenarios { TestClient, power_loss, start, wait }
 import ./clients {
-  conflict, export, log_in, new_garage, open_claim, outcome, post_claim, ready_claim, reopen,
-  repaired_claim, standing, strike, turn_down, upload, verify, with_server,
+  conflict, export, id_at, listing, scan, send, log_in, new_garage, open_claim, outcome, post_claim,
+  ready_claim, reopen, repaired_claim, standing, strike, turn_down, upload, verify, with_server,
 }
 
 test "the office turns a claim down at any status, and its garage reads why" with scenarios {
@@ -95,24 +95,6 @@ test "of verifying a claim and turning it down at the same time, only one gets t
     ending = (statuses[0], statuses[1], copy ann.get(path).text_at("status"))
     expect ending == (200, 409, "verified") or ending == (409, 200, "turned_down")
   })
-}
-
-// An export that shows these codes. The higher its count, the later it's taken, and an after-repair
-// scan is taken a minute after the others at its count.
-fn scan(stage: Str, cycles: Int, shown: List<Text> = []) -> Text {
-  minute = min(cycles, 400) * 2 + if stage == "after" { 1 } else { 0 }
-  export(stage, cycles, shown.map(code => "{code} stored"), minute: minute)
-}
-
-// Uploads a scan that has to be accepted, and returns its id.
-fn send(garage: TestClient, path: Str, stage: Str, cycles: Int, shown: List<Text> = []) -> Text {
-  reply = upload(garage, path, scan(stage, cycles, shown))
-  expect reply.status() == 201
-  reply.text_at("id")
-}
-
-fn id_at(client: TestClient, path: Str, at: Int) -> Text {
-  client.get("{path}/scans").text_at("scans.{at}.id")
 }
 
 test "a mistyped count is struck, and is kept as evidence" with scenarios {
@@ -278,23 +260,6 @@ test "each decision is refused for a verified claim, a garage or a repeat, and o
     start([])
     expect reads.map(read => copy office.get(read).body) == bodies
   })
-}
-
-// Each of the claim's scans, as its count and what it's marked with.
-fn listing(client: TestClient, path: Str) -> Text {
-  listed = client.get("{path}/scans")
-  List
-    .filled_by(listed.int_at("scans.size"), at => {
-      borrowed = if listed.json_at("scans.{at}.from_other_claim") == "true" {
-        " borrowed"
-      } else {
-        ""
-      }
-
-      struck = if listed.json_at("scans.{at}").contains(`"struck"`) { " struck" } else { "" }
-      "{listed.int_at("scans.{at}.cycles")}{borrowed}{struck}"
-    })
-    .join(", ")
 }
 
 // Ann's drive 112 has sent her claim back, so it hasn't borrowed Bo's drive 115. Both show P0301.
