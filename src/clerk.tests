@@ -3,8 +3,8 @@
 import json
 import server/scenarios { TestClient, power_loss, start }
 import ./clients {
-  car, conflict, export, log_in, new_garage, open_claim, reopen, strike, turn_down, upload, van,
-  verify,
+  car, conflict, export, id_at, log_in, new_garage, open_claim, reopen, strike, turn_down, upload,
+  van, verify,
 }
 import ./scan_format { Stage }
 
@@ -30,7 +30,8 @@ pub type ScansBack = u8 where it < 5
 pub type Action =
   | scan(DeskNumber, Stage, Driven, FaultBits)
   | clear_scan(DeskNumber, Stage, Driven)
-  | lower_scan(DeskNumber)
+  | lower_scan(DeskNumber, FaultBits)
+  | first_scan(DeskNumber, Stage, FaultBits)  // of a new claim, which refuses most
   | late_scan(DeskNumber, Stage, FaultBits, MinutesLate)  // at the vehicle's last count
   | late_repair(DeskNumber, MinutesLate, DeskNumber)  // just after the second desk sees its faults
   | send_again(DeskNumber)  // the latest export, whichever claim it was for
@@ -108,16 +109,16 @@ fn Tally.file(edit self, entry: Entry) {
   }
 }
 
-// The claim borrows an upload if that stops one of its counts.
+// The claim borrows an export if that stops one of its counts.
+fn Tally.wants(self, reading: Reading) -> Bool {
+  if @is_verified or @desk.vin != reading.vin or @uploads().has(reading) { return false }
+  reading.shown.any(fault => @desk.codes.find(fault) is some(place) and @starts[place] is not none)
+}
+
 fn Tally.offer(edit self, sent: Entry) {
   reading = sent.reading
-  if @is_verified or @desk.vin != reading.vin or @uploads().has(reading) { return }
-
-  is_back = reading.shown.any(
-    fault => @desk.codes.find(fault) is some(place) and @starts[place] is not none
-  )
   shown = reading.shown.filter(fault => @desk.codes.has(fault))
-  if is_back {
+  if @wants(reading) {
     @file(Entry { id: sent.id, reading: Reading { ..reading, shown }, is_borrowed: true })
   }
 }
@@ -130,7 +131,7 @@ fn Tally.has_paid_for(self, other: Tally) -> Bool {
   @desk.codes.any(fault => other.desk.codes.has(fault) and not seen_since.has(fault))
 }
 
-// `accepted` has every upload, in order.
+// `accepted` has every scan that a claim took or borrowed, in order.
 data Clerk {
   clients: Map<Text, TestClient>,
   tallies: List<Tally> = [],
@@ -174,6 +175,14 @@ fn Clerk.refusal(self, tally: Tally, reading: Reading) -> Text? {
   none
 }
 
+// A refusal has no id in it, so the clerk reads that from a claim that should have the scan.
+fn Clerk.lend_refused(edit self, reading: Reading) {
+  borrower = @tallies.first_where(tally => tally.wants(reading)) else return
+  entry = Entry { id: id_at(@client("office"), borrower.path, borrower.entries.size), reading }
+  @accepted.push(entry)
+  for edit tally in @tallies { tally.offer(entry) }
+}
+
 fn Clerk.send(edit self, at: Int, take reading: Reading) {
   entries = reading.shown.map(fault => "{known_codes[fault]} pending")
   text = export(reading.stage.name, reading.cycles, entries, reading.vin, reading.minute)
@@ -183,6 +192,9 @@ fn Clerk.send(edit self, at: Int, take reading: Reading) {
     expect reply.status() == 200
   } else if @refusal(@tallies[at], reading) is some(code) {
     expect reply.status() == 409 and reply.text_at("error") == code
+    if reading.vin == desks[at].vin and reading.cycles >= @last_count(reading.vin) {
+      @lend_refused(reading)
+    }
   } else {
     entry = Entry { id: reply.text_at("id"), reading }
     @accepted.push(entry)
@@ -374,7 +386,11 @@ pub fn play(actions: [Action]) {
     match action {
       :scan(at, stage, driven, bits) => clerk.scan(at, stage, driven, faults_in(bits))
       :clear_scan(at, stage, driven) => clerk.scan(at, stage, driven, [])
-      :lower_scan(at) => clerk.scan(at, :after, -1, [])
+      :lower_scan(at, bits) => clerk.scan(at, :after, -1, faults_in(bits))
+      :first_scan(at, stage, bits) => {
+        clerk.replace(at)
+        clerk.scan(at, stage, 1, faults_in(bits))
+      }
       :late_scan(at, stage, bits, late) => clerk.scan(at, stage, 0, faults_in(bits), late)
       :late_repair(at, late, finder) => {
         clerk.scan(finder, :drive, 0, desks[finder].codes)

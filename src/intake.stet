@@ -250,6 +250,15 @@ pub fn add_scan(edit state: State, claim_id: Str, scan_id: Str, scan: Scan) {
   }
 
   claim if (old state).is_valid() { state.is_valid() }
+
+  // Whatever the reply, the fault counts, unless the export has the wrong VIN or too low a count.
+  // The store would discard the edits of a call that failed.
+  claim if fails { identical(state, old state) }
+  claim if (old state).claims.row(claim_id)?.terms.vin == scan.report.vin
+      and (old state).has_none_above(scan.report) {
+    state.heeds(scan, old state)
+  }
+
   claim if succeeds { state.heeds(scan, old state) }
   claim if succeeds and scan.report.stage is :after {
     (old state).claims.row(claim_id) is some(repair)
