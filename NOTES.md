@@ -1,7 +1,9 @@
 # Notes
 
 ## Open questions
-None.
+- Should a refused export be kept whole? It's kept only as borrowed copies, each with just its claim's
+  codes, like a deleted claim's scan. So if it also shows a code whose count is stopped, and the scan
+  that stopped that count is later struck, that claim isn't sent back by it unless a copy shows the code.
 
 ## Rules that must always hold
 A scan is *standing* unless the office has struck it out. Rules 1, 2, 4, 9 and 12 are about standing scans.
@@ -34,6 +36,8 @@ A scan is *standing* unless the office has struck it out. Rules 1, 2, 4, 9 and 1
 15. A claim is never verified on the strength of a struck scan, or while it's turned down.
 16. Only the office reopens a claim. That loses no scan or export, and changes no other claim.
 17. A claim never has both `turned_down` and `reopened`.
+18. A readable export that gets 409 stops each running count whose code it newly shows, unless its VIN is
+    wrong or its count too low.
 
 ## Other rules
 - A claim that was sent back can still be verified, but only from a new after-repair scan. The code's
@@ -43,8 +47,8 @@ A scan is *standing* unless the office has struck it out. Rules 1, 2, 4, 9 and 1
   reported, and a claimed code in another claim's scan sends this claim back too.
 - A garage may claim any vehicle, and its scans are taken at their word. A false one can send a rival's
   claim back, and the office can download that export and strike it.
-- A refused scan isn't kept, and counts for nothing, even if it shows a claimed code. Nor does a deleted
-  claim's scan count, unless another claim has borrowed it.
+- A refused export or a deleted claim's scan counts only if a claim has borrowed it. Nothing then says
+  which garage sent it.
 - The tools' clocks only ever refuse an after-repair scan, and never excuse a code. So a slow clock can
   get a good scan refused until the count goes up, and a code in an older scan still sends a claim back.
 - One setting gives the required cycles. A claim keeps the number that it was opened under.
@@ -66,7 +70,7 @@ A scan is *standing* unless the office has struck it out. Rules 1, 2, 4, 9 and 1
   nothing, even if the claim has been turned down. Nor does it send that claim back when it's uploaded
   to another, for as long as the first upload stands. So two different scans have to differ somewhere,
   as in their `taken` times.
-- Another claim's scan is added to a claim only if it restarts a count there, or would have but for a
+- Another claim's scan, or a refused one, is added to a claim only if it restarts a count there, or would have but for a
   struck scan. Only the office can download it or see its hash, which isn't on the page.
   It doesn't count as uploaded to this claim.
 - The scan that shows that a fault came back has to be among the ready claim's own, borrowed or not. One

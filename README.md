@@ -107,6 +107,16 @@ from any garage, it needs a scan that shows the code at a count at least as high
 last. Otherwise verifying gets 409 `repair_already_verified`, with that claim's id in the message, and
 the claim stays `ready`.
 
+## Refused exports
+An export that gets 409 may still show that a fault is back. If it has its claim's VIN, and a count no lower
+than the vehicle's last, every claim whose count it would have stopped borrows it, even the one that it was
+sent to. It's then a standing scan like any borrowed one: it's marked `from_other_claim`, later counts can't
+be below it, and only the office can download or strike it. If no claim borrows it, it isn't kept. Sent
+again, it's judged as new.
+
+A garage with two claims on a vehicle should **send each export to both before it sends the next.** Once the
+vehicle's count has gone up, an earlier export gets 409 `cycles_went_down`.
+
 ## Striking a scan, turning a claim down and reopening it
 Each takes a `reason` of 1 to 2,000 bytes, and is recorded as `{"by":…,"at":…,"reason":…}`, in the scan's
 `struck` or the claim's `turned_down` or `reopened`. Those and `seen_in` are left out where they don't
@@ -144,10 +154,10 @@ first of these that applies:
 - `first_scan_struck`, if it has standing scans, and they no longer begin with a before-repair scan that
   shows every claimed code.
 
-**Neither a strike nor a reopening brings back what a deleted claim's scan found.** All that's left of such
-a scan is the copies that other claims borrowed, each with just that claim's codes. A claim borrows from
-those, but a code that none of them shows is lost. So where a rival's scan may be true, turn its claim
-down, and don't delete it.
+**Neither a strike nor a reopening brings back all that a refused export or a deleted claim's scan found.**
+All that's left of such a scan is the copies that claims borrowed, each with just that claim's codes. A claim
+borrows from those, but a code that none of them shows is lost. So where a rival's scan may be true, turn its
+claim down, and don't delete it.
 
 ## What a garage can learn about the others
 A garage sees no other's claims, but the rules about a vehicle's scans tell it these things. It can
@@ -155,8 +165,12 @@ open a claim on any VIN, so they go for any vehicle.
 - **The vehicle's highest drive-cycle count,** since a lower one is refused.
 - **That a code which it's counting has been found again.** Its claim gets a scan marked
   `from_other_claim`, with the cycle count, when it was taken and received, and which of this claim's
-  codes it showed. That doesn't give the other garage or claim, the stage, any other code, or the
-  export or its hash.
+  codes it showed. That doesn't give the other garage or claim, the stage, any other code, whether the
+  scan was accepted there, or the export or its hash.
+- **That some other claim, even a turned-down one, was counting a code which its refused export showed.** The
+  409 is the same either way. But the export is kept only if it's borrowed, and it then refuses lower counts
+  and earlier after-repair scans, and takes up its sender's quota. If there's no room for it, it gets 403 or
+  507 in place of the 409.
 - **That a code was found at the vehicle's highest count, and when that scan was taken,** since an
   earlier after-repair scan is refused.
 - **That a scan which it borrowed has been struck, when, and by which office account,** but not why. So it
@@ -176,8 +190,8 @@ its limit could notice that another's claim does.
 
 ## What's proved, and what isn't
 The proofs take the store's own claims on trust, and say nothing of a request that panics. They're about
-the scans that the service holds, so a refused scan counts for nothing in them, and nor does a deleted
-claim's, unless another claim borrowed it. They also start from what was stored. These are only tested:
+the scans that the service holds, so a refused export or a deleted claim's scan counts for nothing in them,
+unless a claim borrowed it. They also start from what was stored. These are only tested:
 - A claim is stored with the codes that its garage sent, and the required cycles that were set.
 - A stored scan says what its export says.
 - Only the office's accounts are signed in as the office.
@@ -202,7 +216,8 @@ claim's, unless another claim borrowed it. They also start from what was stored.
 
 **Proved of every route**
 - A borrowed scan has a standing scan's id, export and count, and the times when that was taken and
-  received.
+  received. The exception is a garage's request that adds only borrowed scans, as a refused export does.
+  Those agree with each other in all of these.
 - A new upload stops the count of each code that it shows, in every unverified claim on that vehicle,
   apart from one where the same export is already a standing upload.
 - An after-repair scan isn't accepted if the vehicle already has a later standing scan that shows a
@@ -238,7 +253,10 @@ return, is only tested.
   code that it lacks. A scan whose count is too low is left out, since it's refused anyway.
 - `intake.refusal` lets a repaired, unfinished claim take its vehicle's next scan, unless that's an
   outdated after-repair scan, or the claim is full and no code reappears.
-- `intake.add_scan` adds a scan to another claim only if it stops a count there.
+- `intake.add_scan` stops the count of each code that an export shows, in every unverified claim on the
+  vehicle, whether it accepts the export or refuses it. It spares a claim where the same export is already a
+  standing upload, and changes nothing if the VIN is wrong or the count too low. A claim borrows the scan only
+  if it stops a count there, and gets its export, count and times.
 - `review.find_payment` names a verified claim exactly when one stands in the way, and it's one that does.
 - `strikes.strike` strikes the scan that's named and none with another id. It adds scans only to unfinished
   claims, each with exactly the claimed codes that the vehicle's standing copies of it show.
@@ -258,7 +276,7 @@ return, is only tested.
 - The standing scans of each claim that it touches are still in the order of their counts.
 
 **Only tested**
-- A garage's replies don't depend on another's claims, beyond the section above. Six scenes are
+- A garage's replies don't depend on another's claims, beyond the section above. Seven scenes are
   each run with and without a secret, and every route's replies are compared. Timing isn't.
 - Good requests are accepted, and bad ones get the right refusal. Generated histories of claims that
   share a vehicle are compared with a model, in src/clerk.tests.

@@ -110,6 +110,20 @@ spec fn State.borrows_truly(self, before: State) -> Bool {
   }
 }
 
+// The only new scans are borrowed records of one export, which is what a refusal leaves.
+spec fn State.lends_one_export(self, before: State) -> Bool {
+  every one: (Text, Text) {
+    every other: (Text, Text) {
+      if before.scans.row(one) is none
+          and @scans.row(one) is some(scan)
+          and before.scans.row(other) is none
+          and @scans.row(other) is some(twin) {
+        scan.is_borrowed and one.1 == other.1 and scan.is_record_of(twin)
+      }
+    }
+  }
+}
+
 pub spec fn State.has_struck(self, key: (Text, Text), before: State) -> Bool {
   before.standing(key) is not none and @scans.row(key)?.struck is not none
 }

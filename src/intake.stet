@@ -204,7 +204,7 @@ spec fn only_lends(scan_id: Str, upload: Scan, before: State, after: State) -> B
 
 // A fault that comes back counts against every claim for it that could still be paid, whoever
 // scanned the vehicle. That includes one that's turned down, since it may be reopened.
-fn send_back_other_claims(edit state: State, scan_id: Str, scan: Scan) {
+fn send_back_claims(edit state: State, scan_id: Str, scan: Scan) {
   proved require scan.struck is none
   claim only_files(scan.report, old state, state)
   claim state.scans.size() >= (old state).scans.size()
@@ -240,14 +240,14 @@ fn send_back_other_claims(edit state: State, scan_id: Str, scan: Scan) {
   }
 }
 
-// Fails with 409 if the claim can't take this scan.
-pub fn add_scan(edit state: State, claim_id: Str, scan_id: Str, scan: Scan) {
+// Returns a 409 if the claim can't take this scan. Claims may have borrowed it even so, and then
+// the caller has to save the change.
+pub fn add_scan(edit state: State, claim_id: Str, scan_id: Str, scan: Scan) -> error.Error? {
   proved require scan.struck is none
   claim only_files(scan.report, old state, state)
   claim state.scans.size() >= (old state).scans.size()
-  claim if succeeds {
-    scan.report.cycles >= ((old state).last_cycles(scan.report.vin) else 0)
-  }
+  claim identical(state, old state)
+    or scan.report.cycles >= ((old state).last_cycles(scan.report.vin) else 0)
 
   claim if (old state).is_valid() { state.is_valid() }
 
@@ -257,19 +257,23 @@ pub fn add_scan(edit state: State, claim_id: Str, scan_id: Str, scan: Scan) {
   claim if (old state).claims.row(claim_id)?.terms.vin == scan.report.vin
       and (old state).has_none_above(scan.report) {
     state.heeds(scan, old state)
+  } else {
+    identical(state, old state)
   }
 
-  claim if succeeds { state.heeds(scan, old state) }
-  claim if succeeds and scan.report.stage is :after {
-    (old state).claims.row(claim_id) is some(repair)
-      and not (old state).overtakes(scan.report, repair.terms.codes)
+  claim if succeeds and result is none {
+    identical(state.scans.row((claim_id, scan_id)), some(scan))
+      and state.heeds(scan, old state)
+      and (old state).claims.row(claim_id) is some(repair)
+      and repair.is_unfinished()
+      and if scan.report.stage is :after {
+        not (old state).overtakes(scan.report, repair.terms.codes)
+      }
   }
 
-  claim if succeeds { (old state).claims.row(claim_id)?.turned_down is none }
-  claim if succeeds { identical(state.scans.row((claim_id, scan_id)), some(scan)) }
   claim every key: (Text, Text) {
     if (old state).scans.row(key) is none and state.scans.row(key) is some(added) {
-      (key == (claim_id, scan_id) and identical(added, scan))
+      (succeeds and result is none and key == (claim_id, scan_id) and identical(added, scan))
         or (key.1 == scan_id
           and (old state).claims.row(key.0) is some(other)
           and is_lent(added, scan, other))
@@ -282,7 +286,12 @@ pub fn add_scan(edit state: State, claim_id: Str, scan_id: Str, scan: Scan) {
   is_outdated =
     scan.report.stage is :after and state.has_later_fault(scan.report, repair.terms.codes)
   if refusal(repair, scan_count, last_cycles, scan.report, is_outdated) is some(reason) {
-    fail reason.error()
+    if scan.report.vin == repair.terms.vin and scan.report.cycles >= (last_cycles else 0) {
+      prove state.has_none_above(scan.report)
+      send_back_claims(edit state, scan_id, scan)
+    }
+
+    return reason.error()
   }
 
   prove state.has_none_above(scan.report)
@@ -291,5 +300,6 @@ pub fn add_scan(edit state: State, claim_id: Str, scan_id: Str, scan: Scan) {
 
   append(edit state, claim_id, scan_id, scan)
   prove state.has_none_above(scan.report)
-  send_back_other_claims(edit state, scan_id, scan)
+  send_back_claims(edit state, scan_id, scan)
+  none
 }

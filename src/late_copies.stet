@@ -26,7 +26,7 @@ spec fn are_in_order(rows: [ScanRow]) -> Bool {
   }
 }
 
-// If the upload has been deleted, each copy that's left has only its own claim's codes. So this
+// If the upload was refused or has been deleted, each copy has only its own claim's codes. So this
 // reads them all.
 fn late_copy(rows: [ScanRow], at: Size, claimed: [Code]) -> Scan {
   require at < rows.size

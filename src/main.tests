@@ -881,6 +881,23 @@ test "a scan that sends a claim back tells its garage only the times, the count 
   })
 }
 
+test "a garage can't tell whether a scan that it borrowed was accepted or refused" with scenarios {
+  set_time_limit(5m)
+  two_worlds.run(with_server, worlds => {
+    (ann, bo) = (new_garage("ann"), new_garage("bo"))
+    (path, bos_path) = (repaired_claim(ann), open_claim(bo, ["C0035"]))
+    _ = worlds.secretly_either(
+      owner: bo,
+      outsiders: [ann],
+      () => upload(bo, bos_path, export("before", 105, ["C0035 stored", "P0301 stored"])),
+      () => upload(bo, bos_path, export("drive", 105, ["P0301 pending"])),
+    )
+
+    expect ann.get(path).text_at("status") == "sent_back"
+    carry_on(ann, path)
+  })
+}
+
 test "a garage can't tell why a scan that it borrowed was struck, or why another's claim ended"
     with scenarios {
   set_time_limit(5m)

@@ -31,12 +31,15 @@ fn refuse_export(unreadable: Unreadable) -> Response {
   http.json(400, json.encode(body))
 }
 
+// A change that fails isn't saved, so a refusal has to wait if any claim has borrowed the scan.
+type Outcome = filed(Response) | only_borrowed(error.Error)
+
 fn upload(caller: SignedIn<Text>, request: Request, id: Str, export: http.Body) -> Response {
   // This keeps a stranger's upload off the disk. The change tests it again.
   database.read(request, state => access.permit_upload(state, access.viewer_for(caller), id))
   report = scan_format.parse(export.bytes) catch e { return refuse_export(e) }
   folder = database.upload_folder()
-  attachments.create_many(
+  outcome = attachments.create_many(
     caller,
     caller.id,
     folder,
@@ -49,17 +52,23 @@ fn upload(caller: SignedIn<Text>, request: Request, id: Str, export: http.Body) 
       earlier_id = intake.find_export(state, id, files[0].sha256)
       scan_id = earlier_id else tx.new_id()
       if earlier_id is none {
-        intake.add_scan(edit state, id, scan_id, Scan {
-          report,
-          file: files[0],
-          received_at: tx.now,
-        })
+        scan = Scan { report, file: files[0], received_at: tx.now }
+        scan_count = state.scans.size()
+        if intake.add_scan(edit state, id, scan_id, scan) is some(refusal) {
+          if state.scans.size() == scan_count { fail refusal }
+          return Outcome.only_borrowed(refusal)
+        }
       }
 
       receipt = Receipt { id: scan_id, claim_status: error.found(state.claims.get(id)).status() }
-      http.json_of(if earlier_id is none { 201 } else { 200 }, receipt)
+      Outcome.filed(http.json_of(if earlier_id is none { 201 } else { 200 }, receipt))
     },
   )
+
+  match outcome {
+    :filed(response) => response
+    :only_borrowed(refusal) => fail refusal
+  }
 }
 
 data ScanView is Json {

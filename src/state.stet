@@ -51,8 +51,9 @@ pub fn Claim.status(self) -> Status {
 
 pub fn Claim.is_unfinished(self) -> Bool { @verification is none and @turned_down is none }
 
-// `is_borrowed` means that it was uploaded to another claim, and a code of this one's reappeared in
-// it. An upload and its borrowed copies share an id. A scan that isn't `struck` is standing.
+// `is_borrowed` means that it was uploaded to another claim or refused, and a code of this one's
+// reappeared in it. An upload and its borrowed copies share an id. A scan that isn't `struck` is
+// standing.
 pub data Scan {
   report: Report,
   file: attachments.File,
@@ -526,6 +527,7 @@ pub State is saved_state.Stored {
       proved require if before.is_valid() { after.is_valid() }
       proved require after.heeds_new_uploads(before)
       proved require after.borrows_truly(before)
+        or (not access.is_office(tx.role) and after.lends_one_export(before))
       proved require after.strikes_every_copy(before)
       proved require after.hides_nothing(before)
       proved require after.misses_nothing(before)
