@@ -6,12 +6,18 @@ import ./main
 pub const car = "1HGCM82633A004352"
 pub const van = "WDB9066331S123456"
 
-pub fn with_server(scene: fn()) {
-  scenarios.run(
-    main.main,
-    settings: ["OFFICE_NAME=office", "OFFICE_PASSWORD=office password"],
-    scene,
-  )
+const office_settings: [Str] = ["OFFICE_NAME=office", "OFFICE_PASSWORD=office password"]
+
+pub fn with_server(scene: fn()) { scenarios.run(main.main, settings: office_settings, scene) }
+
+fn serve_with_small_quota() -> u8 {
+  main.serve(quota_bytes: 1_000) catch _ { return 1 }
+  0
+}
+
+// Each garage has room for 1,000 bytes of exports.
+pub fn with_small_quota(scene: fn()) {
+  scenarios.run(serve_with_small_quota, settings: office_settings, scene)
 }
 
 pub fn credentials(name: Str) -> Text {

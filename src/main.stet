@@ -33,12 +33,10 @@ fn sign_in(request: http.SignInRequest) -> auth.SignIn<Text> {
   members.identify_caller(request, database.members())
 }
 
-// Verified claims keep their exports for good, so a busy garage would outgrow the default.
-const store_options = saved_state.Options {
-  files: attachments.Options { max_files_per_owner: 1_000_000 },
-}
+fn main() { serve(quota_bytes: 1 << 30) }
 
-fn main() {
+// `quota_bytes` is the room that each garage has for its exports.
+pub fn serve(quota_bytes: Size) {
   system.private_file_modes()  // so that this machine's other users can't read what it saves
   host = settings.host("HOST") else "127.0.0.1"
   port = settings.port("PORT") else 8080
@@ -47,6 +45,11 @@ fn main() {
     max_body: 65_536,
     logged_params: ["id"],
     staff_role: access.office_role,
+  }
+
+  // Verified claims keep their exports for good, so a busy garage would outgrow the default number.
+  store_options = saved_state.Options {
+    files: attachments.Options { max_bytes_per_owner: quota_bytes, max_files_per_owner: 1_000_000 },
   }
 
   // Check the settings first, since opening the data may upgrade it, and that can't be undone.

@@ -7,7 +7,7 @@ import server/scenarios {
 }
 import ./clients {
   conflict, export, id_at, listing, log_in, new_garage, open_claim, outcome, ready_claim, reopen,
-  scan, send, standing, strike, turn_down, upload, van, verify, with_server,
+  scan, send, standing, strike, turn_down, upload, van, verify, with_server, with_small_quota,
 }
 
 test "a refused export sends back the claim whose fault it shows, until it's struck"
@@ -132,6 +132,23 @@ test "when memory is short, an export gets 507 if it would be kept, and leaves n
     expect conflict(upload(bo, bos_path, scan("drive", 115))) == "before_scan_needed"
     expect upload(bo, bos_path, scan("drive", 115, ["P0301"])).status() == 507
     expect standing(ann, path) == ("ready", [10]) and stored_rows("scans").size == 3
+  })
+}
+
+test "an export that's over its garage's quota is told so, and leaves no trace" with scenarios {
+  with_small_quota(() => {
+    ann = new_garage("ann")
+    (path, other) = (ready_claim(ann), open_claim(ann))
+    padding = "#".repeat(800)
+    expect conflict(upload(ann, other, scan("drive", 115) + padding)) == "before_scan_needed"
+    for to in [path, other] {
+      refused = upload(ann, to, scan("drive", 115, ["P0301"]) + padding)
+      expect refused.status() == 403 and refused.text_at("error") == "over_quota"
+      expect refused.text_at("message") == "The garage has no room left for this export."
+    }
+
+    expect standing(ann, path) == ("ready", [10]) and stored_rows("scans").size == 3
+    expect outcome(ann, path, scan("drive", 111)) == "ready"
   })
 }
 
