@@ -114,6 +114,11 @@ sent to. It's then a standing scan like any borrowed one: it's marked `from_othe
 be below it, and only the office can download or strike it. If no claim borrows it, it isn't kept. Sent
 again, it's judged as new.
 
+**An export that's refused for lack of room leaves no trace,** even if it shows a fault, so a `ready` claim
+can still be verified. That's 403 `over_quota` once a garage's exports would take more than 1 GiB, or 507 if
+it has a million of them or the service is full. An export that a claim would have borrowed gets those in place
+of its 409. Deleting a claim frees the exports that no other cites, and turning one down frees nothing.
+
 A garage with two claims on a vehicle should **send each export to both before it sends the next.** Once the
 vehicle's count has gone up, an earlier export gets 409 `cycles_went_down`.
 

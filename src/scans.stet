@@ -63,7 +63,9 @@ fn upload(caller: SignedIn<Text>, request: Request, id: Str, export: http.Body) 
       receipt = Receipt { id: scan_id, claim_status: error.found(state.claims.get(id)).status() }
       Outcome.filed(http.json_of(if earlier_id is none { 201 } else { 200 }, receipt))
     },
-  )
+  ) catch error.Error { status: 403, code: "over_quota", .. } {
+    fail error.forbidden("The garage has no room left for this export.", code: "over_quota")
+  }
 
   match outcome {
     :filed(response) => response
