@@ -1,5 +1,6 @@
 // The server that the scenes run, and the requests that they send.
 import json
+import time
 import server/scenarios { Reply, TestClient, anonymous, as_user }
 import ./main
 
@@ -43,6 +44,8 @@ pub fn open_claim(garage: TestClient, codes: List<Text> = ["P0301"], vin: Str = 
   "/claims/{post_claim(garage, codes, vin).text_at("id")}"
 }
 
+const eight_o_clock = time.parse("2027-03-01T08:00:00Z") else panic("that's a time")
+
 // The scan is taken this many minutes after eight.
 pub fn export(
   stage: Str,
@@ -51,7 +54,7 @@ pub fn export(
   vin: Str = car,
   minute: Int = 0,
 ) -> Text {
-  taken = "2027-03-01T{(8 + minute / 60).zero_pad(2)}:{(minute % 60).zero_pad(2)}:00Z"
+  taken = time.format(eight_o_clock + minute * 1m)
   var text = "REPAIR-SCAN 1\nvin {vin}\nstage {stage}\ntaken {taken}\ncycles {cycles}\n"
   for entry in entries { text.add("code {entry}\n") }
   text + "end\n"
