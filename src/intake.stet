@@ -1,7 +1,7 @@
 // Decides whether a claim takes a scan, and files it.
 import error
 import ./codes { Code }
-import ./progress
+import ./progress { Progress }
 import ./scan_format { Cycles, Report }
 import ./state { any_value, Claim, history_grows, history_is_kept, Scan, State }
 
@@ -86,6 +86,27 @@ fn refusal(
   // Filling a claim with scans mustn't keep a reappearance out of it.
   if scan_count >= max_scans and not restarts_a_count(report, repair) { return :too_many_scans }
   none
+}
+
+// Each upload that a full claim takes stops one of its counts and starts none. So it can take only
+// as many more as it has codes.
+pub proof fn full_claim_winds_down(
+  repair: Claim,
+  scans: [Report],
+  scan_count: Size,
+  last_cycles: Cycles?,
+  report: Report,
+  is_outdated: Bool,
+  next: Progress,
+) {
+  require repair.agrees_with(scans), scan_count >= 1_000
+  require next.is_true_of(scans + [report], repair.terms.codes, repair.terms.required_cycles)
+  claim if refusal(repair, scan_count, last_cycles, report, is_outdated) is none {
+    any at, was in repair.progress.counts { was.is_running and not next.counts[at].is_running }
+      and every at, was in repair.progress.counts {
+        was.is_running or not next.counts[at].is_running
+      }
+  }
 }
 
 // The only new scans have this report's VIN and count, and are in that vehicle's unverified claims.
