@@ -86,5 +86,7 @@ A scan is *standing* unless the office has struck it out. Rules 1, 2, 4, 9 and 1
   stay as they are, so the office has to reset any that the leaver knew.
 - An export may have 64 KiB and 200 different codes. A claim may have 50 codes, a description of 2,000
   bytes and 1,000 scans, struck or not, after which it takes only a scan in which a code reappears.
+  If it's `sent_back` by then, it refuses every after-repair scan, though it may borrow one. That's 409
+  `too_many_scans`, unless the VIN, the count or `fault_seen_later` refuses the scan first.
 - A garage may have 10,000 unfinished claims, 20 of them on one vehicle, 100 keys, and a million
   exports that take 1 GiB in all. That can be more than the memory holds, as README.md says.

@@ -102,6 +102,9 @@ A claimed code in a scan after the repair makes it `sent_back`, until a new afte
 that code. Meanwhile, each code whose count is stopped has `seen_in`, the id of the claim's latest
 standing scan that shows it.
 
+A claim with 1,000 scans takes only one in which a code reappears. Once it's also `sent_back`, every
+after-repair scan gets 409 `too_many_scans`, so the repair needs a new claim.
+
 A repair is paid for once. For each code that a ready claim shares with a verified claim on its vehicle,
 from any garage, it needs a scan that shows the code at a count at least as high as the verified claim's
 last. Otherwise verifying gets 409 `repair_already_verified`, with that claim's id in the message, and
@@ -257,7 +260,8 @@ return, is only tested.
 - `State.has_later_fault` calls an after-repair scan outdated only if a later standing scan shows a claimed
   code that it lacks. A scan whose count is too low is left out, since it's refused anyway.
 - `intake.refusal` lets a repaired, unfinished claim take its vehicle's next scan, unless that's an
-  outdated after-repair scan, or the claim is full and no code reappears.
+  outdated after-repair scan, or the claim is full. A full claim takes it if a code reappears, unless it's an
+  after-repair scan and the claim is `sent_back`. Each upload that it takes stops a count and starts none.
 - `intake.add_scan` stops the count of each code that an export shows, in every unverified claim on the
   vehicle, whether it accepts the export or refuses it. It spares a claim where the same export is already a
   standing upload, and changes nothing if the VIN is wrong or the count too low. A claim borrows the scan only

@@ -58,13 +58,17 @@ fn refusal(
     report.stage is :before and every code in repair.terms.codes { report.codes.has(code) }
   }
 
-  // A repaired claim takes its vehicle's next scan, and can't be too full for a reappearance.
+  // A repaired claim takes its vehicle's next scan, and can't be too full for a reappearance,
+  // unless that's in an after-repair scan and the claim has been sent back.
   claim if repair.is_unfinished()
       and report.vin == repair.terms.vin
       and report.cycles >= (last_cycles else 0)
       and not is_outdated
       and repair.progress.status is not :awaiting_before | :awaiting_after
-      and (scan_count < 1_000 or not repair.is_stopped_for(report)) {
+      and (scan_count < 1_000 or not repair.is_stopped_for(report))
+      and (scan_count < 1_000
+        or report.stage is not :after
+        or repair.progress.status is not :sent_back) {
     result is none
   }
 
@@ -83,9 +87,13 @@ fn refusal(
 
   if is_outdated { return :fault_seen_later }
 
+  if scan_count < max_scans { return none }
+
+  // A new repair could start a count again, which would make room for another reappearance.
+  if report.stage is :after and repair.progress.status is :sent_back { return :too_many_scans }
+
   // Filling a claim with scans mustn't keep a reappearance out of it.
-  if scan_count >= max_scans and not restarts_a_count(report, repair) { return :too_many_scans }
-  none
+  if restarts_a_count(report, repair) { none } else { :too_many_scans }
 }
 
 // Each upload that a full claim takes stops one of its counts and starts none. So it can take only

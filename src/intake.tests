@@ -27,6 +27,21 @@ test "a full claim takes only a scan in which a code reappears" {
 
 const two_codes: List<Code> = ["P0301", "P0420"]
 
+test "a full claim refuses an after-repair scan with a reappearance only once it's sent back" {
+  var scans: List<Report> = [report(:before, two_codes), report(:after, [])]
+  is_sent_back = each(false, true)
+  if is_sent_back { scans.push(report(:drive, ["P0301"])) }
+  repair = Claim {
+    terms: Terms { ..terms, codes: two_codes },
+    progress: progress.assess(scans, two_codes, terms.required_cycles),
+  }
+
+  expect refusal(repair, 999, 5, report(:after, ["P0420"]), is_outdated: false) is none
+  expect refusal(repair, 1_000, 5, report(:drive, ["P0420"]), is_outdated: false) is none
+  expect refusal(repair, 1_000, 5, report(:after, ["P0420"]), is_outdated: false)
+    == if is_sent_back { some(Refusal.too_many_scans) } else { none }
+}
+
 // It goes to the claim that's being filled, or else to a rival's.
 data Upload { stage: Stage, shows_first: Bool, shows_second: Bool, is_rivals: Bool }
 
