@@ -24,6 +24,7 @@ pub type DeskNumber = u8 where it < 4
 pub type FaultBits = u8 where it < 8
 pub type Driven = u8 where it <= 12
 pub type MinutesLate = u8 where it <= 4
+pub type Days = u8 where it <= 2
 
 pub type ScansBack = u8 where it < 5
 
@@ -37,7 +38,8 @@ pub type Action =
   | send_again(DeskNumber)  // the latest export, whichever claim it was for
   | review(DeskNumber)
   | drive_and_review(DeskNumber)
-  | repair_again(DeskNumber, Driven)  // from finding its faults to the review
+  | leap_and_review(DeskNumber, Days, Bool)  // as far as those days allow, or one cycle more
+  | repair_again(DeskNumber, Driven)         // from finding its faults to the review
   | strike(DeskNumber, ScansBack)
   | strike_cover(DeskNumber, DeskNumber, FaultBits, Bool)  // a scan that kept the second desk's out
   | turn_down(DeskNumber)
@@ -131,12 +133,30 @@ fn Tally.has_paid_for(self, other: Tally) -> Bool {
   @desk.codes.any(fault => other.desk.codes.has(fault) and not seen_since.has(fault))
 }
 
+// The id of the first upload whose count is out of reach of the one before it.
+fn Tally.first_jump(self) -> Text? {
+  own = @standing().filter(entry => not entry.is_borrowed)
+  for at in 1..own.size {
+    (previous, next) = (own[at - 1].reading, own[at].reading)
+    var reach = previous.cycles + 100, minute = previous.minute + 24 * 60
+    while minute <= next.minute {
+      reach += 100
+      minute += 24 * 60
+    }
+
+    if next.cycles > reach { return own[at].id }
+  }
+
+  none
+}
+
 // `accepted` has every scan that a claim took or borrowed, in order.
 data Clerk {
   clients: Map<Text, TestClient>,
   tallies: List<Tally> = [],
   accepted: List<Entry> = [],
   latest: Reading? = none,
+  days_passed: Int = 0,
 }
 
 fn Clerk.client(self, name: Str) -> TestClient { @clients[name] }
@@ -211,7 +231,14 @@ fn Clerk.scan(edit self, at: Int, stage: Stage, driven: Int, shown: List<Int>, l
   vin = desks[at].vin
   note = (@latest?.note else 0) + 1
   cycles = max(@last_count(vin) + driven, 0)
-  @send(at, Reading { vin, stage, cycles, minute: note - late, shown, note })
+  @send(at, Reading {
+    vin,
+    stage,
+    cycles,
+    minute: @days_passed * 24 * 60 + note - late,
+    shown,
+    note,
+  })
 }
 
 fn Clerk.review(edit self, at: Int) {
@@ -222,14 +249,16 @@ fn Clerk.review(edit self, at: Int) {
     expect reply.status() == 409
     expect reply.text_at("error")
       == if tally.is_verified { "already_verified" } else { "not_ready" }
-  } else if in_the_way.is_empty() {
-    expect reply.status() == 200
-    @tallies[at].is_verified = true
-  } else {
+  } else if not in_the_way.is_empty() {
     expect reply.status() == 409 and reply.text_at("error") == "repair_already_verified"
     expect in_the_way.any(
       paid => reply.text_at("message").contains(paid.path.trim_prefix("/claims/"))
     )
+  } else if tally.first_jump() is some(id) {
+    expect conflict(reply) == "count_too_high" and reply.text_at("message").contains(id)
+  } else {
+    expect reply.status() == 200
+    @tallies[at].is_verified = true
   }
 }
 
@@ -399,6 +428,12 @@ pub fn play(actions: [Action]) {
       :send_again(at) => clerk.send(at, clerk.latest else panic("the scene begins with scans"))
       :review(at) => clerk.review(at)
       :drive_and_review(at) => clerk.drive_and_review(at)
+      :leap_and_review(at, days, is_too_far) => {
+        clerk.scan(at, :drive, 0, [])
+        clerk.days_passed += days
+        clerk.scan(at, :drive, 100 * (Int(days) + 1) + if is_too_far { 1 } else { 0 }, [])
+        clerk.review(at)
+      }
       :repair_again(at, driven) => {
         clerk.scan(at, :before, driven, desks[at].codes)
         clerk.scan(at, :after, 0, [])

@@ -280,11 +280,43 @@ pub spec fn State.repeats(self, id: Str, paid_id: Str) -> Bool {
     }
 }
 
+spec fn State.has_verified(self, id: Str, before: State) -> Bool {
+  before.claims.row(id)?.verification is none and @claims.row(id)?.verification is not none
+}
+
 // No claim that has just been verified repeats another.
 spec fn State.pays_once(self, before: State) -> Bool {
   every id: Text {
-    if before.claims.row(id)?.verification is none and @claims.row(id)?.verification is not none {
+    if @has_verified(id, before) {
       every paid_id: Text { paid_id == id or not @repeats(id, paid_id) }
+    }
+  }
+}
+
+// The standing scan, unless it's borrowed.
+pub spec fn State.uploaded(self, key: (Text, Text)) -> Scan? {
+  if @standing(key)?.is_borrowed == false { @standing(key) } else { none }
+}
+
+// The count is more than 100 above the claim's previous upload, plus 100 for each whole 24 hours by
+// which it was taken later.
+pub spec fn State.jumps(self, claim_id: Str, scan_id: Str) -> Bool {
+  @uploaded((claim_id, scan_id)) is some(scan) and any previous_id: Text {
+    previous_id < scan_id
+      and @uploaded((claim_id, previous_id)) is some(previous)
+      and every id: Text {
+        id <= previous_id or scan_id <= id or @uploaded((claim_id, id)) is none
+      }
+      and scan.report.cycles - previous.report.cycles
+        > 100 + 100 * (max(scan.report.taken_at - previous.report.taken_at, 0s) / 24h)
+  }
+}
+
+// No claim that has just been verified has such an upload.
+spec fn State.pays_for_no_jump(self, before: State) -> Bool {
+  every id: Text {
+    if @has_verified(id, before) {
+      every scan_id: Text { not @jumps(id, scan_id) }
     }
   }
 }

@@ -534,6 +534,7 @@ pub State is saved_state.Stored {
       proved require after.reopens_alone(before)
       proved require after.clears_no_later_fault(before)
       proved require if before.is_valid() { after.pays_once(before) }
+      proved require after.pays_for_no_jump(before)
     }
   }
 }
