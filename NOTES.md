@@ -4,6 +4,9 @@
 - Should a refused export be kept whole? It's kept only as borrowed copies, each with just its claim's
   codes, like a deleted claim's scan. So if it also shows a code whose count is stopped, and the scan
   that stopped that count is later struck, that claim isn't sent back by it unless a copy shows the code.
+- Should a count also be measured against the vehicle's other claims, or against when it was received? A
+  claim's first upload has nothing before it, and `taken` is the tool's word. So a claim that starts at
+  999999000, or has a drive at 200000000 dated 9999, is still verified, and blocks its vehicle for good.
 
 ## Rules that must always hold
 A scan is *standing* unless the office has struck it out. Rules 1, 2, 4, 9 and 12 are about standing scans.
@@ -38,6 +41,7 @@ A scan is *standing* unless the office has struck it out. Rules 1, 2, 4, 9 and 1
 17. A claim never has both `turned_down` and `reopened`.
 18. A readable export that gets 409 stops each running count whose code it newly shows, unless its VIN is
     wrong or its count too low.
+19. A claim isn't verified on a count that jumped too far from one of its own standing uploads to the next.
 
 ## Other rules
 - A claim that was sent back can still be verified, but only from a new after-repair scan. The code's

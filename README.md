@@ -110,6 +110,11 @@ from any garage, it needs a scan that shows the code at a count at least as high
 last. Otherwise verifying gets 409 `repair_already_verified`, with that claim's id in the message, and
 the claim stays `ready`.
 
+A count may rise by at most 100 from one of a claim's own standing uploads to the next, plus 100 for each
+whole 24 hours by which the second was taken later. An upload that goes further is accepted, but verifying then
+gets 409 `count_too_high`, with the first such scan's id in the message. The claim stays `ready`, and the office
+can strike the scan.
+
 ## Refused exports
 An export that gets 409 may still show that a fault is back. If it has its claim's VIN, and a count no lower
 than the vehicle's last, every claim whose count it would have stopped borrows it, even the one that it was
@@ -230,6 +235,7 @@ unless a claim borrowed it. They also start from what was stored. These are only
   apart from one where the same export is already a standing upload.
 - An after-repair scan isn't accepted if the vehicle already has a later standing scan that shows a
   claimed code that it lacks. Later means a higher count, or the same one and a later `taken` time.
+- A claim isn't verified if one of its own standing uploads jumps too far above its previous one.
 - A strike leaves no copy of the scan standing.
 - Reopening a claim changes no other claim and no stored scan, and adds scans only to that claim.
 - After a strike or a reopening, a code's count can't run from an after-repair scan if a standing scan of
@@ -267,6 +273,7 @@ return, is only tested.
   standing upload, and changes nothing if the VIN is wrong or the count too low. A claim borrows the scan only
   if it stops a count there, and gets its export, count and times.
 - `review.find_payment` names a verified claim exactly when one stands in the way, and it's one that does.
+- `review.find_jump` names a scan exactly when one jumps too far, and it's the first that does.
 - `strikes.strike` strikes the scan that's named and none with another id. It adds scans only to unfinished
   claims, each with exactly the claimed codes that the vehicle's standing copies of it show.
 - `reopening.reopen` changes nothing if it refuses. Otherwise it records the decision, and each scan that it

@@ -9,6 +9,7 @@ import server/verbs { Verbs }
 import ./claims
 import ./progress { Status }
 import ./reopening
+import ./scan_format { Report }
 import ./state {
   any_value, Claim, database, Decision, Deletion, history_is_kept, max_removed_scans, Reason, State,
   Terms, Verification,
@@ -75,12 +76,44 @@ fn find_payment(state: State, id: Str, terms: Terms) -> Text? {
   none
 }
 
+// A vehicle may be driven this many cycles in each day or part of one.
+const max_daily_cycles = 100
+
+fn is_too_far(previous: Report, next: Report) -> Bool {
+  whole_days = max(next.taken_at - previous.taken_at, 0s) / 24h
+  next.cycles - previous.cycles > max_daily_cycles * (whole_days + 1)
+}
+
+// Returns the first of the claim's own standing uploads that's too far above the one before it.
+fn find_jump(state: State, id: Str) -> Text? {
+  claim if result is some(scan_id) { state.jumps(id, scan_id) }
+  claim every other: Text {
+    if state.jumps(id, other) { result is some(scan_id) and scan_id <= other }
+  }
+
+  uploads = state.uploads(id)
+  for at in 1..uploads.size {
+    invariant every other: Text {
+      not state.jumps(id, other) or (at < uploads.size and uploads[at].0.1 <= other)
+    }
+
+    ((_, scan_id), scan) = uploads[at]
+    prove every between: Text {
+      between <= uploads[at - 1].0.1 or scan_id <= between or state.uploaded((id, between)) is none
+    }
+
+    prove state.jumps(id, scan_id) == is_too_far(uploads[at - 1].1.report, scan.report)
+    if is_too_far(uploads[at - 1].1.report, scan.report) { return scan_id }
+  }
+
+  none
+}
+
 // An `error.Error` can't have an id in its message.
 data Refusal is Json { error: Text, message: Text }
 
-fn refuse_repeat(paid_id: Str) -> Response {
-  message = "Claim {paid_id} was verified, and this one doesn't show that its fault came back."
-  http.json(409, json.encode(Refusal { error: "repair_already_verified", message }))
+fn refuse(code: Str, message: Str) -> Response {
+  http.json(409, json.encode(Refusal { error: code, message }))
 }
 
 fn reviewer_name(tx: Tx) -> Text {
@@ -94,7 +127,20 @@ fn verify(office: Staff<Text>, request: Request, id: Str) -> Response {
       fail error.conflict("The claim isn't ready: it's {repair.status()}.", code: "not_ready")
     }
 
-    if find_payment(state, id, repair.terms) is some(paid_id) { return refuse_repeat(paid_id) }
+    if find_payment(state, id, repair.terms) is some(paid_id) {
+      return refuse(
+        "repair_already_verified",
+        "Claim {paid_id} was verified, and this one doesn't show that its fault came back.",
+      )
+    }
+
+    if find_jump(state, id) is some(scan_id) {
+      return refuse(
+        "count_too_high",
+        "Scan {scan_id} has a drive-cycle count that's too far above the previous upload's.",
+      )
+    }
+
     repair.verification = Verification { reviewer_name: reviewer_name(tx), verified_at: tx.now }
     state.claims.put(id, repair)
     http.json_of(200, claims.view(state, id, repair))

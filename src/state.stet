@@ -152,6 +152,26 @@ pub fn State.standing_scans(self, claim_id: Str) -> List<ScanRow> {
   rows
 }
 
+// Those that aren't borrowed.
+pub fn State.uploads(self, claim_id: Str) -> List<ScanRow> {
+  claim every (key, scan) in result { key.0 == claim_id and identical(@uploaded(key), some(scan)) }
+  claim every scan_id: Text {
+    @uploaded((claim_id, scan_id)) is none or any (key, _) in result { key.1 == scan_id }
+  }
+
+  claim every later in 0..result.size {
+    every earlier in 0..later { result[earlier].0.1 < result[later].0.1 }
+  }
+
+  var rows = @standing_scans(claim_id)
+  prove every later in 0..rows.size {
+    every earlier in 0..later { rows[earlier].0.1 < rows[later].0.1 }
+  }
+
+  rows.retain(((_, scan)) => not scan.is_borrowed)
+  rows
+}
+
 // What a claim's standing scans say, oldest first.
 pub fn State.reports(self, claim_id: Str) -> List<Report> {
   claim identical(result, @history(claim_id))
