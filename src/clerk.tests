@@ -133,6 +133,14 @@ fn Tally.has_paid_for(self, other: Tally) -> Bool {
   @desk.codes.any(fault => other.desk.codes.has(fault) and not seen_since.has(fault))
 }
 
+// This is another garage's claim, and is counting the same cycles for one of the other's faults.
+fn Tally.competes_with(self, other: Tally) -> Bool {
+  @status() is "counting" | "ready"
+    and @desk.garage != other.desk.garage
+    and @desk.vin == other.desk.vin
+    and @desk.codes.any(fault => other.desk.codes.has(fault))
+}
+
 // The id of the first upload whose count is out of reach of the one before it.
 fn Tally.first_jump(self) -> Text? {
   own = @standing().filter(entry => not entry.is_borrowed)
@@ -245,6 +253,7 @@ fn Clerk.review(edit self, at: Int) {
   tally = @tallies[at]
   reply = verify(@client("office"), tally.path)
   in_the_way = @tallies.filter(paid => paid.has_paid_for(tally))
+  rival = @tallies.first_where(other => other.competes_with(tally))  // No desk has two rivals.
   if tally.status() != "ready" {
     expect reply.status() == 409
     expect reply.text_at("error")
@@ -256,6 +265,9 @@ fn Clerk.review(edit self, at: Int) {
     )
   } else if tally.first_jump() is some(id) {
     expect conflict(reply) == "count_too_high" and reply.text_at("message").contains(id)
+  } else if rival is some(other) {
+    expect conflict(reply) == "competing_claim"
+    expect reply.text_at("message").contains(other.path.trim_prefix("/claims/"))
   } else {
     expect reply.status() == 200
     @tallies[at].is_verified = true

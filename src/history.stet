@@ -293,6 +293,26 @@ spec fn State.pays_once(self, before: State) -> Bool {
   }
 }
 
+// Another garage's claim is counting or ready, for one of these terms' codes on their vehicle.
+pub spec fn State.competes(self, rival_id: Str, terms: Terms) -> Bool {
+  @claims.row(rival_id) is some(rival)
+    and rival.verification is none
+    and rival.turned_down is none
+    and rival.progress.status is :counting | :ready
+    and rival.terms.garage_id != terms.garage_id
+    and rival.terms.vin == terms.vin
+    and any code in terms.codes { rival.terms.codes.has(code) }
+}
+
+// No claim that has just been verified had such a rival.
+spec fn State.pays_no_contested_claim(self, before: State) -> Bool {
+  every id: Text {
+    if @has_verified(id, before) and @claims.row(id) is some(repair) {
+      every rival_id: Text { not before.competes(rival_id, repair.terms) }
+    }
+  }
+}
+
 // The standing scan, unless it's borrowed.
 pub spec fn State.uploaded(self, key: (Text, Text)) -> Scan? {
   if @standing(key)?.is_borrowed == false { @standing(key) } else { none }

@@ -555,6 +555,7 @@ pub State is saved_state.Stored {
       proved require after.clears_no_later_fault(before)
       proved require if before.is_valid() { after.pays_once(before) }
       proved require after.pays_for_no_jump(before)
+      proved require after.pays_no_contested_claim(before)
     }
   }
 }
