@@ -42,6 +42,8 @@ A scan is *standing* unless the office has struck it out. Rules 1, 2, 4, 9 and 1
 18. A readable export that gets 409 stops each running count whose code it newly shows, unless its VIN is
     wrong or its count too low.
 19. A claim isn't verified on a count that jumped too far from one of its own standing uploads to the next.
+20. A claim isn't verified while another garage has a `counting` or `ready` claim on that vehicle that shares
+    a code.
 
 ## Other rules
 - A claim that was sent back can still be verified, but only from a new after-repair scan. The code's

@@ -107,13 +107,17 @@ after-repair scan gets 409 `too_many_scans`, so the repair needs a new claim.
 
 A repair is paid for once. For each code that a ready claim shares with a verified claim on its vehicle,
 from any garage, it needs a scan that shows the code at a count at least as high as the verified claim's
-last. Otherwise verifying gets 409 `repair_already_verified`, with that claim's id in the message, and
-the claim stays `ready`.
+last. Otherwise verifying gets 409 `repair_already_verified`, with that claim's id in the message.
 
 A count may rise by at most 100 from one of a claim's own standing uploads to the next, plus 100 for each
 whole 24 hours by which the second was taken later. An upload that goes further is accepted, but verifying then
-gets 409 `count_too_high`, with the first such scan's id in the message. The claim stays `ready`, and the office
-can strike the scan.
+gets 409 `count_too_high`, with the first such scan's id in the message. The office can strike the scan.
+
+While another garage has a `counting` or `ready` claim on the vehicle that shares a code, verifying gets 409
+`competing_claim`, with the oldest such claim's id in the message. The office chooses by turning one down.
+
+Verifying makes those three checks in that order, after `already_verified` and `not_ready`. A claim that they
+refuse stays `ready`.
 
 ## Refused exports
 An export that gets 409 may still show that a fault is back. If it has its claim's VIN, and a count no lower
@@ -195,6 +199,8 @@ open a claim on any VIN, so they go for any vehicle.
 - **That a code was found while its claim was turned down,** since the claim goes on borrowing.
 - **That some other scan of the vehicle has been struck or deleted,** since a count or an after-repair scan
   that was refused is then accepted.
+- **That no other garage had a `counting` or `ready` claim for its codes,** at the moment when its own claim
+  was verified. Only the office sees a `competing_claim` refusal, though a garage may guess it from the wait.
 - **Whatever the office writes in a reason** for striking the garage's own upload, or for turning its claim
   down or reopening it.
 
@@ -235,7 +241,8 @@ unless a claim borrowed it. They also start from what was stored. These are only
   apart from one where the same export is already a standing upload.
 - An after-repair scan isn't accepted if the vehicle already has a later standing scan that shows a
   claimed code that it lacks. Later means a higher count, or the same one and a later `taken` time.
-- A claim isn't verified if one of its own standing uploads jumps too far above its previous one.
+- A claim isn't verified if one of its own standing uploads jumps too far above its previous one, or while
+  another garage has a `counting` or `ready` claim on the vehicle that shares a code.
 - A strike leaves no copy of the scan standing.
 - Reopening a claim changes no other claim and no stored scan, and adds scans only to that claim.
 - After a strike or a reopening, a code's count can't run from an after-repair scan if a standing scan of
@@ -274,6 +281,7 @@ return, is only tested.
   if it stops a count there, and gets its export, count and times.
 - `review.find_payment` names a verified claim exactly when one stands in the way, and it's one that does.
 - `review.find_jump` names a scan exactly when one jumps too far, and it's the first that does.
+- `review.find_rival` names a claim exactly when one competes, and of those it has the lowest id.
 - `strikes.strike` strikes the scan that's named and none with another id. It adds scans only to unfinished
   claims, each with exactly the claimed codes that the vehicle's standing copies of it show.
 - `reopening.reopen` changes nothing if it refuses. Otherwise it records the decision, and each scan that it

@@ -672,6 +672,14 @@ fn expect_paid_already(office: TestClient, path: Str, paid_path: Str) {
   expect office.get("{path}/verification").text_at("error") == "not_verified"
 }
 
+// Verifies the claim while its rival is turned down, and then reopens that.
+fn prefer(office: TestClient, path: Str, rival_path: Str) {
+  expect verify(office, path).text_at("error") == "competing_claim"
+  expect turn_down(office, rival_path).status() == 200
+  expect verify(office, path).status() == 200
+  expect reopen(office, rival_path).status() == 200
+}
+
 test "the same exports in two claims are paid for once, until the fault comes back" with scenarios {
   with_server(() => {
     (ann, bo, office) = (new_garage("ann"), new_garage("bo"), log_in("office"))
@@ -691,7 +699,7 @@ test "the same exports in two claims are paid for once, until the fault comes ba
     expect outcome(bo, bos_path, export("after", 160, minute: 22)) == "counting"
     expect outcome(ann, second, export("drive", 170, minute: 23)) == "ready"
     expect outcome(bo, bos_path, export("drive", 170, minute: 24)) == "ready"
-    expect verify(office, second).status() == 200
+    prefer(office, second, bos_path)
     expect_paid_already(office, bos_path, second)
   })
 }
@@ -709,7 +717,7 @@ test "of two garages' claims that share a code and a repair, only the first is v
     }
 
     (first, second) = if is_bo_first { (bos_path, anns_path) } else { (anns_path, bos_path) }
-    expect verify(office, first).status() == 200
+    prefer(office, first, second)
     expect_paid_already(office, second, first)
   })
 }

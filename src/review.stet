@@ -109,6 +109,28 @@ fn find_jump(state: State, id: Str) -> Text? {
   none
 }
 
+// Returns the oldest claim in which another garage is counting cycles for the same fault.
+fn find_rival(state: State, terms: Terms) -> Text? {
+  claim if result is some(rival_id) { state.competes(rival_id, terms) }
+  claim every other: Text {
+    if state.competes(other, terms) { result is some(rival_id) and rival_id <= other }
+  }
+
+  ids = state.claims.all_with_key(it => it.listed, (any_value, terms.vin, any_value)).keys()
+  for done, id in ids {
+    invariant every at in 0..done { not state.competes(ids[at], terms) }
+
+    other = state.claims.get(id) else panic("an indexed claim is missing")
+    if other.status() is :counting | :ready
+        and other.terms.garage_id != terms.garage_id
+        and terms.codes.any(code => other.terms.codes.has(code)) {
+      return id
+    }
+  }
+
+  none
+}
+
 // An `error.Error` can't have an id in its message.
 data Refusal is Json { error: Text, message: Text }
 
@@ -138,6 +160,13 @@ fn verify(office: Staff<Text>, request: Request, id: Str) -> Response {
       return refuse(
         "count_too_high",
         "Scan {scan_id} has a drive-cycle count that's too far above the previous upload's.",
+      )
+    }
+
+    if find_rival(state, repair.terms) is some(rival_id) {
+      return refuse(
+        "competing_claim",
+        "Claim {rival_id} is another garage's, for the same fault. Turn one of them down.",
       )
     }
 
