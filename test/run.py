@@ -47,10 +47,17 @@ try:
     largest = export("before", 1000, CLAIMED).ljust(MAX_EXPORT_BYTES, b"#")
     upload(tool, second, largest + b"#", 413)
     scan_id = upload(tool, second, largest)["id"]
+
+    # So is the largest that's refused, once a claim has borrowed it.
+    upload(tool, second, export("after", 1000, []))
+    refused = export("drive", 1001, CLAIMED + OTHERS[50:]).ljust(MAX_EXPORT_BYTES, b"#")
+    assert upload(tool, path, refused, 409)["error"] == "already_verified"
     server.kill()
     server.wait()
     server = start()
     assert call(office, "GET", f"{second}/scans/{scan_id}") == largest
+    [borrowed_id] = {code["seen_in"] for code in call(garage, "GET", second)["codes"]}
+    assert call(office, "GET", f"{second}/scans/{borrowed_id}") == refused
     assert call(garage, "GET", path)["status"] == "verified"
 
     server.terminate()
