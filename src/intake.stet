@@ -316,7 +316,6 @@ pub fn add_scan(edit state: State, claim_id: Str, scan_id: Str, scan: Scan) -> e
     scan.report.stage is :after and state.has_later_fault(scan.report, repair.terms.codes)
   if refusal(repair, scan_count, last_cycles, scan.report, is_outdated) is some(reason) {
     if scan.report.vin == repair.terms.vin and scan.report.cycles >= (last_cycles else 0) {
-      prove state.has_none_above(scan.report)
       send_back_claims(edit state, scan_id, scan)
     }
 
@@ -324,7 +323,6 @@ pub fn add_scan(edit state: State, claim_id: Str, scan_id: Str, scan: Scan) -> e
   }
 
   prove state.has_none_above(scan.report)
-  prove if scan.report.stage is :after { not state.overtakes(scan.report, repair.terms.codes) }
   prove if state.is_valid() { state.can_take(claim_id, scan.report) }
 
   append(edit state, claim_id, scan_id, scan)

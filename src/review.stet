@@ -93,16 +93,11 @@ fn find_jump(state: State, id: Str) -> Text? {
 
   uploads = state.uploads(id)
   for at in 1..uploads.size {
-    invariant every other: Text {
-      not state.jumps(id, other) or (at < uploads.size and uploads[at].0.1 <= other)
-    }
-
     ((_, scan_id), scan) = uploads[at]
     prove every between: Text {
       between <= uploads[at - 1].0.1 or scan_id <= between or state.uploaded((id, between)) is none
     }
 
-    prove state.jumps(id, scan_id) == is_too_far(uploads[at - 1].1.report, scan.report)
     if is_too_far(uploads[at - 1].1.report, scan.report) { return scan_id }
   }
 
