@@ -76,8 +76,8 @@ A scan is *standing* unless the office has struck it out. Rules 1, 2, 4, 9 and 1
   nothing, even if the claim has been turned down. Nor does it send that claim back when it's uploaded
   to another, for as long as the first upload stands. So two different scans have to differ somewhere,
   as in their `taken` times.
-- Another claim's scan, or a refused one, is added to a claim only if it restarts a count there, or would have but for a
-  struck scan. Only the office can download it or see its hash, which isn't on the page.
+- Another claim's scan, or a refused one, is added to a claim only if it restarts a count there, or would
+  have but for a struck scan. Only the office can download it or see its hash, which isn't on the page.
   It doesn't count as uploaded to this claim.
 - The scan that shows that a fault came back has to be among the ready claim's own, borrowed or not. One
   that's only in another claim doesn't let it be verified.

@@ -160,11 +160,11 @@ still count for the vehicle, until they're struck or the claim is deleted. Turni
 gets 409 `already_verified`.
 
 **A reopened claim** is unfinished again, with the same required cycles, and its struck scans stay struck.
-In the same step, it borrows the standing scans that a strike uncovered while it was turned down.
-If its fault was found meanwhile, it comes back `sent_back`. It has `reopened` in place of `turned_down`
-until it's turned down again. That stays once it's verified, but isn't on the page. Reopening goes through
-the vehicle's scans once, which takes about a tenth of a second with 20 full claims. It gets 409 with the
-first of these that applies:
+In the same step, it borrows any standing scans that it missed, as when a strike uncovered them while it was
+turned down. If its fault was found meanwhile, it comes back `sent_back`. It has `reopened` in place of
+`turned_down` until it's turned down again. That stays once it's verified, but isn't on the page. Reopening goes
+through the vehicle's scans once, which takes about a tenth of a second with 20 full claims. It gets 409 with
+the first of these that applies:
 - `already_verified`.
 - `not_turned_down`, if the claim is unfinished.
 - `too_many_claims`, if its garage's quotas have no room for it.
@@ -274,7 +274,8 @@ return, is only tested.
   code that it lacks. A scan whose count is too low is left out, since it's refused anyway.
 - `intake.refusal` lets a repaired, unfinished claim take its vehicle's next scan, unless that's an
   outdated after-repair scan, or the claim is full. A full claim takes it if a code reappears, unless it's an
-  after-repair scan and the claim is `sent_back`. Each upload that it takes stops a count and starts none.
+  after-repair scan and the claim is `sent_back`. Each upload that a full claim takes stops a count and starts
+  none.
 - `intake.add_scan` stops the count of each code that an export shows, in every unverified claim on the
   vehicle, whether it accepts the export or refuses it. It spares a claim where the same export is already a
   standing upload, and changes nothing if the VIN is wrong or the count too low. A claim borrows the scan only
@@ -304,6 +305,10 @@ return, is only tested.
   each run with and without a secret, and every route's replies are compared. Timing isn't.
 - Good requests are accepted, and bad ones get the right refusal. Generated histories of claims that
   share a vehicle are compared with a model, in src/clerk.tests.
+- What claims borrow from a refused export is saved before its 409 is sent, and an export that's refused for
+  lack of room leaves no trace.
+- Uploads take a claim no further than 1,000 scans and one more for each code, counting those that it borrows.
+  A strike can restart a count, and so make room for more.
 - A strike or a reopening borrows no more than the scans that would have stopped a count, and a borrowed
   scan's reason is kept from its garage.
 - A reopened claim takes its place among its garage's 20 on a vehicle. The limit of 10,000 is checked by the

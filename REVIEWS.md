@@ -96,3 +96,9 @@ unless it says otherwise.
    first review's gap 6, and 1.0 s once a second garage had added 100,000 scans. That was about two hours of
    uploads, and no lasting refusal was seen. But nothing bounds the growth, and a garage whose `ready` claim
    that scan would send back has a reason to try.
+
+## Since those reviews
+The first review's gap 2, and the second's gap 1, have been dealt with, as have the first's gap 6 and the
+absurd drive in its gap 5. A 409 no longer hides a fault (the first's gap 1 and the second's gap 3), though a
+lack of room still does. README.md now warns of that, and of the second's gap 2. The owner has left the rest as
+they are.

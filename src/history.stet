@@ -67,7 +67,7 @@ pub spec fn State.was_uploaded(self, claim_id: Str, sha256: Str) -> Bool {
 
 // The scan has stopped its codes' counts in each of the vehicle's claims that could still be paid,
 // unless it was one of that claim's own standing uploads `before`. A count stops only by a scan
-// that the claim holds, so nothing that's done to another claim can then lose the fault.
+// that the claim holds, so deleting another claim can't then lose the fault.
 pub spec fn State.heeds(self, scan: Scan, before: State) -> Bool {
   every id: Text {
     if @claims.row(id) is some(repair)
