@@ -176,6 +176,22 @@ All that's left of such a scan is the copies that claims borrowed, each with jus
 borrows from those, but a code that none of them shows is lost. So where a rival's scan may be true, turn its
 claim down, and don't delete it.
 
+## Limits
+- **Scans are taken at their word.** A garage may claim any vehicle, so a false scan can send a rival's claim
+  back. The office can download that export and strike it. If the export was refused, or its claim has been
+  deleted, nothing says which garage sent it.
+- **An absurd first count, or a date far in the future, is still verified.** A count is measured only against
+  the claim's own previous upload, and `taken` is the tool's word. So a claim can start at 999999000, or have a
+  drive at 200000000 that's dated 9999. A count that's too high blocks the vehicle's true scans until the office
+  strikes it or deletes every claim that has it, and for good if one of those was verified.
+- **A wrong clock can get a good after-repair scan refused** until the vehicle's count goes up. That happens if
+  its own tool's clock is slow, or a scan that shows the fault at that count is dated in the future.
+- **A strike can't be undone.** Sending the export to that claim again gets 200 and changes nothing, which a tool
+  may take for success. Striking a turned-down claim's first scan can keep it from ever being reopened.
+- **A wrong turn-down can cost a garage a good repair.** An export that the claim refused meanwhile has to be sent
+  again, which is too late if the vehicle's count has gone up. And if the fault came back and another claim was
+  paid for it, the reopened claim is sent back, and can't be paid for the first repair.
+
 ## What a garage can learn about the others
 A garage sees no other's claims, but the rules about a vehicle's scans tell it these things. It can
 open a claim on any VIN, so they go for any vehicle.
