@@ -213,7 +213,7 @@ fn Clerk.lend_refused(edit self, reading: Reading) {
 
 fn Clerk.send(edit self, at: Int, take reading: Reading) {
   entries = reading.shown.map(fault => "{known_codes[fault]} pending")
-  text = export(reading.stage.name, reading.cycles, entries, reading.vin, reading.minute)
+  text = export(reading.stage.name, reading.cycles, entries, reading.vin, reading.minute * 1m)
     + "# {reading.note}"
   reply = upload(@client(desks[at].garage), @tallies[at].path, text)
   if @tallies[at].entries.any(entry => not entry.is_borrowed and entry.reading == reading) {

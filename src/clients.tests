@@ -46,17 +46,28 @@ pub fn open_claim(garage: TestClient, codes: List<Text> = ["P0301"], vin: Str = 
 
 const eight_o_clock = time.parse("2027-03-01T08:00:00Z") else panic("that's a time")
 
-// The scan is taken this many minutes after eight.
+// The scenes' clock: how long after eight a scan is taken, unless its scene says otherwise. The
+// higher its count, the later that is, and an after-repair scan follows the others at its count. It
+// runs too slowly to excuse a jump, which takes a whole day for each 100 cycles.
+pub fn usual_time(stage: Str, cycles: Int) -> Duration {
+  cycles * 2s + if stage == "after" { 1s } else { 0s }
+}
+
+// An entry is a code and its state, such as "P0301 pending", or just a code, which is stored. `at`
+// is how long after eight the scan was taken.
 pub fn export(
   stage: Str,
   cycles: Int,
   entries: List<Text> = [],
   vin: Str = car,
-  minute: Int = 0,
+  at: Duration? = none,
 ) -> Text {
-  taken = time.format(eight_o_clock + minute * 1m)
+  taken = time.format(eight_o_clock + (at else usual_time(stage, cycles)))
   var text = "REPAIR-SCAN 1\nvin {vin}\nstage {stage}\ntaken {taken}\ncycles {cycles}\n"
-  for entry in entries { text.add("code {entry}\n") }
+  for entry in entries {
+    text.add(if entry.contains(" ") { "code {entry}\n" } else { "code {entry} stored\n" })
+  }
+
   text + "end\n"
 }
 
@@ -73,7 +84,7 @@ pub fn outcome(client: TestClient, path: Str, text: Str) -> Text {
 // Opens a claim for P0301, and uploads scans from before and after the repair, both at cycle 100.
 pub fn repaired_claim(garage: TestClient, vin: Str = car) -> Text {
   path = open_claim(garage, vin: vin)
-  expect outcome(garage, path, export("before", 100, ["P0301 stored"], vin)) == "awaiting_after"
+  expect outcome(garage, path, export("before", 100, ["P0301"], vin)) == "awaiting_after"
   expect outcome(garage, path, export("after", 100, [], vin)) == "counting"
   path
 }
@@ -85,7 +96,7 @@ pub fn ready_claim(garage: TestClient, vin: Str = car) -> Text {
 }
 
 // Returns the claim's status, and each code's count.
-pub fn standing(client: TestClient, path: Str) -> (Text, List<Int>) {
+pub fn status_and_counts(client: TestClient, path: Str) -> (Text, List<Int>) {
   shown = client.get(path)
   counts = List.filled_by(shown.int_at("codes.size"), at => shown.int_at("codes.{at}.clear_cycles"))
   (shown.text_at("status"), counts)
@@ -118,13 +129,6 @@ pub fn post_key(garage: TestClient) -> Reply {
 
 pub fn tool_with(key: Reply) -> TestClient { as_user("tool").with_login(key, token_at: "key") }
 
-// An export that shows these codes. The higher its count, the later it's taken, and an after-repair
-// scan is taken a minute after the others at its count.
-pub fn scan(stage: Str, cycles: Int, shown: List<Text> = []) -> Text {
-  minute = min(cycles, 400) * 2 + if stage == "after" { 1 } else { 0 }
-  export(stage, cycles, shown.map(code => "{code} stored"), minute: minute)
-}
-
 // Uploads a scan that has to be accepted, and returns its id.
 pub fn send(
   garage: TestClient,
@@ -133,7 +137,7 @@ pub fn send(
   cycles: Int,
   shown: List<Text> = [],
 ) -> Text {
-  reply = upload(garage, path, scan(stage, cycles, shown))
+  reply = upload(garage, path, export(stage, cycles, shown))
   expect reply.status() == 201
   reply.text_at("id")
 }

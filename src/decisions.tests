@@ -3,14 +3,15 @@ import sim
 import tasks
 import server/scenarios { TestClient, power_loss, start, wait }
 import ./clients {
-  conflict, export, id_at, listing, scan, send, log_in, new_garage, open_claim, outcome, post_claim,
-  ready_claim, reopen, repaired_claim, standing, strike, turn_down, upload, verify, with_server,
+  conflict, export, id_at, listing, send, log_in, new_garage, open_claim, outcome, post_claim,
+  ready_claim, reopen, repaired_claim, status_and_counts, strike, turn_down, upload, verify,
+  with_server,
 }
 
 test "the office turns a claim down at any status, and its garage reads why" with scenarios {
   scan_count = each(0..=4)
   exports: List<Text> = [
-    export("before", 100, ["P0301 stored"]),
+    export("before", 100, ["P0301"]),
     export("after", 100),
     export("drive", 110),
     export("drive", 111, ["P0301 pending"]),
@@ -62,9 +63,9 @@ test "a turned-down claim blocks no payment, but its scans count" with scenarios
     (ann, bo, office) = (new_garage("ann"), new_garage("bo"), log_in("office"))
     (path, bos_path) = (ready_claim(ann), open_claim(bo))
     expect turn_down(office, path).status() == 200
-    expect outcome(bo, bos_path, export("before", 109, ["P0301 stored"])) == "cycles_went_down"
-    expect outcome(bo, bos_path, export("before", 110, ["P0301 stored"])) == "awaiting_after"
-    expect standing(ann, path) == ("turned_down", [0])
+    expect outcome(bo, bos_path, export("before", 109, ["P0301"])) == "cycles_went_down"
+    expect outcome(bo, bos_path, export("before", 110, ["P0301"])) == "awaiting_after"
+    expect status_and_counts(ann, path) == ("turned_down", [0])
     expect ann.get("{path}/scans").int_at("scans.size") == 4
     expect outcome(bo, bos_path, export("after", 110)) == "counting"
     expect outcome(bo, bos_path, export("drive", 120)) == "ready"
@@ -102,23 +103,23 @@ test "a mistyped count is struck, and is kept as evidence" with scenarios {
     (ann, office) = (new_garage("ann"), log_in("office"))
     path = repaired_claim(ann)
     mistyped = send(ann, path, "drive", 4180)
-    expect standing(ann, path) == ("ready", [4080])
-    expect outcome(ann, path, scan("drive", 108)) == "cycles_went_down"
+    expect status_and_counts(ann, path) == ("ready", [4080])
+    expect outcome(ann, path, export("drive", 108)) == "cycles_went_down"
     expect not ann.get("{path}/scans").contains("struck")
 
     struck = strike(office, path, mistyped)
     expect struck.status() == 200 and struck.body == ann.get(path).body
-    expect standing(ann, path) == ("counting", [0])
+    expect status_and_counts(ann, path) == ("counting", [0])
     listed = ann.get("{path}/scans")
     expect listed.int_at("scans.size") == 3 and listed.text_at("scans.2.struck.by") == "office"
     expect listed.text_at("scans.2.struck.reason") == "Mistyped"
-    expect ann.get("{path}/scans/{mistyped}").body == scan("drive", 4180)
-    again = upload(ann, path, scan("drive", 4180))
+    expect ann.get("{path}/scans/{mistyped}").body == export("drive", 4180)
+    again = upload(ann, path, export("drive", 4180))
     expect again.status() == 200 and again.text_at("id") == mistyped
     expect again.text_at("claim_status") == "counting"
 
-    expect outcome(ann, path, scan("drive", 108)) == "counting"
-    expect outcome(ann, path, scan("drive", 110)) == "ready"
+    expect outcome(ann, path, export("drive", 108)) == "counting"
+    expect outcome(ann, path, export("drive", 110)) == "ready"
     expect verify(office, path).status() == 200
     printed = ann.get("{path}/verification").body
     expect printed.contains("<tr><td>P0301</td><td>10</td></tr>")
@@ -144,11 +145,11 @@ test "a rival's false first scan is struck once its claim is turned down" with s
     }
 
     expect turn_down(office, bos_path).status() == 200
-    expect standing(ann, path) == ("sent_back", [0])
+    expect status_and_counts(ann, path) == ("sent_back", [0])
 
     struck = strike(office, path, found, "A false scan")
     expect struck.status() == 200 and not struck.contains("seen_in")
-    expect standing(ann, path) == ("ready", [10])
+    expect status_and_counts(ann, path) == ("ready", [10])
     decision = bo.get("{bos_path}/scans").json_at("scans.0.struck")
     expect office.get("{path}/scans").json_at("scans.3.struck") == decision
     expect decision.ends_with(`,"reason":"A false scan"}`)
@@ -175,12 +176,12 @@ test "striking after-repair scans moves a claim back" with scenarios {
     path = repaired_claim(ann)
     _ = send(ann, path, "drive", 105)
     second = send(ann, path, "after", 106)
-    expect outcome(ann, path, scan("drive", 110)) == "ready"
+    expect outcome(ann, path, export("drive", 110)) == "ready"
     expect strike(office, path, id_at(ann, path, 1)).status() == 200
-    expect standing(ann, path) == ("counting", [4])
+    expect status_and_counts(ann, path) == ("counting", [4])
     expect strike(office, path, second).status() == 200
-    expect standing(ann, path) == ("awaiting_after", [0])
-    expect outcome(ann, path, scan("drive", 111)) == "after_scan_needed"
+    expect status_and_counts(ann, path) == ("awaiting_after", [0])
+    expect outcome(ann, path, export("drive", 111)) == "after_scan_needed"
   })
 }
 
@@ -189,7 +190,7 @@ test "a struck scan doesn't show that a fault came back, so the double claim is 
   with_server(() => {
     (ann, bo, office) = (new_garage("ann"), new_garage("bo"), log_in("office"))
     (paid, path) = (open_claim(ann), open_claim(ann))
-    for text in [scan("before", 100, ["P0301"]), scan("after", 100), scan("drive", 110)] {
+    for text in [export("before", 100, ["P0301"]), export("after", 100), export("drive", 110)] {
       for to in [paid, path] { expect upload(ann, to, text).status() == 201 }
     }
 
@@ -198,16 +199,16 @@ test "a struck scan doesn't show that a fault came back, so the double claim is 
     _ = send(ann, path, "after", 120)
     _ = send(ann, path, "drive", 130)
     expect strike(office, path, found).status() == 200
-    expect standing(ann, path) == ("ready", [30])
+    expect status_and_counts(ann, path) == ("ready", [30])
     expect conflict(verify(office, path)) == "repair_already_verified"
 
     expect turn_down(office, path, "Paid already").status() == 200
     expect ann.get(path).text_at("turned_down.reason") == "Paid already"
     expect ann.get("/claims?status=turned_down").json_at("claims") == "[{ann.get(path).body}]"
-    expect outcome(ann, path, scan("drive", 140)) == "turned_down"
+    expect outcome(ann, path, export("drive", 140)) == "turned_down"
     expect conflict(verify(office, path)) == "not_ready"
     bos_path = open_claim(bo)
-    expect outcome(bo, bos_path, scan("before", 125, ["P0301"])) == "cycles_went_down"
+    expect outcome(bo, bos_path, export("before", 125, ["P0301"])) == "cycles_went_down"
     _ = send(bo, bos_path, "before", 130, ["P0301"])
     expect ann.get("{path}/scans").int_at("scans.size") == 7  // It has borrowed Bo's.
     expect office.delete(path).status() == 204
@@ -218,12 +219,12 @@ test "a struck scan no longer refuses an earlier repair" with scenarios {
   with_server(() => {
     (ann, bo, office) = (new_garage("ann"), new_garage("bo"), log_in("office"))
     (path, bos_path) = (open_claim(ann), open_claim(bo, ["C0035"]))
-    expect upload(bo, bos_path, export("before", 100, ["C0035 stored"])).status() == 201
-    found = upload(bo, bos_path, export("after", 100, ["P0301 stored"], minute: 240)).text_at("id")
-    expect upload(ann, path, export("before", 100, ["P0301 stored"], minute: 60)).status() == 201
-    expect outcome(ann, path, export("after", 100, minute: 120)) == "fault_seen_later"
+    expect upload(bo, bos_path, export("before", 100, ["C0035"])).status() == 201
+    found = upload(bo, bos_path, export("after", 100, ["P0301"], at: 240m)).text_at("id")
+    expect upload(ann, path, export("before", 100, ["P0301"], at: 60m)).status() == 201
+    expect outcome(ann, path, export("after", 100, at: 120m)) == "fault_seen_later"
     expect strike(office, bos_path, found).status() == 200
-    expect outcome(ann, path, export("after", 100, minute: 120)) == "counting"
+    expect outcome(ann, path, export("after", 100, at: 120m)) == "counting"
   })
 }
 
@@ -234,7 +235,7 @@ test "each decision is refused for a verified claim, a garage or a repeat, and o
     (path, bos_path) = (repaired_claim(ann), open_claim(bo, ["C0035"]))
     _ = send(bo, bos_path, "before", 100, ["C0035"])
     found = send(bo, bos_path, "after", 105, ["P0301"])
-    expect standing(ann, path) == ("sent_back", [0])
+    expect status_and_counts(ann, path) == ("sent_back", [0])
     _ = send(ann, path, "after", 106)
     _ = send(ann, path, "drive", 116)
     expect verify(office, path).status() == 200
@@ -285,11 +286,11 @@ test "a claim borrows the true scan that a struck one kept out" with scenarios {
     expect listing(ann, path) == "100, 100, 110, 112 struck, 115 borrowed"
     expect conflict(verify(office, path)) == "not_ready"
     expect ann.get("{path}/scans/{at_115}").status() == 403
-    expect standing(bo, bos_path) == ("ready", [25])
+    expect status_and_counts(bo, bos_path) == ("ready", [25])
 
     expect strike(office, path, at_115).status() == 200
-    expect standing(ann, path) == ("ready", [10])
-    expect standing(bo, bos_path) == ("counting", [0])
+    expect status_and_counts(ann, path) == ("ready", [10])
+    expect status_and_counts(bo, bos_path) == ("counting", [0])
   })
 }
 
@@ -302,7 +303,7 @@ test "a scan that's borrowed late takes its place in the order that it was accep
     _ = send(ann, path, "drive", 120)
     expect strike(office, path, at_112).status() == 200
     expect listing(ann, path) == "100, 100, 110, 112 struck, 115 borrowed, 116, 120"
-    expect standing(ann, path) == ("counting", [4])
+    expect status_and_counts(ann, path) == ("counting", [4])
   })
 }
 
@@ -369,7 +370,7 @@ test "whatever fails, a strike and what it borrows are saved together or not at 
     is_saved = listing(ann, path) == "100, 100, 110, 112 struck, 115 borrowed"
     expect is_saved
       or (struck.end is not :status(200) and listing(ann, path) == "100, 100, 110, 112")
-    expect standing(ann, path) == ("sent_back", [0])
+    expect status_and_counts(ann, path) == ("sent_back", [0])
   })
 }
 
@@ -382,7 +383,7 @@ test "of a review and a strike at the same time, only one gets through" with sce
       if i == 0 { verify(office, path).status() } else { strike(office, path, driven).status() }
     }))
 
-    ending = (statuses[0], statuses[1], standing(ann, path))
+    ending = (statuses[0], statuses[1], status_and_counts(ann, path))
     expect ending == (200, 409, ("verified", [10])) or ending == (409, 200, ("counting", [0]))
   })
 }
@@ -394,7 +395,7 @@ test "a true scan that arrives during a strike is borrowed, whichever comes firs
     false_scan = send(ann, path, "drive", 112, ["P0301"])
     statuses = simulate(only: [], () => tasks.map_index(2, i => {
       if i == 0 {
-        return upload(bo, bos_path, scan("before", 115, ["P0301"])).status()
+        return upload(bo, bos_path, export("before", 115, ["P0301"])).status()
       }
 
       wait(Duration.from_ms(Sim.below(3) * 50))
@@ -419,7 +420,7 @@ test "a reopened claim carries on, and its garage reads why, but not on the page
     expect reopened.text_at("reopened.by") == "office"
     expect reopened.text_at("reopened.at").starts_with("2027-03-01T10:")
     expect reopened.text_at("reopened.reason") == "Invoice found"
-    expect standing(ann, path) == ("ready", [10]) and ann.get(path).body == reopened.body
+    expect status_and_counts(ann, path) == ("ready", [10]) and ann.get(path).body == reopened.body
     expect ann.get("/claims?status=ready").json_at("claims") == "[{reopened.body}]"
     expect ann.get("/claims?status=turned_down").json_at("claims") == "[]"
 
@@ -438,13 +439,13 @@ test "a reopened claim takes the export that it refused, and keeps its required 
     path = repaired_claim(ann)
     _ = send(ann, path, "drive", 104)
     expect turn_down(office, path).status() == 200
-    expect outcome(ann, path, scan("drive", 110)) == "turned_down"
+    expect outcome(ann, path, export("drive", 110)) == "turned_down"
 
     power_loss()
     start(["REQUIRED_CYCLES=3"])
     expect reopen(office, path).int_at("required_cycles") == 10
-    expect standing(ann, path) == ("counting", [4])
-    expect outcome(ann, path, scan("drive", 110)) == "ready"
+    expect status_and_counts(ann, path) == ("counting", [4])
+    expect outcome(ann, path, export("drive", 110)) == "ready"
   })
 }
 
@@ -472,16 +473,16 @@ test "a reopened claim keeps every export, and its struck scans stay struck" wit
   with_server(() => {
     (ann, office) = (new_garage("ann"), log_in("office"))
     path = open_claim(ann)
-    exports = [scan("before", 100, ["P0301"]), scan("after", 100), scan("drive", 4180)]
+    exports = [export("before", 100, ["P0301"]), export("after", 100), export("drive", 4180)]
     ids = exports.map(text => copy upload(ann, path, text).text_at("id"))
     expect turn_down(office, path).status() == 200
     expect strike(office, path, ids[2]).status() == 200
 
     expect reopen(office, path).status() == 200
-    expect standing(ann, path) == ("counting", [0])
+    expect status_and_counts(ann, path) == ("counting", [0])
     expect listing(ann, path) == "100, 100, 4180 struck"
     for at, id in ids { expect ann.get("{path}/scans/{id}").body == exports[at] }
-    expect outcome(ann, path, export("drive", 110, minute: 900)) == "ready"
+    expect outcome(ann, path, export("drive", 110, at: 900m)) == "ready"
   })
 }
 
@@ -489,7 +490,7 @@ test "reopening a double claim doesn't get its repair paid for twice" with scena
   with_server(() => {
     (ann, office) = (new_garage("ann"), log_in("office"))
     (paid, path) = (open_claim(ann), open_claim(ann))
-    for text in [scan("before", 100, ["P0301"]), scan("after", 100), scan("drive", 110)] {
+    for text in [export("before", 100, ["P0301"]), export("after", 100), export("drive", 110)] {
       for to in [paid, path] { expect upload(ann, to, text).status() == 201 }
     }
 
@@ -497,7 +498,7 @@ test "reopening a double claim doesn't get its repair paid for twice" with scena
     expect verify(office, paid).status() == 200
     expect conflict(reopen(office, paid)) == "already_verified"
     expect reopen(office, path).status() == 200
-    expect standing(ann, path) == ("ready", [10])
+    expect status_and_counts(ann, path) == ("ready", [10])
     expect conflict(verify(office, path)) == "repair_already_verified"
   })
 }
@@ -602,12 +603,12 @@ test "a turned-down claim keeps a fault that was found in a claim that's then de
     (path, bos_path) = (ready_claim(ann), open_claim(bo))
     expect turn_down(office, path).status() == 200
     found = send(bo, bos_path, "before", 115, ["P0301"])
-    expect standing(ann, path) == ("turned_down", [0])
+    expect status_and_counts(ann, path) == ("turned_down", [0])
     expect listing(ann, path) == "100, 100, 110, 115 borrowed"
 
     expect office.delete(bos_path).status() == 204
     wait(1h)
-    expect office.get("{path}/scans/{found}").body == scan("before", 115, ["P0301"])
+    expect office.get("{path}/scans/{found}").body == export("before", 115, ["P0301"])
     expect reopen(office, path).text_at("status") == "sent_back"
   })
 }
@@ -621,11 +622,11 @@ test "a reopened claim borrows what a scan kept out that was struck while it was
     _ = send(ann, path, "drive", 120)
     expect turn_down(office, path).status() == 200
     expect strike(office, path, at_112).status() == 200
-    expect standing(ann, path) == ("turned_down", [20])
+    expect status_and_counts(ann, path) == ("turned_down", [20])
 
     expect reopen(office, path).status() == 200
     expect listing(ann, path) == "100, 100, 110, 112 struck, 115 borrowed, 116, 120"
-    expect standing(ann, path) == ("counting", [4])
+    expect status_and_counts(ann, path) == ("counting", [4])
   })
 }
 
@@ -636,7 +637,7 @@ test "a fault that's found during a reopening is borrowed, whichever comes first
     expect turn_down(office, path).status() == 200
     statuses = simulate(only: [], () => tasks.map_index(2, i => {
       if i == 0 {
-        return upload(bo, bos_path, scan("before", 115, ["P0301"])).status()
+        return upload(bo, bos_path, export("before", 115, ["P0301"])).status()
       }
 
       wait(Duration.from_ms(Sim.below(3) * 50))
@@ -644,7 +645,7 @@ test "a fault that's found during a reopening is borrowed, whichever comes first
     }))
 
     expect statuses == [201, 200] and listing(ann, path) == "100, 100, 110, 115 borrowed"
-    expect standing(ann, path) == ("sent_back", [0])
+    expect status_and_counts(ann, path) == ("sent_back", [0])
   })
 }
 
@@ -657,7 +658,7 @@ test "whatever fails, a reopening and what it borrows are saved together or not 
     expect turn_down(office, path).status() == 200
     expect strike(office, path, at_112).status() == 200
     reopened = simulate(() => reopen(office, path))
-    ending = (standing(ann, path), listing(ann, path))
+    ending = (status_and_counts(ann, path), listing(ann, path))
     expect ending == (("sent_back", [0]), "100, 100, 110, 112 struck, 115 borrowed")
       or (reopened.end is not :status(200)
         and ending == (("turned_down", [10]), "100, 100, 110, 112 struck"))
@@ -665,15 +666,18 @@ test "whatever fails, a reopening and what it borrows are saved together or not 
 }
 
 test "a claim isn't reopened if the scan that showed its fault has been struck" with scenarios {
-  second =
-    each(scan("after", 101), scan("before", 101, ["P0301"]), scan("after", 101, ["P0301", "P0420"]))
+  second = each(
+    export("after", 101),
+    export("before", 101, ["P0301"]),
+    export("after", 101, ["P0301", "P0420"]),
+  )
   with_server(() => {
     (ann, office) = (new_garage("ann"), log_in("office"))
     path = open_claim(ann, ["P0301", "P0420"])
     first = send(ann, path, "before", 100, ["P0301", "P0420"])
     expect upload(ann, path, second).status() == 201
     _ = send(ann, path, "after", 102)
-    expect outcome(ann, path, scan("drive", 112)) == "ready"
+    expect outcome(ann, path, export("drive", 112)) == "ready"
     expect turn_down(office, path).status() == 200
     struck = strike(office, path, first)
     expect struck.status() == 200
@@ -698,7 +702,7 @@ test "a claim whose first scan was struck is reopened if the next shows its faul
     status = reopen(office, path).text_at("status")
     expect status == if is_scanned_twice { "awaiting_after" } else { "awaiting_before" }
     if not is_scanned_twice {
-      expect outcome(ann, path, scan("after", 101)) == "before_scan_needed"
+      expect outcome(ann, path, export("after", 101)) == "before_scan_needed"
       _ = send(ann, path, "before", 101, ["P0301"])
     }
 

@@ -13,8 +13,8 @@ import server/scenarios {
 import ./clerk
 import ./clients {
   car, credentials, export, log_in, new_garage, open_claim, outcome, post_claim, post_key,
-  ready_claim, reopen, repaired_claim, standing, strike, tool_with, turn_down, upload, van, verify,
-  with_server,
+  ready_claim, reopen, repaired_claim, status_and_counts, strike, tool_with, turn_down, upload, van,
+  verify, with_server,
 }
 
 test "only the office adds garages, and it can't open a claim itself" with scenarios {
@@ -188,7 +188,7 @@ test "a claim that's sent back names the latest scan that shows each stopped cod
   with_server(() => {
     ann = new_garage("ann")
     path = open_claim(ann, ["P0301", "P0420", "C0035"])
-    faults: List<Text> = ["P0301 stored", "P0420 stored", "C0035 stored"]
+    faults: List<Text> = ["P0301", "P0420", "C0035"]
     expect outcome(ann, path, export("before", 100, faults)) == "awaiting_after"
     expect not ann.get(path).contains("seen_in")
     expect outcome(ann, path, export("after", 100)) == "counting"
@@ -208,12 +208,12 @@ test "a claim takes its own vehicle's scans, in order, from its own garage" with
   with_server(() => {
     ann = new_garage("ann")
     path = open_claim(ann, ["P0301", "P0A1F"])
-    faults: List<Text> = ["P0301 stored", "P0a1f pending"]
+    faults: List<Text> = ["P0301", "P0a1f pending"]
     expect upload(new_garage("bo"), path, export("before", 5, faults)).status() == 404
     expect upload(log_in("office"), path, export("before", 5, faults)).status() == 403
     expect outcome(ann, path, export("before", 5, faults, van)) == "wrong_vehicle"
     expect outcome(ann, path, export("after", 5)) == "before_scan_needed"
-    expect outcome(ann, path, export("before", 5, ["P0301 stored"])) == "code_not_shown"
+    expect outcome(ann, path, export("before", 5, ["P0301"])) == "code_not_shown"
     expect outcome(ann, path, export("before", 5, faults)) == "awaiting_after"
     expect outcome(ann, path, export("drive", 50)) == "after_scan_needed"
     expect outcome(ann, path, export("after", 4)) == "cycles_went_down"
@@ -226,9 +226,9 @@ test "a count can't be below the vehicle's last, even in another garage's claim"
     _ = repaired_claim(new_garage("ann"))
     bo = new_garage("bo")
     (same_car, other_car) = (open_claim(bo, ["C0035"]), open_claim(bo, ["C0035"], van))
-    expect outcome(bo, same_car, export("before", 99, ["C0035 stored"])) == "cycles_went_down"
-    expect outcome(bo, same_car, export("before", 100, ["C0035 stored"])) == "awaiting_after"
-    expect outcome(bo, other_car, export("before", 0, ["C0035 stored"], van)) == "awaiting_after"
+    expect outcome(bo, same_car, export("before", 99, ["C0035"])) == "cycles_went_down"
+    expect outcome(bo, same_car, export("before", 100, ["C0035"])) == "awaiting_after"
+    expect outcome(bo, other_car, export("before", 0, ["C0035"], van)) == "awaiting_after"
   })
 }
 
@@ -236,7 +236,7 @@ test "a bad entry is refused with its line number" with scenarios {
   with_server(() => {
     ann = new_garage("ann")
     path = open_claim(ann)
-    refused = upload(ann, path, export("before", 5, ["P0301 stored", "Z0420 stored"]))
+    refused = upload(ann, path, export("before", 5, ["P0301", "Z0420"]))
     expect refused.status() == 400 and refused.int_at("line") == 7
     expect refused.text_at("message").starts_with("line 7: a trouble code is")
     expect ann.get(path).text_at("status") == "awaiting_before"
@@ -258,12 +258,12 @@ test "an after-repair scan from before a code came back isn't a repair in a new 
   with_server(() => {
     ann = new_garage("ann")
     first = repaired_claim(ann)
-    expect outcome(ann, first, export("drive", 100, ["P0301 pending"], minute: 5)) == "sent_back"
+    expect outcome(ann, first, export("drive", 100, ["P0301 pending"], at: 5m)) == "sent_back"
 
     second = open_claim(ann)
-    expect outcome(ann, second, export("before", 100, ["P0301 stored"])) == "awaiting_after"
+    expect outcome(ann, second, export("before", 100, ["P0301"])) == "awaiting_after"
     expect outcome(ann, second, export("after", 100)) == "fault_seen_later"
-    expect outcome(ann, second, export("after", 100, minute: 6)) == "counting"
+    expect outcome(ann, second, export("after", 100, at: 6m)) == "counting"
   })
 }
 
@@ -273,15 +273,24 @@ test "an after-repair scan that arrives late doesn't clear a code that was found
   with_server(() => {
     (ann, bo) = (new_garage("ann"), new_garage("bo"))
     path = open_claim(ann)
-    expect outcome(ann, path, export("before", 100, ["P0301 stored"])) == "awaiting_after"
+    expect outcome(ann, path, export("before", 100, ["P0301"])) == "awaiting_after"
     (finder, finders_path) = if is_found_by_bo { (bo, open_claim(bo)) } else { (ann, path) }
-    found = export("before", 100, ["P0301 pending"], minute: 30)
+    found = export("before", 100, ["P0301 pending"], at: 30m)
     expect upload(finder, finders_path, found).status() == 201
-    expect outcome(ann, path, export("after", 100, minute: 29)) == "fault_seen_later"
-    expect standing(ann, path) == ("awaiting_after", [0])
+    expect outcome(ann, path, export("after", 100, at: 29m)) == "fault_seen_later"
+    expect status_and_counts(ann, path) == ("awaiting_after", [0])
 
     // A higher count is later, whatever the tools' clocks say.
-    expect outcome(ann, path, export("after", 101, minute: 29)) == "counting"
+    expect outcome(ann, path, export("after", 101, at: 29m)) == "counting"
+  })
+}
+
+test "an after-repair scan clears a code that was found at the very same time" with scenarios {
+  with_server(() => {
+    ann = new_garage("ann")
+    path = open_claim(ann)
+    expect outcome(ann, path, export("before", 100, ["P0301"], at: 0s)) == "awaiting_after"
+    expect outcome(ann, path, export("after", 100, at: 0s)) == "counting"
   })
 }
 
@@ -290,12 +299,12 @@ test "a borrowed scan keeps its times, and refuses an older repair once its sour
   with_server(() => {
     (ann, bo, office) = (new_garage("ann"), new_garage("bo"), log_in("office"))
     (path, bos_path) = (open_claim(ann), open_claim(bo))
-    expect outcome(ann, path, export("before", 100, ["P0301 stored"])) == "awaiting_after"
-    expect outcome(ann, path, export("after", 100, minute: 60)) == "counting"
+    expect outcome(ann, path, export("before", 100, ["P0301"])) == "awaiting_after"
+    expect outcome(ann, path, export("after", 100, at: 60m)) == "counting"
     wait(3h)
-    found = export("before", 105, ["P0301 stored"], minute: 180)
+    found = export("before", 105, ["P0301"], at: 180m)
     expect outcome(bo, bos_path, found) == "awaiting_after"
-    expect standing(ann, path) == ("sent_back", [0])
+    expect status_and_counts(ann, path) == ("sent_back", [0])
 
     (borrowed, source) = (ann.get("{path}/scans"), bo.get("{bos_path}/scans"))
     for field in ["taken_at", "received_at"] {
@@ -303,8 +312,8 @@ test "a borrowed scan keeps its times, and refuses an older repair once its sour
     }
 
     expect office.delete(bos_path).status() == 204
-    expect outcome(ann, path, export("after", 105, minute: 150)) == "fault_seen_later"
-    expect outcome(ann, path, export("after", 105, minute: 210)) == "counting"
+    expect outcome(ann, path, export("after", 105, at: 150m)) == "fault_seen_later"
+    expect outcome(ann, path, export("after", 105, at: 210m)) == "counting"
   })
 }
 
@@ -312,7 +321,7 @@ test "the office reviews a claim's scans, and gets each export as it was sent" w
   with_server(() => {
     (ann, office) = (new_garage("ann"), log_in("office"))
     path = repaired_claim(ann)
-    sent = export("drive", 104, ["B1a00 stored", "P0301 pending"]) + "# Rough idle\r\n"
+    sent = export("drive", 104, ["B1a00", "P0301 pending"]) + "# Rough idle\r\n"
     id = upload(ann, path, sent).text_at("id")
 
     listed = office.get("{path}/scans")
@@ -436,8 +445,7 @@ test "a claim's exports go when the office deletes it, and so does a wrong count
 fn long_claim(garage: TestClient, size: Int) -> Text {
   path = open_claim(garage)
   for at in 0..size {
-    expect upload(garage, path, export("before", 500 + at, ["P0301 stored"]) + "# long").status()
-      == 201
+    expect upload(garage, path, export("before", 500 + at, ["P0301"]) + "# long").status() == 201
   }
 
   path
@@ -463,7 +471,7 @@ test "whatever fails, a claim is whole or gone, and then its scans go too" with 
     deleted = simulate(() => office.delete(path))
     is_gone = ann.get(path).status() == 404
     if deleted.end is :status(204) { expect is_gone }
-    lower = outcome(ann, next_path, export("before", 100, ["P0301 stored"]))
+    lower = outcome(ann, next_path, export("before", 100, ["P0301"]))
     if is_gone {
       expect lower == "awaiting_after"
       expect becomes_true(10m, () => count_files_containing("# long") == 0)
@@ -480,10 +488,10 @@ test "a code that another garage finds sends the claim back too" with scenarios 
     (ann, bo, office) = (new_garage("ann"), new_garage("bo"), log_in("office"))
     (path, van_path, bos_path) =
       (ready_claim(ann), ready_claim(ann, van), open_claim(bo, ["C0035"]))
-    expect outcome(bo, bos_path, export("before", 150, ["C0035 stored"])) == "awaiting_after"
+    expect outcome(bo, bos_path, export("before", 150, ["C0035"])) == "awaiting_after"
     expect ann.get(path).int_at("codes.0.clear_cycles") == 10  // A clear scan isn't Ann's evidence.
 
-    sent = export("after", 151, ["B1000 stored", "P0301 pending"])
+    sent = export("after", 151, ["B1000", "P0301 pending"])
     expect outcome(bo, bos_path, sent) == "counting"
     expect ann.get(path).text_at("status") == "sent_back"
     expect ann.get(van_path).text_at("status") == "ready"
@@ -509,8 +517,7 @@ test "a verified claim stays verified when its code is found later" with scenari
     (ann, office) = (new_garage("ann"), log_in("office"))
     path = ready_claim(ann)
     expect verify(office, path).status() == 200
-    expect outcome(ann, open_claim(ann), export("before", 900, ["P0301 stored"]))
-      == "awaiting_after"
+    expect outcome(ann, open_claim(ann), export("before", 900, ["P0301"])) == "awaiting_after"
     expect ann.get(path).text_at("status") == "verified"
   })
 }
@@ -558,7 +565,7 @@ test "a scan tool uploads to its garage's claims, and can do nothing else" with 
   with_server(() => {
     (ann, bo) = (new_garage("ann"), new_garage("bo"))
     (tool, path) = (tool_with(post_key(ann)), open_claim(ann))
-    sent = export("before", 5, ["P0301 stored"])
+    sent = export("before", 5, ["P0301"])
     expect upload(tool, open_claim(bo), sent).status() == 404
     expect outcome(tool, path, sent) == "awaiting_after"
     expect tool.get(path).status() == 401 and tool.get("{path}/scans").status() == 401
@@ -600,18 +607,18 @@ test "one scan sends several claims back, each for its own codes, and spares a v
       open_claim(ann, ["P0420"]),
     ]
 
-    all_four: List<Text> = ["P0301 stored", "P0420 stored", "U0100 stored", "C0035 stored"]
+    all_four: List<Text> = ["P0301", "P0420", "U0100", "C0035"]
     for text in [export("before", 100, all_four), export("after", 100), export("drive", 110)] {
       for path in paths { expect upload(ann, path, text).status() == 201 }
     }
 
     expect verify(office, paths[3]).status() == 200
-    found = export("before", 114, ["B1000 stored", "C0035 pending", "P0420 pending"])
+    found = export("before", 114, ["B1000", "C0035 pending", "P0420 pending"])
     expect outcome(bo, open_claim(bo, ["B1000"]), found) == "awaiting_after"
-    expect standing(ann, paths[0]) == ("sent_back", [14, 0])
-    expect standing(ann, paths[1]) == ("sent_back", [0, 14, 0])
-    expect standing(ann, paths[2]) == ("ready", [10])
-    expect standing(ann, paths[3]) == ("verified", [10])
+    expect status_and_counts(ann, paths[0]) == ("sent_back", [14, 0])
+    expect status_and_counts(ann, paths[1]) == ("sent_back", [0, 14, 0])
+    expect status_and_counts(ann, paths[2]) == ("ready", [10])
+    expect status_and_counts(ann, paths[3]) == ("verified", [10])
     expect ann.get("{paths[1]}/scans").json_at("scans.3.claimed_codes") == `["P0420","C0035"]`
   })
 }
@@ -619,11 +626,11 @@ test "one scan sends several claims back, each for its own codes, and spares a v
 test "an export doesn't send back a claim that it was already uploaded to" with scenarios {
   with_server(() => {
     ann = new_garage("ann")
-    (path, first) = (repaired_claim(ann), export("before", 100, ["P0301 stored"]))
+    (path, first) = (repaired_claim(ann), export("before", 100, ["P0301"]))
     expect outcome(ann, open_claim(ann), first) == "awaiting_after"
-    expect standing(ann, path) == ("counting", [0])
+    expect status_and_counts(ann, path) == ("counting", [0])
     expect outcome(ann, open_claim(ann), first + "# Scanned again") == "awaiting_after"
-    expect standing(ann, path) == ("sent_back", [0])
+    expect status_and_counts(ann, path) == ("sent_back", [0])
   })
 }
 
@@ -641,19 +648,14 @@ test "of a review and another garage's scan at the same time, the first decides"
     }))
 
     expect statuses[0] == 201
-    ending = (statuses[1], standing(ann, path))
+    ending = (statuses[1], status_and_counts(ann, path))
     expect ending == (409, ("sent_back", [0])) or ending == (200, ("verified", [10]))
   })
 }
 
-// The exports of one repair at this count, which is ready ten cycles on. They're taken a minute
-// apart.
-fn repair_exports(cycles: Int, entries: List<Text> = ["P0301 stored"]) -> List<Text> {
-  [
-    export("before", cycles, entries, minute: cycles - 100),
-    export("after", cycles, minute: cycles - 99),
-    export("drive", cycles + 10, minute: cycles - 98),
-  ]
+// The exports of one repair at this count, which is ready ten cycles on.
+fn repair_exports(cycles: Int, faults: List<Text> = ["P0301"]) -> List<Text> {
+  [export("before", cycles, faults), export("after", cycles), export("drive", cycles + 10)]
 }
 
 // Uploads each export to every claim before it goes on to the next.
@@ -687,18 +689,18 @@ test "the same exports in two claims are paid for once, until the fault comes ba
     upload_to_each(ann, [first, second], repair_exports(100))
     expect verify(office, first).status() == 200
     expect_paid_already(office, second, first)
-    expect outcome(ann, second, export("drive", 150, minute: 10)) == "ready"
+    expect outcome(ann, second, export("drive", 150, at: 10m)) == "ready"
     expect_paid_already(office, second, first)
 
     // Ann's claim borrows the scan in which Bo finds the fault again.
     bos_path = open_claim(bo)
-    found = export("before", 160, ["P0301 stored"], minute: 20)
+    found = export("before", 160, ["P0301"], at: 20m)
     expect outcome(bo, bos_path, found) == "awaiting_after"
     expect verify(office, second).text_at("error") == "not_ready"
-    expect outcome(ann, second, export("after", 160, minute: 21)) == "counting"
-    expect outcome(bo, bos_path, export("after", 160, minute: 22)) == "counting"
-    expect outcome(ann, second, export("drive", 170, minute: 23)) == "ready"
-    expect outcome(bo, bos_path, export("drive", 170, minute: 24)) == "ready"
+    expect outcome(ann, second, export("after", 160, at: 21m)) == "counting"
+    expect outcome(bo, bos_path, export("after", 160, at: 22m)) == "counting"
+    expect outcome(ann, second, export("drive", 170, at: 23m)) == "ready"
+    expect outcome(bo, bos_path, export("drive", 170, at: 24m)) == "ready"
     prefer(office, second, bos_path)
     expect_paid_already(office, bos_path, second)
   })
@@ -710,7 +712,7 @@ test "of two garages' claims that share a code and a repair, only the first is v
   with_server(() => {
     (ann, bo, office) = (new_garage("ann"), new_garage("bo"), log_in("office"))
     (anns_path, bos_path) = (open_claim(ann), open_claim(bo, ["P0301", "C0035"]))
-    bos_exports = repair_exports(100, ["P0301 stored", "C0035 stored"])
+    bos_exports = repair_exports(100, ["P0301", "C0035"])
     for at, text in repair_exports(100) {
       expect upload(ann, anns_path, text).status() == 201
       expect upload(bo, bos_path, bos_exports[at] + "# Bo's own").status() == 201
@@ -726,7 +728,7 @@ test "claims for different codes are both verified on the same exports" with sce
   with_server(() => {
     (ann, office) = (new_garage("ann"), log_in("office"))
     paths = [open_claim(ann), open_claim(ann, ["C0035"])]
-    upload_to_each(ann, paths, repair_exports(100, ["P0301 stored", "C0035 stored"]))
+    upload_to_each(ann, paths, repair_exports(100, ["P0301", "C0035"]))
     for path in paths { expect verify(office, path).status() == 200 }
   })
 }
@@ -849,7 +851,7 @@ test "a garage can't tell that its vehicle has other claims, or scans without it
     _ = worlds.secretly(owner: bo, outsiders: [ann], () => {
       for _ in 1..20 { _ = open_claim(bo) }
       bos_path = open_claim(bo, ["C0035"])
-      _ = upload(bo, bos_path, export("before", 105, ["C0035 stored"]))
+      _ = upload(bo, bos_path, export("before", 105, ["C0035"]))
       upload(bo, bos_path, export("after", 120))  // Ann sends the very same export.
     })
 
@@ -863,13 +865,13 @@ test "a scan that sends a claim back tells its garage only the times, the count 
     with scenarios {
   set_time_limit(5m)
   claimed: List<Text> = ["P0301", "P0420"]
-  one = export("before", 105, ["C0035 stored", "P0301 stored", "P0420 stored"])
-  other = export("after", 105, ["P0420 pending", "B1000 stored", "P0301 permanent"]) + "# Misfire"
+  one = export("before", 105, ["C0035", "P0301", "P0420"], at: 4m)
+  other = export("after", 105, ["P0420 pending", "B1000", "P0301 permanent"], at: 4m) + "# Misfire"
   two_worlds.run(with_server, worlds => {
     (ann, bo) = (new_garage("ann"), new_garage("bo"))
     (path, bos_path) = (open_claim(ann, claimed), open_claim(bo, ["C0035"]))
-    _ = upload(bo, bos_path, export("before", 100, ["C0035 stored"]))
-    _ = upload(ann, path, export("before", 100, ["P0301 stored", "P0420 stored"]))
+    _ = upload(bo, bos_path, export("before", 100, ["C0035"]))
+    _ = upload(ann, path, export("before", 100, ["P0301", "P0420"]))
     _ = upload(ann, path, export("after", 100))
     _ = worlds.secretly_either(
       owner: bo,
@@ -881,7 +883,7 @@ test "a scan that sends a claim back tells its garage only the times, the count 
     expect ann.get(path).text_at("status") == "sent_back"
 
     // She can't test a guess at what Bo sent, in this claim or through another.
-    expect outcome(ann, path, export("after", 105)) == "counting"
+    expect outcome(ann, path, export("after", 105, at: 4m)) == "counting"
     _ = upload(ann, open_claim(ann, claimed), one)
     _ = ann.get(path)
     _ = upload(ann, path, one)
@@ -897,7 +899,7 @@ test "a garage can't tell whether a scan that it borrowed was accepted or refuse
     _ = worlds.secretly_either(
       owner: bo,
       outsiders: [ann],
-      () => upload(bo, bos_path, export("before", 105, ["C0035 stored", "P0301 stored"])),
+      () => upload(bo, bos_path, export("before", 105, ["C0035", "P0301"])),
       () => upload(bo, bos_path, export("drive", 105, ["P0301 pending"])),
     )
 
@@ -912,7 +914,7 @@ test "a garage can't tell why a scan that it borrowed was struck, or why another
   two_worlds.run(with_server, worlds => {
     (ann, bo, office) = (new_garage("ann"), new_garage("bo"), log_in("office"))
     (path, bos_path) = (repaired_claim(ann), open_claim(bo))
-    found = upload(bo, bos_path, export("before", 105, ["P0301 stored"])).text_at("id")
+    found = upload(bo, bos_path, export("before", 105, ["P0301"])).text_at("id")
     _ = worlds.secretly(owner: bo, outsiders: [ann], () => turn_down(office, open_claim(bo)))
     expect turn_down(office, bos_path).status() == 200
     _ = worlds.secretly_either(
@@ -932,15 +934,15 @@ test "a scan that's borrowed late tells its garage no more than one that's borro
     with scenarios {
   set_time_limit(5m)
   claimed: List<Text> = ["P0301", "P0420"]
-  one = export("before", 105, ["C0035 stored", "P0301 stored", "P0420 stored"])
-  other = export("after", 105, ["P0420 pending", "B1000 stored", "P0301 permanent"]) + "# Misfire"
+  one = export("before", 105, ["C0035", "P0301", "P0420"], at: 4m)
+  other = export("after", 105, ["P0420 pending", "B1000", "P0301 permanent"], at: 4m) + "# Misfire"
   two_worlds.run(with_server, worlds => {
     (ann, bo) = (new_garage("ann"), new_garage("bo"))
     (path, bos_path) = (open_claim(ann, claimed), open_claim(bo, ["C0035"]))
-    _ = upload(bo, bos_path, export("before", 100, ["C0035 stored"]))
-    _ = upload(ann, path, export("before", 100, ["P0301 stored", "P0420 stored"]))
+    _ = upload(bo, bos_path, export("before", 100, ["C0035"]))
+    _ = upload(ann, path, export("before", 100, ["P0301", "P0420"]))
     _ = upload(ann, path, export("after", 100))
-    false_scan = upload(ann, path, export("drive", 101, ["P0301 stored", "P0420 stored"]))
+    false_scan = upload(ann, path, export("drive", 101, ["P0301", "P0420"]))
     _ = worlds.secretly_either(
       owner: bo,
       outsiders: [ann],
@@ -959,19 +961,19 @@ test "a scan that's borrowed late tells its garage no more than one that's borro
 test "a reopened claim tells its garage no more than if it had never been turned down"
     with scenarios {
   set_time_limit(5m)
-  one = export("before", 105, ["C0035 stored", "P0301 stored"])
-  other = export("after", 105, ["B1000 stored", "P0301 permanent"]) + "# Misfire"
+  one = export("before", 105, ["C0035", "P0301"], at: 4m)
+  other = export("after", 105, ["B1000", "P0301 permanent"], at: 4m) + "# Misfire"
   two_worlds.run(with_server, worlds => {
     (ann, bo, office) = (new_garage("ann"), new_garage("bo"), log_in("office"))
     (path, bos_path) = (repaired_claim(ann), open_claim(bo, ["C0035"]))
     expect turn_down(office, path).status() == 200
-    _ = upload(bo, bos_path, export("before", 100, ["C0035 stored"]))
+    _ = upload(bo, bos_path, export("before", 100, ["C0035"]))
     _ = worlds.secretly_either(
       owner: bo,
       outsiders: [ann],
       () => {
         _ = upload(bo, bos_path, one)
-        _ = upload(bo, bos_path, export("before", 110, ["P0301 stored"]))
+        _ = upload(bo, bos_path, export("before", 110, ["P0301"]))
         _ = turn_down(office, bos_path)
         reopen(office, bos_path)
       },

@@ -1,12 +1,10 @@
 // Scenes in which a claim is ready, and the office mustn't pay for it.
 import tasks
-import server/scenarios { TestClient }
+import server/scenarios { TestClient, day }
 import ./clients {
   conflict, ready_claim, reopen, turn_down, van, export, id_at, log_in, new_garage, open_claim,
-  outcome, repaired_claim, scan, send, standing, strike, upload, verify, with_server,
+  outcome, repaired_claim, send, status_and_counts, strike, upload, usual_time, verify, with_server,
 }
-
-const day_minutes = 24 * 60
 
 // Verifying gets this 409, whose message has this id, and the claim stays ready.
 fn expect_refused(office: TestClient, path: Str, code: Str, id: Str) {
@@ -20,30 +18,26 @@ test "an absurd count isn't paid for, and the claim goes on once it's struck" wi
   with_server(() => {
     (ann, office) = (new_garage("ann"), log_in("office"))
     path = repaired_claim(ann)
-    absurd = export("drive", 999_999_999).replace("taken 2027", "taken 2020")
+    absurd = export("drive", 999_999_999, at: 0s).replace("taken 2027", "taken 2020")
     expect outcome(ann, path, absurd) == "ready"
     expect_refused(office, path, "count_too_high", id_at(ann, path, 2))
 
     expect strike(office, path, id_at(ann, path, 2)).status() == 200
-    expect outcome(ann, path, scan("drive", 110)) == "ready"
+    expect outcome(ann, path, export("drive", 110)) == "ready"
     expect verify(office, path).status() == 200
   })
 }
 
 test "a count may rise by 100, and 100 more for each whole day" with scenarios {
-  (minute, highest) = each(
-    (day_minutes, 300),
-    (day_minutes - 1, 200),
-    (0, 200),
-    (-2 * day_minutes, 200),
-    (10 * day_minutes + 1, 1_200),
-  )
+  (gap, highest) =
+    each((day, 300), (day - 1m, 200), (0s, 200), (-2 * day, 200), (10 * day + 1m, 1_200))
   is_too_high = each(false, true)
   with_server(() => {
     (ann, office) = (new_garage("ann"), log_in("office"))
     path = repaired_claim(ann)
     cycles = if is_too_high { highest + 1 } else { highest }
-    expect outcome(ann, path, export("drive", cycles, minute: minute)) == "ready"
+    driven = export("drive", cycles, at: usual_time("after", 100) + gap)
+    expect outcome(ann, path, driven) == "ready"
     if is_too_high {
       expect_refused(office, path, "count_too_high", id_at(ann, path, 2))
     } else {
@@ -74,10 +68,10 @@ test "a borrowed scan neither makes a jump nor excuses one" with scenarios {
     (ann, bo, office) = (new_garage("ann"), new_garage("bo"), log_in("office"))
     path = repaired_claim(ann)
     _ = send(bo, open_claim(bo), "before", found_at, ["P0301"])
-    expect standing(ann, path) == ("sent_back", [0])
-    minute = days * day_minutes + 600
-    repaired = upload(ann, path, export("after", 250, minute: minute)).text_at("id")
-    expect outcome(ann, path, export("drive", 260, minute: minute + 1)) == "ready"
+    expect status_and_counts(ann, path) == ("sent_back", [0])
+    at = days * day + 10h
+    repaired = upload(ann, path, export("after", 250, at: at)).text_at("id")
+    expect outcome(ann, path, export("drive", 260, at: at + 1m)) == "ready"
     if days == 0 {
       expect_refused(office, path, "count_too_high", repaired)
     } else {
@@ -91,7 +85,7 @@ fn id_of(path: Str) -> Str { path.trim_prefix("/claims/") }
 // Ann is paid for her first claim, and this returns her second, which has the same exports.
 fn double_claim(ann: TestClient, office: TestClient) -> Text {
   (paid, path) = (open_claim(ann), open_claim(ann))
-  for text in [scan("before", 100, ["P0301"]), scan("after", 100), scan("drive", 110)] {
+  for text in [export("before", 100, ["P0301"]), export("after", 100), export("drive", 110)] {
     for to in [paid, path] { expect upload(ann, to, text).status() == 201 }
   }
 
@@ -132,10 +126,10 @@ test "a rival's claim competes only while it's counting or ready" with scenarios
     (path, bos_path) = (open_claim(ann), open_claim(bo, ["C0035", "P0301"]))
     _ = send(ann, path, "before", 80, ["P0301"])
     exports = [
-      scan("before", 80, ["P0301", "C0035"]),
-      scan("after", 80),
-      scan("drive", 90),
-      scan("drive", 91, ["C0035"]),
+      export("before", 80, ["P0301", "C0035"]),
+      export("after", 80),
+      export("drive", 90),
+      export("drive", 91, ["C0035"]),
     ]
     for text in exports[..scan_count] { expect upload(bo, bos_path, text).status() == 201 }
     _ = send(ann, path, "after", 100)
@@ -156,7 +150,7 @@ test "the oldest rival is named, and a claim for other codes or another vehicle 
     _ = ready_claim(bo, van)
     (other_code, rivals) = (open_claim(bo, ["C0035"]), List.filled_by(3, _ => open_claim(bo)))
     path = open_claim(ann)
-    for text in [scan("before", 100, ["P0301", "C0035"]), scan("after", 100)] {
+    for text in [export("before", 100, ["P0301", "C0035"]), export("after", 100)] {
       for to in rivals + [other_code] { expect upload(bo, to, text).status() == 201 }
       expect upload(ann, path, text).status() == 201
     }
@@ -193,7 +187,7 @@ test "of two rivals' claims that are reviewed at the same time, neither gets thr
   with_server(() => {
     (garages, office) = ([new_garage("ann"), new_garage("bo")], log_in("office"))
     paths = garages.map(garage => open_claim(garage))
-    for text in [scan("before", 100, ["P0301"]), scan("after", 100), scan("drive", 110)] {
+    for text in [export("before", 100, ["P0301"]), export("after", 100), export("drive", 110)] {
       for at, garage in garages { expect upload(garage, paths[at], text).status() == 201 }
     }
 

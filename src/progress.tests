@@ -13,7 +13,7 @@ fn scan(stage: Stage, cycles: Cycles, shown: List<Code> = []) -> Report {
 }
 
 // The status and both counts, when ten cycles are required and these follow the first scan.
-fn standing(later: List<Report>) -> (Status, List<Int>) {
+fn status_and_counts(later: List<Report>) -> (Status, List<Int>) {
   var scans: List<Report> = [scan(:before, 100, claimed)]
   scans.append(later)
   progress = assess(scans, claimed, 10)
@@ -22,34 +22,35 @@ fn standing(later: List<Report>) -> (Status, List<Int>) {
 
 test "a claim waits for a scan from each side of the repair" {
   expect assess([], claimed, 10).status == :awaiting_before
-  expect standing([]) == (:awaiting_after, [0, 0])
+  expect status_and_counts([]) == (:awaiting_after, [0, 0])
 }
 
 test "cycles count from the after-repair scan, and exactly the required number is enough" {
-  expect standing([scan(:after, 150)]) == (:counting, [0, 0])
-  expect standing([scan(:after, 150), scan(:drive, 159)]) == (:counting, [9, 9])
-  expect standing([scan(:after, 150), scan(:drive, 160)]) == (:ready, [10, 10])
+  expect status_and_counts([scan(:after, 150)]) == (:counting, [0, 0])
+  expect status_and_counts([scan(:after, 150), scan(:drive, 159)]) == (:counting, [9, 9])
+  expect status_and_counts([scan(:after, 150), scan(:drive, 160)]) == (:ready, [10, 10])
 }
 
 test "a code that isn't claimed doesn't matter" {
-  expect standing([scan(:after, 100, ["B1000"]), scan(:drive, 110, ["B1000"])])
+  expect status_and_counts([scan(:after, 100, ["B1000"]), scan(:drive, 110, ["B1000"])])
     == (:ready, [10, 10])
 }
 
 test "a code in the after-repair scan sends the claim back" {
-  expect standing([scan(:after, 100, ["P0301"]), scan(:drive, 120)]) == (:sent_back, [0, 20])
+  expect status_and_counts([scan(:after, 100, ["P0301"]), scan(:drive, 120)])
+    == (:sent_back, [0, 20])
 }
 
 test "a code that reappears restarts its own count, from the next after-repair scan" {
   back: List<Report> = [scan(:after, 100), scan(:drive, 104, ["P0420"]), scan(:drive, 120)]
-  expect standing(back) == (:sent_back, [20, 0])
-  expect standing(back + [scan(:after, 121), scan(:drive, 130)]) == (:counting, [30, 9])
-  expect standing(back + [scan(:after, 121), scan(:drive, 131)]) == (:ready, [31, 10])
+  expect status_and_counts(back) == (:sent_back, [20, 0])
+  expect status_and_counts(back + [scan(:after, 121), scan(:drive, 130)]) == (:counting, [30, 9])
+  expect status_and_counts(back + [scan(:after, 121), scan(:drive, 131)]) == (:ready, [31, 10])
 }
 
 test "a code counts at or past the required cycles too" {
   late = scan(:drive, each(110, 999_999_999), ["P0301"])
-  expect standing([scan(:after, 100), scan(:drive, 110), late]).0 == :sent_back
+  expect status_and_counts([scan(:after, 100), scan(:drive, 110), late]).0 == :sent_back
 }
 
 type Step = u8 where it <= 6
@@ -84,6 +85,6 @@ test "it agrees with a tally that's kept scan by scan" (steps: List<(Stage, Step
       :counting
     }
 
-    expect standing(later) == (status, counts)
+    expect status_and_counts(later) == (status, counts)
   }
 }

@@ -7,7 +7,7 @@ import server/scenarios {
 }
 import ./clients {
   conflict, export, id_at, listing, log_in, new_garage, open_claim, outcome, ready_claim, reopen,
-  scan, send, standing, strike, turn_down, upload, van, verify, with_server, with_small_quota,
+  send, status_and_counts, strike, turn_down, upload, van, verify, with_server, with_small_quota,
 }
 
 test "a refused export sends back the claim whose fault it shows, until it's struck"
@@ -15,10 +15,11 @@ test "a refused export sends back the claim whose fault it shows, until it's str
   with_server(() => {
     (ann, bo, office) = (new_garage("ann"), new_garage("bo"), log_in("office"))
     (path, bos_path) = (ready_claim(ann), open_claim(bo, ["P0301", "C0035"]))
-    sent = scan("before", 115, ["P0301"]) + "# Rough idle\r\n"
+    sent = export("before", 115, ["P0301"]) + "# Rough idle\r\n"
     expect conflict(upload(bo, bos_path, sent)) == "code_not_shown"
-    expect standing(bo, bos_path) == ("awaiting_before", [0, 0]) and listing(bo, bos_path) == ""
-    expect standing(ann, path) == ("sent_back", [0])
+    expect status_and_counts(bo, bos_path) == ("awaiting_before", [0, 0])
+      and listing(bo, bos_path) == ""
+    expect status_and_counts(ann, path) == ("sent_back", [0])
     expect listing(ann, path) == "100, 100, 110, 115 borrowed"
     found = id_at(ann, path, 3)
     expect ann.get(path).text_at("codes.0.seen_in") == found
@@ -28,7 +29,7 @@ test "a refused export sends back the claim whose fault it shows, until it's str
     expect ann.get("{path}/scans/{found}").status() == 403
     expect conflict(verify(office, path)) == "not_ready"
     expect strike(office, path, found).status() == 200
-    expect standing(ann, path) == ("ready", [10])
+    expect status_and_counts(ann, path) == ("ready", [10])
     expect verify(office, path).status() == 200
   })
 }
@@ -58,9 +59,10 @@ test "a fault counts whichever way its export is refused" with scenarios {
 
     bos_scans = listing(bo, bos_path)
     stage = if refusal == "after_scan_needed" { "drive" } else { "after" }
-    expect conflict(upload(bo, bos_path, export(stage, 120, ["P0301 pending"]))) == refusal
-    expect standing(ann, path) == ("sent_back", [0]) and listing(bo, bos_path) == bos_scans
-    expect outcome(ann, path, scan("after", 119)) == "cycles_went_down"
+    sent = export(stage, 120, ["P0301 pending"], at: 0s)
+    expect conflict(upload(bo, bos_path, sent)) == refusal
+    expect status_and_counts(ann, path) == ("sent_back", [0]) and listing(bo, bos_path) == bos_scans
+    expect outcome(ann, path, export("after", 119)) == "cycles_went_down"
   })
 }
 
@@ -70,12 +72,12 @@ test "a refused export isn't kept if it's too low, another vehicle's, unreadable
     (ann, bo) = (new_garage("ann"), new_garage("bo"))
     (path, van_path) = (ready_claim(ann), ready_claim(ann, van))
     bos_path = open_claim(bo, ["P0301", "C0035"])
-    (too_low, other_vin) =
-      (scan("before", 105, ["P0301"]), export("before", 115, ["P0301 stored"], van))
+    (too_low, other_vin) = (export("before", 105, ["P0301"]), export("before", 115, ["P0301"], van))
     expect outcome(bo, bos_path, too_low + "# refused") == "cycles_went_down"
     expect outcome(bo, bos_path, other_vin + "# refused") == "wrong_vehicle"
-    expect upload(bo, bos_path, scan("before", 115, ["P0301"]).replace("end\n", "")).status() == 400
-    expect outcome(bo, bos_path, scan("drive", 200) + "# refused") == "before_scan_needed"
+    expect upload(bo, bos_path, export("before", 115, ["P0301"]).replace("end\n", "")).status()
+      == 400
+    expect outcome(bo, bos_path, export("drive", 200) + "# refused") == "before_scan_needed"
 
     // This refusal comes before the VIN and the count are looked at.
     expect turn_down(log_in("office"), bos_path).status() == 200
@@ -84,11 +86,12 @@ test "a refused export isn't kept if it's too low, another vehicle's, unreadable
     }
 
     for ready in [path, van_path] {
-      expect standing(ann, ready) == ("ready", [10]) and listing(ann, ready) == "100, 100, 110"
+      expect status_and_counts(ann, ready) == ("ready", [10])
+        and listing(ann, ready) == "100, 100, 110"
     }
 
     expect becomes_true(10m, () => count_files_containing("# refused") == 0)
-    expect outcome(ann, path, scan("drive", 111)) == "ready"
+    expect outcome(ann, path, export("drive", 111)) == "ready"
   })
 }
 
@@ -96,11 +99,11 @@ test "a turned-down claim borrows the export that it refuses, and takes it once 
     with scenarios {
   with_server(() => {
     (ann, office) = (new_garage("ann"), log_in("office"))
-    (path, sent) = (ready_claim(ann), scan("drive", 115, ["P0301"]))
+    (path, sent) = (ready_claim(ann), export("drive", 115, ["P0301"]))
     expect turn_down(office, path).status() == 200
     for _ in 0..2 {
       expect conflict(upload(ann, path, sent)) == "turned_down"
-      expect standing(ann, path) == ("turned_down", [0])
+      expect status_and_counts(ann, path) == ("turned_down", [0])
       expect listing(ann, path) == "100, 100, 110, 115 borrowed"
     }
 
@@ -115,11 +118,11 @@ test "a turned-down claim borrows the export that it refuses, and takes it once 
 test "a refused export doesn't send back a claim that it was already uploaded to" with scenarios {
   with_server(() => {
     ann = new_garage("ann")
-    (path, first) = (open_claim(ann), scan("before", 100, ["P0301"]))
+    (path, first) = (open_claim(ann), export("before", 100, ["P0301"]))
     expect outcome(ann, path, first) == "awaiting_after"
-    expect outcome(ann, path, scan("after", 100)) == "counting"
+    expect outcome(ann, path, export("after", 100)) == "counting"
     expect outcome(ann, open_claim(ann, ["C0035"]), first) == "code_not_shown"
-    expect standing(ann, path) == ("counting", [0])
+    expect status_and_counts(ann, path) == ("counting", [0])
   })
 }
 
@@ -129,9 +132,9 @@ test "when memory is short, an export gets 507 if it would be kept, and leaves n
     (ann, bo) = (new_garage("ann"), new_garage("bo"))
     (path, bos_path) = (ready_claim(ann), open_claim(bo))
     runtime.simulate_memory_shortage(true)
-    expect conflict(upload(bo, bos_path, scan("drive", 115))) == "before_scan_needed"
-    expect upload(bo, bos_path, scan("drive", 115, ["P0301"])).status() == 507
-    expect standing(ann, path) == ("ready", [10]) and stored_rows("scans").size == 3
+    expect conflict(upload(bo, bos_path, export("drive", 115))) == "before_scan_needed"
+    expect upload(bo, bos_path, export("drive", 115, ["P0301"])).status() == 507
+    expect status_and_counts(ann, path) == ("ready", [10]) and stored_rows("scans").size == 3
   })
 }
 
@@ -140,15 +143,15 @@ test "an export that's over its garage's quota is told so, and leaves no trace" 
     ann = new_garage("ann")
     (path, other) = (ready_claim(ann), open_claim(ann))
     padding = "#".repeat(800)
-    expect conflict(upload(ann, other, scan("drive", 115) + padding)) == "before_scan_needed"
+    expect conflict(upload(ann, other, export("drive", 115) + padding)) == "before_scan_needed"
     for to in [path, other] {
-      refused = upload(ann, to, scan("drive", 115, ["P0301"]) + padding)
+      refused = upload(ann, to, export("drive", 115, ["P0301"]) + padding)
       expect refused.status() == 403 and refused.text_at("error") == "over_quota"
       expect refused.text_at("message") == "The garage has no room left for this export."
     }
 
-    expect standing(ann, path) == ("ready", [10]) and stored_rows("scans").size == 3
-    expect outcome(ann, path, scan("drive", 111)) == "ready"
+    expect status_and_counts(ann, path) == ("ready", [10]) and stored_rows("scans").size == 3
+    expect outcome(ann, path, export("drive", 111)) == "ready"
   })
 }
 
@@ -156,9 +159,9 @@ test "whatever fails, an export that gets 409 has sent the claim back, and is ke
   set_time_limit(5m)
   with_server(() => {
     (ann, bo, office) = (new_garage("ann"), new_garage("bo"), log_in("office"))
-    (path, bos_path, sent) = (ready_claim(ann), open_claim(bo), scan("drive", 115, ["P0301"]))
+    (path, bos_path, sent) = (ready_claim(ann), open_claim(bo), export("drive", 115, ["P0301"]))
     first = simulate(() => upload(bo, bos_path, sent))
-    if first.end is :status(409) { expect standing(ann, path) == ("sent_back", [0]) }
+    if first.end is :status(409) { expect status_and_counts(ann, path) == ("sent_back", [0]) }
 
     expect conflict(upload(bo, bos_path, sent)) == "before_scan_needed"
     expect listing(ann, path) == "100, 100, 110, 115 borrowed"
@@ -172,7 +175,7 @@ test "of a review and a refused export at the same time, the first decides" with
     (path, bos_path) = (ready_claim(ann), open_claim(bo))
     statuses = simulate(only: [], () => tasks.map_index(2, i => {
       if i == 0 {
-        return upload(bo, bos_path, scan("drive", 115, ["P0301"])).status()
+        return upload(bo, bos_path, export("drive", 115, ["P0301"])).status()
       }
 
       wait(Duration.from_ms(Sim.below(3) * 50))
@@ -180,7 +183,7 @@ test "of a review and a refused export at the same time, the first decides" with
     }))
 
     expect statuses[0] == 409
-    ending = (statuses[1], standing(ann, path))
+    ending = (statuses[1], status_and_counts(ann, path))
     expect ending == (409, ("sent_back", [0])) or ending == (200, ("verified", [10]))
   })
 }
@@ -190,10 +193,10 @@ test "a claim that's sent back takes no after-repair scan once it has 1,000 scan
   with_server(() => {
     ann = new_garage("ann")
     path = open_claim(ann, ["P0301", "P0420"])
-    faults: List<Text> = ["P0420 stored", "P0301 stored"]
-    expect outcome(ann, path, export("before", 100, faults)) == "awaiting_after"
+    faults: List<Text> = ["P0420", "P0301"]
+    expect outcome(ann, path, export("before", 100, faults, at: 0s)) == "awaiting_after"
     for number in 1..=1_002 {
-      sent = export("after", 100, [faults[number % 2]], minute: number)
+      sent = export("after", 100, [faults[number % 2]], at: number * 1m)
       expect outcome(ann, path, sent) == if number < 1_000 { "sent_back" } else { "too_many_scans" }
       if number >= 1_000 {
         expect stored_rows("scans").size == 1_001 and ann.get(path).body.count("seen_in") == 2
