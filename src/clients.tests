@@ -1,7 +1,9 @@
 // The server that the scenes run, and the requests that they send.
 import json
+import sim
+import tasks
 import time
-import server/scenarios { Reply, TestClient, anonymous, as_user }
+import server/scenarios { Reply, TestClient, anonymous, as_user, wait }
 import ./main
 
 pub const car = "1HGCM82633A004352"
@@ -95,6 +97,25 @@ pub fn ready_claim(garage: TestClient, vin: Str = car) -> Text {
   path
 }
 
+// The exports of one repair at this count, which is ready ten cycles on.
+pub fn repair_exports(cycles: Int, faults: List<Text> = ["P0301"]) -> List<Text> {
+  [export("before", cycles, faults), export("after", cycles), export("drive", cycles + 10)]
+}
+
+// Uploads each export to every claim before it goes on to the next.
+pub fn upload_to_each(garage: TestClient, paths: [Text], exports: [Text]) {
+  for text in exports {
+    for path in paths { expect upload(garage, path, text).status() == 201 }
+  }
+}
+
+// Opens two claims for P0301, and makes both ready with the same exports.
+pub fn double_claim(garage: TestClient) -> (Text, Text) {
+  (first, second) = (open_claim(garage), open_claim(garage))
+  upload_to_each(garage, [first, second], repair_exports(100))
+  (first, second)
+}
+
 // Returns the claim's status, and each code's count.
 pub fn status_and_counts(client: TestClient, path: Str) -> (Text, List<Int>) {
   shown = client.get(path)
@@ -161,4 +182,17 @@ pub fn listing(client: TestClient, path: Str) -> Text {
       "{listed.int_at("scans.{at}.cycles")}{borrowed}{struck}"
     })
     .join(", ")
+}
+
+// Sends both requests at the same time, and returns their statuses. An upload has a file to save
+// before its change, so the decision is held back in some runs, to let either come first.
+pub fn race_upload(
+  send_upload: concurrent fn() -> Reply,
+  decide: concurrent fn() -> Reply,
+) -> List<Int> {
+  simulate(only: [], () => tasks.map_index(2, i => {
+    if i == 0 { return send_upload().status() }
+    wait(Duration.from_ms(Sim.below(3) * 50))
+    decide().status()
+  }))
 }

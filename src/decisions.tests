@@ -1,11 +1,10 @@
 // Scenes in which the office turns a claim down, strikes a scan or reopens a claim.
-import sim
 import tasks
 import server/scenarios { TestClient, power_loss, start, wait }
 import ./clients {
-  conflict, export, id_at, listing, send, log_in, new_garage, open_claim, outcome, post_claim,
-  ready_claim, reopen, repaired_claim, status_and_counts, strike, turn_down, upload, verify,
-  with_server,
+  double_claim, upload_to_each, race_upload, conflict, export, id_at, listing, send, log_in,
+  new_garage, open_claim, outcome, post_claim, ready_claim, reopen, repaired_claim,
+  status_and_counts, strike, turn_down, upload, verify, with_server,
 }
 
 test "the office turns a claim down at any status, and its garage reads why" with scenarios {
@@ -20,7 +19,7 @@ test "the office turns a claim down at any status, and its garage reads why" wit
   with_server(() => {
     (ann, office) = (new_garage("ann"), log_in("office"))
     path = open_claim(ann)
-    for text in exports[..scan_count] { expect upload(ann, path, text).status() == 201 }
+    upload_to_each(ann, [path], exports[..scan_count])
     expect not ann.get(path).contains("turned_down")
     expect not ann.get("/claims").contains("turned_down")
 
@@ -55,21 +54,6 @@ test "turning down takes the office, a reason of 1 to 2,000 bytes and an unverif
     expect turn_down(office, path, "").status() == 400
     expect turn_down(office, path, "é".repeat(1_000) + ".").status() == 400
     expect turn_down(office, path, "é".repeat(1_000)).status() == 200
-  })
-}
-
-test "a turned-down claim blocks no payment, but its scans count" with scenarios {
-  with_server(() => {
-    (ann, bo, office) = (new_garage("ann"), new_garage("bo"), log_in("office"))
-    (path, bos_path) = (ready_claim(ann), open_claim(bo))
-    expect turn_down(office, path).status() == 200
-    expect outcome(bo, bos_path, export("before", 109, ["P0301"])) == "cycles_went_down"
-    expect outcome(bo, bos_path, export("before", 110, ["P0301"])) == "awaiting_after"
-    expect status_and_counts(ann, path) == ("turned_down", [0])
-    expect ann.get("{path}/scans").int_at("scans.size") == 4
-    expect outcome(bo, bos_path, export("after", 110)) == "counting"
-    expect outcome(bo, bos_path, export("drive", 120)) == "ready"
-    expect verify(office, bos_path).status() == 200
   })
 }
 
@@ -182,36 +166,6 @@ test "striking after-repair scans moves a claim back" with scenarios {
     expect strike(office, path, second).status() == 200
     expect status_and_counts(ann, path) == ("awaiting_after", [0])
     expect outcome(ann, path, export("drive", 111)) == "after_scan_needed"
-  })
-}
-
-test "a struck scan doesn't show that a fault came back, so the double claim is turned down"
-    with scenarios {
-  with_server(() => {
-    (ann, bo, office) = (new_garage("ann"), new_garage("bo"), log_in("office"))
-    (paid, path) = (open_claim(ann), open_claim(ann))
-    for text in [export("before", 100, ["P0301"]), export("after", 100), export("drive", 110)] {
-      for to in [paid, path] { expect upload(ann, to, text).status() == 201 }
-    }
-
-    expect verify(office, paid).status() == 200
-    found = send(ann, path, "drive", 120, ["P0301"])
-    _ = send(ann, path, "after", 120)
-    _ = send(ann, path, "drive", 130)
-    expect strike(office, path, found).status() == 200
-    expect status_and_counts(ann, path) == ("ready", [30])
-    expect conflict(verify(office, path)) == "repair_already_verified"
-
-    expect turn_down(office, path, "Paid already").status() == 200
-    expect ann.get(path).text_at("turned_down.reason") == "Paid already"
-    expect ann.get("/claims?status=turned_down").json_at("claims") == "[{ann.get(path).body}]"
-    expect outcome(ann, path, export("drive", 140)) == "turned_down"
-    expect conflict(verify(office, path)) == "not_ready"
-    bos_path = open_claim(bo)
-    expect outcome(bo, bos_path, export("before", 125, ["P0301"])) == "cycles_went_down"
-    _ = send(bo, bos_path, "before", 130, ["P0301"])
-    expect ann.get("{path}/scans").int_at("scans.size") == 7  // It has borrowed Bo's.
-    expect office.delete(path).status() == 204
   })
 }
 
@@ -393,14 +347,10 @@ test "a true scan that arrives during a strike is borrowed, whichever comes firs
     (ann, bo, office) = (new_garage("ann"), new_garage("bo"), log_in("office"))
     (path, bos_path) = (ready_claim(ann), open_claim(bo))
     false_scan = send(ann, path, "drive", 112, ["P0301"])
-    statuses = simulate(only: [], () => tasks.map_index(2, i => {
-      if i == 0 {
-        return upload(bo, bos_path, export("before", 115, ["P0301"])).status()
-      }
-
-      wait(Duration.from_ms(Sim.below(3) * 50))
-      strike(office, path, false_scan).status()
-    }))
+    statuses = race_upload(
+      () => upload(bo, bos_path, export("before", 115, ["P0301"])),
+      () => strike(office, path, false_scan),
+    )
 
     expect statuses == [201, 200]
     expect listing(ann, path) == "100, 100, 110, 112 struck, 115 borrowed"
@@ -483,23 +433,6 @@ test "a reopened claim keeps every export, and its struck scans stay struck" wit
     expect listing(ann, path) == "100, 100, 4180 struck"
     for at, id in ids { expect ann.get("{path}/scans/{id}").body == exports[at] }
     expect outcome(ann, path, export("drive", 110, at: 900m)) == "ready"
-  })
-}
-
-test "reopening a double claim doesn't get its repair paid for twice" with scenarios {
-  with_server(() => {
-    (ann, office) = (new_garage("ann"), log_in("office"))
-    (paid, path) = (open_claim(ann), open_claim(ann))
-    for text in [export("before", 100, ["P0301"]), export("after", 100), export("drive", 110)] {
-      for to in [paid, path] { expect upload(ann, to, text).status() == 201 }
-    }
-
-    expect turn_down(office, path).status() == 200
-    expect verify(office, paid).status() == 200
-    expect conflict(reopen(office, paid)) == "already_verified"
-    expect reopen(office, path).status() == 200
-    expect status_and_counts(ann, path) == ("ready", [10])
-    expect conflict(verify(office, path)) == "repair_already_verified"
   })
 }
 
@@ -635,14 +568,10 @@ test "a fault that's found during a reopening is borrowed, whichever comes first
     (ann, bo, office) = (new_garage("ann"), new_garage("bo"), log_in("office"))
     (path, bos_path) = (ready_claim(ann), open_claim(bo))
     expect turn_down(office, path).status() == 200
-    statuses = simulate(only: [], () => tasks.map_index(2, i => {
-      if i == 0 {
-        return upload(bo, bos_path, export("before", 115, ["P0301"])).status()
-      }
-
-      wait(Duration.from_ms(Sim.below(3) * 50))
-      reopen(office, path).status()
-    }))
+    statuses = race_upload(
+      () => upload(bo, bos_path, export("before", 115, ["P0301"])),
+      () => reopen(office, path),
+    )
 
     expect statuses == [201, 200] and listing(ann, path) == "100, 100, 110, 115 borrowed"
     expect status_and_counts(ann, path) == ("sent_back", [0])

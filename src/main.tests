@@ -1,7 +1,6 @@
 // These tests run the real server on a simulated network, disk and clock.
 import json
 import runtime
-import sim
 import tasks
 import server/access_test { Customer }
 import server/request_search
@@ -12,9 +11,9 @@ import server/scenarios {
 }
 import ./clerk
 import ./clients {
-  car, credentials, export, log_in, new_garage, open_claim, outcome, post_claim, post_key,
-  ready_claim, reopen, repaired_claim, status_and_counts, strike, tool_with, turn_down, upload, van,
-  verify, with_server,
+  double_claim, repair_exports, upload_to_each, race_upload, car, credentials, export, log_in,
+  new_garage, open_claim, outcome, post_claim, post_key, ready_claim, reopen, repaired_claim,
+  status_and_counts, strike, tool_with, turn_down, upload, van, verify, with_server,
 }
 
 test "only the office adds garages, and it can't open a claim itself" with scenarios {
@@ -410,14 +409,10 @@ test "of a review and a reappearance at the same time, only one gets through" wi
   with_server(() => {
     (ann, office) = (new_garage("ann"), log_in("office"))
     path = ready_claim(ann)
-    statuses = simulate(only: [], () => tasks.map_index(2, i => {
-      if i == 0 {
-        return upload(ann, path, export("drive", 111, ["P0301 pending"])).status()
-      }
-
-      wait(Duration.from_ms(Sim.below(3) * 50))
-      verify(office, path).status()
-    }))
+    statuses = race_upload(
+      () => upload(ann, path, export("drive", 111, ["P0301 pending"])),
+      () => verify(office, path),
+    )
 
     ending = (statuses[0], statuses[1], copy ann.get(path).text_at("status"))
     expect ending == (201, 409, "sent_back") or ending == (409, 200, "verified")
@@ -607,11 +602,7 @@ test "one scan sends several claims back, each for its own codes, and spares a v
       open_claim(ann, ["P0420"]),
     ]
 
-    all_four: List<Text> = ["P0301", "P0420", "U0100", "C0035"]
-    for text in [export("before", 100, all_four), export("after", 100), export("drive", 110)] {
-      for path in paths { expect upload(ann, path, text).status() == 201 }
-    }
-
+    upload_to_each(ann, paths, repair_exports(100, ["P0301", "P0420", "U0100", "C0035"]))
     expect verify(office, paths[3]).status() == 200
     found = export("before", 114, ["B1000", "C0035 pending", "P0420 pending"])
     expect outcome(bo, open_claim(bo, ["B1000"]), found) == "awaiting_after"
@@ -638,119 +629,14 @@ test "of a review and another garage's scan at the same time, the first decides"
   with_server(() => {
     (ann, bo, office) = (new_garage("ann"), new_garage("bo"), log_in("office"))
     (path, bos_path) = (ready_claim(ann), open_claim(bo))
-    statuses = simulate(only: [], () => tasks.map_index(2, i => {
-      if i == 0 {
-        return upload(bo, bos_path, export("before", 111, ["P0301 pending"])).status()
-      }
-
-      wait(Duration.from_ms(Sim.below(3) * 50))
-      verify(office, path).status()
-    }))
+    statuses = race_upload(
+      () => upload(bo, bos_path, export("before", 111, ["P0301 pending"])),
+      () => verify(office, path),
+    )
 
     expect statuses[0] == 201
     ending = (statuses[1], status_and_counts(ann, path))
     expect ending == (409, ("sent_back", [0])) or ending == (200, ("verified", [10]))
-  })
-}
-
-// The exports of one repair at this count, which is ready ten cycles on.
-fn repair_exports(cycles: Int, faults: List<Text> = ["P0301"]) -> List<Text> {
-  [export("before", cycles, faults), export("after", cycles), export("drive", cycles + 10)]
-}
-
-// Uploads each export to every claim before it goes on to the next.
-fn upload_to_each(garage: TestClient, paths: [Text], exports: [Text]) {
-  for text in exports {
-    for path in paths { expect upload(garage, path, text).status() == 201 }
-  }
-}
-
-// The office can't verify the first claim, and is told that the second is why.
-fn expect_paid_already(office: TestClient, path: Str, paid_path: Str) {
-  refused = verify(office, path)
-  expect refused.status() == 409 and refused.text_at("error") == "repair_already_verified"
-  expect refused.text_at("message").contains(office.get(paid_path).text_at("id"))
-  expect office.get(path).text_at("status") == "ready"
-  expect office.get("{path}/verification").text_at("error") == "not_verified"
-}
-
-// Verifies the claim while its rival is turned down, and then reopens that.
-fn prefer(office: TestClient, path: Str, rival_path: Str) {
-  expect verify(office, path).text_at("error") == "competing_claim"
-  expect turn_down(office, rival_path).status() == 200
-  expect verify(office, path).status() == 200
-  expect reopen(office, rival_path).status() == 200
-}
-
-test "the same exports in two claims are paid for once, until the fault comes back" with scenarios {
-  with_server(() => {
-    (ann, bo, office) = (new_garage("ann"), new_garage("bo"), log_in("office"))
-    (first, second) = (open_claim(ann), open_claim(ann))
-    upload_to_each(ann, [first, second], repair_exports(100))
-    expect verify(office, first).status() == 200
-    expect_paid_already(office, second, first)
-    expect outcome(ann, second, export("drive", 150, at: 10m)) == "ready"
-    expect_paid_already(office, second, first)
-
-    // Ann's claim borrows the scan in which Bo finds the fault again.
-    bos_path = open_claim(bo)
-    found = export("before", 160, ["P0301"], at: 20m)
-    expect outcome(bo, bos_path, found) == "awaiting_after"
-    expect verify(office, second).text_at("error") == "not_ready"
-    expect outcome(ann, second, export("after", 160, at: 21m)) == "counting"
-    expect outcome(bo, bos_path, export("after", 160, at: 22m)) == "counting"
-    expect outcome(ann, second, export("drive", 170, at: 23m)) == "ready"
-    expect outcome(bo, bos_path, export("drive", 170, at: 24m)) == "ready"
-    prefer(office, second, bos_path)
-    expect_paid_already(office, bos_path, second)
-  })
-}
-
-test "of two garages' claims that share a code and a repair, only the first is verified"
-    with scenarios {
-  is_bo_first = each(true, false)
-  with_server(() => {
-    (ann, bo, office) = (new_garage("ann"), new_garage("bo"), log_in("office"))
-    (anns_path, bos_path) = (open_claim(ann), open_claim(bo, ["P0301", "C0035"]))
-    bos_exports = repair_exports(100, ["P0301", "C0035"])
-    for at, text in repair_exports(100) {
-      expect upload(ann, anns_path, text).status() == 201
-      expect upload(bo, bos_path, bos_exports[at] + "# Bo's own").status() == 201
-    }
-
-    (first, second) = if is_bo_first { (bos_path, anns_path) } else { (anns_path, bos_path) }
-    prefer(office, first, second)
-    expect_paid_already(office, second, first)
-  })
-}
-
-test "claims for different codes are both verified on the same exports" with scenarios {
-  with_server(() => {
-    (ann, office) = (new_garage("ann"), log_in("office"))
-    paths = [open_claim(ann), open_claim(ann, ["C0035"])]
-    upload_to_each(ann, paths, repair_exports(100, ["P0301", "C0035"]))
-    for path in paths { expect verify(office, path).status() == 200 }
-  })
-}
-
-test "a fault that comes back at a verified claim's last count is paid for again" with scenarios {
-  with_server(() => {
-    (ann, office) = (new_garage("ann"), log_in("office"))
-    for cycles in [100, 110] {
-      path = open_claim(ann)
-      upload_to_each(ann, [path], repair_exports(cycles))
-      expect verify(office, path).status() == 200
-    }
-  })
-}
-
-test "of two reviews of one repair at the same time, only one gets through" with scenarios {
-  with_server(() => {
-    (ann, office) = (new_garage("ann"), log_in("office"))
-    paths = [open_claim(ann), open_claim(ann)]
-    upload_to_each(ann, paths, repair_exports(100))
-    statuses = simulate(only: [], () => tasks.map_index(2, i => verify(office, paths[i]).status()))
-    expect statuses.sorted() == [200, 409]
   })
 }
 

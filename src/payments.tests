@@ -1,17 +1,155 @@
-// Scenes in which a claim is ready, and the office mustn't pay for it.
+// Scenes about which ready claims the office pays for: each repair once, no count that jumps, and
+// none that a rival's competes with.
 import tasks
 import server/scenarios { TestClient, day }
 import ./clients {
-  conflict, ready_claim, reopen, turn_down, van, export, id_at, log_in, new_garage, open_claim,
-  outcome, repaired_claim, send, status_and_counts, strike, upload, usual_time, verify, with_server,
+  double_claim, repair_exports, upload_to_each, conflict, ready_claim, reopen, turn_down, van,
+  export, id_at, log_in, new_garage, open_claim, outcome, repaired_claim, send, status_and_counts,
+  strike, upload, usual_time, verify, with_server,
 }
 
-// Verifying gets this 409, whose message has this id, and the claim stays ready.
+// Verifying gets this 409, whose message has this id, and the claim stays ready, with no page.
 fn expect_refused(office: TestClient, path: Str, code: Str, id: Str) {
   shown = office.get(path)
   refused = verify(office, path)
   expect conflict(refused) == code and refused.text_at("message").contains(id)
   expect shown.text_at("status") == "ready" and office.get(path).body == shown.body
+  expect office.get("{path}/verification").text_at("error") == "not_verified"
+}
+
+fn id_of(path: Str) -> Str { path.trim_prefix("/claims/") }
+
+// Verifies the claim while its rival is turned down, and then reopens that.
+fn prefer(office: TestClient, path: Str, rival_path: Str) {
+  expect verify(office, path).text_at("error") == "competing_claim"
+  expect turn_down(office, rival_path).status() == 200
+  expect verify(office, path).status() == 200
+  expect reopen(office, rival_path).status() == 200
+}
+
+test "the same exports in two claims are paid for once, until the fault comes back" with scenarios {
+  with_server(() => {
+    (ann, bo, office) = (new_garage("ann"), new_garage("bo"), log_in("office"))
+    (first, second) = double_claim(ann)
+    expect verify(office, first).status() == 200
+    expect_refused(office, second, "repair_already_verified", id_of(first))
+    expect outcome(ann, second, export("drive", 150, at: 10m)) == "ready"
+    expect_refused(office, second, "repair_already_verified", id_of(first))
+
+    // Ann's claim borrows the scan in which Bo finds the fault again.
+    bos_path = open_claim(bo)
+    found = export("before", 160, ["P0301"], at: 20m)
+    expect outcome(bo, bos_path, found) == "awaiting_after"
+    expect verify(office, second).text_at("error") == "not_ready"
+    expect outcome(ann, second, export("after", 160, at: 21m)) == "counting"
+    expect outcome(bo, bos_path, export("after", 160, at: 22m)) == "counting"
+    expect outcome(ann, second, export("drive", 170, at: 23m)) == "ready"
+    expect outcome(bo, bos_path, export("drive", 170, at: 24m)) == "ready"
+    prefer(office, second, bos_path)
+    expect_refused(office, bos_path, "repair_already_verified", id_of(second))
+  })
+}
+
+test "of two garages' claims that share a code and a repair, only the first is verified"
+    with scenarios {
+  is_bo_first = each(true, false)
+  with_server(() => {
+    (ann, bo, office) = (new_garage("ann"), new_garage("bo"), log_in("office"))
+    (anns_path, bos_path) = (open_claim(ann), open_claim(bo, ["P0301", "C0035"]))
+    bos_exports = repair_exports(100, ["P0301", "C0035"])
+    for at, text in repair_exports(100) {
+      expect upload(ann, anns_path, text).status() == 201
+      expect upload(bo, bos_path, bos_exports[at] + "# Bo's own").status() == 201
+    }
+
+    (first, second) = if is_bo_first { (bos_path, anns_path) } else { (anns_path, bos_path) }
+    prefer(office, first, second)
+    expect_refused(office, second, "repair_already_verified", id_of(first))
+  })
+}
+
+test "claims for different codes are both verified on the same exports" with scenarios {
+  with_server(() => {
+    (ann, office) = (new_garage("ann"), log_in("office"))
+    paths = [open_claim(ann), open_claim(ann, ["C0035"])]
+    upload_to_each(ann, paths, repair_exports(100, ["P0301", "C0035"]))
+    for path in paths { expect verify(office, path).status() == 200 }
+  })
+}
+
+test "a fault that comes back at a verified claim's last count is paid for again" with scenarios {
+  with_server(() => {
+    (ann, office) = (new_garage("ann"), log_in("office"))
+    for cycles in [100, 110] {
+      path = open_claim(ann)
+      upload_to_each(ann, [path], repair_exports(cycles))
+      expect verify(office, path).status() == 200
+    }
+  })
+}
+
+test "of two reviews of one repair at the same time, only one gets through" with scenarios {
+  with_server(() => {
+    (ann, office) = (new_garage("ann"), log_in("office"))
+    (first, second) = double_claim(ann)
+    paths = [first, second]
+    statuses = simulate(only: [], () => tasks.map_index(2, i => verify(office, paths[i]).status()))
+    expect statuses.sorted() == [200, 409]
+  })
+}
+
+test "a turned-down claim blocks no payment, but its scans count" with scenarios {
+  with_server(() => {
+    (ann, bo, office) = (new_garage("ann"), new_garage("bo"), log_in("office"))
+    (path, bos_path) = (ready_claim(ann), open_claim(bo))
+    expect turn_down(office, path).status() == 200
+    expect outcome(bo, bos_path, export("before", 109, ["P0301"])) == "cycles_went_down"
+    expect outcome(bo, bos_path, export("before", 110, ["P0301"])) == "awaiting_after"
+    expect status_and_counts(ann, path) == ("turned_down", [0])
+    expect ann.get("{path}/scans").int_at("scans.size") == 4
+    expect outcome(bo, bos_path, export("after", 110)) == "counting"
+    expect outcome(bo, bos_path, export("drive", 120)) == "ready"
+    expect verify(office, bos_path).status() == 200
+  })
+}
+
+test "a struck scan doesn't show that a fault came back, so the double claim is turned down"
+    with scenarios {
+  with_server(() => {
+    (ann, bo, office) = (new_garage("ann"), new_garage("bo"), log_in("office"))
+    (paid, path) = double_claim(ann)
+    expect verify(office, paid).status() == 200
+    found = send(ann, path, "drive", 120, ["P0301"])
+    _ = send(ann, path, "after", 120)
+    _ = send(ann, path, "drive", 130)
+    expect strike(office, path, found).status() == 200
+    expect status_and_counts(ann, path) == ("ready", [30])
+    expect conflict(verify(office, path)) == "repair_already_verified"
+
+    expect turn_down(office, path, "Paid already").status() == 200
+    expect ann.get(path).text_at("turned_down.reason") == "Paid already"
+    expect ann.get("/claims?status=turned_down").json_at("claims") == "[{ann.get(path).body}]"
+    expect outcome(ann, path, export("drive", 140)) == "turned_down"
+    expect conflict(verify(office, path)) == "not_ready"
+    bos_path = open_claim(bo)
+    expect outcome(bo, bos_path, export("before", 125, ["P0301"])) == "cycles_went_down"
+    _ = send(bo, bos_path, "before", 130, ["P0301"])
+    expect ann.get("{path}/scans").int_at("scans.size") == 7  // It has borrowed Bo's.
+    expect office.delete(path).status() == 204
+  })
+}
+
+test "reopening a double claim doesn't get its repair paid for twice" with scenarios {
+  with_server(() => {
+    (ann, office) = (new_garage("ann"), log_in("office"))
+    (paid, path) = double_claim(ann)
+    expect turn_down(office, path).status() == 200
+    expect verify(office, paid).status() == 200
+    expect conflict(reopen(office, paid)) == "already_verified"
+    expect reopen(office, path).status() == 200
+    expect status_and_counts(ann, path) == ("ready", [10])
+    expect conflict(verify(office, path)) == "repair_already_verified"
+  })
 }
 
 test "an absurd count isn't paid for, and the claim goes on once it's struck" with scenarios {
@@ -80,24 +218,13 @@ test "a borrowed scan neither makes a jump nor excuses one" with scenarios {
   })
 }
 
-fn id_of(path: Str) -> Str { path.trim_prefix("/claims/") }
-
-// Ann is paid for her first claim, and this returns her second, which has the same exports.
-fn double_claim(ann: TestClient, office: TestClient) -> Text {
-  (paid, path) = (open_claim(ann), open_claim(ann))
-  for text in [export("before", 100, ["P0301"]), export("after", 100), export("drive", 110)] {
-    for to in [paid, path] { expect upload(ann, to, text).status() == 201 }
-  }
-
-  expect verify(office, paid).status() == 200
-  path
-}
-
 test "a garage isn't paid for a rival's repair, and the office chooses between them"
     with scenarios {
   with_server(() => {
     (ann, bo, office) = (new_garage("ann"), new_garage("bo"), log_in("office"))
-    (path, bos_path) = (double_claim(ann, office), open_claim(bo))
+    (paid, path) = double_claim(ann)
+    expect verify(office, paid).status() == 200
+    bos_path = open_claim(bo)
     _ = send(bo, bos_path, "before", 150, ["P0301"])
     _ = send(bo, bos_path, "after", 150)
     _ = send(bo, bos_path, "drive", 160)
@@ -131,7 +258,7 @@ test "a rival's claim competes only while it's counting or ready" with scenarios
       export("drive", 90),
       export("drive", 91, ["C0035"]),
     ]
-    for text in exports[..scan_count] { expect upload(bo, bos_path, text).status() == 201 }
+    upload_to_each(bo, [bos_path], exports[..scan_count])
     _ = send(ann, path, "after", 100)
     _ = send(ann, path, "drive", 110)
     expect bo.get(bos_path).text_at("status") == status
@@ -151,7 +278,7 @@ test "the oldest rival is named, and a claim for other codes or another vehicle 
     (other_code, rivals) = (open_claim(bo, ["C0035"]), List.filled_by(3, _ => open_claim(bo)))
     path = open_claim(ann)
     for text in [export("before", 100, ["P0301", "C0035"]), export("after", 100)] {
-      for to in rivals + [other_code] { expect upload(bo, to, text).status() == 201 }
+      upload_to_each(bo, rivals + [other_code], [text])
       expect upload(ann, path, text).status() == 201
     }
 
@@ -169,7 +296,9 @@ test "the oldest rival is named, and a claim for other codes or another vehicle 
 test "a repeated repair is refused first, then a jump, and then a rival" with scenarios {
   with_server(() => {
     (ann, bo, office) = (new_garage("ann"), new_garage("bo"), log_in("office"))
-    (path, bos_path) = (double_claim(ann, office), open_claim(bo))
+    (paid, path) = double_claim(ann)
+    expect verify(office, paid).status() == 200
+    bos_path = open_claim(bo)
     jump = send(ann, path, "drive", 250)
     expect conflict(verify(office, path)) == "repair_already_verified"
 
@@ -187,7 +316,7 @@ test "of two rivals' claims that are reviewed at the same time, neither gets thr
   with_server(() => {
     (garages, office) = ([new_garage("ann"), new_garage("bo")], log_in("office"))
     paths = garages.map(garage => open_claim(garage))
-    for text in [export("before", 100, ["P0301"]), export("after", 100), export("drive", 110)] {
+    for text in repair_exports(100) {
       for at, garage in garages { expect upload(garage, paths[at], text).status() == 201 }
     }
 

@@ -1,13 +1,13 @@
 // Scenes in which an export is refused, though it shows a fault.
 import runtime
-import sim
 import tasks
 import server/scenarios {
   becomes_true, count_files_containing, power_loss, start, stored_rows, wait,
 }
 import ./clients {
-  conflict, export, id_at, listing, log_in, new_garage, open_claim, outcome, ready_claim, reopen,
-  send, status_and_counts, strike, turn_down, upload, van, verify, with_server, with_small_quota,
+  race_upload, conflict, export, id_at, listing, log_in, new_garage, open_claim, outcome,
+  ready_claim, reopen, send, status_and_counts, strike, turn_down, upload, van, verify, with_server,
+  with_small_quota,
 }
 
 test "a refused export sends back the claim whose fault it shows, until it's struck"
@@ -173,14 +173,10 @@ test "of a review and a refused export at the same time, the first decides" with
   with_server(() => {
     (ann, bo, office) = (new_garage("ann"), new_garage("bo"), log_in("office"))
     (path, bos_path) = (ready_claim(ann), open_claim(bo))
-    statuses = simulate(only: [], () => tasks.map_index(2, i => {
-      if i == 0 {
-        return upload(bo, bos_path, export("drive", 115, ["P0301"])).status()
-      }
-
-      wait(Duration.from_ms(Sim.below(3) * 50))
-      verify(office, path).status()
-    }))
+    statuses = race_upload(
+      () => upload(bo, bos_path, export("drive", 115, ["P0301"])),
+      () => verify(office, path),
+    )
 
     expect statuses[0] == 409
     ending = (statuses[1], status_and_counts(ann, path))
