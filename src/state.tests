@@ -1,31 +1,7 @@
 // These tests break each rule in `State.rules` on purpose. The routes never do, so nothing else
 // would notice if a rule were weakened or removed.
 
-import ./scan_format { Stage }
-
-const terms = Terms {
-  garage_id: "ann",
-  garage_name: "Ann's Autos",
-  vin: "1HGCM82633A004352",
-  codes: ["P0301"],
-  description: "New coil",
-  required_cycles: 10,
-  opened_at: Moment.epoch(),
-}
-
-fn scan(stage: Stage, cycles: Cycles, shown: List<Code> = []) -> Scan {
-  Scan {
-    report: Report {
-      vin: terms.vin,
-      stage,
-      taken_at: Moment.epoch(),
-      cycles,
-      codes: Frozen.of(Set.of(shown)),
-    },
-    file: attachments.fake_file("{stage} {cycles}"),
-    received_at: Moment.epoch(),
-  }
-}
+import ./fixtures { report, scan, terms }
 
 // Ann's garage has the claim "c", with scans from before and after the repair.
 fn with_open_claim() -> State {
@@ -137,7 +113,7 @@ test "a deleted claim's scans count for nothing while they wait to be removed" {
   var state = with_open_claim()
   state.scans.insert(("b", "1"), scan(:before, 101, terms.codes))
   state.scans.insert(("b", "2"), scan(:drive, 1_000))
-  repair = Report { ..scan(:after, 101).report, taken_at: Moment.epoch() - 1s }
+  repair = Report { ..report(:after, 101), taken_at: Moment.epoch() - 1s }
   expect state.last_cycles(terms.vin) == 1_000 and state.has_later_fault(repair, terms.codes)
 
   state.deletions.insert("b", Deletion { due_at: Moment.epoch() })
@@ -147,7 +123,7 @@ test "a deleted claim's scans count for nothing while they wait to be removed" {
 }
 
 test "a fault counts as later by a microsecond, but not at the same time or on another vehicle" {
-  (state, repair) = (with_open_claim(), scan(:after, 100).report)
+  (state, repair) = (with_open_claim(), report(:after, 100))
   earlier = Report { ..repair, taken_at: repair.taken_at - 1us }
   expect state.has_later_fault(earlier, terms.codes)
   expect not state.has_later_fault(repair, terms.codes)
@@ -299,7 +275,7 @@ test "a claim isn't verified on the strength of a struck scan" {
 
 test "a struck scan isn't the vehicle's last count, a later fault or where a code was seen" {
   var state = with_scan(scan(:drive, 105, terms.codes))
-  repair = Report { ..scan(:after, 105).report, taken_at: Moment.epoch() - 1s }
+  repair = Report { ..report(:after, 105), taken_at: Moment.epoch() - 1s }
   expect state.last_cycles(terms.vin) == 105 and state.has_later_fault(repair, terms.codes)
   expect state.last_seen("c", terms.codes).get("P0301") == "3"
 
