@@ -2,7 +2,7 @@
 // SPEC.md and NOTES.md, and shares no logic with the server.
 import json
 import server/scenarios { TestClient, power_loss, start }
-import ./clients {
+import ./scenes/clients {
   car, conflict, export, id_at, log_in, new_garage, open_claim, reopen, strike, turn_down, upload,
   van, verify,
 }

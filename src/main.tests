@@ -10,7 +10,7 @@ import server/scenarios {
   move_clock, power_loss, start, stored_rows, wait,
 }
 import ./clerk
-import ./clients {
+import ./scenes/clients {
   double_claim, repair_exports, upload_to_each, race_upload, car, credentials, export, log_in,
   new_garage, open_claim, outcome, post_claim, post_key, ready_claim, reopen, repaired_claim,
   status_and_counts, strike, tool_with, turn_down, upload, van, verify, with_server,

@@ -1,11 +1,10 @@
 // Scenes in which an export is refused, though it shows a fault.
 import runtime
-import tasks
 import server/scenarios {
   becomes_true, count_files_containing, power_loss, start, stored_rows, wait,
 }
 import ./clients {
-  race_upload, conflict, export, id_at, listing, log_in, new_garage, open_claim, outcome,
+  conflict, export, id_at, listing, log_in, new_garage, open_claim, outcome, race_upload,
   ready_claim, reopen, send, status_and_counts, strike, turn_down, upload, van, verify, with_server,
   with_small_quota,
 }

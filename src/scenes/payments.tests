@@ -3,9 +3,9 @@
 import tasks
 import server/scenarios { TestClient, day }
 import ./clients {
-  double_claim, repair_exports, upload_to_each, conflict, ready_claim, reopen, turn_down, van,
-  export, id_at, log_in, new_garage, open_claim, outcome, repaired_claim, send, status_and_counts,
-  strike, upload, usual_time, verify, with_server,
+  conflict, double_claim, export, id_at, log_in, new_garage, open_claim, outcome, ready_claim,
+  reopen, repair_exports, repaired_claim, send, status_and_counts, strike, turn_down, upload,
+  upload_to_each, usual_time, van, verify, with_server,
 }
 
 // Verifying gets this 409, whose message has this id, and the claim stays ready, with no page.

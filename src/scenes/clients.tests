@@ -4,7 +4,7 @@ import sim
 import tasks
 import time
 import server/scenarios { Reply, TestClient, anonymous, as_user, wait }
-import ./main
+import ../main
 
 pub const car = "1HGCM82633A004352"
 pub const van = "WDB9066331S123456"
@@ -182,6 +182,20 @@ pub fn listing(client: TestClient, path: Str) -> Text {
       "{listed.int_at("scans.{at}.cycles")}{borrowed}{struck}"
     })
     .join(", ")
+}
+
+// Ann's drive 112 has sent her claim back, so it hasn't borrowed Bo's drive 115. Both show P0301.
+pub data KeptOut { path: Text, bos_path: Text, at_112: Text, at_115: Text }
+
+pub fn keep_out(ann: TestClient, bo: TestClient) -> KeptOut {
+  bos_path = open_claim(bo, ["C0035"])
+  _ = send(bo, bos_path, "before", 90, ["C0035"])
+  _ = send(bo, bos_path, "after", 90)
+  path = ready_claim(ann)
+  at_112 = send(ann, path, "drive", 112, ["P0301"])
+  at_115 = send(bo, bos_path, "drive", 115, ["P0301"])
+  expect listing(ann, path) == "100, 100, 110, 112"
+  KeptOut { path, bos_path, at_112, at_115 }
 }
 
 // Sends both requests at the same time, and returns their statuses. An upload has a file to save
