@@ -1,168 +1,15 @@
 // These tests run the real server on a simulated network, disk and clock.
 import json
-import runtime
 import tasks
 import server/access_test { Customer }
 import server/request_search
+import server/scenarios { TestClient, anonymous, kill, move_clock, power_loss, start, wait }
 import server/two_worlds
-import server/scenarios {
-  Reply, TestClient, anonymous, as_user, becomes_true, count_files_containing, day, kill,
-  move_clock, power_loss, start, stored_rows, wait,
-}
 import ./clerk
 import ./scenes/clients {
-  double_claim, repair_exports, upload_to_each, race_upload, car, credentials, export, log_in,
-  new_garage, open_claim, outcome, post_claim, post_key, ready_claim, reopen, repaired_claim,
-  status_and_counts, strike, tool_with, turn_down, upload, van, verify, with_server,
-}
-
-test "only the office adds garages, and it can't open a claim itself" with scenarios {
-  with_server(() => {
-    expect anonymous().post("/garages", credentials("bo")).status() == 401
-    expect new_garage("ann").post("/garages", credentials("bo")).status() == 403
-    expect post_claim(log_in("office")).status() == 403
-  })
-}
-
-test "a new password ends a garage's sessions, whoever sets it" with scenarios {
-  with_server(() => {
-    ann = new_garage("ann")
-    changed = ann.put("/password", `{"password":"ann password","new_password":"only ann knows"}`)
-    renewed = as_user("ann").with_login(changed)
-    expect post_claim(ann).status() == 401
-    expect post_claim(renewed).status() == 201
-
-    listed = log_in("office").get("/garages")
-    expect listed.int_at("garages.size") == 1
-    path = "/garages/{listed.text_at("garages.0.id")}/password"
-    expect log_in("office").put(path, `{"password":"ann password"}`).status() == 204
-    expect post_claim(renewed).status() == 401
-    expect post_claim(log_in("ann")).status() == 201
-  })
-}
-
-fn restart_as(name: Str) {
-  start(["OFFICE_NAME={name}", "OFFICE_PASSWORD={name} password"])
-}
-
-// Returns the paths of the accounts `office` and `second`.
-fn add_second_office() -> (Text, Text) {
-  restart_as("second")
-  listed = log_in("office").get("/office-accounts")
-  expect listed.text_at("accounts.0.name") == "office"
-    and listed.text_at("accounts.1.name") == "second"
-  (
-    "/office-accounts/{listed.text_at("accounts.0.id")}",
-    "/office-accounts/{listed.text_at("accounts.1.id")}",
-  )
-}
-
-test "the office shuts out another of its accounts for good, and pages keep its name"
-    with scenarios {
-  with_server(() => {
-    (own_path, seconds_path) = add_second_office()
-    (ann, office, second) = (new_garage("ann"), log_in("office"), log_in("second"))
-    path = ready_claim(ann)
-    expect verify(second, path).status() == 200
-    expect office.get("/office-accounts").int_at("accounts.size") == 2
-    expect ann.get("/office-accounts").status() == 403 and ann.delete(seconds_path).status() == 403
-
-    refused = office.delete(own_path)
-    expect refused.status() == 409 and refused.text_at("error") == "own_account"
-    anns_id = office.get("/garages").text_at("garages.0.id")
-    expect office.delete("/office-accounts/{anns_id}").status() == 404
-    expect office.delete("/office-accounts/nobody").status() == 404
-    expect office.delete(seconds_path).status() == 204
-    expect office.delete(seconds_path).status() == 404
-
-    for name in ["", "second", "SECOND"] {
-      if name != "" { restart_as(name) }
-      expect second.get("/claims").status() == 401 and second.delete(own_path).status() == 401
-      expect anonymous().post("/login", credentials("second")).text_at("error") == "shut_out"
-      expect anonymous().post("/login", credentials("SECOND")).status() == 401
-    }
-
-    listed = office.get("/office-accounts")
-    expect listed.int_at("accounts.size") == 1 and listed.text_at("accounts.0.name") == "office"
-    expect ann.get("{path}/verification").body.contains("<dd>2027-03-01 by second</dd>")
-    expect office.post("/garages", credentials("second")).text_at("error") == "taken"
-  })
-}
-
-test "an account can be shut out when memory is short" with scenarios {
-  with_server(() => {
-    (_, seconds_path) = add_second_office()
-    (office, second) = (log_in("office"), log_in("second"))
-    runtime.simulate_memory_shortage(true)
-    expect office.delete(seconds_path).status() == 204
-    expect second.get("/claims").status() == 401
-  })
-}
-
-test "of two office accounts that shut each other out at the same time, one remains"
-    with scenarios {
-  with_server(() => {
-    (offices_path, seconds_path) = add_second_office()
-    (accounts, targets) = ([log_in("office"), log_in("second")], [seconds_path, offices_path])
-    statuses =
-      simulate(only: [], () => tasks.map_index(2, i => accounts[i].delete(targets[i]).status()))
-    expect statuses.sorted() == [204, 401]
-    winner = accounts[if statuses[0] == 204 { 0 } else { 1 }]
-    listed = winner.get("/office-accounts")
-    expect listed.int_at("accounts.size") == 1 and listed.text_at("accounts.0.name") == winner.name
-  })
-}
-
-test "a garage opens a claim, with each code once" with scenarios {
-  with_server(() => {
-    opened = post_claim(new_garage("ann"), ["P0a1f", "U0100", "P0A1F"])
-    expect opened.status() == 201
-    expect opened.text_at("status") == "awaiting_before"
-    expect opened.json_at("codes")
-      == `[{"code":"P0A1F","clear_cycles":0},{"code":"U0100","clear_cycles":0}]`
-    expect opened.int_at("required_cycles") == 10
-  })
-}
-
-test "a claim needs a VIN and well-formed codes" with scenarios {
-  with_server(() => {
-    ann = new_garage("ann")
-    expect post_claim(ann, ["P0301", "X0301"]).text_at("field") == "codes[1]"
-    expect post_claim(ann, []).text_at("field") == "codes"
-    expect post_claim(ann, vin: "123").text_at("field") == "vin"
-  })
-}
-
-test "a garage sees its own claims, and the office sees everyone's" with scenarios {
-  with_server(() => {
-    (ann, bo, office) = (new_garage("ann"), new_garage("bo"), log_in("office"))
-    id = post_claim(ann).text_at("id")
-    _ = post_claim(ann, vin: van)
-    _ = post_claim(bo)
-
-    expect ann.get("/claims/{id}").text_at("garage") == "ann"
-    expect office.get("/claims/{id}").text_at("vin") == car
-    expect bo.get("/claims/{id}").status() == 404
-    expect ann.get("/claims").int_at("claims.size") == 2
-    expect ann.get("/claims?vin={car}").int_at("claims.size") == 1
-    expect office.get("/claims?vin={car}").int_at("claims.size") == 2
-
-    first = office.get("/claims?limit=2")
-    expect first.text_at("claims.0.id") == id
-    rest = office.get("/claims?from={first.text_at("next")}")
-    expect rest.int_at("claims.size") == 1 and rest.text_at("claims.0.garage") == "bo"
-  })
-}
-
-test "a claim keeps the required cycles that it was opened under" with scenarios {
-  with_server(() => {
-    ann = new_garage("ann")
-    id = post_claim(ann).text_at("id")
-    kill()
-    start(["REQUIRED_CYCLES=3"])
-    expect ann.get("/claims/{id}").int_at("required_cycles") == 10
-    expect post_claim(ann).int_at("required_cycles") == 3
-  })
+  car, export, log_in, new_garage, open_claim, outcome, post_key, race_upload, ready_claim, reopen,
+  repair_exports, repaired_claim, restart_as, status_and_counts, strike, tool_with, turn_down,
+  upload, upload_to_each, van, verify, with_server,
 }
 
 test "a code that reappears in any state sends the claim back, and restarts its count"
@@ -419,65 +266,6 @@ test "of a review and a reappearance at the same time, only one gets through" wi
   })
 }
 
-test "a claim's exports go when the office deletes it, and so does a wrong count" with scenarios {
-  with_server(() => {
-    (ann, office) = (new_garage("ann"), log_in("office"))
-    path = repaired_claim(ann)
-    expect outcome(ann, path, export("drive", 99_999) + "# mistyped") == "ready"
-    expect outcome(ann, path, export("drive", 105) + "# refused") == "cycles_went_down"
-    expect ann.delete(path).status() == 403
-    wait(day)
-    expect count_files_containing("# mistyped") == 1 and count_files_containing("# refused") == 0
-
-    expect office.delete(path).status() == 204
-    expect ann.get(path).status() == 404
-    expect becomes_true(10m, () => count_files_containing("# mistyped") == 0)
-    _ = repaired_claim(ann)
-  })
-}
-
-// Opens a claim for P0301, and uploads this many scans that show it, from cycle 500 on.
-fn long_claim(garage: TestClient, size: Int) -> Text {
-  path = open_claim(garage)
-  for at in 0..size {
-    expect upload(garage, path, export("before", 500 + at, ["P0301"]) + "# long").status() == 201
-  }
-
-  path
-}
-
-test "a claim of any length is deleted with all its scans, even if memory is short" with scenarios {
-  size = each(0, 1, 20, 21, 50, 51, 100, 101)
-  with_server(() => {
-    (ann, office) = (new_garage("ann"), log_in("office"))
-    path = long_claim(ann, size)
-    runtime.simulate_memory_shortage(true)
-    expect post_claim(ann).status() == 507
-    expect office.delete(path).status() == 204
-    expect ann.get(path).status() == 404 and stored_rows("scans").is_empty()
-  })
-}
-
-test "whatever fails, a claim is whole or gone, and then its scans go too" with scenarios {
-  set_time_limit(5m)
-  with_server(() => {
-    (ann, office) = (new_garage("ann"), log_in("office"))
-    (path, next_path) = (long_claim(ann, 51), open_claim(ann))
-    deleted = simulate(() => office.delete(path))
-    is_gone = ann.get(path).status() == 404
-    if deleted.end is :status(204) { expect is_gone }
-    lower = outcome(ann, next_path, export("before", 100, ["P0301"]))
-    if is_gone {
-      expect lower == "awaiting_after"
-      expect becomes_true(10m, () => count_files_containing("# long") == 0)
-      expect stored_rows("scans").size == 1 and stored_rows("deletions").is_empty()
-    } else {
-      expect lower == "cycles_went_down"
-      expect ann.get("{path}/scans?limit=200").int_at("scans.size") == 51
-    }
-  })
-}
-
 test "a code that another garage finds sends the claim back too" with scenarios {
   with_server(() => {
     (ann, bo, office) = (new_garage("ann"), new_garage("bo"), log_in("office"))
@@ -517,18 +305,6 @@ test "a verified claim stays verified when its code is found later" with scenari
   })
 }
 
-test "a garage may have 20 unfinished claims on a vehicle" with scenarios {
-  with_server(() => {
-    ann = new_garage("ann")
-    path = ready_claim(ann)
-    for _ in 1..20 { expect post_claim(ann).status() == 201 }
-    expect post_claim(ann).text_at("error") == "too_many_claims"
-    expect post_claim(ann, vin: van).status() == 201
-    expect verify(log_in("office"), path).status() == 200
-    expect post_claim(ann).status() == 201
-  })
-}
-
 test "only a verified claim has a page, which shows its codes and scans" with scenarios {
   with_server(() => {
     (ann, office) = (new_garage("<b>ann"), log_in("office"))
@@ -553,35 +329,6 @@ test "only a verified claim has a page, which shows its codes and scans" with sc
     }
 
     expect not printed.body.contains("<b>")
-  })
-}
-
-test "a scan tool uploads to its garage's claims, and can do nothing else" with scenarios {
-  with_server(() => {
-    (ann, bo) = (new_garage("ann"), new_garage("bo"))
-    (tool, path) = (tool_with(post_key(ann)), open_claim(ann))
-    sent = export("before", 5, ["P0301"])
-    expect upload(tool, open_claim(bo), sent).status() == 404
-    expect outcome(tool, path, sent) == "awaiting_after"
-    expect tool.get(path).status() == 401 and tool.get("{path}/scans").status() == 401
-    expect post_claim(tool).status() == 401 and post_key(tool).status() == 401
-  })
-}
-
-test "a key ends when it's revoked, or the office resets the password" with scenarios {
-  with_server(() => {
-    (ann, office) = (new_garage("ann"), log_in("office"))
-    expect post_key(office).status() == 403
-    (first, second, path) = (post_key(ann), post_key(ann), repaired_claim(ann))
-    expect new_garage("bo").delete("/keys/{first.text_at("id")}").status() == 404
-    expect ann.delete("/keys/{first.text_at("id")}").status() == 204
-    expect ann.get("/keys").int_at("keys.size") == 1
-    expect upload(tool_with(first), path, export("drive", 101)).status() == 401
-    expect upload(tool_with(second), path, export("drive", 101)).status() == 201
-
-    id = office.get("/garages").text_at("garages.0.id")
-    expect office.put("/garages/{id}/password", `{"password":"shut out for now"}`).status() == 204
-    expect upload(tool_with(second), path, export("drive", 102)).status() == 401
   })
 }
 

@@ -3,7 +3,7 @@ import json
 import sim
 import tasks
 import time
-import server/scenarios { Reply, TestClient, anonymous, as_user, wait }
+import server/scenarios { Reply, TestClient, anonymous, as_user, start, wait }
 import ../main
 
 pub const car = "1HGCM82633A004352"
@@ -21,6 +21,11 @@ fn serve_with_small_quota() -> u8 {
 // Each garage has room for 1,000 bytes of exports.
 pub fn with_small_quota(scene: fn()) {
   scenarios.run(serve_with_small_quota, settings: office_settings, scene)
+}
+
+// Starts the server again, which adds an office account with this name.
+pub fn restart_as(name: Str) {
+  start(["OFFICE_NAME={name}", "OFFICE_PASSWORD={name} password"])
 }
 
 pub fn credentials(name: Str) -> Text {
