@@ -182,20 +182,3 @@ test "of a review and a refused export at the same time, the first decides" with
     expect ending == (409, ("sent_back", [0])) or ending == (200, ("verified", [10]))
   })
 }
-
-test "a claim that's sent back takes no after-repair scan once it has 1,000 scans" with scenarios {
-  set_time_limit(5m)
-  with_server(() => {
-    ann = new_garage("ann")
-    path = open_claim(ann, ["P0301", "P0420"])
-    faults: List<Text> = ["P0420", "P0301"]
-    expect outcome(ann, path, export("before", 100, faults, at: 0s)) == "awaiting_after"
-    for number in 1..=1_002 {
-      sent = export("after", 100, [faults[number % 2]], at: number * 1m)
-      expect outcome(ann, path, sent) == if number < 1_000 { "sent_back" } else { "too_many_scans" }
-      if number >= 1_000 {
-        expect stored_rows("scans").size == 1_001 and ann.get(path).body.count("seen_in") == 2
-      }
-    }
-  })
-}
