@@ -65,3 +65,23 @@ test "a garage may have 20 unfinished claims on a vehicle" with scenarios {
     expect post_claim(ann).status() == 201
   })
 }
+
+test "a claim's scans come in pages, and a list refuses a bad limit or status" with scenarios {
+  with_server(() => {
+    ann = new_garage("ann")
+    path = ready_claim(ann)
+    first = ann.get("{path}/scans?limit=2")
+    expect first.int_at("scans.size") == 2
+    expect first.text_at("scans.0.stage") == "before" and first.text_at("scans.1.stage") == "after"
+    rest = ann.get("{path}/scans?from={first.text_at("next")}")
+    expect rest.int_at("scans.size") == 1 and rest.text_at("scans.0.stage") == "drive"
+    expect rest.json_at("next") == "null"
+
+    for limit in [0, 201] {
+      expect ann.get("{path}/scans?limit={limit}").status() == 400
+      expect ann.get("/claims?limit={limit}").status() == 400
+    }
+
+    expect ann.get("/claims?status=paid").status() == 400
+  })
+}

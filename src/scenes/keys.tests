@@ -33,3 +33,14 @@ test "a key ends when it's revoked, or the office resets the password" with scen
     expect upload(tool_with(second), path, export("drive", 102)).status() == 401
   })
 }
+
+test "logging out ends that session alone, and not a key that it made" with scenarios {
+  with_server(() => {
+    (first, second) = (new_garage("ann"), log_in("ann"))
+    tool = tool_with(post_key(second))
+    expect second.post("/logout", "").status() == 204
+    expect second.get("/claims").status() == 401
+    expect first.get("/claims").status() == 200
+    expect upload(tool, open_claim(first), export("before", 100, ["P0301"])).status() == 201
+  })
+}

@@ -324,3 +324,14 @@ test "of two rivals' claims that are reviewed at the same time, neither gets thr
     expect refusals == ["competing_claim", "competing_claim"]
   })
 }
+
+test "an absurd first count is verified, and then blocks its vehicle" with scenarios {
+  with_server(() => {
+    (ann, bo) = (new_garage("ann"), new_garage("bo"))
+    path = open_claim(ann)
+    upload_to_each(ann, [path], repair_exports(999_999_000))
+    expect verify(log_in("office"), path).status() == 200
+    true_scan = export("before", 120, ["P0301"], at: usual_time("drive", 999_999_010) + 1m)
+    expect conflict(upload(bo, open_claim(bo), true_scan)) == "cycles_went_down"
+  })
+}

@@ -4,9 +4,9 @@ import server/scenarios {
   becomes_true, count_files_containing, power_loss, start, stored_rows, wait,
 }
 import ./clients {
-  conflict, export, id_at, listing, log_in, new_garage, open_claim, outcome, race_upload,
-  ready_claim, reopen, send, status_and_counts, strike, turn_down, upload, van, verify, with_server,
-  with_small_quota,
+  conflict, export, id_at, listing, log_in, new_garage, open_claim, outcome, post_key, race_upload,
+  ready_claim, reopen, repair_exports, send, status_and_counts, strike, tool_with, turn_down,
+  upload, upload_to_each, van, verify, with_server, with_small_quota,
 }
 
 test "a refused export sends back the claim whose fault it shows, until it's struck"
@@ -180,5 +180,83 @@ test "of a review and a refused export at the same time, the first decides" with
     expect statuses[0] == 409
     ending = (statuses[1], status_and_counts(ann, path))
     expect ending == (409, ("sent_back", [0])) or ending == (200, ("verified", [10]))
+  })
+}
+
+test "a scan tool gets the same refusal whether or not its export is borrowed" with scenarios {
+  with_server(() => {
+    (ann, bo) = (new_garage("ann"), new_garage("bo"))
+    (path, bos_path, tool) = (ready_claim(ann), open_claim(bo), tool_with(post_key(bo)))
+    clear = upload(tool, bos_path, export("drive", 115))
+    expect conflict(clear) == "before_scan_needed"
+    expect status_and_counts(ann, path) == ("ready", [10])
+
+    faulty = upload(tool, bos_path, export("drive", 115, ["P0301"], at: 1h))
+    expect faulty.status() == clear.status() and faulty.body == clear.body
+    expect status_and_counts(ann, path) == ("sent_back", [0]) and listing(bo, bos_path) == ""
+  })
+}
+
+test "a claim that borrowed its own refused export can't download it, and prints no hash for it"
+    with scenarios {
+  with_server(() => {
+    (ann, office) = (new_garage("ann"), log_in("office"))
+    path = ready_claim(ann)
+    expect turn_down(office, path).status() == 200
+    expect conflict(upload(ann, path, export("drive", 115, ["P0301"]))) == "turned_down"
+    expect reopen(office, path).text_at("status") == "sent_back"
+    download = ann.get("{path}/scans/{id_at(ann, path, 3)}")
+    expect download.status() == 403 and download.text_at("error") == "other_claim"
+
+    _ = send(ann, path, "after", 115)
+    _ = send(ann, path, "drive", 125)
+    expect verify(office, path).text_at("status") == "verified"
+    (printed, listed) = (ann.get("{path}/verification"), ann.get("{path}/scans"))
+    rows = printed.body.split_text("<tr>").filter(row => row.contains("<code>"))
+    expect rows.size == 6
+    expect rows[3].starts_with("<td>From another claim</td>")
+    expect rows[3].contains("<td>115</td>\n<td>P0301</td><td><code></code></td>")
+    for at in [0, 1, 2, 4, 5] {
+      expect rows[at].contains("<code>{listed.text_at("scans.{at}.sha256")[..16]}</code>")
+    }
+  })
+}
+
+test "a claim borrows each of its codes from a refused export, even one whose count is stopped"
+    with scenarios {
+  with_server(() => {
+    (ann, bo, office) = (new_garage("ann"), new_garage("bo"), log_in("office"))
+    both: List<Text> = ["P0301", "P0420"]
+    path = open_claim(ann, both)
+    upload_to_each(ann, [path], repair_exports(100, both))
+    at_112 = send(ann, path, "drive", 112, ["P0420"])
+    expect status_and_counts(ann, path) == ("sent_back", [12, 0])
+    expect conflict(upload(bo, open_claim(bo), export("drive", 115, both))) == "before_scan_needed"
+    expect ann.get("{path}/scans").json_at("scans.4.claimed_codes") == `["P0301","P0420"]`
+
+    struck = strike(office, path, at_112)
+    expect struck.text_at("status") == "sent_back"
+    for at in 0..2 {
+      expect struck.text_at("codes.{at}.seen_in") == id_at(ann, path, 4)
+    }
+  })
+}
+
+test "a refused export's code that no claim borrowed is lost, even to a later strike"
+    with scenarios {
+  with_server(() => {
+    (ann, bo, office) = (new_garage("ann"), new_garage("bo"), log_in("office"))
+    both: List<Text> = ["P0301", "P0420"]
+    (path, other) = (open_claim(ann, ["P0301"]), open_claim(ann, ["P0420"]))
+    upload_to_each(ann, [path, other], repair_exports(100, both))
+    at_112 = send(ann, other, "drive", 112, ["P0420"])
+    expect conflict(upload(bo, open_claim(bo), export("drive", 115, both))) == "before_scan_needed"
+    expect status_and_counts(ann, path) == ("sent_back", [0])
+    listed = office.get("{path}/scans")
+    expect listed.json_at("scans.3.claimed_codes") == `["P0301"]`
+    expect listed.json_at("scans.3.other_codes") == "[]"
+
+    expect strike(office, other, at_112).text_at("status") == "ready"
+    expect listing(ann, other) == "100, 100, 110, 112 struck"
   })
 }

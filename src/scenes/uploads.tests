@@ -2,8 +2,8 @@
 import tasks
 import server/scenarios { kill, move_clock, start, stored_rows }
 import ./clients {
-  export, log_in, new_garage, open_claim, outcome, ready_claim, repaired_claim, status_and_counts,
-  turn_down, upload, van, with_server,
+  conflict, export, log_in, new_garage, open_claim, outcome, ready_claim, repaired_claim,
+  status_and_counts, turn_down, upload, van, with_server,
 }
 
 test "a code that reappears in any state sends the claim back, and restarts its count"
@@ -215,5 +215,22 @@ test "a claim that's sent back takes no after-repair scan once it has 1,000 scan
         expect stored_rows("scans").size == 1_001 and ann.get(path).body.count("seen_in") == 2
       }
     }
+  })
+}
+
+test "a full claim that's sent back gives any other reason before too_many_scans" with scenarios {
+  set_time_limit(5m)
+  with_server(() => {
+    ann = new_garage("ann")
+    path = open_claim(ann)
+    expect outcome(ann, path, export("before", 100, ["P0301"], at: 0s)) == "awaiting_after"
+    for number in 1..=999 {
+      expect outcome(ann, path, export("after", 100, ["P0301"], at: number * 1m)) == "sent_back"
+    }
+
+    expect conflict(upload(ann, path, export("after", 101, [], van, at: 17h))) == "wrong_vehicle"
+    expect conflict(upload(ann, path, export("after", 99, at: 18h))) == "cycles_went_down"
+    expect conflict(upload(ann, path, export("after", 100, at: 30s))) == "fault_seen_later"
+    expect conflict(upload(ann, path, export("after", 101, at: 19h))) == "too_many_scans"
   })
 }
