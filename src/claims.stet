@@ -18,6 +18,17 @@ pub fn add_routes(edit router: http.Router<Text>) {
   router.read("GET /claims/:id", show)
 }
 
+pub fn already_verified() -> error.Error {
+  error.conflict("The claim has been verified, and is final.", code: "already_verified")
+}
+
+// Fails with 404 if there's no such claim, or with 409 if it has been verified.
+pub fn unverified(state: State, id: Str) -> Claim {
+  repair = error.found(state.claims.get(id))
+  if repair.verification is not none { fail already_verified() }
+  repair
+}
+
 pub data CodeView is Json { code: Text, clear_cycles: Int, seen_in: Text? }
 
 pub data DecisionView is Json { by: Text, at: Moment, reason: Text? }

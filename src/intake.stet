@@ -1,5 +1,6 @@
 // Decides whether a claim takes a scan, and files it.
 import error
+import ./claims
 import ./codes { Code }
 import ./progress { Progress }
 import ./scan_format { Cycles, Report }
@@ -20,7 +21,7 @@ type Refusal =
 
 fn Refusal.error(self) -> error.Error {
   reason: error.Sentence = match self {
-    :already_verified => "The claim has been verified, and is final."
+    :already_verified => return claims.already_verified()
     :turned_down => "The claim has been turned down."
     :wrong_vehicle => "The export's VIN isn't the claim's."
     :cycles_went_down => "The drive-cycle count is lower than in this vehicle's last scan."

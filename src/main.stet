@@ -13,6 +13,7 @@ import server/saved_state
 import ./access
 import ./accounts
 import ./claims { Policy }
+import ./deletion
 import ./review
 import ./scans
 import ./state { database, RequiredCycles }
@@ -24,6 +25,7 @@ fn add_routes(edit router: http.Router<Text>) {
   claims.add_routes(edit router)
   scans.add_routes(edit router)
   review.add_routes(edit router)
+  deletion.add_routes(edit router)
   tool_keys.add_routes(edit router)
   verification_page.add_routes(edit router)
   router.health("/healthz", () => true)

@@ -5,14 +5,14 @@ import ./late_copies { answers_for_rows, catch_up, is_late_copy, reassess }
 import ./progress
 import ./state { Claim, Decision, first_is_kept, history_is_kept, State, vin_is_kept }
 
-// For a claim that isn't verified. Fails with 409 if it can't be reopened.
+// Fails with 404 if there's no such claim, or with 409 if it can't be reopened.
 pub fn reopen(edit state: State, id: Str, decision: Decision) {
-  proved require state.claims.row(id) is some(found) and found.verification is none
   claim if fails { identical(state, old state) }
   claim state.touches_only(id, old state)
   claim state.scans.size() >= (old state).scans.size()
   claim if succeeds {
     (old state).claims.row(id) is some(was)
+      and was.verification is none
       and was.turned_down is not none
       and state.claims.row(id) is some(now)
       and identical(now, Claim {
@@ -33,7 +33,7 @@ pub fn reopen(edit state: State, id: Str, decision: Decision) {
   claim if (old state).is_valid() { state.is_valid() }
 
   spec before = state
-  var repair = state.claims.get(id) else panic("a claim that was just found is missing")
+  var repair = claims.unverified(state, id)
   if repair.turned_down is none {
     fail error.conflict("The claim isn't turned down.", code: "not_turned_down")
   }

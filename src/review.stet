@@ -1,44 +1,25 @@
-// The routes by which the office ends or reopens a claim, or strikes a scan.
+// The routes by which the office verifies, turns down or reopens a claim, or strikes a scan.
 import error
 import json { Json }
 import server/http { Request, Response, Staff }
-import server/jobs
-import server/rules
 import server/saved_state { Tx }
 import server/verbs { Verbs }
 import ./claims
 import ./progress { Status }
 import ./reopening
 import ./scan_format { Report }
-import ./state {
-  any_value, Claim, database, Decision, Deletion, history_is_kept, max_removed_scans, Reason, State,
-  Terms, Verification,
-}
+import ./state { any_value, database, Decision, Reason, State, Terms, Verification }
 import ./strikes
 
 pub fn add_routes(edit router: http.Router<Text>) {
   router.write("POST /claims/:id/verification", verify)
   router.write("POST /claims/:id/turn-down", turn_down)
-  router.write("DELETE /claims/:id", delete)
 
   // These go through all of a vehicle's scans, and a strike may do so for each of its claims.
   router.with(http.Options { cpu: 20s }, group => {
     group.write("POST /claims/:id/scans/:scan_id/strike", strike)
     group.write("POST /claims/:id/reopen", reopen)
   })
-
-  router.background(() => {
-    jobs.when_due(database, state => state.deletions.times(it => it.due), remove_some_scans)
-  })
-}
-
-fn unverified_claim(state: State, id: Str) -> Claim {
-  repair = error.found(state.claims.get(id))
-  if repair.verification is not none {
-    fail error.conflict("The claim has been verified, and is final.", code: "already_verified")
-  }
-
-  repair
 }
 
 // Returns a verified claim that has already paid for this one's repair.
@@ -139,7 +120,7 @@ fn reviewer_name(tx: Tx) -> Text {
 
 fn verify(office: Staff<Text>, request: Request, id: Str) -> Response {
   database.write(request, office, (state, tx) => {
-    var repair = unverified_claim(state, id)
+    var repair = claims.unverified(state, id)
     if repair.turned_down is not none or not state.supports(id, repair.terms) {
       fail error.conflict("The claim isn't ready: it's {repair.status()}.", code: "not_ready")
     }
@@ -179,7 +160,7 @@ fn decide(tx: Tx, grounds: Grounds) -> Decision {
 
 fn turn_down(office: Staff<Text>, request: Request, id: Str, grounds: Grounds) -> Response {
   database.write(request, office, (state, tx) => {
-    var repair = unverified_claim(state, id)
+    var repair = claims.unverified(state, id)
     if repair.turned_down is not none {
       fail error.conflict("The claim has already been turned down.", code: "turned_down")
     }
@@ -193,7 +174,6 @@ fn turn_down(office: Staff<Text>, request: Request, id: Str, grounds: Grounds) -
 
 fn reopen(office: Staff<Text>, request: Request, id: Str, grounds: Grounds) -> Response {
   database.write(request, office, (state, tx) => {
-    _ = unverified_claim(state, id)
     reopening.reopen(edit state, id, decide(tx, grounds))
     repair = state.claims.get(id) else panic("reopening removed its claim")
     http.json_of(200, claims.view(state, id, repair))
@@ -212,72 +192,4 @@ fn strike(
     repair = state.claims.get(id) else panic("a strike removed its claim")
     http.json_of(200, claims.view(state, id, repair))
   })
-}
-
-// Takes the next step of a deletion, if it isn't over.
-fn remove_some_scans(edit state: State, edit tx: Tx, id: Str) {
-  claim identical(state.claims, (old state).claims)
-  claim (old state).scans.size() - state.scans.size() <= max_removed_scans
-  claim every key: (Text, Text) {
-    identical(state.scans.row(key), (old state).scans.row(key))
-      or (key.0 == id and state.scans.row(key) is none and state.claims.row(id) is none)
-  }
-
-  claim if (old state).is_valid() { state.is_valid() }
-
-  deletion = state.deletions.get(id) else return
-  if state.claims.has(id) { panic("a deleted claim is still there") }
-  tx.allow_when_full()
-  spec before = state
-  for done, (_, scan_id) in state.scans.all().under(id).limit(max_removed_scans).keys() {
-    invariant before.scans.size() - state.scans.size() <= done
-
-    state.scans.remove((id, scan_id))
-  }
-
-  if state.scans.count_under(id) == 0 {
-    state.deletions.remove(id)
-    prove state.history(id).size == 0
-  } else {
-    state.deletions.put(id, Deletion { due_at: deletion.due_at + 1ms })
-  }
-
-  prove every other: Text {
-    if other != id and before.is_valid_at(other) { state.is_valid_at(other) }
-  } by {
-    history_is_kept(before, state, other)
-  }
-}
-
-// From here on the claim is gone, and its scans don't count, however many are still to be removed.
-fn remove_claim(edit state: State, id: Str, now: Moment) {
-  claim state.claims.row(id) is none
-    and every scan_id: Text { state.counted((id, scan_id)) is none }
-  claim if (old state).is_valid() { state.is_valid() }
-
-  state.claims.remove(id)
-  state.deletions.put(id, Deletion { due_at: now })
-}
-
-// A garage can't do this, since it could then erase a scan in which a code reappeared.
-fn delete(office: Staff<Text>, request: Request, id: Str) -> Response {
-  response = database.write(request, office, (state, tx) => {
-    _ = unverified_claim(state, id)
-    remove_claim(edit state, id, tx.now)
-    remove_some_scans(edit state, edit tx, id)
-    http.empty(204)
-  })
-
-  // The reply waits until the room has been made. If a step fails, the claim is still deleted, and
-  // the background task does the rest.
-  while database.state().deletions.has(id) {
-    database.change(
-      rules.no_caller(),
-      (state, tx) => remove_some_scans(edit state, edit tx, id),
-    ) catch _ {
-      break
-    }
-  }
-
-  response
 }
