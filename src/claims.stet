@@ -111,7 +111,9 @@ fn parse_codes(texts: [Text]) -> List<Code> {
   claimed
 }
 
-// One upload may have to work out each of a vehicle's unfinished claims again, so those are few.
+// An upload may have to work out again each unverified claim on its vehicle, and this limits one
+// garage's unfinished ones. It doesn't bound that work: turned-down claims borrow too, and nothing
+// limits how many of those, or how many garages, a vehicle has.
 const max_unfinished_per_vehicle = 20
 const max_unfinished = 10_000
 

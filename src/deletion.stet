@@ -69,7 +69,9 @@ fn remove_some_scans(edit state: State, edit tx: Tx, id: Str) {
   }
 
   if state.scans.count_under(id) == 0 {
+    prove every scan_id: Text { state.scans.row((id, scan_id)) is none }
     state.deletions.remove(id)
+    prove state.filed(id).first() is none
     prove state.history(id).size == 0
   } else {
     state.deletions.put(id, Deletion { due_at: deletion.due_at + 1ms })
