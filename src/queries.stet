@@ -29,7 +29,7 @@ pub fn State.standing_scans(self, claim_id: Str) -> List<ScanRow> {
   rows
 }
 
-// Those that aren't borrowed.
+// A claim's standing scans that aren't borrowed, oldest first.
 pub fn State.uploads(self, claim_id: Str) -> List<ScanRow> {
   claim every (key, scan) in result { key.0 == claim_id and identical(@uploaded(key), some(scan)) }
   claim every scan_id: Text {
@@ -75,7 +75,8 @@ pub fn State.copies(self, vin: Str, scan_id: Str) -> List<ScanRow> {
   rows
 }
 
-// The same for all of the vehicle's scans, in the order that they were accepted.
+// The vehicle's standing scans, in the order that they were accepted, apart from any whose claim
+// has been deleted.
 pub fn State.vehicle_scans(self, vin: Str) -> List<ScanRow> {
   claim every (key, scan) in result {
     identical(@counted(key), some(scan)) and scan.report.vin == vin
@@ -110,7 +111,7 @@ pub fn State.vehicle_scans(self, vin: Str) -> List<ScanRow> {
   rows
 }
 
-// Those, without this scan's copies.
+// Like `vehicle_scans`, but without this scan and its copies.
 pub fn State.other_scans(self, vin: Str, scan_id: Str) -> List<ScanRow> {
   claim every (key, scan) in result {
     identical(@counted(key), some(scan)) and scan.report.vin == vin and key.1 != scan_id

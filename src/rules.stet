@@ -166,14 +166,14 @@ pub State is saved_state.Stored {
     // These would do a route's work a second time. history.stet defines them, in this order.
     if not tx.skips_proof {
       proved require if before.is_valid() { after.is_valid() }
+      proved require after.clears_no_later_fault(before)
       proved require after.heeds_new_uploads(before)
       proved require after.borrows_truly(before)
         or (not access.is_office(tx.role) and after.lends_one_export(before))
       proved require after.strikes_every_copy(before)
-      proved require after.hides_nothing(before)
-      proved require after.misses_nothing(before)
+      proved require after.strike_hides_no_fault(before)
+      proved require after.reopening_misses_no_fault(before)
       proved require after.reopens_alone(before)
-      proved require after.clears_no_later_fault(before)
       proved require if before.is_valid() { after.pays_once(before) }
       proved require after.pays_for_no_jump(before)
       proved require after.pays_no_contested_claim(before)

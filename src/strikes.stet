@@ -181,7 +181,7 @@ pub fn strike(edit state: State, claim_id: Str, scan_id: Str, decision: Decision
 
   claim if succeeds and (old state).is_valid() { state.has_struck((claim_id, scan_id), old state) }
   claim if succeeds {
-    state.strikes_every_copy(old state) and state.hides_nothing(old state)
+    state.strikes_every_copy(old state) and state.strike_hides_no_fault(old state)
   }
 
   claim if (old state).is_valid() { state.is_valid() }
