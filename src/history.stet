@@ -66,6 +66,19 @@ pub spec fn State.is_valid(self) -> Bool {
   every id: Text { @is_valid_at(id) }
 }
 
+// No claim has been opened or deleted, and all that has changed in any is an unverified one's
+// progress.
+pub spec fn State.keeps_claims_but_for_progress(self, before: State) -> Bool {
+  identical(before.deletions, @deletions) and every id: Text {
+    match (before.claims.row(id), @claims.row(id)) {
+      (some(was), some(now)) => identical(was, now)
+        or (was.verification is none and identical(now, Claim { ..was, progress: now.progress }))
+      (none, none) => true
+      else => false
+    }
+  }
+}
+
 pub proof fn new_state_is_valid() { claim State {}.is_valid() }
 
 pub proof fn history_is_kept(before: State, after: State, claim_id: Str) {

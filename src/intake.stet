@@ -121,26 +121,17 @@ pub proof fn full_claim_winds_down(
 // The only new scans have this report's VIN and count, and are in that vehicle's unverified claims.
 // Nothing else has changed but those claims' progress.
 spec fn only_files(report: Report, before: State, after: State) -> Bool {
-  identical(before.deletions, after.deletions)
-    and every id: Text {
-      match (before.claims.row(id), after.claims.row(id)) {
-        (some(was), some(now)) => identical(was, now)
-          or (was.verification is none and identical(now, Claim { ..was, progress: now.progress }))
-        (none, none) => true
-        else => false
-      }
-    }
-    and every key: (Text, Text) {
-      identical(before.scans.row(key), after.scans.row(key))
-        or (before.scans.row(key) is none
-          and after.scans.row(key) is some(added)
-          and added.struck is none
-          and added.report.vin == report.vin
-          and added.report.cycles == report.cycles
-          and before.claims.row(key.0) is some(repair)
-          and repair.verification is none
-          and repair.terms.vin == report.vin)
-    }
+  after.keeps_claims_but_for_progress(before) and every key: (Text, Text) {
+    identical(before.scans.row(key), after.scans.row(key))
+      or (before.scans.row(key) is none
+        and after.scans.row(key) is some(added)
+        and added.struck is none
+        and added.report.vin == report.vin
+        and added.report.cycles == report.cycles
+        and before.claims.row(key.0) is some(repair)
+        and repair.verification is none
+        and repair.terms.vin == report.vin)
+  }
 }
 
 fn append(edit state: State, claim_id: Str, scan_id: Str, take scan: Scan) {

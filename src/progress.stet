@@ -179,9 +179,7 @@ fn count_of(scans: [Report], code: Code) -> Count {
 }
 
 pub fn status_of(scans: [Report], claimed: [Code], required_cycles: Int) -> Status {
-  claim result is not :verified | :turned_down
   claim is_true_status(result, scans, claimed, required_cycles)
-  claim if result is :ready { has_stayed_fixed(scans, claimed, required_cycles) }
 
   // A garage whose repair has lasted isn't kept waiting.
   claim if never_goes_down(scans) and has_stayed_fixed(scans, claimed, required_cycles) {

@@ -3,7 +3,7 @@ import error
 import ./late_copies { answers_for_rows, are_standing, catch_up, is_late_copy, reassess }
 import ./progress
 import ./state {
-  Claim, Decision, first_is_kept, history_is_kept, Scan, ScanRow, State, Terms, vin_is_kept,
+  Decision, first_is_kept, history_is_kept, Scan, ScanRow, State, Terms, vin_is_kept,
 }
 
 type Refusal = already_struck | already_verified | first_scan
@@ -38,16 +38,8 @@ fn begins_with(state: State, id: Str, scan_id: Str) -> Bool {
 // Copies of one scan have been struck, in claims that aren't verified, and unfinished claims have
 // borrowed some of the rows. Nothing else has changed but those claims' progress.
 spec fn only_strikes(scan_id: Str, vin: Str, rows: [ScanRow], before: State, after: State) -> Bool {
-  identical(before.deletions, after.deletions)
+  after.keeps_claims_but_for_progress(before)
     and after.scans.size() >= before.scans.size()
-    and every id: Text {
-      match (before.claims.row(id), after.claims.row(id)) {
-        (some(was), some(now)) => identical(was, now)
-          or (was.verification is none and identical(now, Claim { ..was, progress: now.progress }))
-        (none, none) => true
-        else => false
-      }
-    }
     and every key: (Text, Text) {
       match (before.scans.row(key), after.scans.row(key)) {
         (some(was), some(now)) => identical(was, now)
@@ -172,6 +164,7 @@ pub fn strike(edit state: State, claim_id: Str, scan_id: Str, decision: Decision
       )
   }
 
+  // `only_strikes` implies this, but the proof of the rule on borrowed scans needs it spelled out.
   claim every key: (Text, Text) {
     if (old state).scans.row(key) is none and state.scans.row(key) is some(added) {
       state.claims.row(key.0) is some(repair)
