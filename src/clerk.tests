@@ -204,7 +204,7 @@ fn Clerk.refusal(self, tally: Tally, reading: Reading) -> Text? {
 }
 
 // A refusal has no id in it, so the clerk reads that from a claim that should have the scan.
-fn Clerk.lend_refused(edit self, reading: Reading) {
+fn Clerk.offer_refused(edit self, reading: Reading) {
   borrower = @tallies.first_where(tally => tally.wants(reading)) else return
   entry = Entry { id: id_at(@client("office"), borrower.path, borrower.entries.size), reading }
   @accepted.push(entry)
@@ -221,7 +221,7 @@ fn Clerk.send(edit self, at: Int, take reading: Reading) {
   } else if @refusal(@tallies[at], reading) is some(code) {
     expect reply.status() == 409 and reply.text_at("error") == code
     if reading.vin == desks[at].vin and reading.cycles >= @last_count(reading.vin) {
-      @lend_refused(reading)
+      @offer_refused(reading)
     }
   } else {
     entry = Entry { id: reply.text_at("id"), reading }

@@ -252,7 +252,7 @@ spec fn State.heeds_new_uploads(self, before: State) -> Bool {
 }
 
 // It has the upload's export, vehicle, count and times.
-pub spec fn Scan.is_record_of(self, upload: Scan) -> Bool {
+pub spec fn Scan.is_copy_of(self, upload: Scan) -> Bool {
   identical(@file, upload.file)
     and @report.vin == upload.report.vin
     and @report.cycles == upload.report.cycles
@@ -260,7 +260,7 @@ pub spec fn Scan.is_record_of(self, upload: Scan) -> Bool {
     and @received_at == upload.received_at
 }
 
-// Each new borrowed scan is a record of a standing upload, or of a standing copy that was there
+// Each new borrowed scan is a copy of a standing upload, or of a standing copy that was there
 // before. It's all that's left of that upload if the other claim is deleted.
 spec fn State.borrows_truly(self, before: State) -> Bool {
   every key: (Text, Text) {
@@ -269,21 +269,21 @@ spec fn State.borrows_truly(self, before: State) -> Bool {
         source.1 == key.1
           and @standing(source) is some(other)
           and (not other.is_borrowed or before.counted(source) is not none)
-          and scan.is_record_of(other)
+          and scan.is_copy_of(other)
       }
     }
   }
 }
 
-// The only new scans are borrowed records of one export, which is what a refusal leaves.
-spec fn State.lends_one_export(self, before: State) -> Bool {
+// The only new scans are borrowed copies of one export, which is what a refusal leaves.
+spec fn State.borrows_one_export(self, before: State) -> Bool {
   every one: (Text, Text) {
     every other: (Text, Text) {
       if before.scans.row(one) is none
           and @scans.row(one) is some(scan)
           and before.scans.row(other) is none
           and @scans.row(other) is some(twin) {
-        scan.is_borrowed and one.1 == other.1 and scan.is_record_of(twin)
+        scan.is_borrowed and one.1 == other.1 and scan.is_copy_of(twin)
       }
     }
   }

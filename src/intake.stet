@@ -1,10 +1,11 @@
-// Decides whether a claim takes a scan, and files it.
+// Decides whether a claim takes an upload, and which claims borrow it.
 import error
+import ./borrowing { borrow_at_once, is_borrowed_at_once }
 import ./claims
-import ./codes { Code }
+import ./filing { append, only_files }
 import ./progress { Progress }
 import ./scan_format { Cycles, Report }
-import ./state { any_value, Claim, history_grows, history_is_kept, Scan, State }
+import ./state { Claim, Scan, State }
 
 const max_scans = 1_000
 
@@ -33,10 +34,6 @@ fn Refusal.error(self) -> error.Error {
   }
 
   error.conflict(reason, code: "{self}")
-}
-
-fn restarts_a_count(report: Report, repair: Claim) -> Bool {
-  repair.progress.counts.any(count => count.is_running and report.codes.has(count.code))
 }
 
 // `last_cycles` is the count in the vehicle's last scan, whichever claim that was for.
@@ -94,7 +91,7 @@ fn refusal(
   if report.stage is :after and repair.progress.status is :sent_back { return :too_many_scans }
 
   // Filling a claim with scans mustn't keep a reappearance out of it.
-  if restarts_a_count(report, repair) { none } else { :too_many_scans }
+  if repair.is_counting_a_code_in(report) { none } else { :too_many_scans }
 }
 
 // Each upload that a full claim takes stops one of its counts and starts none. So it can take only
@@ -115,149 +112,6 @@ pub proof fn full_claim_winds_down(
       and every at, was in repair.progress.counts {
         was.is_running or not next.counts[at].is_running
       }
-  }
-}
-
-// The only new scans have this report's VIN and count, and are in that vehicle's unverified claims.
-// Nothing else has changed but those claims' progress.
-spec fn only_files(report: Report, before: State, after: State) -> Bool {
-  after.keeps_claims_but_for_progress(before) and every key: (Text, Text) {
-    identical(before.scans.row(key), after.scans.row(key))
-      or (before.scans.row(key) is none
-        and after.scans.row(key) is some(added)
-        and added.struck is none
-        and added.report.vin == report.vin
-        and added.report.cycles == report.cycles
-        and before.claims.row(key.0) is some(repair)
-        and repair.verification is none
-        and repair.terms.vin == report.vin)
-  }
-}
-
-fn append(edit state: State, claim_id: Str, scan_id: Str, take scan: Scan) {
-  proved require state.claims.row(claim_id) is some(unverified)
-    and unverified.verification is none
-    and unverified.terms.vin == scan.report.vin
-  proved require scan.struck is none
-  claim only_files((old scan).report, old state, state)
-  claim state.scans.size() >= (old state).scans.size()
-  claim state.claims.differs_only_at(old state.claims, claim_id)
-  claim state.scans.differs_only_at(old state.scans, (claim_id, scan_id))
-  claim identical(state.history(claim_id), (old state).history(claim_id) + [(old scan).report])
-  claim if (old state).is_valid() and (old state).can_take(claim_id, (old scan).report) {
-    state.is_valid()
-  }
-
-  claim identical(state.scans.row((claim_id, scan_id)), some(old scan))
-  claim state.claims.row(claim_id) is some(now) and now.is_stopped_for((old scan).report)
-  claim state.claims.row(claim_id) is some(now)
-    and every count in now.progress.counts { now.terms.codes.has(count.code) }
-
-  if not state.would_be_latest(claim_id, scan_id) {
-    panic("a new scan's id sorts before an old one's")
-  }
-
-  spec before = state
-  spec added = scan
-  state.scans.insert((claim_id, scan_id), scan)
-  proof history_grows(before, state, claim_id, scan_id, added)
-  var repair = state.claims.get(claim_id) else panic("a scan's claim is missing")
-  repair.progress =
-    progress.assess(state.reports(claim_id), repair.terms.codes, repair.terms.required_cycles)
-  state.claims.put(claim_id, repair)
-  prove every id: Text {
-    if id != claim_id { identical(state.history(id), before.history(id)) }
-  } by {
-    history_is_kept(before, state, id)
-  }
-
-  prove if before.is_valid() and before.can_take(claim_id, added.report) {
-    state.is_valid_at(claim_id)
-  }
-}
-
-spec fn is_upload(state: State, key: (Text, Text), sha256: Str) -> Bool {
-  state.scans.row(key) is some(scan) and not scan.is_borrowed and scan.file.sha256 == sha256
-}
-
-// Returns the id of the scan that was uploaded to this claim with this hash, struck or not.
-pub fn find_export(state: State, claim_id: Str, sha256: Str) -> Text? {
-  claim (result is not none) == any scan_id: Text { is_upload(state, (claim_id, scan_id), sha256) }
-  claim if result is some(scan_id) { is_upload(state, (claim_id, scan_id), sha256) }
-
-  state.scans.find(it => it.export, (claim_id, sha256)).map((((_, scan_id), _)) => copy scan_id)
-}
-
-// Like `find_export`, but none if that scan has been struck.
-pub fn find_standing_export(state: State, claim_id: Str, sha256: Str) -> Text? {
-  claim if result is not none { state.was_uploaded(claim_id, sha256) }
-
-  scan_id = try find_export(state, claim_id, sha256)
-  if state.scans.get((claim_id, scan_id))?.struck is none { scan_id } else { none }
-}
-
-// The scan stops a count in this claim, and has just those of the upload's codes that it names.
-spec fn is_lent(scan: Scan, upload: Scan, repair: Claim) -> Bool {
-  scan.is_borrowed
-    and scan.is_record_of(upload)
-    and scan.report.stage is :drive
-    and not repair.is_stopped_for(upload.report)
-    and every code: Code {
-      scan.report.codes.has(code)
-        == (upload.report.codes.has(code) and repair.terms.codes.has(code))
-    }
-}
-
-// Each new scan is lent, and any claim that has changed is stopped for the upload's codes.
-spec fn only_lends(scan_id: Str, upload: Scan, before: State, after: State) -> Bool {
-  every key: (Text, Text) {
-    if before.scans.row(key) is none and after.scans.row(key) is some(added) {
-      key.1 == scan_id
-        and before.claims.row(key.0) is some(repair)
-        and is_lent(added, upload, repair)
-    }
-  }
-    and every id: Text {
-      identical(before.claims.row(id), after.claims.row(id))
-        or (after.claims.row(id) is some(repair) and repair.is_stopped_for(upload.report))
-    }
-}
-
-// A fault that comes back counts against every claim for it that could still be paid, whoever
-// scanned the vehicle. That includes one that's turned down, since it may be reopened.
-fn send_back_claims(edit state: State, scan_id: Str, scan: Scan) {
-  proved require scan.struck is none
-  claim only_files(scan.report, old state, state)
-  claim state.scans.size() >= (old state).scans.size()
-  spec was_valid = (old state).is_valid() and (old state).has_none_above(scan.report)
-  claim if was_valid { state.is_valid() }
-  claim only_lends(scan_id, scan, old state, state)
-  claim state.heeds(scan, old state)
-
-  ids = state.claims.all_with_key(it => it.listed, (any_value, scan.report.vin, any_value)).keys()
-  for done, id in ids {
-    invariant only_lends(scan_id, scan, old state, state)
-    invariant every at in 0..done {
-      state.claims.row(ids[at]) is some(seen)
-        and (seen.verification is not none
-          or seen.is_stopped_for(scan.report)
-          or (old state).was_uploaded(ids[at], scan.file.sha256))
-    }
-
-    invariant only_files(scan.report, old state, state)
-    invariant if was_valid { state.is_valid() }
-
-    other = state.claims.get(id) else panic("an indexed claim is missing")
-    if other.verification is not none or not restarts_a_count(scan.report, other) { continue }
-    if find_standing_export(state, id, scan.file.sha256) is not none { continue }
-
-    // The other garage learns only of its own codes, in its own order, and this isn't a scan of its
-    // repair.
-    codes = Set.of(other.terms.codes).intersection(scan.report.codes)
-    report = Report { ..scan.report, stage: :drive, codes: Frozen.of(codes) }
-    prove state.has_none_above(report) or not was_valid
-    prove if was_valid { state.can_take(id, report) } by { prove state.is_valid_at(id) }
-    append(edit state, id, scan_id, Scan { ..scan, report, is_borrowed: true })
   }
 }
 
@@ -297,7 +151,7 @@ pub fn add_scan(edit state: State, claim_id: Str, scan_id: Str, scan: Scan) -> e
       (succeeds and result is none and key == (claim_id, scan_id) and identical(added, scan))
         or (key.1 == scan_id
           and (old state).claims.row(key.0) is some(other)
-          and is_lent(added, scan, other))
+          and is_borrowed_at_once(added, scan, other))
     }
   }
 
@@ -308,7 +162,7 @@ pub fn add_scan(edit state: State, claim_id: Str, scan_id: Str, scan: Scan) -> e
     scan.report.stage is :after and state.has_later_fault(scan.report, repair.terms.codes)
   if refusal(repair, scan_count, last_cycles, scan.report, is_outdated) is some(reason) {
     if scan.report.vin == repair.terms.vin and scan.report.cycles >= (last_cycles else 0) {
-      send_back_claims(edit state, scan_id, scan)
+      borrow_at_once(edit state, scan_id, scan)
     }
 
     return reason.error()
@@ -319,6 +173,6 @@ pub fn add_scan(edit state: State, claim_id: Str, scan_id: Str, scan: Scan) -> e
 
   append(edit state, claim_id, scan_id, scan)
   prove state.has_none_above(scan.report)
-  send_back_claims(edit state, scan_id, scan)
+  borrow_at_once(edit state, scan_id, scan)
   none
 }

@@ -1,4 +1,5 @@
 import server/attachments
+import ./codes { Code }
 import ./fixtures { report, scan, terms, two_codes }
 import ./scan_format { Stage }
 import ./state { Terms }

@@ -1,7 +1,7 @@
 // Makes a turned-down claim unfinished again, and has it borrow what it missed meanwhile.
 import error
 import ./claims
-import ./late_copies { answers_for_rows, catch_up, is_late_copy, reassess }
+import ./borrowing { answers_for_rows, catch_up, is_borrowed_late, reassess }
 import ./progress
 import ./state { Claim, Decision, first_is_kept, history_is_kept, State, vin_is_kept }
 
@@ -25,7 +25,12 @@ pub fn reopen(edit state: State, id: Str, decision: Decision) {
       and every scan_id: Text {
         if (old state).scans.row((id, scan_id)) is none
             and state.scans.row((id, scan_id)) is some(added) {
-          is_late_copy(added, scan_id, was.terms.codes, (old state).vehicle_scans(was.terms.vin))
+          is_borrowed_late(
+            added,
+            scan_id,
+            was.terms.codes,
+            (old state).vehicle_scans(was.terms.vin),
+          )
         }
       }
   }

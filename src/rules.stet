@@ -169,7 +169,7 @@ pub State is saved_state.Stored {
       proved require after.clears_no_later_fault(before)
       proved require after.heeds_new_uploads(before)
       proved require after.borrows_truly(before)
-        or (not access.is_office(tx.role) and after.lends_one_export(before))
+        or (not access.is_office(tx.role) and after.borrows_one_export(before))
       proved require after.strikes_every_copy(before)
       proved require after.strike_hides_no_fault(before)
       proved require after.reopening_misses_no_fault(before)

@@ -7,6 +7,7 @@ import server/verbs { Verbs }
 import ./access { Viewer }
 import ./claims { DecisionView, PageSize }
 import ./codes { Code }
+import ./filing
 import ./intake
 import ./progress { Status }
 import ./scan_format { Unreadable }
@@ -49,7 +50,7 @@ fn upload(caller: SignedIn<Text>, request: Request, id: Str, export: http.Body) 
       access.permit_upload(state, access.writer_for(tx), id)
 
       // A tool that got no reply sends its export again, and that mustn't count as another scan.
-      earlier_id = intake.find_export(state, id, files[0].sha256)
+      earlier_id = filing.find_export(state, id, files[0].sha256)
       scan_id = earlier_id else tx.new_id()
       if earlier_id is none {
         scan = Scan { report, file: files[0], received_at: tx.now }

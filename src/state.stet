@@ -54,6 +54,10 @@ pub fn Claim.status(self) -> Status {
 
 pub fn Claim.is_unfinished(self) -> Bool { @verification is none and @turned_down is none }
 
+pub fn Claim.is_counting_a_code_in(self, report: Report) -> Bool {
+  @progress.counts.any(count => count.is_running and report.codes.has(count.code))
+}
+
 // `is_borrowed` means that it was uploaded to another claim or refused, and a code of this one's
 // reappeared in it. An upload and its borrowed copies share an id. A scan that isn't `struck` is
 // standing.

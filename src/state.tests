@@ -77,15 +77,15 @@ test "only a claim's garage uploads to it" {
     == (user_id == "ann")
 }
 
-fn may_lend(take lent: Scan) -> Bool {
-  lent.is_borrowed = true
-  is_allowed(with_open_claim(), "bo", state => state.scans.insert(("c", "3"), lent))
+fn may_borrow(take borrowed: Scan) -> Bool {
+  borrowed.is_borrowed = true
+  is_allowed(with_open_claim(), "bo", state => state.scans.insert(("c", "3"), borrowed))
 }
 
 test "a borrowed scan is a drive scan with only its claim's codes" {
-  expect may_lend(scan(:drive, 102, ["P0301"]))
-  expect not may_lend(scan(:after, 102, ["P0301"]))
-  expect not may_lend(scan(:drive, 102, ["P0301", "B1000"]))
+  expect may_borrow(scan(:drive, 102, ["P0301"]))
+  expect not may_borrow(scan(:after, 102, ["P0301"]))
+  expect not may_borrow(scan(:drive, 102, ["P0301", "B1000"]))
 }
 
 test "a scan has its claim's VIN" {
@@ -230,8 +230,8 @@ test "a turned-down claim is never verified, and takes no scan but a borrowed on
   })
 
   expect not is_allowed(before, "ann", state => state.scans.insert(("c", "4"), scan(:drive, 112)))
-  lent = Scan { ..scan(:drive, 112, terms.codes), is_borrowed: true }
-  expect is_allowed(before, "bo", state => state.scans.insert(("c", "4"), lent))
+  borrowed = Scan { ..scan(:drive, 112, terms.codes), is_borrowed: true }
+  expect is_allowed(before, "bo", state => state.scans.insert(("c", "4"), borrowed))
   expect is_allowed(before, "office", delete)
 }
 

@@ -1,6 +1,6 @@
 // Strikes a scan out of every claim that has it, and has those claims borrow what it kept out.
 import error
-import ./late_copies { answers_for_rows, are_standing, catch_up, is_late_copy, reassess }
+import ./borrowing { answers_for_rows, are_standing, catch_up, is_borrowed_late, reassess }
 import ./progress
 import ./state {
   Decision, first_is_kept, history_is_kept, Scan, ScanRow, State, Terms, vin_is_kept,
@@ -51,7 +51,7 @@ spec fn only_strikes(scan_id: Str, vin: Str, rows: [ScanRow], before: State, aft
         (none, some(added)) => before.claims.row(key.0) is some(repair)
           and repair.is_unfinished()
           and repair.terms.vin == vin
-          and is_late_copy(added, key.1, repair.terms.codes, rows)
+          and is_borrowed_late(added, key.1, repair.terms.codes, rows)
         (none, none) => true
         else => false
       }
