@@ -165,7 +165,7 @@ pub spec fn answers_for_rows(
 
 // Goes through the vehicle's scans as they were accepted, and borrows each that would have stopped
 // a running count.
-pub fn catch_up(edit state: State, id: Str, claimed: [Code], rows: [ScanRow]) {
+fn catch_up(edit state: State, id: Str, claimed: [Code], rows: [ScanRow]) {
   proved require are_standing(rows, state)
   claim only_borrows_late(id, claimed, rows, old state, state)
   claim answers_for_rows(id, claimed, rows, rows.size, old state, state)
@@ -209,7 +209,7 @@ fn counts_never_fall(reports: [Report]) -> Bool {
 }
 
 // Works out a claim's progress, once it may have borrowed scans from among its older ones.
-pub fn reassess(state: State, id: Str, terms: Terms) -> Progress {
+fn reassess(state: State, id: Str, terms: Terms) -> Progress {
   claim result.is_true_of(state.history(id), terms.codes, terms.required_cycles)
   claim progress.never_goes_down(state.history(id))
 
@@ -219,4 +219,14 @@ pub fn reassess(state: State, id: Str, terms: Terms) -> Progress {
   }
 
   progress.assess(reports, terms.codes, terms.required_cycles)
+}
+
+// Saves a claim that has just had a scan struck or been reopened. If it's unfinished, it first
+// borrows what it has missed among the rows, which are its vehicle's standing scans.
+pub fn catch_up_and_save(edit state: State, id: Str, take repair: Claim, rows: [ScanRow]) {
+  proved require are_standing(rows, state)
+
+  if repair.is_unfinished() { catch_up(edit state, id, repair.terms.codes, rows) }
+  repair.progress = reassess(state, id, repair.terms)
+  state.claims.put(id, repair)
 }

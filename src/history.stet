@@ -106,7 +106,7 @@ pub proof fn history_grows(before: State, after: State, claim_id: Text, scan_id:
 }
 
 // A claim keeps its first scan, if any that it has gained or lost came after one that stood before.
-pub proof fn first_is_kept(before: State, after: State, claim_id: Str) {
+proof fn first_is_kept(before: State, after: State, claim_id: Str) {
   require before.history(claim_id).size > 0
   require every id: Text {
     identical(before.standing((claim_id, id)), after.standing((claim_id, id)))
@@ -125,7 +125,7 @@ pub proof fn first_is_kept(before: State, after: State, claim_id: Str) {
   prove after.filed(claim_id)[0].0 == first.0
 }
 
-pub proof fn vin_is_kept(before: State, after: State, claim_id: Str, vin: Str) {
+proof fn vin_is_kept(before: State, after: State, claim_id: Str, vin: Str) {
   require every report in before.history(claim_id) { report.vin == vin }
   require every id: Text {
     if after.standing((claim_id, id)) is some(scan) {
@@ -134,6 +134,59 @@ pub proof fn vin_is_kept(before: State, after: State, claim_id: Str, vin: Str) {
   }
 
   claim every report in after.history(claim_id) { report.vin == vin }
+}
+
+// A state stays valid when one unverified claim gains or loses standing scans of its vehicle, and
+// is then worked out again. Unless it's turned down, it has to keep a first scan that shows its
+// fault.
+pub proof fn reworked_claim_is_valid(before: State, after: State, id: Str) {
+  require before.is_valid(), identical(before.deletions, after.deletions)
+  require after.claims.differs_only_at(before.claims, id)
+  require every key: (Text, Text) {
+    key.0 == id or identical(before.scans.row(key), after.scans.row(key))
+  }
+
+  require before.claims.row(id) is some(was)
+    and after.claims.row(id) is some(now)
+    and identical(now.terms, was.terms)
+    and now.verification is none
+    and (now.turned_down is none or now.reopened is none)
+    and now.progress.is_true_of(after.history(id), now.terms.codes, now.terms.required_cycles)
+    and progress.never_goes_down(after.history(id))
+    and (now.turned_down is not none
+      or before.history(id).size == 0
+      or progress.begins_with_fault(before.history(id), now.terms.codes))
+    and every scan_id: Text {
+      identical(before.standing((id, scan_id)), after.standing((id, scan_id)))
+        or ((after.standing((id, scan_id)) is not some(scan) or scan.report.vin == now.terms.vin)
+          and (now.turned_down is not none or any earlier: Text {
+            earlier < scan_id and before.standing((id, earlier)) is not none
+          }))
+    }
+
+  claim after.is_valid()
+
+  prove every other: Text {
+    if other != id { identical(after.history(other), before.history(other)) }
+  } by {
+    history_is_kept(before, after, other)
+  }
+
+  prove before.is_valid_at(id)
+
+  if after.claims.row(id) is some(now) {
+    vin_is_kept(before, after, id, now.terms.vin)
+    if now.turned_down is none {
+      if before.history(id).size > 0 {
+        first_is_kept(before, after, id)
+      } else {
+        prove every scan_id: Text { before.standing((id, scan_id)) is none }
+        prove after.filed(id).first() is none
+      }
+    }
+  }
+
+  prove after.is_valid_at(id)
 }
 
 // --- The order of scans ---

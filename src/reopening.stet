@@ -1,9 +1,9 @@
 // Makes a turned-down claim unfinished again, and has it borrow what it missed meanwhile.
 import error
 import ./claims
-import ./borrowing { answers_for_rows, catch_up, is_borrowed_late, reassess }
+import ./borrowing { answers_for_rows, catch_up_and_save, is_borrowed_late }
 import ./progress
-import ./state { Claim, Decision, first_is_kept, history_is_kept, State, vin_is_kept }
+import ./state { Claim, Decision, reworked_claim_is_valid, State }
 
 // Fails with 404 if there's no such claim, or with 409 if it can't be reopened.
 pub fn reopen(edit state: State, id: Str, decision: Decision) {
@@ -54,14 +54,13 @@ pub fn reopen(edit state: State, id: Str, decision: Decision) {
     )
   }
 
-  // A strike doesn't make a turned-down claim borrow the scans that it uncovers.
-  rows = state.vehicle_scans(repair.terms.vin)
-  catch_up(edit state, id, repair.terms.codes, rows)
-  repair.progress = reassess(state, id, repair.terms)
   repair.turned_down = none
   repair.reopened = decision
   spec terms = repair.terms
-  state.claims.put(id, repair)
+
+  // A strike doesn't make a turned-down claim borrow the scans that it uncovers.
+  rows = state.vehicle_scans(repair.terms.vin)
+  catch_up_and_save(edit state, id, repair, rows)
   prove answers_for_rows(id, terms.codes, rows, rows.size, before, state)
   prove every start_id: Text {
     if state.counted((id, start_id)) is some(start)
@@ -71,27 +70,8 @@ pub fn reopen(edit state: State, id: Str, decision: Decision) {
     }
   }
 
-  prove every other: Text {
-    if other != id { identical(state.history(other), before.history(other)) }
-  } by {
-    history_is_kept(before, state, other)
-  }
-
-  prove if before.is_valid() { state.is_valid_at(id) } by {
-    prove before.is_valid_at(id)
+  prove if before.is_valid() { state.is_valid() } by {
     prove every (own, _) in rows { before.standing(own) is not none }
-    prove if before.history(id).size == 0 { state.history(id).size == 0 } by {
-      history_is_kept(before, state, id)
-    }
-
-    prove if before.history(id).size > 0 {
-      progress.begins_with_fault(state.history(id), terms.codes)
-    } by {
-      first_is_kept(before, state, id)
-    }
-
-    prove every report in state.history(id) { report.vin == terms.vin } by {
-      vin_is_kept(before, state, id, terms.vin)
-    }
+    reworked_claim_is_valid(before, state, id)
   }
 }

@@ -1,10 +1,7 @@
 // Strikes a scan out of every claim that has it, and has those claims borrow what it kept out.
 import error
-import ./borrowing { answers_for_rows, are_standing, catch_up, is_borrowed_late, reassess }
-import ./progress
-import ./state {
-  Decision, first_is_kept, history_is_kept, Scan, ScanRow, State, Terms, vin_is_kept,
-}
+import ./borrowing { answers_for_rows, are_standing, catch_up_and_save, is_borrowed_late }
+import ./state { Decision, reworked_claim_is_valid, Scan, ScanRow, State, Terms }
 
 type Refusal = already_struck | already_verified | first_scan
 
@@ -87,37 +84,21 @@ fn strike_in_claim(
   claim if (old state).is_valid() { state.is_valid() }
 
   spec before = state
-  var repair = state.claims.get(id) else panic("a scan's claim is missing")
+  repair = state.claims.get(id) else panic("a scan's claim is missing")
   if repair.terms.vin != vin { panic("a scan doesn't have its claim's VIN") }
   var scan = state.scans.get((id, scan_id)) else panic("an indexed scan is missing")
   scan.struck = Frozen.of(decision)
   state.scans.put((id, scan_id), scan)
-  if repair.is_unfinished() { catch_up(edit state, id, repair.terms.codes, others) }
-  repair.progress = reassess(state, id, repair.terms)
   spec saved = repair
-  state.claims.put(id, repair)
-  prove every other: Text {
-    if other != id { identical(state.history(other), before.history(other)) }
-  } by {
-    history_is_kept(before, state, other)
-  }
-
+  catch_up_and_save(edit state, id, repair, others)
   prove if saved.is_unfinished() {
     answers_for_rows(id, saved.terms.codes, others, others.size, before, state)
   }
 
-  prove if before.is_valid() { state.is_valid_at(id) } by {
+  prove if before.is_valid() { state.is_valid() } by {
     prove before.is_valid_at(id)
-    prove if saved.turned_down is none {
-      progress.begins_with_fault(state.history(id), saved.terms.codes)
-    } by {
-      prove every (own, _) in others { before.standing(own) is not none }
-      first_is_kept(before, state, id)
-    }
-
-    prove every report in state.history(id) { report.vin == vin } by {
-      vin_is_kept(before, state, id, vin)
-    }
+    prove every (own, _) in others { before.standing(own) is not none }
+    reworked_claim_is_valid(before, state, id)
   }
 }
 
