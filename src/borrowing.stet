@@ -45,8 +45,9 @@ spec fn only_borrows_at_once(scan_id: Str, upload: Scan, before: State, after: S
 }
 
 // A fault that comes back counts against every claim for it that could still be paid, whoever
-// scanned the vehicle. That includes one that's turned down, since it may be reopened.
-pub fn borrow_at_once(edit state: State, scan_id: Str, scan: Scan) {
+// scanned the vehicle. That includes one that's turned down, since it may be reopened. Returns
+// whether any claim borrowed the scan.
+pub fn borrow_at_once(edit state: State, scan_id: Str, scan: Scan) -> Bool {
   proved require scan.struck is none
   claim only_files(scan.report, old state, state)
   claim state.scans.size() >= (old state).scans.size()
@@ -54,7 +55,13 @@ pub fn borrow_at_once(edit state: State, scan_id: Str, scan: Scan) {
   claim if was_valid { state.is_valid() }
   claim only_borrows_at_once(scan_id, scan, old state, state)
   claim state.heeds(scan, old state)
+  claim if result {
+    state.scans.size() > (old state).scans.size()
+  } else {
+    identical(state, old state)
+  }
 
+  var is_borrowed = false
   ids = state.claims.all_with_key(it => it.listed, (any_value, scan.report.vin, any_value)).keys()
   for done, id in ids {
     invariant only_borrows_at_once(scan_id, scan, old state, state)
@@ -67,6 +74,11 @@ pub fn borrow_at_once(edit state: State, scan_id: Str, scan: Scan) {
 
     invariant only_files(scan.report, old state, state)
     invariant if was_valid { state.is_valid() }
+    invariant if is_borrowed {
+      state.scans.size() > (old state).scans.size()
+    } else {
+      identical(state, old state)
+    }
 
     other = state.claims.get(id) else panic("an indexed claim is missing")
     if other.verification is not none or not other.is_counting_a_code_in(scan.report) { continue }
@@ -76,7 +88,10 @@ pub fn borrow_at_once(edit state: State, scan_id: Str, scan: Scan) {
     prove state.has_none_above(borrowed.report) or not was_valid
     prove if was_valid { state.can_take(id, borrowed.report) } by { prove state.is_valid_at(id) }
     append(edit state, id, scan_id, borrowed)
+    is_borrowed = true
   }
+
+  is_borrowed
 }
 
 // --- Borrowing late ---

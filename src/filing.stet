@@ -25,7 +25,7 @@ pub fn append(edit state: State, claim_id: Str, scan_id: Str, take scan: Scan) {
     and unverified.terms.vin == scan.report.vin
   proved require scan.struck is none
   claim only_files((old scan).report, old state, state)
-  claim state.scans.size() >= (old state).scans.size()
+  claim state.scans.size() > (old state).scans.size()
   claim state.claims.differs_only_at(old state.claims, claim_id)
   claim state.scans.differs_only_at(old state.scans, (claim_id, scan_id))
   claim identical(state.history(claim_id), (old state).history(claim_id) + [(old scan).report])

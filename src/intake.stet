@@ -36,8 +36,16 @@ fn Refusal.error(self) -> error.Error {
   error.conflict(reason, code: "{self}")
 }
 
-// `last_cycles` is the count in the vehicle's last scan, whichever claim that was for.
-// `is_outdated` means that this is an after-repair scan, and a code that it clears was found later.
+// Why the report can't be the next scan of the claim's vehicle, if it can't. `last_cycles` is the
+// count in the vehicle's last scan, whichever claim that was for.
+fn vehicle_refusal(repair: Claim, last_cycles: Cycles?, report: Report) -> Refusal? {
+  if report.vin != repair.terms.vin { return :wrong_vehicle }
+  if last_cycles is some(last) and report.cycles < last { return :cycles_went_down }
+  none
+}
+
+// Returns the first reason that applies. `is_outdated` means that this is an after-repair scan, and
+// a code that it clears was found later.
 fn refusal(
   repair: Claim,
   scan_count: Int,
@@ -72,8 +80,7 @@ fn refusal(
 
   if repair.verification is not none { return :already_verified }
   if repair.turned_down is not none { return :turned_down }
-  if report.vin != repair.terms.vin { return :wrong_vehicle }
-  if last_cycles is some(last) and report.cycles < last { return :cycles_went_down }
+  if vehicle_refusal(repair, last_cycles, report) is some(reason) { return reason }
   if repair.progress.status is :awaiting_before {
     if report.stage is not :before { return :before_scan_needed }
     if not repair.terms.codes.all(code => report.codes.has(code)) { return :code_not_shown }
@@ -115,9 +122,14 @@ pub proof fn full_claim_winds_down(
   }
 }
 
-// Returns a 409 if the claim can't take this scan. Claims may have borrowed it even so, and then
-// the caller has to save the change.
-pub fn add_scan(edit state: State, claim_id: Str, scan_id: Str, scan: Scan) -> error.Error? {
+// What became of an upload. Each error is a 409.
+pub type Outcome =
+  | accepted
+  | refused(error.Error)               // Nothing has changed.
+  | refused_but_borrowed(error.Error)  // The caller has to save the change before it refuses.
+
+// Fails with 404 if there's no such claim.
+pub fn add_scan(edit state: State, claim_id: Str, scan_id: Str, scan: Scan) -> Outcome {
   proved require scan.struck is none
   claim only_files(scan.report, old state, state)
   claim state.scans.size() >= (old state).scans.size()
@@ -127,8 +139,12 @@ pub fn add_scan(edit state: State, claim_id: Str, scan_id: Str, scan: Scan) -> e
   claim if (old state).is_valid() { state.is_valid() }
 
   // Whatever the reply, the fault counts, unless the export has the wrong VIN or too low a count.
-  // The store would discard the edits of a call that failed.
-  claim if fails { identical(state, old state) }
+  // The store would discard the edits of a call that failed, or whose caller did.
+  claim if fails or result is :refused(_) { identical(state, old state) }
+  claim if succeeds and result is :refused_but_borrowed(_) {
+    state.scans.size() > (old state).scans.size()
+  }
+
   claim if (old state).claims.row(claim_id)?.terms.vin == scan.report.vin
       and (old state).has_none_above(scan.report) {
     state.heeds(scan, old state)
@@ -136,7 +152,7 @@ pub fn add_scan(edit state: State, claim_id: Str, scan_id: Str, scan: Scan) -> e
     identical(state, old state)
   }
 
-  claim if succeeds and result is none {
+  claim if succeeds and result is :accepted {
     identical(state.scans.row((claim_id, scan_id)), some(scan))
       and state.heeds(scan, old state)
       and (old state).claims.row(claim_id) is some(repair)
@@ -148,7 +164,7 @@ pub fn add_scan(edit state: State, claim_id: Str, scan_id: Str, scan: Scan) -> e
 
   claim every key: (Text, Text) {
     if (old state).scans.row(key) is none and state.scans.row(key) is some(added) {
-      (succeeds and result is none and key == (claim_id, scan_id) and identical(added, scan))
+      (succeeds and result is :accepted and key == (claim_id, scan_id) and identical(added, scan))
         or (key.1 == scan_id
           and (old state).claims.row(key.0) is some(other)
           and is_borrowed_at_once(added, scan, other))
@@ -161,11 +177,14 @@ pub fn add_scan(edit state: State, claim_id: Str, scan_id: Str, scan: Scan) -> e
   is_outdated =
     scan.report.stage is :after and state.has_later_fault(scan.report, repair.terms.codes)
   if refusal(repair, scan_count, last_cycles, scan.report, is_outdated) is some(reason) {
-    if scan.report.vin == repair.terms.vin and scan.report.cycles >= (last_cycles else 0) {
-      borrow_at_once(edit state, scan_id, scan)
+    // The reason doesn't say whether the scan fits the vehicle, since `already_verified` and
+    // `turned_down` come before that's looked at.
+    fits_vehicle = vehicle_refusal(repair, last_cycles, scan.report) is none
+    if fits_vehicle and borrow_at_once(edit state, scan_id, scan) {
+      return :refused_but_borrowed(reason.error())
     }
 
-    return reason.error()
+    return :refused(reason.error())
   }
 
   prove state.has_none_above(scan.report)
@@ -173,6 +192,6 @@ pub fn add_scan(edit state: State, claim_id: Str, scan_id: Str, scan: Scan) -> e
 
   append(edit state, claim_id, scan_id, scan)
   prove state.has_none_above(scan.report)
-  borrow_at_once(edit state, scan_id, scan)
-  none
+  _ = borrow_at_once(edit state, scan_id, scan)
+  :accepted
 }

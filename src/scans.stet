@@ -3,6 +3,7 @@ import error
 import json { Json }
 import server/attachments
 import server/http { Request, Response, SignedIn }
+import server/saved_state { Tx }
 import server/verbs { Verbs }
 import ./access { Viewer }
 import ./claims { DecisionView, PageSize }
@@ -10,8 +11,8 @@ import ./codes { Code }
 import ./filing
 import ./intake
 import ./progress { Status }
-import ./scan_format { Unreadable }
-import ./state { database, Scan, Terms }
+import ./scan_format { Report, Unreadable }
+import ./state { database, Scan, State, Terms }
 
 pub fn add_routes(edit router: http.Router<Text>) {
   // "_" is a session, and "key" is a scan tool's key.
@@ -32,46 +33,54 @@ fn refuse_export(unreadable: Unreadable) -> Response {
   http.json(400, json.encode(body))
 }
 
-// A change that fails isn't saved, so a refusal has to wait if any claim has borrowed the scan.
-type Outcome = filed(Response) | only_borrowed(error.Error)
+// What an upload's change saved. A change that fails isn't saved, so the refusal of an export that
+// claims have borrowed is kept for afterward.
+type Saved = added(Receipt) | repeated(Receipt) | only_borrowed(error.Error)
 
 fn upload(caller: SignedIn<Text>, request: Request, id: Str, export: http.Body) -> Response {
   // This keeps a stranger's upload off the disk. The change tests it again.
   database.read(request, state => access.permit_upload(state, access.viewer_for(caller), id))
   report = scan_format.parse(export.bytes) catch e { return refuse_export(e) }
-  folder = database.upload_folder()
-  outcome = attachments.create_many(
-    caller,
-    caller.id,
-    folder,
-    [export.bytes],
-    database,
-    (state, tx, files) => {
-      access.permit_upload(state, access.writer_for(tx), id)
-
-      // A tool that got no reply sends its export again, and that mustn't count as another scan.
-      earlier_id = filing.find_export(state, id, files[0].sha256)
-      scan_id = earlier_id else tx.new_id()
-      if earlier_id is none {
-        scan = Scan { report, file: files[0], received_at: tx.now }
-        scan_count = state.scans.size()
-        if intake.add_scan(edit state, id, scan_id, scan) is some(refusal) {
-          if state.scans.size() == scan_count { fail refusal }
-          return Outcome.only_borrowed(refusal)
-        }
-      }
-
-      receipt = Receipt { id: scan_id, claim_status: error.found(state.claims.get(id)).status() }
-      Outcome.filed(http.json_of(if earlier_id is none { 201 } else { 200 }, receipt))
-    },
-  ) catch error.Error { status: 403, code: "over_quota", .. } {
-    fail error.forbidden("The garage has no room left for this export.", code: "over_quota")
-  }
-
-  match outcome {
-    :filed(response) => response
+  match save_export(caller, id, export.bytes, report) {
+    :added(receipt) => http.json_of(201, receipt)
+    :repeated(receipt) => http.json_of(200, receipt)
     :only_borrowed(refusal) => fail refusal
   }
+}
+
+// Puts the export on the disk, where it stays only if the change leaves a scan that cites it.
+fn save_export(caller: SignedIn<Text>, id: Str, contents: [u8], report: Report) -> Saved {
+  folder = database.upload_folder()
+  attachments.create_many(caller, caller.id, folder, [contents], database, (state, tx, files) => {
+    access.permit_upload(state, access.writer_for(tx), id)
+    file_scan(edit state, edit tx, id, report, files[0])
+  }) catch error.Error { status: 403, code: "over_quota", .. } {
+    fail error.forbidden("The garage has no room left for this export.", code: "over_quota")
+  }
+}
+
+fn file_scan(
+  edit state: State,
+  edit tx: Tx,
+  id: Str,
+  report: Report,
+  file: attachments.File,
+) -> Saved {
+  // A tool that got no reply sends its export again, and that mustn't count as another scan.
+  if filing.find_export(state, id, file.sha256) is some(earlier_id) {
+    return :repeated(receipt_for(state, id, earlier_id))
+  }
+
+  scan_id = tx.new_id()
+  match intake.add_scan(edit state, id, scan_id, Scan { report, file, received_at: tx.now }) {
+    :accepted => :added(receipt_for(state, id, scan_id))
+    :refused(refusal) => fail refusal
+    :refused_but_borrowed(refusal) => :only_borrowed(refusal)
+  }
+}
+
+fn receipt_for(state: State, id: Str, scan_id: Str) -> Receipt {
+  Receipt { id: scan_id, claim_status: error.found(state.claims.get(id)).status() }
 }
 
 data ScanView is Json {
