@@ -85,6 +85,10 @@ pub fn borrow_at_once(edit state: State, scan_id: Str, scan: Scan) -> Bool {
     if find_standing_export(state, id, scan.file.sha256) is not none { continue }
 
     borrowed = borrowed_copy(scan, other.terms.codes, code => scan.report.codes.has(code))
+
+    // This step spares the invariant on borrowed scans a long search.
+    prove identical((old state).claims.row(id), some(other))
+      and is_borrowed_at_once(borrowed, scan, other)
     prove state.has_none_above(borrowed.report) or not was_valid
     prove if was_valid { state.can_take(id, borrowed.report) } by { prove state.is_valid_at(id) }
     append(edit state, id, scan_id, borrowed)

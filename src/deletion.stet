@@ -5,7 +5,7 @@ import server/rules
 import server/saved_state { Tx }
 import server/verbs { Verbs }
 import ./claims
-import ./state { database, Deletion, history_is_kept, max_removed_scans, State }
+import ./state { database, Deletion, max_removed_scans, State }
 
 pub fn add_routes(edit router: http.Router<Text>) {
   router.write("DELETE /claims/:id", delete)
@@ -79,7 +79,5 @@ fn remove_some_scans(edit state: State, edit tx: Tx, id: Str) {
 
   prove every other: Text {
     if other != id and before.is_valid_at(other) { state.is_valid_at(other) }
-  } by {
-    history_is_kept(before, state, other)
   }
 }

@@ -191,7 +191,6 @@ pub fn add_scan(edit state: State, claim_id: Str, scan_id: Str, scan: Scan) -> O
   prove if state.is_valid() { state.can_take(claim_id, scan.report) }
 
   append(edit state, claim_id, scan_id, scan)
-  prove state.has_none_above(scan.report)
   _ = borrow_at_once(edit state, scan_id, scan)
   :accepted
 }
