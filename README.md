@@ -1,54 +1,121 @@
 # Repair Scan Verification
 
-An HTTP service for a warranty office. A garage opens a claim for some trouble codes, and uploads
-diagnostic scans from before the repair, after it, and after the car has been driven. Once every code
-has stayed cleared for the required drive cycles, the office verifies the claim, and the garage gets
-a page to print. NOTES.md has the finer rules.
+This is an HTTP service for a warranty office, which pays a garage for a repair only if the fault stays
+fixed. The garage opens a *claim* for some trouble codes on a vehicle. It then uploads diagnostic *scans*
+from before the repair, after it, and after the vehicle has been driven. Each scan is sent as a short text
+file, called an *export*. Once every claimed code has stayed cleared for the required number of drive cycles,
+the office verifies the claim, and the garage gets a page to print. If a code comes back, the claim is sent
+back, and that code's count starts again.
+
+Begin with the example below. [Limits](#limits) says what the service doesn't catch, and
+[the last section](#whats-proved-and-whats-only-tested) says what's proved and what's only tested. NOTES.md
+has the rules that must always hold, and some finer ones.
 
 ## Running it
+From the project's top folder, build the server and start it. It keeps running until you press Ctrl-C.
 
-    stet build
-    OFFICE_NAME=office OFFICE_PASSWORD='a long secret' tmp/main
+```sh
+stet build
+OFFICE_NAME=office OFFICE_PASSWORD='a long secret' tmp/main
+```
 
-| Setting | Meaning | Default |
-|-|-|-|
-| `OFFICE_NAME`, `OFFICE_PASSWORD` | Adds an office account. Start once with another name to add another. A name works only once | none |
-| `REQUIRED_CYCLES` | The drive cycles that new claims need, from 1 to 1,000 | 10 |
-| `HOST`, `PORT` | Where it listens | 127.0.0.1, 8080 |
-| `DATA` | The folder for its data and the exports | data |
-
-What each scan found is kept in memory, and one with 200 codes takes about 16 KB. So a garage that fills
-its 1 GiB with those takes over 4 GB. Once three quarters of the machine's memory, or of `STET_MEMORY`,
-is in use, new claims and scans get 507, and so may a strike, a turn-down or a reopening. The office can
-then delete unverified claims of any size, and the room comes back within moments.
-
-Deleting can't be promised to make room. Verified claims can't be deleted, and a full service may answer
-a login with 503 or 507, especially one with less than 112 MB. A session that's already open still works.
-If there's none, or anything else is refused, restart with a higher `STET_MEMORY`, such as twice as much,
-on a machine that has it. Then sign in and delete what should go, before you lower it again.
-
-This takes one claim from start to finish:
+Open a second terminal in the same folder, and run these commands there. They take one claim from start to
+finish, and need Python 3 and curl 7.82 or later.
 
 ```sh
 url=http://127.0.0.1:8080
+call() { curl -sS -w '\n' "$@"; }
 field() { python3 -c "import json, sys; print(json.load(sys.stdin)['$1'])"; }
 
-office=$(curl -s $url/login --json '{"name":"office","password":"a long secret"}' | field token)
+# The office signs in, and adds a garage.
+office=$(call $url/login --json '{"name":"office","password":"a long secret"}' | field token)
 ann='{"name":"anns-autos","password":"another secret"}'
-curl -s $url/garages --oauth2-bearer $office --json "$ann"
-garage=$(curl -s $url/login --json "$ann" | field token)
-key=$(curl -s $url/keys --oauth2-bearer $garage \
-  --json '{"label":"Bay 1","password":"another secret"}' | field key)
+call $url/garages --oauth2-bearer $office --json "$ann" | field name
 
-claim=$(curl -s $url/claims --oauth2-bearer $garage \
+# The garage signs in, makes a key for its scan tool, and opens a claim.
+garage=$(call $url/login --json "$ann" | field token)
+key=$(call $url/keys --oauth2-bearer $garage \
+  --json '{"label":"Bay 1","password":"another secret"}' | field key)
+claim=$(call $url/claims --oauth2-bearer $garage \
   --json '{"vin":"1HGCM82633A004352","codes":["P0301"],"description":"New coil"}' | field id)
+
+# The scan tool uploads three exports.
 for scan in before after drive; do
-  curl -s $url/claims/$claim/scans --oauth2-bearer $key --data-binary @samples/$scan.txt
+  call $url/claims/$claim/scans --oauth2-bearer $key --data-binary @samples/$scan.txt
 done
 
-curl -s -X POST $url/claims/$claim/verification --oauth2-bearer $office
-curl -s $url/claims/$claim/verification --oauth2-bearer $garage -o tmp/verification.html
+# The office verifies the claim, and the garage saves its page.
+call -X POST $url/claims/$claim/verification --oauth2-bearer $office | field status
+curl -sS $url/claims/$claim/verification --oauth2-bearer $garage -o tmp/verification.html
 ```
+
+They print these lines, with a different id for each scan:
+
+```text
+anns-autos
+{"id":"…","claim_status":"awaiting_after"}
+{"id":"…","claim_status":"counting"}
+{"id":"…","claim_status":"ready"}
+verified
+```
+
+Open tmp/verification.html in a browser to see the page. The service remembers this repair, and won't take it
+twice. So to run the example again, stop the server and start it with `DATA` set to a new folder.
+
+The server reads these settings from its environment.
+
+| Setting | Meaning | Default |
+|-|-|-|
+| `OFFICE_NAME`, `OFFICE_PASSWORD` | These add an office account. Start once with another name to add another. A name works only once. | none |
+| `REQUIRED_CYCLES` | New claims need this many drive cycles, from 1 to 1,000. A claim keeps the number that it was opened under. | 10 |
+| `HOST`, `PORT` | The server listens here. | 127.0.0.1, 8080 |
+| `DATA` | This folder holds the data and the exports. | data |
+
+## How a claim is judged
+Each scan reports the vehicle's drive-cycle count, which may never go down. Each claimed code has a count too,
+which is how many cycles it has stayed cleared since an after-repair scan.
+
+A claim's status goes from `awaiting_before` to `awaiting_after`, `counting`, `ready` and `verified`. It's
+*unfinished* until it's verified or the office turns it down. A claimed code in a scan after the repair makes it
+`sent_back`. That code's count then stays at zero, however many clear scans follow, until a new after-repair
+scan lacks it.
+
+The office can *strike* a scan that's false or mistyped, and a scan that it hasn't struck is *standing*. Only
+standing scans count. While a claim is sent back, each code whose count is stopped has `seen_in`, the id of the
+claim's latest standing scan that shows it.
+
+### Borrowed scans
+A fault counts whoever finds it. When a scan shows a code that another unverified claim on the vehicle is
+counting, that claim *borrows* the scan. This means that it gets a copy, which is marked `from_other_claim`, has
+only that claim's own codes, and stops their counts. A claim borrows no scan that wouldn't stop one of its
+counts. Only the office can download a borrowed scan's export or see its hash, which isn't on the page.
+
+### Refused exports
+An export that gets 409 may still show that a fault is back. If it has its claim's VIN, and a count no lower
+than the vehicle's last, every claim whose count it would have stopped borrows it, even the one that it was
+sent to. It's then a standing scan like any borrowed one: it's marked `from_other_claim`, later counts can't
+be below it, and only the office can download or strike it. If no claim borrows it, it isn't kept. If it's
+sent again, it's judged as new.
+
+A garage with two claims on a vehicle should **send each export to both before it sends the next.** Once the
+vehicle's count has gone up, an earlier export gets 409 `cycles_went_down`.
+
+### Verifying
+The office verifies a claim that's `ready`, unless one of three checks stands in the way.
+
+A repair is paid for once. For each code that a ready claim shares with a verified claim on its vehicle,
+from any garage, it needs a scan that shows the code at a count at least as high as the verified claim's
+last. Otherwise verifying gets 409 `repair_already_verified`, with that claim's id in the message.
+
+A count may rise by at most 100 from one of a claim's own standing uploads to the next, plus 100 for each
+whole 24 hours by which the second was taken later. An upload that goes further is accepted, but verifying then
+gets 409 `count_too_high`, with the first such scan's id in the message. The office can strike the scan.
+
+While another garage has a `counting` or `ready` claim on the vehicle that shares a code, verifying gets 409
+`competing_claim`, with the oldest such claim's id in the message. The office chooses by turning one down.
+
+Verifying makes those three checks in that order, after `already_verified` and `not_ready`. A claim that they
+refuse stays `ready`.
 
 ## The export format
 
@@ -97,61 +164,20 @@ claims. An error has a code in `error` and a sentence in `message`.
 Lists of claims and scans come oldest first, in pages of at most `limit` (50, up to 200). Pass a
 page's `next` as `from` to get the one after it.
 
-A claim's status goes from `awaiting_before` to `awaiting_after`, `counting`, `ready` and `verified`.
-A claimed code in a scan after the repair makes it `sent_back`, until a new after-repair scan lacks
-that code. Meanwhile, each code whose count is stopped has `seen_in`, the id of the claim's latest
-standing scan that shows it.
-
-A claim with 1,000 scans takes only one in which a code reappears. Once it's also `sent_back`, every
-after-repair scan gets 409 `too_many_scans`, so the repair needs a new claim.
-
-A repair is paid for once. For each code that a ready claim shares with a verified claim on its vehicle,
-from any garage, it needs a scan that shows the code at a count at least as high as the verified claim's
-last. Otherwise verifying gets 409 `repair_already_verified`, with that claim's id in the message.
-
-A count may rise by at most 100 from one of a claim's own standing uploads to the next, plus 100 for each
-whole 24 hours by which the second was taken later. An upload that goes further is accepted, but verifying then
-gets 409 `count_too_high`, with the first such scan's id in the message. The office can strike the scan.
-
-While another garage has a `counting` or `ready` claim on the vehicle that shares a code, verifying gets 409
-`competing_claim`, with the oldest such claim's id in the message. The office chooses by turning one down.
-
-Verifying makes those three checks in that order, after `already_verified` and `not_ready`. A claim that they
-refuse stays `ready`.
-
-## Refused exports
-An export that gets 409 may still show that a fault is back. If it has its claim's VIN, and a count no lower
-than the vehicle's last, every claim whose count it would have stopped borrows it, even the one that it was
-sent to. It's then a standing scan like any borrowed one: it's marked `from_other_claim`, later counts can't
-be below it, and only the office can download or strike it. If no claim borrows it, it isn't kept. Sent
-again, it's judged as new.
-
-**An export that's refused for lack of room leaves no trace,** even if it shows a fault, so a `ready` claim
-can still be verified. That's 403 `over_quota` once a garage's exports would take more than 1 GiB, or 507 if
-it has a million of them or the service is full. An export that a claim would have borrowed gets those in place
-of its 409. Deleting a claim frees the exports that no other cites, and turning one down frees nothing.
-
-A garage with two claims on a vehicle should **send each export to both before it sends the next.** Once the
-vehicle's count has gone up, an earlier export gets 409 `cycles_went_down`.
-
 ## Striking a scan, turning a claim down and reopening it
 Each takes a `reason` of 1 to 2,000 bytes, and is recorded as `{"by":…,"at":…,"reason":…}`, in the scan's
 `struck` or the claim's `turned_down` or `reopened`. Those and `seen_in` are left out where they don't
 apply.
 
 **A strike** covers an upload and every borrowed copy of it, whichever is named. The same export in
-another claim is another scan. A scan that isn't struck is *standing*. A struck one counts for nothing but
-the limits, so a claim may move forward, or back as far as `awaiting_after`. It's still listed, its export
-can still be downloaded, and the page marks it "Struck out". In the same step, each unfinished claim
-borrows the standing scans that it would have borrowed without the struck one, in the order that they
-were accepted. A strike gets 409 with the first of these that applies:
+another claim is another scan. A struck scan counts for nothing but the limits on size, so a claim may move
+forward, or back as far as `awaiting_after`. It's still listed, its export can still be downloaded, and the
+page marks it "Struck out". In the same step, each unfinished claim borrows the standing scans that it would
+have borrowed without the struck one, in the order that they were accepted.
+A strike gets 409 with the first of these that applies:
 - `already_struck`.
 - `already_verified`, if any verified claim has the scan.
 - `first_scan`, if it's the first standing scan of a claim that isn't turned down.
-
-A strike goes through the vehicle's scans once for each claim that has the scan, and other writes wait
-for it. That takes about a second with 20 full claims on one vehicle, and seven with 60. Past 20 seconds it
-gets 422, and the office has to turn some of those claims down first.
 
 **A turned-down claim** has the status `turned_down`, and is finished. It leaves the garage's quotas of
 claims. It goes on borrowing each new scan that stops one of its counts, and stays `turned_down`. A new
@@ -162,21 +188,16 @@ gets 409 `already_verified`.
 **A reopened claim** is unfinished again, with the same required cycles, and its struck scans stay struck.
 In the same step, it borrows any standing scans that it missed, as when a strike uncovered them while it was
 turned down. If its fault was found meanwhile, it comes back `sent_back`. It has `reopened` in place of
-`turned_down` until it's turned down again. That stays once it's verified, but isn't on the page. Reopening goes
-through the vehicle's scans once, which takes about a tenth of a second with 20 full claims. It gets 409 with
-the first of these that applies:
+`turned_down` until it's turned down again. That stays once it's verified, but isn't on the page. Reopening gets
+409 with the first of these that applies:
 - `already_verified`.
 - `not_turned_down`, if the claim is unfinished.
 - `too_many_claims`, if its garage's quotas have no room for it.
 - `first_scan_struck`, if it has standing scans, and they no longer begin with a before-repair scan that
   shows every claimed code.
 
-**Neither a strike nor a reopening brings back all that a refused export or a deleted claim's scan found.**
-All that's left of such a scan is the copies that claims borrowed, each with just that claim's codes. A claim
-borrows from those, but a code that none of them shows is lost. So where a rival's scan may be true, turn its
-claim down, and don't delete it.
-
 ## Limits
+### What it takes on trust, and can't undo
 - **Scans are taken at their word.** A garage may claim any vehicle, so a false scan can send a rival's claim
   back. The office can download that export and strike it. If the export was refused, or its claim has been
   deleted, nothing says which garage sent it.
@@ -186,11 +207,48 @@ claim down, and don't delete it.
   strikes it or deletes every claim that has it, and for good if one of those was verified.
 - **A wrong clock can get a good after-repair scan refused** until the vehicle's count goes up. That happens if
   its own tool's clock is slow, or a scan that shows the fault at that count is dated in the future.
-- **A strike can't be undone.** Sending the export to that claim again gets 200 and changes nothing, which a tool
+- **A strike can't be undone.** Uploading the export to its claim again gets 200 and changes nothing, which a tool
   may take for success. Striking a turned-down claim's first scan can keep it from ever being reopened.
 - **A wrong turn-down can cost a garage a good repair.** An export that the claim refused meanwhile has to be sent
   again, which is too late if the vehicle's count has gone up. And if the fault came back and another claim was
   paid for it, the reopened claim is sent back, and can't be paid for the first repair.
+- **Verifying doesn't read the exports.** A claim is verified even if they're damaged or missing on the disk.
+  Only a download notices, and gets 503.
+
+**Neither a strike nor a reopening brings back all that a refused export or a deleted claim's scan found.**
+All that's left of such a scan is the copies that claims borrowed, each with just that claim's codes. A claim
+borrows from those, but a code that none of them shows is lost. So where a rival's scan may be true, turn its
+claim down, and don't delete it.
+
+### Size and time
+A claim with 1,000 scans takes only one in which a code reappears. Once it's also `sent_back`, every
+after-repair scan gets 409 `too_many_scans`, so the repair needs a new claim.
+
+**An export that's refused for lack of room leaves no trace,** even if it shows a fault, so a `ready` claim
+can still be verified. That's 403 `over_quota` once a garage's exports would take more than 1 GiB, or 507 if
+it has a million of them or the service is full. An export that a claim would have borrowed gets those in place
+of its 409. Deleting a claim frees the exports that no other cites, and turning one down frees nothing.
+
+**An upload can run out of time on a crowded vehicle.** It gets about a second to work out again every claim
+that borrows it, and past that it gets 422 `over_cpu` and leaves no trace. That has been seen with 320 nearly
+full claims on one vehicle, where a retry got through. Nothing limits how many garages claim a vehicle, or how
+many turned-down claims it has, and those borrow too. The office can delete the ones that it doesn't need.
+
+A strike goes through the vehicle's scans once for each claim that has the scan, and other writes wait
+for it. That takes about a second with 20 full claims on one vehicle, and seven to ten with 60. Past 20
+seconds it gets 422, and the office has to turn some of those claims down first. Reopening goes through the
+vehicle's scans once, which takes about a tenth of a second with 20 full claims.
+
+### Memory
+What each scan found is kept in memory, and one with 200 codes takes about 16 KB. So a garage that fills
+its 1 GiB with those takes over 4 GB. Once three quarters of the machine's memory, or of `STET_MEMORY`,
+is in use, new claims and scans get 507, and so may a strike, a turn-down or a reopening. The office can
+then delete unverified claims of any size, and the room comes back within moments.
+
+Deleting can't be promised to make room. Verified claims can't be deleted, and a full service may answer
+a login with 503 or 507, especially one with less than 112 MB. A session that's already open still works.
+If there's none, or anything else is refused, restart with a higher `STET_MEMORY`, such as twice as much,
+on a machine that has it. Then sign in and delete what should go, before you lower it again.
 
 ## What a garage can learn about the others
 A garage sees no other's claims, but the rules about a vehicle's scans tell it these things. It can
@@ -223,7 +281,30 @@ open a claim on any VIN, so they go for any vehicle.
 An export also counts toward its sender's quota for as long as any claim cites it. So a garage at
 its limit could notice that another's claim does.
 
-## What's proved, and what isn't
+## What's proved, and what's only tested
+Stet's compiler can prove a statement about the code for every possible request, where a test tries only some.
+`stet prove` checks the proofs, and `stet test --scripts` runs the tests.
+
+**The rules that decide whether the office pays are proved.** Going by the scans that the service has stored:
+- A claim is verified only if it showed the fault, and its codes then stayed cleared for the required cycles.
+- The same drive cycles are never paid for twice, for one code on one vehicle. That's proved from an empty data
+  folder onward, and not of data that an earlier version saved.
+- A claim isn't verified while its count jumps too far, or a rival's claim competes with it.
+- When an upload is accepted, it stops the count of each code that it shows in the vehicle's unverified claims,
+  apart from any that already has that same export.
+- Only the office verifies, turns down, reopens or deletes a claim, or strikes a scan. A verified claim never
+  changes.
+
+It's also proved that the function which reads exports accepts only the format above, and misses no `code` line.
+
+**The work around those rules is only tested.** That includes signing in, storing what an export said, saving a
+refused export's fault before the reply, keeping exports through crashes, keeping one garage's claims from
+another, and what the page prints. It's also only tested that a good request is accepted, and that a bad one
+gets the right refusal.
+
+The rest of this section gives each statement exactly, with its exceptions, for someone who is reading the code.
+
+### In detail
 The proofs take the store's own claims on trust, and say nothing of a request that panics. They're about
 the scans that the service holds, so a refused export or a deleted claim's scan counts for nothing in them,
 unless a claim borrowed it. They also start from what was stored. These are only tested:
@@ -295,10 +376,11 @@ return, is only tested.
 - `intake.add_scan` stops the count of each code that an export shows, in every unverified claim on the
   vehicle, whether it accepts the export or refuses it. It spares a claim where the same export is already a
   standing upload, and changes nothing if the VIN is wrong or the count too low. A claim borrows the scan only
-  if it stops a count there, and gets its export, count and times.
-- `review.find_payment` names a verified claim exactly when one stands in the way, and it's one that does.
-- `review.find_jump` names a scan exactly when one jumps too far, and it's the first that does.
-- `review.find_rival` names a claim exactly when one competes, and of those it has the lowest id.
+  if it stops a count there, and gets its export, count and times. If it reports a refusal that no claim
+  borrowed, it has changed nothing.
+- `payment.find_payment` names a verified claim exactly when one stands in the way, and it's one that does.
+- `payment.find_jump` names a scan exactly when one jumps too far, and it's the first that does.
+- `payment.find_rival` names a claim exactly when one competes, and of those it has the lowest id.
 - `strikes.strike` strikes the scan that's named and none with another id. It adds scans only to unfinished
   claims, each with exactly the claimed codes that the vehicle's standing copies of it show.
 - `reopening.reopen` changes nothing if it refuses. Otherwise it records the decision, and each scan that it

@@ -1,7 +1,7 @@
 // Makes a turned-down claim unfinished again, and has it borrow what it missed meanwhile.
 import error
-import ./claims
 import ./borrowing { answers_for_rows, catch_up_and_save, is_borrowed_late }
+import ./claims
 import ./progress
 import ./state { Claim, Decision, reworked_claim_is_valid, State }
 
